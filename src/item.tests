@@ -1,0 +1,39 @@
+fn day(number: Int) -> Date {
+  Date.of(2026, 1, number) else panic("that's a day in January")
+}
+
+// A test with those revisions. Each run is a revision, a day and an outcome.
+fn test_with(revisions: [RevisionNumber], runs: [(RevisionNumber, Int, Outcome)]) -> Item {
+  Item {
+    id: "T",
+    kind: :test,
+    subsystem: "",
+    title: "",
+    line: 2,
+    revisions: revisions.map(number => Revision { number, date: day(1), change: "" }),
+    runs: runs.map(((revision, number, outcome)) => Run { revision, date: day(number), outcome }),
+  }
+}
+
+test "the current revision is the highest, in whatever order they're given" {
+  expect test_with([2, 10, 9], []).current_revision() == 10
+}
+
+test "the latest run decides, in whatever order they're given" {
+  expect test_with([1], [(1, 3, :pass), (1, 2, :fail)]).standing() == :passing
+  expect test_with([1], [(1, 3, :fail), (1, 2, :pass)]).standing() == :failing
+  expect test_with([1], [(1, 4, :fail), (1, 3, :pass), (1, 2, :fail)]).standing() == :failing
+}
+
+test "a failure outweighs a pass on the same day" {
+  expect test_with([1], [(1, 2, :fail), (1, 2, :pass)]).standing() == :failing
+  expect test_with([1], [(1, 2, :pass), (1, 2, :fail)]).standing() == :failing
+}
+
+test "a run of an earlier revision says nothing about the current one" {
+  expect test_with([1, 2], [(1, 2, each(Outcome.all))]).standing() == :outdated
+  expect test_with([1, 2], [(2, 2, :fail), (1, 3, :pass)]).standing() == :failing
+  expect test_with([1, 2], [(2, 2, :pass), (1, 3, :fail)]).standing() == :passing
+}
+
+test "a test that has no runs was never run" { expect test_with([1], []).standing() == :never_run }
