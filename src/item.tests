@@ -1,6 +1,4 @@
-fn day(number: Int) -> Date {
-  Date.of(2026, 1, number) else panic("that's a day in January")
-}
+import ./sketch { day }
 
 // A test with those revisions. Each run is a revision, a day and an outcome.
 fn test_with(revisions: [RevisionNumber], runs: [(RevisionNumber, Int, Outcome)]) -> Item {
