@@ -1,0 +1,134 @@
+// Finds everything that's beneath some items.
+import ./dossier { Dossier, reaches }
+import ./item { Item, Link }
+
+pub spec fn is_beneath(dossier: Dossier, tops: [Size], at: Int) -> Bool {
+  any top in tops { reaches(dossier, top, at) }
+}
+
+// Returns those items and everything beneath them. Each is there once, however many paths lead to
+// it.
+pub fn beneath(dossier: Dossier, tops: [Size]) -> List<Size> {
+  require every top in tops { top < dossier.items.size }
+  claim every at in result { at < dossier.items.size }
+  claim result.all_distinct(at => at)
+  claim every at in 0..dossier.items.size { result.has(at) == is_beneath(dossier, tops, at) }
+
+  var walk = Walk { found: [], is_found: List.filled(dossier.items.size, false) }
+  for index, top in tops {
+    invariant walk.is_found.size == dossier.items.size
+    invariant every at in walk.found { is_beneath(dossier, tops, at) }
+    invariant every earlier in tops[..index] { walk.is_found[earlier] }
+
+    walk.visit(top)
+  }
+
+  var done: Size = 0
+  while done < walk.found.size {
+    invariant walk.is_found.size == dossier.items.size and done <= walk.found.size
+    invariant every at in walk.found { is_beneath(dossier, tops, at) }
+    invariant every top in tops { walk.is_found[top] }
+    invariant every index in 0..done {
+      has_targets(dossier.items[walk.found[index]], walk.is_found)
+    }
+
+    source = walk.found[done]
+    proof links_lead_beneath(dossier, tops, source)
+    walk.visit_targets(dossier.items[source])
+    done += 1
+  }
+
+  prove every at in walk.found { has_targets(dossier.items[at], walk.is_found) }
+  prove every top in tops {
+    every at in 0..dossier.items.size {
+      if reaches(dossier, top, at) { walk.is_found[at] }
+    }
+  } by {
+    marks_all_beneath(dossier, walk.is_found, top)
+  }
+
+  walk.found
+}
+
+// The items that a search has met, both in order and as a flag for each position.
+type Walk { found: List<Size>, is_found: List<Bool> }
+  claim @found.all_distinct(at => at)
+  claim every at in @found { at < @is_found.size }
+  claim every at, is_found in @is_found { is_found == @found.has(at) }
+
+spec fn has_targets(item: Item, is_found: [Bool]) -> Bool {
+  every link in item.links { link.target < is_found.size and is_found[link.target] }
+}
+
+fn Walk.visit(edit self, at: Size) {
+  require at < @is_found.size
+  claim @is_found == (old @is_found).with_item_at(at, true)
+  claim @found == if (old @is_found)[at] { old @found } else { old @found + [at] }
+
+  if @is_found[at] { return }
+  @is_found[at] = true
+  @found.push(at)
+}
+
+fn Walk.visit_targets(edit self, item: Item) {
+  proved require every link in item.links { link.target < @is_found.size }
+  claim @is_found.size == old @is_found.size and has_targets(item, @is_found)
+  claim (old @found).is_prefix_of(@found)
+  claim every at, was_found in old @is_found {
+    if was_found { @is_found[at] }
+  }
+
+  claim every at in @found {
+    (old @found).has(at) or any link in item.links { link.target == at }
+  }
+
+  for link in item.links { @visit(link.target) }
+}
+
+proof fn reaches_further(dossier: Dossier, top: Size, source: Size, link: Link) {
+  require source < dossier.items.size, reaches(dossier, top, source)
+  require dossier.items[source].links.has(link)
+  claim reaches(dossier, top, link.target)
+  decreases top
+
+  prove reaches(dossier, link.target, link.target)
+
+  if top == source { return }
+  links = dossier.items[top].links
+  if links.first_where(first => reaches(dossier, first.target, source)) is some(first) {
+    reaches_further(dossier, first.target, source, link)
+  }
+}
+
+proof fn links_lead_beneath(dossier: Dossier, tops: [Size], source: Size) {
+  require source < dossier.items.size, is_beneath(dossier, tops, source)
+  claim every link in dossier.items[source].links { is_beneath(dossier, tops, link.target) }
+
+  if tops.first_where(top => reaches(dossier, top, source)) is some(top) {
+    prove every link in dossier.items[source].links { reaches(dossier, top, link.target) } by {
+      reaches_further(dossier, top, source, link)
+    }
+  }
+}
+
+// If no link leads out of the marked items, they include all that's beneath any one of them.
+proof fn marks_all_beneath(dossier: Dossier, is_marked: [Bool], top: Size) {
+  require is_marked.size == dossier.items.size, top < is_marked.size, is_marked[top]
+  require every at, item in dossier.items {
+    if is_marked[at] { has_targets(item, is_marked) }
+  }
+
+  claim every at in 0..is_marked.size {
+    if reaches(dossier, top, at) { is_marked[at] }
+  }
+
+  decreases top
+
+  prove every link in dossier.items[top].links {
+    every at in 0..is_marked.size {
+      if reaches(dossier, link.target, at) { is_marked[at] }
+    }
+  } by {
+    marks_all_beneath(dossier, is_marked, link.target)
+  }
+}
