@@ -9,6 +9,10 @@ pub data Dossier { items: List<Item> }
       and every link in item.links { link.target < at }
   }
 
+// Names a link by the position of the item that it starts from, and its place among that item's
+// links.
+pub data LinkId { source: Size, index: Size }
+
 pub spec fn is_out_of_date(dossier: Dossier, source: Item, link: Link) -> Bool {
   is_superseded(source, link.source_revision)
     or link.target < dossier.items.size
@@ -30,3 +34,5 @@ pub fn Dossier.is_stale(self, source: Item, link: Link) -> Bool {
   link.source_revision < source.current_revision()
     or link.target_revision < @items[link.target].current_revision()
 }
+
+pub fn Dossier.link(self, id: LinkId) -> Link { @items[id.source].links[id.index] }

@@ -1,0 +1,63 @@
+import ./item { Item }
+import ./model
+import ./sketch { Plans, add_hazard, add_requirement, add_test, current, dossier_of, stale }
+
+test "a hazard counts once for a link, however many of its branches cross it" {
+  var items = List<Item>()
+  passed = add_test(edit items, :passing)
+  narrow = add_requirement(edit items, [stale(passed)])
+  left = add_requirement(edit items, [current(narrow)])
+  right = add_requirement(edit items, [current(narrow)])
+  wide = add_requirement(edit items, [stale(passed)])
+  unused = add_requirement(edit items, [stale(passed)])
+  first = add_hazard(edit items, [current(left), current(right), current(narrow), current(wide)])
+  second = add_hazard(edit items, [current(wide)])
+
+  expect rank(Dossier { items }) == [
+    StaleLink { id: LinkId { source: wide, index: 0 }, hazards: [first, second], sole_cause_of: 1 },
+    StaleLink { id: LinkId { source: narrow, index: 0 }, hazards: [first], sole_cause_of: 0 },
+    StaleLink { id: LinkId { source: unused, index: 0 }, hazards: [], sole_cause_of: 0 },
+  ]
+}
+
+test "of two links with as many hazards, the one that's all they lack comes first" {
+  var items = List<Item>()
+  for standing in [item.Standing.failing, :passing] {
+    target = add_test(edit items, standing)
+    requirement = add_requirement(edit items, [current(target)])
+    _ = add_hazard(edit items, [stale(requirement)])
+  }
+
+  expect rank(Dossier { items }).map(link => (link.id.source, link.sole_cause_of))
+    == [(5, 1), (2, 0)]
+}
+
+fn is_supported_by_model(dossier: Dossier, top: Size) -> Bool {
+  model.branches(dossier, top).all(branch => model.is_sound(dossier, branch))
+}
+
+test "the ranking agrees with a walk along every branch, and with approving each link" (
+  plans: Plans,
+) {
+  dossier = dossier_of(plans)
+  ranked = rank(dossier)
+  expect ranked.size == dossier.items.sum(each => each.links.count(link => model.is_old(link)))
+  expect ranked.map(link => -link.hazards.size).is_sorted()
+
+  for StaleLink { id, hazards, sole_cause_of } in ranked {
+    var expected = List<Size>()
+    for top, each in dossier.items {
+      crosses =
+        model.branches(dossier, top).any(branch => branch.steps.has((id.source, dossier.link(id))))
+      if each.kind is :hazard and crosses { expected.push(top) }
+    }
+
+    expect hazards == expected
+    expect not hazards.any(top => is_supported_by_model(dossier, top))
+
+    var items = dossier.items
+    items[id.source].links[id.index] = current(dossier.link(id).target)
+    approved = Dossier { items }
+    expect sole_cause_of == hazards.count(top => is_supported_by_model(approved, top))
+  }
+}
