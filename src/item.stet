@@ -20,8 +20,6 @@ pub data Item {
   kind: Kind,
   subsystem: Text,
   title: Text,
-  // The item's line in its file, which sets the order in which items are listed.
-  line: Size,
   revisions: List<Revision>,
   runs: List<Run> = [],
   links: List<Link> = [],

@@ -7,7 +7,6 @@ fn test_with(revisions: [RevisionNumber], runs: [(RevisionNumber, Int, Outcome)]
     kind: :test,
     subsystem: "",
     title: "",
-    line: 2,
     revisions: revisions.map(number => Revision { number, date: day(1), change: "" }),
     runs: runs.map(((revision, number, outcome)) => Run { revision, date: day(number), outcome }),
   }

@@ -1,0 +1,117 @@
+import ./sketch { Plans, day, dossier_of }
+
+fn small() -> Files {
+  Files {
+    items: "id,kind,subsystem,title\nH,hazard,Power,\"Flat, early\"\nR,requirement,,Warn\nS,requirement,,Measure\nT,test,,Drain\n",
+    revisions: "item,revision,date,change\nH,1,2026-01-01,\nR,2,2026-01-05,Sooner\nR,1,2026-01-01,\nS,1,2026-01-01,\nT,1,2026-01-01,\n",
+    links: "from,from_revision,to,to_revision\nH,1,R,1\nR,2,S,1\nS,1,T,1\n",
+    results: "test,revision,date,outcome\nT,1,2026-01-09,pass\n",
+  }
+}
+
+fn refusal_of(files: Files) -> Text {
+  _ = read(files, day(20)) catch e { return e.message }
+  "accepted"
+}
+
+fn with_item(row: Str) -> Text { refusal_of(Files { ..small(), items: small().items + row }) }
+
+fn with_revision(row: Str) -> Text {
+  refusal_of(Files { ..small(), revisions: small().revisions + row })
+}
+
+fn with_link(row: Str) -> Text { refusal_of(Files { ..small(), links: small().links + row }) }
+
+fn with_result(row: Str) -> Text {
+  refusal_of(Files { ..small(), results: small().results + row })
+}
+
+test "items are put below what links to them, with their revisions in order" {
+  items = read(small(), day(20)).items
+  expect items.map(each => each.id) == ["T", "S", "R", "H"]
+  expect items[3].title == "Flat, early"
+  expect items[3].links == [Link { target: 2, source_revision: 1, target_revision: 1 }]
+  expect items[2].revisions.map(revision => revision.change) == ["", "Sooner"]
+  expect items[0].runs == [Run { revision: 1, date: day(9), outcome: :pass }]
+}
+
+test "a spreadsheet's export is read, whatever its order of columns and its extra ones" {
+  results = "\u{feff}outcome, by, date, test, revision\r\npass, Ann, 2026-01-09, T, 1\r\n"
+  expect read(Files { ..small(), results }, day(20)) == read(small(), day(20))
+}
+
+test "bad items and revisions are refused" {
+  expect with_item("R,test,,") == "items.csv: R is listed twice, on line 6"
+  expect with_item("X,test,,") == "revisions.csv: X has no revision"
+  expect with_item(" ,test,,") == "items.csv: id: can't be blank, on line 6"
+  expect with_item("X,risk,,")
+    == "items.csv: kind: must be one of the allowed values (hazard, requirement, test), on line 6"
+  expect with_item("X,test")
+    == "items.csv: a row has a different number of cells than the header, on line 6"
+  expect with_revision("X,1,2026-01-01,") == "revisions.csv: X isn't in items.csv, on line 7"
+  expect with_revision("R,2,2026-01-06,")
+    == "revisions.csv: revision 2 of R is listed twice, on line 7"
+  expect with_revision("R,B,2026-01-06,")
+    == "revisions.csv: revision: must be a whole number, on line 7"
+}
+
+test "bad links are refused" {
+  expect with_link("R,1,X,1") == "links.csv: X isn't in items.csv, on line 5"
+  expect with_link("R,3,T,1") == "links.csv: R has no revision 3, on line 5"
+  expect with_link("R,2,T,2") == "links.csv: T has no revision 2, on line 5"
+  expect with_link("H,1,T,1") == "links.csv: hazard H can't link down to test T, on line 5"
+  expect with_link("T,1,S,1") == "links.csv: test T can't link down to requirement S, on line 5"
+  expect with_link("R,2,H,1") == "links.csv: requirement R can't link down to hazard H, on line 5"
+  expect with_link("H,1,R,2") == "links.csv: H links to R twice, on line 5"
+  expect with_link("S,1,R,2") == "links.csv: these link in a circle: R → S → R"
+  expect with_link("S,1,S,1") == "links.csv: these link in a circle: S → S"
+}
+
+test "bad results are refused" {
+  expect with_result("R,1,2026-01-10,pass") == "results.csv: R isn't a test, on line 3"
+  expect with_result("T,2,2026-01-10,pass") == "results.csv: T has no revision 2, on line 3"
+  expect with_result("T,1,2026-01-20,pass") == "accepted"
+  expect with_result("T,1,2026-01-21,pass") == "results.csv: 2026-01-21 is in the future, on line 3"
+  expect with_result("T,1,2026-01-10,skipped")
+    == "results.csv: outcome: must be one of the allowed values (pass, fail), on line 3"
+  expect refusal_of(Files { ..small(), results: "" }) == "results.csv: there's no column named test"
+}
+
+// Each item as text that doesn't depend on its position.
+fn described(dossier: Dossier) -> Set<Text> {
+  Set.of(dossier.items.map(each => {
+    links = each.links.map(
+      link => (dossier.items[link.target].id, link.source_revision, link.target_revision)
+    )
+    "{each.id} {each.kind} {each.subsystem} {each.revisions} {each.runs} {links}"
+  }))
+}
+
+test "a dossier that's written from the top down is read back with nothing lost" (plans: Plans) {
+  dossier = dossier_of(plans)
+  var files = Files {
+    items: "id,kind,subsystem,title\n",
+    revisions: "item,revision,date,change\n",
+    links: "from,from_revision,to,to_revision\n",
+    results: "test,revision,date,outcome\n",
+  }
+
+  for each in dossier.items.reversed() {
+    files.items.add("{each.id},{each.kind.name},{each.subsystem},\n")
+    for revision in each.revisions {
+      files.revisions.add("{each.id},{revision.number},{revision.date},\n")
+    }
+
+    for run in each.runs {
+      files.results.add("{each.id},{run.revision},{run.date},{run.outcome.name}\n")
+    }
+
+    for link in each.links {
+      target = dossier.items[link.target]
+      files.links.add("{each.id},{link.source_revision},{target.id},{link.target_revision}\n")
+    }
+  }
+
+  loaded = read(files, day(20))
+  expect loaded.items.size == dossier.items.size and described(loaded) == described(dossier)
+}
