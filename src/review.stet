@@ -1,0 +1,29 @@
+// A dossier with everything that's worked out from it. It's made once, before any narrowing, and
+// the screens only read it.
+import ./dossier { Dossier }
+import ./ranking { StaleLink, rank }
+import ./support { Status, is_supported, statuses }
+import ./tally { Tally, tally }
+
+// `at` is the hazard's position in the dossier.
+pub data Hazard { at: Size, tally: Tally }
+
+pub type Review {
+  pub readonly dossier: Dossier,
+  pub readonly statuses: List<Status>,
+  pub readonly hazards: List<Hazard>,
+  pub readonly stale_links: List<StaleLink>,
+}
+  claim @statuses.size == @dossier.items.size
+  claim every at, status in @statuses { (status is :supported) == is_supported(@dossier, at) }
+
+pub fn Review.new(take dossier: Dossier) -> Review {
+  claim result.dossier == old dossier
+
+  var hazards = List<Hazard>()
+  for at, item in dossier.items {
+    if item.kind is :hazard { hazards.push(Hazard { at, tally: tally(dossier, [at]) }) }
+  }
+
+  Review { statuses: statuses(dossier), hazards, stale_links: rank(dossier), dossier }
+}
