@@ -1,13 +1,59 @@
 // The state of the interface, and what the reviewer can do to it.
-import ./review { Review }
+import ./filter { Filter, StatusChoice, subsystems }
+import ./look
+import ./review { Hazard, Review }
 import ./tally { Tally, tally }
 
-pub data App {
-  // The evidence beneath all of the listed hazards together.
-  total: Tally,
-  hazard_row: Size = 0,
+// What a filter lets through. `total` counts the evidence beneath all of those hazards together.
+pub data Listing { filter: Filter, hazards: List<Hazard>, total: Tally }
+
+// A filter that a menu offers, and the number of rows that it would list.
+pub data Choice { title: Text, filter: Filter, rows: Size }
+pub data Menu { title: Text, choices: Frozen<List<Choice>>, row: Size }
+
+// This is copied for each key, so whatever grows with the dossier is Frozen.
+pub data App { listing: Frozen<Listing>, hazard_row: Size = 0, menu: Menu? = none }
+
+fn listing_for(review: Review, filter: Filter) -> Frozen<Listing> {
+  hazards = filter.hazards(review)
+  total = tally(review.dossier, hazards.map(hazard => hazard.at))
+  Frozen.of(Listing { filter, hazards, total })
 }
 
-pub fn App.new(review: Review) -> App {
-  App { total: tally(review.dossier, review.hazards.map(hazard => hazard.at)) }
+pub fn App.new(review: Review) -> App { App { listing: listing_for(review, Filter {}) } }
+
+// The selection stays on its hazard if that's still listed.
+pub fn App.narrow(edit self, review: Review, filter: Filter) {
+  listing = listing_for(review, filter)
+  @hazard_row = same_row(@listing.hazards, @hazard_row, listing.hazards)
+  @listing = listing
+  @menu = none
+}
+
+fn same_row<T: Equal>(before: [T], row: Size, after: [T]) -> Size {
+  selected = before.get(row) else return 0
+  after.find(selected) else 0
+}
+
+pub fn App.open_subsystem_menu(edit self, review: Review) {
+  status = @listing.filter.status
+  var offers: List<(Text, Filter)> = [("all", Filter { status })]
+  for name in subsystems(review) {
+    offers.push((look.subsystem(name), Filter { subsystem: name, status }))
+  }
+
+  @open_menu(review, "Subsystem", offers)
+}
+
+pub fn App.open_status_menu(edit self, review: Review) {
+  offers = StatusChoice.all.map(status => ("{status.title}", Filter { ..@listing.filter, status }))
+  @open_menu(review, "Status", offers)
+}
+
+fn App.open_menu(edit self, review: Review, heading: Str, offers: [(Text, Filter)]) {
+  choices =
+    offers.map(((title, filter)) => Choice { title, filter, rows: filter.hazards(review).size })
+  row = choices.find_where(choice => choice.filter == @listing.filter)
+    else panic("the filter in use came from a menu")
+  @menu = Menu { title: heading, choices: Frozen.of(choices), row }
 }

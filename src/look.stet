@@ -25,6 +25,8 @@ pub fn marked(status: Status, words: Str) -> Run {
   Run { text: "{mark(status)} {words}", style: style(status) }
 }
 
+pub fn dim(text: Str) -> Run { Run { text, style: muted } }
+
 pub fn badge(status: Status) -> Run { marked(status, status.name) }
 
 pub fn subsystem(name: Str) -> Str {

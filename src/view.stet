@@ -1,21 +1,74 @@
 // Lays out the screen, and says what each key does.
 import extra/term_ui as ui
-import ./app { App }
+import extra/tui { Run, Style }
+import ./app { App, Listing, Menu }
+import ./filter { Filter }
 import ./hazard_list
+import ./look
 import ./review { Review }
 
 pub fn show(review: Review, edit app: App) {
-  summary(review, app)
-  app.hazard_row = hazard_list.show(review, "Hazards", review.hazards, app.hazard_row)
+  filter_line(app.listing.filter)
+  summary(review, app.listing)
+  app.hazard_row = hazard_list.show(review, "Hazards", app.listing.hazards, app.hazard_row)
+  if ui.is_pressed(:char('s'), help: "subsystem") { app.open_subsystem_menu(review) }
+  if ui.is_pressed(:char('t'), help: "status") { app.open_status_menu(review) }
+  if app.listing.filter != Filter {} and ui.is_pressed(:char('a'), help: "all") {
+    app.narrow(review, Filter {})
+  }
+
   if ui.is_pressed(:char('q'), help: "quit") { ui.quit() }
   ui.key_help()
+  menu(review, edit app)
 }
 
-fn summary(review: Review, app: App) {
-  supported = review.hazards.count(hazard => review.statuses[hazard.at] is :supported)
-  hazards = review.hazards.size.with_noun("hazard", "hazards")
-  tests = app.total.tests.with_noun("test", "tests")
-  ui.label(
-    " {supported.with_commas()} of {hazards} supported · {app.total.passing.with_commas()} of {tests} passing"
+// A filter that's on stands out, so that a short list isn't taken for the whole device.
+fn filter_line(filter: Filter) {
+  active = Style { color: :cyan, bold: true }
+  subsystem = if filter.subsystem is some(name) {
+    Run { text: look.subsystem(name), style: active }
+  } else {
+    Run { text: "all" }
+  }
+
+  status = Run {
+    text: filter.status.title,
+    style: if filter.status is :either { Style {} } else { active },
+  }
+
+  ui.styled_text(
+    [look.dim(" Subsystem: "), subsystem, look.dim("   Status: "), status],
+    wraps: false,
   )
+}
+
+fn summary(review: Review, listing: Listing) {
+  supported = listing.hazards.count(hazard => review.statuses[hazard.at] is :supported)
+  hazards = "{supported.with_commas()} of {listing.hazards.size.with_noun("hazard", "hazards")}"
+  tests =
+    "{listing.total.passing.with_commas()} of {listing.total.tests.with_noun("test", "tests")}"
+  hidden = review.hazards.size - listing.hazards.size
+  note = if hidden > 0 { " · {hidden.with_noun("hazard", "hazards")} hidden" } else { "" }
+  ui.label(" {hazards} supported · {tests} passing{note}", style: look.bold)
+}
+
+const menu_rows = 12
+
+fn menu(review: Review, edit app: App) {
+  Menu { title, choices, row } = copy app.menu else return
+  ui.dialog("menu", title, width: :fixed(44), () => {
+    height: ui.Length = :fixed(min(choices.size, menu_rows))
+    selected = ui.list("choices", choices.size, row, height: height, at => {
+      choice = choices[at]
+      ui.row(gap: 1, () => {
+        ui.label(choice.title, width: :fill)
+        ui.label(choice.rows.with_commas())
+      })
+    })
+
+    if edit app.menu is some(open) { open.row = selected }
+    if ui.is_pressed(:enter, help: "choose") { app.narrow(review, choices[selected].filter) }
+    if ui.is_pressed(:escape, help: "cancel") { app.menu = none }
+    if ui.is_pressed(:char('q')) { ui.quit() }
+  })
 }

@@ -4,6 +4,8 @@ import ./load { Files }
 import ./sample
 
 const down = "\x1b[B"
+const enter = "\r"
+const escape = "\x1b"
 
 fn render(edit session: ui.Session, review: Review, edit app: App) -> Frame {
   session.render((edit provider) => with ui.View = edit provider { show(review, edit app) })
@@ -58,4 +60,32 @@ fn empty_review() -> Review {
 
 test "an empty dossier says so" {
   expect frame_of(empty_review(), [down]).text().contains("There are no hazards to list.")
+}
+
+test "s and t narrow the list together, and the summary follows" {
+  expect screen_after(["s"]).contains("Pacing 2")
+  pacing = ["s", down, down, enter]
+  expect screen_after(pacing).contains("Subsystem: Pacing Status: all")
+  expect screen_after(pacing)
+    .contains("1 of 2 hazards supported · 5 of 5 tests passing · 8 hazards hidden")
+
+  screen = screen_after(["s", down, down, enter, "t", down, down, enter])
+  expect screen.contains("Subsystem: Pacing Status: not supported")
+  expect screen.contains("~ stale HAZ-1 ") and not screen.contains("HAZ-2")
+}
+
+test "Esc leaves the filter as it was, and a lists everything again" {
+  expect screen_after(["t", down, escape]) == screen_after([])
+  expect screen_after(["t", down, down, enter, "s", down, down, enter, "a"]) == screen_after([])
+}
+
+test "the selection stays on its hazard while that's listed" {
+  expect selected_after([down.repeat(7), "t", down.repeat(3), enter]).contains("HAZ-8")
+  expect selected_after([down.repeat(7), "t", down, enter]).contains("HAZ-2")
+}
+
+test "a filter that matches nothing can be cleared" {
+  expect screen_after(["s", down, enter, "t", down, enter])
+    .contains("There are no hazards to list.")
+  expect screen_after(["s", down, enter, "t", down, enter, "a"]) == screen_after([])
 }

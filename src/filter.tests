@@ -1,0 +1,42 @@
+import ./model
+import ./sample
+import ./sketch { Plans, dossier_of }
+
+fn listed(filter: Filter) -> Text {
+  review = sample.pacemaker()
+  filter.hazards(review).map(hazard => review.dossier.items[hazard.at].id).join(" ")
+}
+
+test "a hazard has to match both the subsystem and the status" {
+  expect listed(Filter { subsystem: "Pacing" }) == "HAZ-1 HAZ-2"
+  expect listed(Filter { status: :supported }) == "HAZ-2 HAZ-3"
+  expect listed(Filter { subsystem: "Pacing", status: :unsupported }) == "HAZ-1"
+  expect listed(Filter { subsystem: "Pacing", status: :failing }) == ""
+}
+
+test "a worse flaw doesn't hide a hazard from a search for stale evidence" {
+  expect listed(Filter { status: :stale }) == "HAZ-1 HAZ-4 HAZ-5 HAZ-6 HAZ-8 HAZ-9"
+}
+
+test "each choice lists the hazards that a walk along every branch finds" (
+  plans: Plans,
+  status: StatusChoice,
+) {
+  review = Review.new(dossier_of(plans))
+  dossier = review.dossier
+  expected = review.hazards.filter(hazard => {
+    branches = model.branches(dossier, hazard.at)
+    ends = branches.map(branch => dossier.items[branch.end])
+    dossier.items[hazard.at].subsystem == "even" and match status {
+      :either => true
+      :supported => branches.all(branch => model.is_sound(dossier, branch))
+      :unsupported => branches.any(branch => not model.is_sound(dossier, branch))
+      :failing => ends.any(end => model.has_failed(end))
+      :untested => ends.any(end => end.runs.is_empty())
+      :stale => ends.any(end => end.runs.any(run => run.revision == 1))
+        or branches.any(branch => branch.steps.any(((_, link)) => model.is_old(link)))
+    }
+  })
+
+  expect Filter { subsystem: "even", status }.hazards(review) == expected
+}
