@@ -1,6 +1,7 @@
 // The state of the interface, and what the reviewer can do to it.
 import ./filter { Filter, StatusChoice, subsystems }
 import ./look
+import ./page { Page }
 import ./review { Hazard, Review }
 import ./tally { Tally, tally }
 
@@ -12,7 +13,12 @@ pub data Choice { title: Text, filter: Filter, rows: Size }
 pub data Menu { title: Text, choices: Frozen<List<Choice>>, row: Size }
 
 // This is copied for each key, so whatever grows with the dossier is Frozen.
-pub data App { listing: Frozen<Listing>, hazard_row: Size = 0, menu: Menu? = none }
+pub data App {
+  listing: Frozen<Listing>,
+  hazard_row: Size = 0,
+  menu: Menu? = none,
+  page: Page? = none,
+}
 
 fn listing_for(review: Review, filter: Filter) -> Frozen<Listing> {
   hazards = filter.hazards(review)

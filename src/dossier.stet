@@ -36,3 +36,5 @@ pub fn Dossier.is_stale(self, source: Item, link: Link) -> Bool {
 }
 
 pub fn Dossier.link(self, id: LinkId) -> Link { @items[id.source].links[id.index] }
+
+pub fn Dossier.is_stale_id(self, id: LinkId) -> Bool { @is_stale(@items[id.source], @link(id)) }

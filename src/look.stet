@@ -37,3 +37,8 @@ pub fn subsystem(name: Str) -> Str {
 pub fn fitted_column(title: Str, sizes: [Size]) -> ui.TableColumn {
   ui.TableColumn { title, width: :fixed(max(title.size, sizes.max() else 0)) }
 }
+
+// As in "2 of 10 tests".
+pub fn share(part: Int, whole: Int, one: Str, many: Str) -> Text {
+  "{part.with_commas()} of {whole.with_noun(one, many)}"
+}

@@ -4,22 +4,38 @@ import extra/tui { Run, Style }
 import ./app { App, Listing, Menu }
 import ./filter { Filter }
 import ./hazard_list
+import ./hazard_page
 import ./look
+import ./page { Page }
 import ./review { Review }
 
 pub fn show(review: Review, edit app: App) {
-  filter_line(app.listing.filter)
-  summary(review, app.listing)
-  app.hazard_row = hazard_list.show(review, "Hazards", app.listing.hazards, app.hazard_row)
-  if ui.is_pressed(:char('s'), help: "subsystem") { app.open_subsystem_menu(review) }
-  if ui.is_pressed(:char('t'), help: "status") { app.open_status_menu(review) }
-  if app.listing.filter != Filter {} and ui.is_pressed(:char('a'), help: "all") {
-    app.narrow(review, Filter {})
+  if edit app.page is some(page) {
+    hazard_page.show(review, edit page)
+    if ui.is_pressed(:escape, help: "back") { app.page = none }
+  } else {
+    hazards_screen(review, edit app)
   }
 
   if ui.is_pressed(:char('q'), help: "quit") { ui.quit() }
   ui.key_help()
   menu(review, edit app)
+}
+
+fn hazards_screen(review: Review, edit app: App) {
+  filter_line(app.listing.filter)
+  summary(review, app.listing)
+  app.hazard_row = hazard_list.show(review, "Hazards", app.listing.hazards, app.hazard_row)
+  if app.listing.hazards.get(app.hazard_row) is some(hazard)
+      and ui.is_pressed(:enter, help: "open") {
+    app.page = Page.new(review, hazard)
+  }
+
+  if ui.is_pressed(:char('s'), help: "subsystem") { app.open_subsystem_menu(review) }
+  if ui.is_pressed(:char('t'), help: "status") { app.open_status_menu(review) }
+  if app.listing.filter != Filter {} and ui.is_pressed(:char('a'), help: "all") {
+    app.narrow(review, Filter {})
+  }
 }
 
 // A filter that's on stands out, so that a short list isn't taken for the whole device.
@@ -44,9 +60,8 @@ fn filter_line(filter: Filter) {
 
 fn summary(review: Review, listing: Listing) {
   supported = listing.hazards.count(hazard => review.statuses[hazard.at] is :supported)
-  hazards = "{supported.with_commas()} of {listing.hazards.size.with_noun("hazard", "hazards")}"
-  tests =
-    "{listing.total.passing.with_commas()} of {listing.total.tests.with_noun("test", "tests")}"
+  hazards = look.share(supported, listing.hazards.size, "hazard", "hazards")
+  tests = look.share(listing.total.passing, listing.total.tests, "test", "tests")
   hidden = review.hazards.size - listing.hazards.size
   note = if hidden > 0 { " · {hidden.with_noun("hazard", "hazards")} hidden" } else { "" }
   ui.label(" {hazards} supported · {tests} passing{note}", style: look.bold)

@@ -4,6 +4,8 @@ import ./load { Files }
 import ./sample
 
 const down = "\x1b[B"
+const left = "\x1b[D"
+const right = "\x1b[C"
 const enter = "\r"
 const escape = "\x1b"
 
@@ -88,4 +90,35 @@ test "a filter that matches nothing can be cleared" {
   expect screen_after(["s", down, enter, "t", down, enter])
     .contains("There are no hazards to list.")
   expect screen_after(["s", down, enter, "t", down, enter, "a"]) == screen_after([])
+}
+
+test "Enter opens a hazard down to its tests, and Esc comes back to the same row" {
+  screen = screen_after([down.repeat(4), enter])
+  expect screen.contains("HAZ-5 · Power · 2 of 2 tests passing ~ 1 stale link")
+  expect screen.contains("├ ▾ REQ-8 Measure the battery every day current ~ stale")
+  expect screen.contains("└ • TST-7 Battery gauge calibration ~ stale ✓ passed")
+  expect screen.contains("└ ↑ REQ-8 (also above)")
+  expect screen_after([down.repeat(4), enter, down, escape]) == screen_after([down.repeat(4)])
+}
+
+test "n goes to each flaw in turn" {
+  expect selected_after([down.repeat(7), enter, "n"])
+    .contains("TST-12 Wake-up flood for 72 hours current ✗ failed")
+  expect selected_after([down.repeat(7), enter, "nn"]).contains("TST-7")
+  expect selected_after([down.repeat(7), enter, "nnn"]).contains("TST-12")
+  expect selected_after([down.repeat(8), enter, "nn"])
+    .contains("REQ-14 Go unipolar if a lead breaks current ? no test")
+  expect selected_after([down.repeat(5), enter, "n"]).contains("~ old result")
+}
+
+test "a folded row keeps its status, and n still stops there" {
+  expect not screen_after([down.repeat(7), enter, down, left]).contains("TST-12")
+  expect selected_after([down.repeat(7), enter, down, left, "nn"])
+    .contains("▸ REQ-12 Limit the radio's time awake current ✗ failing")
+  expect screen_after([enter, down, left, right]) == screen_after([enter, down])
+}
+
+test "Left goes from a test to its requirement, and Right from a repeat to the original" {
+  expect selected_after([enter, down, down, left]).contains("▾ REQ-1 ")
+  expect selected_after([down.repeat(4), enter, down.repeat(5), right]).contains("▾ REQ-8")
 }

@@ -1,0 +1,81 @@
+// The screen for one hazard, opened down to its tests.
+import extra/term_ui as ui
+import extra/tui { Run, Style }
+import ./hazard_list
+import ./look
+import ./outline { Row, Shape }
+import ./page { Page }
+import ./review { Review }
+
+const columns = [
+  ui.TableColumn { title: "Item" },
+  ui.TableColumn { title: "Link", width: :fixed(8) },
+  ui.TableColumn { title: "Evidence", width: :fixed(12) },
+]
+
+table bullet(shape: Shape) -> Str {
+  :leaf   => "•"
+  :open   => "▾"
+  :folded => "▸"
+  :repeat => "↑"
+}
+
+pub fn show(review: Review, edit page: Page) {
+  hazard = page.hazard
+  item = review.dossier.items[hazard.at]
+  tests = look.share(hazard.tally.passing, hazard.tally.tests, "test", "tests")
+  ui.column(padding: (1, 0), () => {
+    ui.label("{item.id} · {look.subsystem(item.subsystem)} · {tests} passing", style: look.bold)
+    ui.styled_text(hazard_list.findings(review, hazard))
+  })
+
+  ui.panel("Branches", height: :fill, padding: (1, 0), () => {
+    page.selected = ui.table_list("tree", columns, page.rows.size, page.selected, (row, column) => {
+      ui.styled_text(cell(review, page.rows, row, column), wraps: false)
+    })
+  })
+
+  if review.statuses[hazard.at] is not :supported and ui.is_pressed(:char('n'), help: "next flaw") {
+    page.select_next_flaw(review)
+  }
+
+  if ui.is_pressed(:left, help: "fold") { page.fold(review) }
+  if ui.is_pressed(:right, help: "unfold") { page.unfold(review) }
+}
+
+fn cell(review: Review, rows: [Row], index: Size, column: Size) -> List<Run> {
+  row = rows[index]
+  item = review.dossier.items[row.at]
+  match column {
+    0 => [
+      look.dim(outline.guide(rows, index)),
+      Run {
+        text: "{bullet(row.shape)} {item.id} ",
+        style: Style { bold: row.shape is not :repeat },
+      },
+      if row.shape is :repeat {
+        look.dim("(also above) {item.title}")
+      } else {
+        Run { text: item.title }
+      },
+    ]
+    1 => match row.joint {
+      none => []
+      some(joint) if review.dossier.is_stale_id(joint.link) => [look.badge(:stale)]
+      some(_) => [look.dim("current")]
+    }
+    else => [look.marked(review.statuses[row.at], evidence(review, row.at))]
+  }
+}
+
+fn evidence(review: Review, at: Size) -> Str {
+  item = review.dossier.items[at]
+  if item.kind is :requirement and item.links.is_empty() { return "no test" }
+  if item.kind is not :test { return review.statuses[at].name }
+  match item.standing() {
+    :passing => "passed"
+    :failing => "failed"
+    :outdated => "old result"
+    :never_run => "never run"
+  }
+}
