@@ -18,6 +18,8 @@ pub data App {
   hazard_row: Size = 0,
   menu: Menu? = none,
   page: Page? = none,
+  // The items whose whole history is open in a dialog.
+  history_of: List<Size> = [],
 }
 
 fn listing_for(review: Review, filter: Filter) -> Frozen<Listing> {

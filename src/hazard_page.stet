@@ -2,6 +2,7 @@
 import extra/term_ui as ui
 import extra/tui { Run, Style }
 import ./hazard_list
+import ./history
 import ./look
 import ./outline { Row, Shape }
 import ./page { Page }
@@ -35,12 +36,23 @@ pub fn show(review: Review, edit page: Page) {
     })
   })
 
+  details(review, page.rows[page.selected])
   if review.statuses[hazard.at] is not :supported and ui.is_pressed(:char('n'), help: "next flaw") {
     page.select_next_flaw(review)
   }
 
   if ui.is_pressed(:left, help: "fold") { page.fold(review) }
   if ui.is_pressed(:right, help: "unfold") { page.unfold(review) }
+}
+
+fn details(review: Review, row: Row) {
+  item = review.dossier.items[row.at]
+  title = "{item.id} rev {item.current_revision()} · {look.subsystem(item.subsystem)}"
+  ui.panel(title, height: :fixed(8), padding: (1, 0), () => {
+    ui.text(item.title, style: look.bold)
+    if item.kind is :test { history.latest_result(item) }
+    if row.joint is some(joint) { history.approval(review.dossier, joint.link) }
+  })
 }
 
 fn cell(review: Review, rows: [Row], index: Size, column: Size) -> List<Run> {

@@ -36,7 +36,7 @@ pub proof fn hides_no_flaw(dossier: Dossier, top: Size, below: Size) {
   }
 }
 
-table status_of_test(standing: Standing) -> Status {
+pub table status_of_test(standing: Standing) -> Status {
   :passing   => :supported
   :outdated  => :stale
   :never_run => :untested

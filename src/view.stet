@@ -5,6 +5,7 @@ import ./app { App, Listing, Menu }
 import ./filter { Filter }
 import ./hazard_list
 import ./hazard_page
+import ./history
 import ./look
 import ./page { Page }
 import ./review { Review }
@@ -12,6 +13,8 @@ import ./review { Review }
 pub fn show(review: Review, edit app: App) {
   if edit app.page is some(page) {
     hazard_page.show(review, edit page)
+    at = page.rows[page.selected].at
+    if ui.is_pressed(:char('h'), help: "history") { app.history_of = [at] }
     if ui.is_pressed(:escape, help: "back") { app.page = none }
   } else {
     hazards_screen(review, edit app)
@@ -20,6 +23,7 @@ pub fn show(review: Review, edit app: App) {
   if ui.is_pressed(:char('q'), help: "quit") { ui.quit() }
   ui.key_help()
   menu(review, edit app)
+  history_dialog(review, edit app)
 }
 
 fn hazards_screen(review: Review, edit app: App) {
@@ -84,6 +88,15 @@ fn menu(review: Review, edit app: App) {
     if edit app.menu is some(open) { open.row = selected }
     if ui.is_pressed(:enter, help: "choose") { app.narrow(review, choices[selected].filter) }
     if ui.is_pressed(:escape, help: "cancel") { app.menu = none }
+    if ui.is_pressed(:char('q')) { ui.quit() }
+  })
+}
+
+fn history_dialog(review: Review, edit app: App) {
+  if app.history_of.is_empty() { return }
+  ui.dialog("history", "History", width: :percent(90), gap: 1, () => {
+    for at in app.history_of { ui.column(() => history.whole(review.dossier.items[at])) }
+    if ui.is_pressed(:escape, help: "close") { app.history_of.clear() }
     if ui.is_pressed(:char('q')) { ui.quit() }
   })
 }

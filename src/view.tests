@@ -122,3 +122,33 @@ test "Left goes from a test to its requirement, and Right from a repeat to the o
   expect selected_after([enter, down, down, left]).contains("▾ REQ-1 ")
   expect selected_after([down.repeat(4), enter, down.repeat(5), right]).contains("▾ REQ-8")
 }
+
+test "a stale link shows what it was approved for, and each revision since" {
+  screen = screen_after([down.repeat(8), enter, "n"])
+  expect screen.contains("~ Stale link, approved for HAZ-9 rev 1 → REQ-13 rev 1")
+  expect screen.contains("REQ-13 rev 3, 2026-10-26: Measure each ring electrode separately")
+  expect screen.contains("REQ-13 rev 2, 2026-08-17: Alert threshold lowered")
+  expect not screen.contains("First release")
+}
+
+test "a test shows the run that decides it" {
+  expect screen_after([down.repeat(6), enter, "n"]).contains("✗ Rev 1 failed on 2026-11-16.")
+  expect screen_after([enter, down.repeat(4)]).contains("✓ Rev 1 passed on 2026-05-18.")
+
+  outdated = screen_after([down.repeat(5), enter, "n"])
+  expect outdated.contains("~ Rev 1 passed on 2026-04-20, but rev 2 hasn't been run.")
+  expect outdated.contains("TST-8 rev 2, 2026-11-02: Adds a brown-out")
+}
+
+test "a test with no results says so" {
+  review = sample.review_of(Files { ..sample.files(), results: "test,revision,date,outcome" })
+  screen = squeezed(frame_of(review, [enter, "n"]).text())
+  expect screen.contains("? never run") and screen.contains("? This test has never been run.")
+}
+
+test "h shows an item's whole history, including a failure that was put right" {
+  screen = screen_after([enter, down.repeat(4), "h"])
+  expect screen.contains("rev 1, 2026-03-02: First release")
+    and screen.contains("failed on 2026-04-27")
+  expect screen_after([enter, down, "h", escape]) == screen_after([enter, down])
+}
