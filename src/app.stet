@@ -5,8 +5,10 @@ import ./page { Page }
 import ./review { Hazard, Review }
 import ./tally { Tally, tally }
 
+pub type Tab = hazards | stale_links
+
 // What a filter lets through. `total` counts the evidence beneath all of those hazards together.
-pub data Listing { filter: Filter, hazards: List<Hazard>, total: Tally }
+pub data Listing { filter: Filter, hazards: List<Hazard>, total: Tally, stale_links: List<Size> }
 
 // A filter that a menu offers, and the number of rows that it would list.
 pub data Choice { title: Text, filter: Filter, rows: Size }
@@ -15,7 +17,9 @@ pub data Menu { title: Text, choices: Frozen<List<Choice>>, row: Size }
 // This is copied for each key, so whatever grows with the dossier is Frozen.
 pub data App {
   listing: Frozen<Listing>,
+  tab: Tab = :hazards,
   hazard_row: Size = 0,
+  link_row: Size = 0,
   menu: Menu? = none,
   page: Page? = none,
   // The items whose whole history is open in a dialog.
@@ -25,15 +29,16 @@ pub data App {
 fn listing_for(review: Review, filter: Filter) -> Frozen<Listing> {
   hazards = filter.hazards(review)
   total = tally(review.dossier, hazards.map(hazard => hazard.at))
-  Frozen.of(Listing { filter, hazards, total })
+  Frozen.of(Listing { filter, hazards, total, stale_links: filter.stale_links(review) })
 }
 
 pub fn App.new(review: Review) -> App { App { listing: listing_for(review, Filter {}) } }
 
-// The selection stays on its hazard if that's still listed.
+// The selection stays on its hazard or link if that's still listed.
 pub fn App.narrow(edit self, review: Review, filter: Filter) {
   listing = listing_for(review, filter)
   @hazard_row = same_row(@listing.hazards, @hazard_row, listing.hazards)
+  @link_row = same_row(@listing.stale_links, @link_row, listing.stale_links)
   @listing = listing
   @menu = none
 }
@@ -58,9 +63,16 @@ pub fn App.open_status_menu(edit self, review: Review) {
   @open_menu(review, "Status", offers)
 }
 
+fn App.row_count(self, review: Review, filter: Filter) -> Size {
+  match @tab {
+    :hazards => filter.hazards(review).size
+    :stale_links => filter.stale_links(review).size
+  }
+}
+
 fn App.open_menu(edit self, review: Review, heading: Str, offers: [(Text, Filter)]) {
   choices =
-    offers.map(((title, filter)) => Choice { title, filter, rows: filter.hazards(review).size })
+    offers.map(((title, filter)) => Choice { title, filter, rows: @row_count(review, filter) })
   row = choices.find_where(choice => choice.filter == @listing.filter)
     else panic("the filter in use came from a menu")
   @menu = Menu { title: heading, choices: Frozen.of(choices), row }

@@ -37,4 +37,6 @@ pub fn Dossier.is_stale(self, source: Item, link: Link) -> Bool {
 
 pub fn Dossier.link(self, id: LinkId) -> Link { @items[id.source].links[id.index] }
 
+pub fn Dossier.ends(self, id: LinkId) -> [Size; 2] { [id.source, @link(id).target] }
+
 pub fn Dossier.is_stale_id(self, id: LinkId) -> Bool { @is_stale(@items[id.source], @link(id)) }

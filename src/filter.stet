@@ -37,9 +37,26 @@ pub fn Filter.hazards(self, review: Review) -> List<Hazard> {
   })
 }
 
-// Returns each subsystem once, in alphabetical order.
+// Returns positions in the review's ranking. A link concerns the subsystems of its two ends, and of
+// the hazards that it leaves unsupported. The status doesn't apply, since all of them are stale.
+pub fn Filter.stale_links(self, review: Review) -> List<Size> {
+  var listed = List<Size>()
+  for place, stale in review.stale_links {
+    is_allowed = review.dossier.ends(stale.id).any(at => @allows_subsystem_of(review, at))
+      or stale.hazards.any(at => @allows_subsystem_of(review, at))
+    if is_allowed { listed.push(place) }
+  }
+
+  listed
+}
+
+// Returns each subsystem that has a hazard or a stale link, in alphabetical order.
 pub fn subsystems(review: Review) -> List<Text> {
   var names = Set<Text>()
   for hazard in review.hazards { names.add(review.dossier.items[hazard.at].subsystem) }
+  for stale in review.stale_links {
+    for at in review.dossier.ends(stale.id) { names.add(review.dossier.items[at].subsystem) }
+  }
+
   names.keys().sorted_by(name => name.lower_ascii())
 }

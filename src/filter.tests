@@ -40,3 +40,15 @@ test "each choice lists the hazards that a walk along every branch finds" (
 
   expect Filter { subsystem: "even", status }.hazards(review) == expected
 }
+
+test "a stale link is listed under its own subsystem, even if no hazard depends on it" {
+  var files = sample.files()
+  files.items.add("REQ-20,requirement,case,Stay sealed\n")
+  files.revisions.add("REQ-20,1,2026-02-09,\n")
+  files.links.add("REQ-20,1,TST-1,1\n")
+  review = sample.review_of(files)
+
+  expect subsystems(review) == ["case", "Leads", "Pacing", "Power", "Sensing", "Telemetry"]
+  expect Filter { subsystem: "case" }.stale_links(review) == [3]
+  expect Filter { subsystem: "Pacing" }.stale_links(review) == [0, 3]
+}

@@ -1,11 +1,12 @@
 // Lays out the screen, and says what each key does.
 import extra/term_ui as ui
 import extra/tui { Run, Style }
-import ./app { App, Listing, Menu }
+import ./app { App, Listing, Menu, Tab }
 import ./filter { Filter }
 import ./hazard_list
 import ./hazard_page
 import ./history
+import ./link_list
 import ./look
 import ./page { Page }
 import ./review { Review }
@@ -17,7 +18,7 @@ pub fn show(review: Review, edit app: App) {
     if ui.is_pressed(:char('h'), help: "history") { app.history_of = [at] }
     if ui.is_pressed(:escape, help: "back") { app.page = none }
   } else {
-    hazards_screen(review, edit app)
+    lists(review, edit app)
   }
 
   if ui.is_pressed(:char('q'), help: "quit") { ui.quit() }
@@ -26,8 +27,26 @@ pub fn show(review: Review, edit app: App) {
   history_dialog(review, edit app)
 }
 
-fn hazards_screen(review: Review, edit app: App) {
-  filter_line(app.listing.filter)
+fn lists(review: Review, edit app: App) {
+  ui.row(gap: 2, padding: (1, 0), () => {
+    var tab = Size(Int(app.tab))
+    ui.tabs("lists", ["Hazards", "Stale links"], edit tab, takes_focus: false)
+    app.tab = Tab.all[tab]
+    filters(app.listing.filter, app.tab)
+  })
+
+  match app.tab {
+    :hazards => hazards_tab(review, edit app)
+    :stale_links => links_tab(review, edit app)
+  }
+
+  if ui.is_pressed(:char('s'), help: "subsystem") { app.open_subsystem_menu(review) }
+  if app.listing.filter != Filter {} and ui.is_pressed(:char('a'), help: "all") {
+    app.narrow(review, Filter {})
+  }
+}
+
+fn hazards_tab(review: Review, edit app: App) {
   summary(review, app.listing)
   app.hazard_row = hazard_list.show(review, "Hazards", app.listing.hazards, app.hazard_row)
   if app.listing.hazards.get(app.hazard_row) is some(hazard)
@@ -35,39 +54,50 @@ fn hazards_screen(review: Review, edit app: App) {
     app.page = Page.new(review, hazard)
   }
 
-  if ui.is_pressed(:char('s'), help: "subsystem") { app.open_subsystem_menu(review) }
+  if ui.is_pressed(:tab, help: "stale links") { app.tab = :stale_links }
   if ui.is_pressed(:char('t'), help: "status") { app.open_status_menu(review) }
-  if app.listing.filter != Filter {} and ui.is_pressed(:char('a'), help: "all") {
-    app.narrow(review, Filter {})
+}
+
+fn links_tab(review: Review, edit app: App) {
+  count = app.listing.stale_links.size
+  note = hidden_note(review.stale_links.size - count, "link", "links")
+  ui.label(" {count.with_noun("stale link", "stale links")}{note}", style: look.bold)
+  app.link_row = link_list.show(review, app.listing.stale_links, app.link_row)
+  if app.listing.stale_links.get(app.link_row) is some(place) {
+    stale = review.stale_links[place]
+    if ui.is_pressed(:char('h'), help: "history") {
+      app.history_of = copy review.dossier.ends(stale.id)[..]
+    }
   }
+
+  if ui.is_pressed(:tab, help: "hazards") { app.tab = :hazards }
 }
 
 // A filter that's on stands out, so that a short list isn't taken for the whole device.
-fn filter_line(filter: Filter) {
-  active = Style { color: :cyan, bold: true }
-  subsystem = if filter.subsystem is some(name) {
-    Run { text: look.subsystem(name), style: active }
-  } else {
-    Run { text: "all" }
+fn filters(filter: Filter, tab: Tab) {
+  subsystem = if filter.subsystem is some(name) { look.subsystem(name) } else { "all" }
+  var runs: List<Run> = [look.dim("Subsystem: "), setting(subsystem, filter.subsystem is not none)]
+  if tab is :hazards {
+    runs.push(look.dim("  Status: "))
+    runs.push(setting(filter.status.title, filter.status is not :either))
   }
 
-  status = Run {
-    text: filter.status.title,
-    style: if filter.status is :either { Style {} } else { active },
-  }
+  ui.styled_text(runs, wraps: false, align: :right, width: :fill)
+}
 
-  ui.styled_text(
-    [look.dim(" Subsystem: "), subsystem, look.dim("   Status: "), status],
-    wraps: false,
-  )
+fn setting(text: Str, is_on: Bool) -> Run {
+  Run { text, style: Style { color: if is_on { :cyan } else { :usual }, bold: is_on } }
+}
+
+fn hidden_note(hidden: Int, one: Str, many: Str) -> Text {
+  if hidden > 0 { " · {hidden.with_noun(one, many)} hidden" } else { "" }
 }
 
 fn summary(review: Review, listing: Listing) {
   supported = listing.hazards.count(hazard => review.statuses[hazard.at] is :supported)
   hazards = look.share(supported, listing.hazards.size, "hazard", "hazards")
   tests = look.share(listing.total.passing, listing.total.tests, "test", "tests")
-  hidden = review.hazards.size - listing.hazards.size
-  note = if hidden > 0 { " · {hidden.with_noun("hazard", "hazards")} hidden" } else { "" }
+  note = hidden_note(review.hazards.size - listing.hazards.size, "hazard", "hazards")
   ui.label(" {hazards} supported · {tests} passing{note}", style: look.bold)
 }
 

@@ -152,3 +152,34 @@ test "h shows an item's whole history, including a failure that was put right" {
     and screen.contains("failed on 2026-04-27")
   expect screen_after([enter, down, "h", escape]) == screen_after([enter, down])
 }
+
+test "Tab shows the stale links, with the most hazards first" {
+  screen = screen_after(["\t"])
+  rows = [
+    "3 2 REQ-8 → TST-7 REQ-8 rev 1 to 2",
+    "1 1 HAZ-4 → REQ-6 HAZ-4 rev 1 to 2",
+    "1 0 HAZ-9 → REQ-13 REQ-13 rev 1 to 3",
+  ]
+  expect screen.contains(rows.join(" │ │ "))
+  expect screen.contains("Leaves 3 hazards unsupported, 2 for this reason alone.")
+  expect screen_after([down, "\t", down, "\t"]) == screen_after([down])
+  expect screen_after([right]) == screen
+}
+
+test "narrowing the stale links doesn't change their counts" {
+  screen = screen_after(["\t", "s", down, down, enter])
+  expect screen.contains("Subsystem: Pacing 1 stale link · 2 links hidden")
+  expect screen.contains("3 2 REQ-8 → TST-7")
+  expect screen_after(["t", down, enter, "\t"]).contains("3 stale links")
+}
+
+test "h shows the history of both ends of a link" {
+  screen = screen_after(["\t", "h"])
+  expect screen.contains("REQ-8 Measure the battery") and screen.contains("TST-7 Battery gauge")
+}
+
+test "a dossier with no stale links says so" {
+  expect frame_of(empty_review(), ["\t", enter, "h"])
+    .text()
+    .contains("There are no stale links to list.")
+}

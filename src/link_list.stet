@@ -1,0 +1,74 @@
+// The ranked table of stale links, and what has changed under the selected one.
+import extra/term_ui as ui
+import ./dossier { Dossier, LinkId }
+import ./history
+import ./look
+import ./ranking { StaleLink }
+import ./review { Review }
+
+const columns = [
+  ui.TableColumn { title: "Hazards", width: :fixed(7), align: :right },
+  ui.TableColumn { title: "Alone", width: :fixed(6), align: :right },
+  ui.TableColumn { title: "Link", width: :weighted(2) },
+  ui.TableColumn { title: "Revised since approval", width: :weighted(3) },
+]
+
+// `listed` has positions in the review's ranking. Returns the row that's now selected.
+pub fn show(review: Review, listed: [Size], selected: Size) -> Size {
+  var row = selected
+  ui.panel(
+    "Stale links, by the hazards they leave unsupported",
+    height: :fill,
+    padding: (1, 0),
+    () => {
+      if listed.is_empty() {
+        return ui.label("There are no stale links to list.", style: look.muted)
+      }
+
+      row = ui.table_list("links", columns, listed.size, selected, (at, column) => {
+        cell(review.dossier, review.stale_links[listed[at]], column)
+      })
+    },
+  )
+
+  if listed.get(row) is some(place) { details(review.dossier, review.stale_links[place]) }
+  row
+}
+
+pub fn name(dossier: Dossier, id: LinkId) -> Text {
+  "{dossier.items[id.source].id} → {dossier.items[dossier.link(id).target].id}"
+}
+
+fn cell(dossier: Dossier, stale: StaleLink, column: Size) {
+  match column {
+    0 => ui.label(stale.hazards.size.with_commas(), style: look.bold, align: :right)
+    1 => ui.label(stale.sole_cause_of.with_commas(), align: :right)
+    2 => ui.label(name(dossier, stale.id))
+    else => ui.label(revised_ends(dossier, stale.id), style: look.style(:stale))
+  }
+}
+
+fn revised_ends(dossier: Dossier, id: LinkId) -> Text {
+  link = dossier.link(id)
+  var ends = List<Text>()
+  for (at, approved) in [(id.source, link.source_revision), (link.target, link.target_revision)] {
+    item = dossier.items[at]
+    current = item.current_revision()
+    if approved < current { ends.push("{item.id} rev {approved} to {current}") }
+  }
+
+  ends.join(", ")
+}
+
+fn details(dossier: Dossier, stale: StaleLink) {
+  ui.panel(name(dossier, stale.id), height: :fixed(8), padding: (1, 0), () => {
+    ui.text(impact(stale), style: look.bold)
+    history.approval(dossier, stale.id)
+  })
+}
+
+fn impact(stale: StaleLink) -> Text {
+  if stale.hazards.is_empty() { return "No hazard depends on this link." }
+  hazards = stale.hazards.size.with_noun("hazard", "hazards")
+  "Leaves {hazards} unsupported, {stale.sole_cause_of.with_commas()} for this reason alone."
+}
