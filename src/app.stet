@@ -1,7 +1,9 @@
 // The state of the interface, and what the reviewer can do to it.
+import ./dossier { LinkId }
 import ./filter { Filter, StatusChoice, subsystems }
 import ./look
 import ./page { Page }
+import ./ranking { StaleLink }
 import ./review { Hazard, Review }
 import ./tally { Tally, tally }
 
@@ -14,6 +16,9 @@ pub data Listing { filter: Filter, hazards: List<Hazard>, total: Tally, stale_li
 pub data Choice { title: Text, filter: Filter, rows: Size }
 pub data Menu { title: Text, choices: Frozen<List<Choice>>, row: Size }
 
+// A stale link that's been opened, with all the hazards that it leaves unsupported.
+pub data OpenLink { id: LinkId, hazards: Frozen<List<Hazard>>, row: Size = 0 }
+
 // This is copied for each key, so whatever grows with the dossier is Frozen.
 pub data App {
   listing: Frozen<Listing>,
@@ -21,6 +26,8 @@ pub data App {
   hazard_row: Size = 0,
   link_row: Size = 0,
   menu: Menu? = none,
+  link: OpenLink? = none,
+  // This covers `link` if both are open.
   page: Page? = none,
   // The items whose whole history is open in a dialog.
   history_of: List<Size> = [],
@@ -46,6 +53,12 @@ pub fn App.narrow(edit self, review: Review, filter: Filter) {
 fn same_row<T: Equal>(before: [T], row: Size, after: [T]) -> Size {
   selected = before.get(row) else return 0
   after.find(selected) else 0
+}
+
+pub fn App.open_link(edit self, review: Review, stale: StaleLink) {
+  affected = Set.of(stale.hazards)
+  hazards = review.hazards.filter(hazard => affected.has(hazard.at))
+  @link = OpenLink { id: stale.id, hazards: Frozen.of(hazards) }
 }
 
 pub fn App.open_subsystem_menu(edit self, review: Review) {

@@ -1,4 +1,5 @@
 // A hazard that's been opened: its tree, and the reviewer's place in it.
+import ./dossier { LinkId }
 import ./outline { Row }
 import ./review { Hazard, Review }
 
@@ -7,6 +8,14 @@ pub data Page { hazard: Hazard, folded: Set<Size>, rows: Frozen<List<Row>>, sele
 pub fn Page.new(review: Review, hazard: Hazard) -> Page {
   rows = Frozen.of(outline.rows(review.dossier, hazard.at, Set()))
   Page { hazard, folded: Set(), rows, selected: 0 }
+}
+
+// Opens the hazard with that link selected. The link has to be on one of its branches.
+pub fn Page.at_link(review: Review, hazard: Hazard, id: LinkId) -> Page {
+  page = Page.new(review, hazard)
+  selected = page.rows.find_where(row => row.joint?.link == some(id))
+    else panic("every link beneath a hazard has a row")
+  Page { ..page, selected }
 }
 
 // Folding or unfolding the selected row changes only the rows after it, so it stays selected.

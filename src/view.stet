@@ -1,7 +1,7 @@
 // Lays out the screen, and says what each key does.
 import extra/term_ui as ui
 import extra/tui { Run, Style }
-import ./app { App, Listing, Menu, Tab }
+import ./app { App, Listing, Menu, OpenLink, Tab }
 import ./filter { Filter }
 import ./hazard_list
 import ./hazard_page
@@ -17,6 +17,9 @@ pub fn show(review: Review, edit app: App) {
     at = page.rows[page.selected].at
     if ui.is_pressed(:char('h'), help: "history") { app.history_of = [at] }
     if ui.is_pressed(:escape, help: "back") { app.page = none }
+  } else if edit app.link is some(link) {
+    if link_screen(review, edit link) is some(opened) { app.page = opened }
+    if ui.is_pressed(:escape, help: "back") { app.link = none }
   } else {
     lists(review, edit app)
   }
@@ -25,6 +28,14 @@ pub fn show(review: Review, edit app: App) {
   ui.key_help()
   menu(review, edit app)
   history_dialog(review, edit app)
+}
+
+// Returns the page of a hazard, if the reviewer has just opened one.
+fn link_screen(review: Review, edit link: OpenLink) -> Page? {
+  title = "Hazards left unsupported by {link_list.name(review.dossier, link.id)}"
+  link.row = hazard_list.show(review, title, link.hazards, link.row)
+  hazard = try link.hazards.get(link.row)
+  if ui.is_pressed(:enter, help: "open") { Page.at_link(review, hazard, link.id) } else { none }
 }
 
 fn lists(review: Review, edit app: App) {
@@ -65,6 +76,7 @@ fn links_tab(review: Review, edit app: App) {
   app.link_row = link_list.show(review, app.listing.stale_links, app.link_row)
   if app.listing.stale_links.get(app.link_row) is some(place) {
     stale = review.stale_links[place]
+    if ui.is_pressed(:enter, help: "open") { app.open_link(review, stale) }
     if ui.is_pressed(:char('h'), help: "history") {
       app.history_of = copy review.dossier.ends(stale.id)[..]
     }

@@ -183,3 +183,18 @@ test "a dossier with no stale links says so" {
     .text()
     .contains("There are no stale links to list.")
 }
+
+test "Enter on a stale link lists all its hazards, whatever the filter" {
+  screen = screen_after(["\t", "s", down, down, enter, enter])
+  expect screen.contains("Hazards left unsupported by REQ-8 → TST-7")
+  expect ["HAZ-1 ", "HAZ-5 ", "HAZ-8 "].all(id => screen.contains(id))
+  expect screen.count("HAZ-") == 4  // The selected one is named again over its details.
+}
+
+test "one of those opens at the link, and Esc retraces the steps" {
+  expect screen_after(["\t", enter, down, enter]).contains("HAZ-5 · Power")
+  expect selected_after(["\t", enter, down, enter])
+    .contains("TST-7 Battery gauge calibration ~ stale")
+  expect screen_after(["\t", enter, down, enter, escape]) == screen_after(["\t", enter, down])
+  expect screen_after(["\t", down, enter, enter, escape, escape]) == screen_after(["\t", down])
+}
