@@ -2,6 +2,7 @@
 import extra/tui { Frame }
 import ./load { Files }
 import ./sample
+import ./sketch { Plans, dossier_of }
 
 const down = "\x1b[B"
 const left = "\x1b[D"
@@ -197,4 +198,40 @@ test "one of those opens at the link, and Esc retraces the steps" {
     .contains("TST-7 Battery gauge calibration ~ stale")
   expect screen_after(["\t", enter, down, enter, escape]) == screen_after(["\t", enter, down])
   expect screen_after(["\t", down, enter, enter, escape, escape]) == screen_after(["\t", down])
+}
+
+test "q quits from every screen" {
+  review = sample.pacemaker()
+  var app = App.new(review), session = ui.Session.new((80, 24))
+  session.send_keys(each("q", "sq", "\rq", "\rhq", "\tq", "\t\rq", "\t\r\rq"))
+  _ = render(edit session, review, edit app)
+  expect session.has_quit()
+}
+
+type Choices = List<u8> where it.size <= 60
+
+// Each step is one of the keys or clicks that the screen is listening for.
+fn explore(review: Review, size: (Int, Int), choices: Choices) {
+  var app = App.new(review), session = ui.Session.new(size)
+  _ = render(edit session, review, edit app)
+  for choice in choices {
+    events = session.active_events()
+    session.send_event(events[choice % events.size])
+    _ = render(edit session, review, edit app)
+    expect app.hazard_row < max(app.listing.hazards.size, 1)
+    expect app.link_row < max(app.listing.stale_links.size, 1)
+    if app.page is some(page) { expect page.selected < page.rows.size }
+  }
+}
+
+test "no keys or clicks lose the selection, on a screen of any size" (
+  columns: u8,
+  rows: u8,
+  choices: Choices,
+) {
+  explore(sample.pacemaker(), (Int(columns), Int(rows)), choices)
+}
+
+test "nor do they in any other dossier" (plans: Plans, choices: Choices) {
+  explore(Review.new(dossier_of(plans)), (80, 24), choices)
 }

@@ -1,0 +1,62 @@
+#!/usr/bin/env python3
+"""Goes through every screen on dossiers that are far larger or deeper than a real device's."""
+import os
+from terminal import Program
+
+
+def write(folder, hazards, requirements, tests, links, revised):
+    """Every test passes, and every link is approved for revision 1. `revised` have a second."""
+    kinds = {"hazard": hazards, "requirement": requirements, "test": tests}
+    files = {
+        "items": ["id,kind,subsystem,title"]
+        + [f"{id},{kind},Part {n % 20},About {id}" for kind, ids in kinds.items() for n, id in enumerate(ids)],
+        "revisions": ["item,revision,date,change"]
+        + [f"{id},1,2020-01-01," for id in hazards + requirements + tests]
+        + [f"{id},2,2020-03-01,Reworded" for id in revised],
+        "links": ["from,from_revision,to,to_revision"] + [f"{a},1,{b},1" for a, b in links],
+        "results": ["test,revision,date,outcome"] + [f"{id},1,2020-02-01,pass" for id in tests],
+    }
+    os.makedirs(folder)
+    for name, lines in files.items():
+        with open(f"{folder}/{name}.csv", "w") as file:
+            file.write("\n".join(lines) + "\n")
+
+
+def ids(letter, count):
+    return [f"{letter}{n}" for n in range(count)]
+
+
+def review(folder, summary, ranking, top_link, first_hazard):
+    with Program(folder) as program:
+        program.expect("", summary)
+        program.expect("t", "anything stale")
+        program.expect("\r\t", ranking)
+        program.expect("s", "Part 0")
+        program.expect("\r\r", f"Hazards left unsupported by {top_link}")
+        program.expect("\r", first_hazard)
+        program.expect("nh", "History")
+        program.quit()
+
+
+# Each hazard has ten requirements of its own, with two tests each. One in 100 has been revised.
+write("wide", ids("H", 5_000), ids("R", 50_000), ids("T", 100_000),
+      [(f"H{n // 10}", f"R{n}") for n in range(50_000)] + [(f"R{n // 2}", f"T{n}") for n in range(100_000)],
+      [f"R{n}" for n in range(0, 50_000, 100)])
+review("wide", "4,500 of 5,000 hazards supported · 100,000 of 100,000 tests passing",
+       "1,500 stale links", "H0 → R0", "H0 · Part 0 · 20 of 20 tests passing")
+
+# Every hazard rests on the same 10,000 requirements and their tests.
+write("shared", ids("H", 1_000), ["ROOT"] + ids("R", 10_000), ids("T", 10_000),
+      [(f"H{n}", "ROOT") for n in range(1_000)]
+      + [link for n in range(10_000) for link in [("ROOT", f"R{n}"), (f"R{n}", f"T{n}")]],
+      [f"R{n}" for n in range(0, 10_000, 10)])
+review("shared", "0 of 1,000 hazards supported · 10,000 of 10,000 tests passing",
+       "Leaves 1,000 hazards unsupported", "R0 → T0", "H0 · Part 0 · 10,000 of 10,000 tests passing")
+
+# Each requirement links to the next two, so the paths to the one test are beyond counting.
+write("deep", ["H"], ids("R", 100_000), ["T"],
+      [("H", "R0"), ("R99999", "T")]
+      + [(f"R{n}", f"R{n + step}") for n in range(100_000) for step in (1, 2) if n + step < 100_000],
+      ["R99999"])
+review("deep", "0 of 1 hazard supported · 1 of 1 test passing",
+       "3 stale links", "R99997 → R99999", "H · Part 0 · 1 of 1 test passing")
