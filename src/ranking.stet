@@ -1,6 +1,7 @@
 // Ranks the stale links by how many hazards they leave unsupported.
 import ./dossier { Dossier, LinkId, is_out_of_date, reaches }
 import ./reach { beneath }
+import ./support { hides_no_flaw, is_supported }
 import ./tally { tally }
 
 pub data StaleLink {
@@ -26,6 +27,14 @@ pub spec fn lists_hazards_above(dossier: Dossier, at: Int, hazards: [Size], size
   hazards.all_distinct(top => top)
     and (every top in hazards { top < size })
     and every top in 0..size { hazards.has(top) == is_hazard_above(dossier, top, at) }
+}
+
+// No hazard is both shown as supported and counted against a stale link.
+pub proof fn leaves_unsupported(dossier: Dossier, id: LinkId, top: Size) {
+  require names_stale_link(dossier, id), is_hazard_above(dossier, top, id.source)
+  claim not is_supported(dossier, top)
+
+  if is_supported(dossier, top) { hides_no_flaw(dossier, top, id.source) }
 }
 
 pub fn rank(dossier: Dossier) -> List<StaleLink> {

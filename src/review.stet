@@ -16,6 +16,14 @@ pub type Review {
 }
   claim @statuses.size == @dossier.items.size
   claim every at, status in @statuses { (status is :supported) == is_supported(@dossier, at) }
+  claim @stale_links == rank(@dossier)
+  // No hazard is left off the list, and each has its own counts.
+  claim every at, item in @dossier.items {
+    (item.kind is :hazard) == any hazard in @hazards { hazard.at == at }
+  }
+  claim every hazard in @hazards {
+    hazard.at < @dossier.items.size and hazard.tally == tally(@dossier, [hazard.at])
+  }
 
 pub fn Review.new(take dossier: Dossier) -> Review {
   claim result.dossier == old dossier
