@@ -51,7 +51,7 @@ fn cell(review: Review, hazard: Hazard, column: Size) {
 
 fn details(review: Review, hazard: Hazard) {
   item = review.dossier.items[hazard.at]
-  ui.panel("{item.id} rev {item.current_revision()}", height: :fixed(6), padding: (1, 0), () => {
+  ui.panel("{item.id} rev {item.current_revision()}", height: :percent(25), padding: (1, 0), () => {
     ui.text(item.title, style: look.bold)
     ui.styled_text(findings(review, hazard))
   })

@@ -48,7 +48,7 @@ pub fn show(review: Review, edit page: Page) {
 fn details(review: Review, row: Row) {
   item = review.dossier.items[row.at]
   title = "{item.id} rev {item.current_revision()} · {look.subsystem(item.subsystem)}"
-  ui.panel(title, height: :fixed(8), padding: (1, 0), () => {
+  ui.panel(title, height: :percent(34), padding: (1, 0), () => {
     ui.text(item.title, style: look.bold)
     if item.kind is :test { history.latest_result(item) }
     if row.joint is some(joint) { history.approval(review.dossier, joint.link) }

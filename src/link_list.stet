@@ -61,7 +61,7 @@ fn revised_ends(dossier: Dossier, id: LinkId) -> Text {
 }
 
 fn details(dossier: Dossier, stale: StaleLink) {
-  ui.panel(name(dossier, stale.id), height: :fixed(8), padding: (1, 0), () => {
+  ui.panel(name(dossier, stale.id), height: :percent(34), padding: (1, 0), () => {
     ui.text(impact(stale), style: look.bold)
     history.approval(dossier, stale.id)
   })

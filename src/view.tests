@@ -235,3 +235,10 @@ test "no keys or clicks lose the selection, on a screen of any size" (
 test "nor do they in any other dossier" (plans: Plans, choices: Choices) {
   explore(Review.new(dossier_of(plans)), (80, 24), choices)
 }
+
+test "a short terminal still has room for the selected row" {
+  review = sample.pacemaker()
+  var app = App.new(review), session = ui.Session.new((80, 14))
+  session.send_keys(each("\rn", "\t"))
+  expect ui.highlighted_text(render(edit session, review, edit app)).contains("TST-7")
+}
