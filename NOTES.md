@@ -13,3 +13,15 @@
 5. Every stale link is listed once, ranked by how many different hazards it leaves unsupported.
 6. Narrowing a list only hides rows. It never changes a hazard's status or a link's count.
 7. Records that contradict each other are refused with a reason. None is skipped, and my files are never changed.
+
+## Other rules
+- These are refused: an id that's blank, repeated or unknown, an item with no revision, a revision that's repeated or unknown, two links between the same items, links that form a circle, a link between the wrong kinds (including a hazard straight to a test), and a result for something that isn't a test. Only the first problem is reported.
+- A result is refused if its date hasn't yet come anywhere in the world, since a pass with a mistyped year would hide every later failure. A revision's date is only shown.
+- Runs of an earlier revision don't affect a test whose current revision has been run, even if they're more recent.
+- Ids and subsystems are case-sensitive, and spaces around a cell are dropped. A blank subsystem is shown as "(none)".
+- Hazards, and the links from each item, are listed in the order of their files. Stale links that tie on both counts are ordered by the id that they start from.
+- A hazard is narrowed by its own subsystem. A stale link is listed under the subsystems of its two ends and of the hazards above it, and the status filter doesn't apply to it.
+- "Anything failing", "anything untested" and "anything stale" match a hazard with such a flaw anywhere beneath it, even if its status is a worse one.
+- The summary above the hazards covers only those that are listed, and says how many are hidden. An opened stale link lists all of its hazards, whatever the filter.
+- A stale link that no hazard depends on is still listed, with 0 hazards. Otherwise, items that are beneath no hazard aren't shown or counted.
+- The files are read once, at the start.
