@@ -79,13 +79,7 @@ fn stale_ids(dossier: Dossier) -> List<LinkId> {
 
   var ids = List<LinkId>()
   for source, item in dossier.items {
-    invariant ids.all_distinct(id => id)
-    invariant every id: LinkId {
-      ids.has(id) == (id.source < source and names_stale_link(dossier, id))
-    }
-
     for index, link in item.links {
-      invariant ids.all_distinct(id => id)
       invariant every id: LinkId {
         ids.has(id)
           == ((id.source < source or id.source == source and id.index < index)
@@ -112,7 +106,6 @@ fn hazards_above(dossier: Dossier, is_wanted: [Bool]) -> List<List<Size>> {
 
   var above = List.filled(dossier.items.size, List<Size>())
   for top, item in dossier.items {
-    invariant above.size == dossier.items.size
     invariant every at, hazards in above {
       if is_wanted[at] { lists_hazards_above(dossier, at, hazards, top) }
     }
@@ -121,7 +114,6 @@ fn hazards_above(dossier: Dossier, is_wanted: [Bool]) -> List<List<Size>> {
     found = beneath(dossier, [top])
     spec before = above
     for index, at in found {
-      invariant above.size == dossier.items.size
       invariant every other, hazards in above {
         hazards
           == if is_wanted[other] and found[..index].has(other) {

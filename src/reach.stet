@@ -16,8 +16,6 @@ pub fn beneath(dossier: Dossier, tops: [Size]) -> List<Size> {
 
   var walk = Walk { found: [], is_found: List.filled(dossier.items.size, false) }
   for index, top in tops {
-    invariant walk.is_found.size == dossier.items.size
-    invariant every at in walk.found { is_beneath(dossier, tops, at) }
     invariant every earlier in tops[..index] { walk.is_found[earlier] }
 
     walk.visit(top)
@@ -25,9 +23,7 @@ pub fn beneath(dossier: Dossier, tops: [Size]) -> List<Size> {
 
   var done: Size = 0
   while done < walk.found.size {
-    invariant walk.is_found.size == dossier.items.size and done <= walk.found.size
     invariant every at in walk.found { is_beneath(dossier, tops, at) }
-    invariant every top in tops { walk.is_found[top] }
     invariant every index in 0..done {
       has_targets(dossier.items[walk.found[index]], walk.is_found)
     }
@@ -38,7 +34,6 @@ pub fn beneath(dossier: Dossier, tops: [Size]) -> List<Size> {
     done += 1
   }
 
-  prove every at in walk.found { has_targets(dossier.items[at], walk.is_found) }
   prove every top in tops {
     every at in 0..dossier.items.size {
       if reaches(dossier, top, at) { walk.is_found[at] }
@@ -90,8 +85,6 @@ proof fn reaches_further(dossier: Dossier, top: Size, source: Size, link: Link) 
   require dossier.items[source].links.has(link)
   claim reaches(dossier, top, link.target)
   decreases top
-
-  prove reaches(dossier, link.target, link.target)
 
   if top == source { return }
   links = dossier.items[top].links
