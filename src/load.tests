@@ -67,6 +67,24 @@ test "bad links are refused" {
   expect with_link("S,1,S,1") == "links.csv: these link in a circle: S → S"
 }
 
+test "of the nine pairs of kinds, only three can be linked" {
+  (from, to) = (each(Kind.all).name, each(Kind.all).name)
+  files = Files {
+    items: "id,kind,subsystem,title\nA,{from},,\nB,{to},,\n",
+    revisions: "item,revision,date,change\nA,1,2026-01-01,\nB,1,2026-01-01,\n",
+    links: "from,from_revision,to,to_revision\nA,1,B,1\n",
+    results: "test,revision,date,outcome\n",
+  }
+
+  allowed = ["hazard requirement", "requirement requirement", "requirement test"]
+  expect refusal_of(files)
+    == if allowed.has("{from} {to}") {
+      "accepted"
+    } else {
+      "links.csv: {from} A can't link down to {to} B, on line 2"
+    }
+}
+
 test "bad results are refused" {
   expect with_result("R,1,2026-01-10,pass") == "results.csv: R isn't a test, on line 3"
   expect with_result("T,2,2026-01-10,pass") == "results.csv: T has no revision 2, on line 3"

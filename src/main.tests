@@ -1,6 +1,7 @@
 // These tests run the real main on a fake terminal. Time is simulated, so waiting takes no time.
 import sockets { FakeSignals }
 import system { FakeDisk, FakeEnv, FakeLog, FakeStdin, FakeStdout }
+import tasks
 import unix { FakeTerminal }
 import ./sample
 
@@ -59,4 +60,20 @@ test "a result from the future is refused before the screen is drawn" {
   Stdin.after(1s, "q")
   expect main() == 1 and Stdout.out.is_empty()
   expect Log.lines == ["evidence: results.csv: 2206-07-21 is in the future, on line 17"]
+}
+
+test "a result may be dated tomorrow from 10:00 UTC, when that day begins in Kiribati" {
+  run_as_written()  // If the q were lost, the program would rightly keep running.
+  (now, date, exit_code) = each(
+    ("2027-03-05T09:59:00Z", "2027-03-05", 0),
+    ("2027-03-05T09:59:00Z", "2027-03-06", 1),
+    ("2027-03-05T10:00:00Z", "2027-03-06", 0),
+    ("2027-03-05T23:59:00Z", "2027-03-07", 1),
+  )
+  _ = tasks.sleep((time.parse(now) else panic("that's a time")) - Clock.now())
+  Fs.files["device/results.csv"].extend("TST-12,1,{date},pass\n")
+  Stdin.after(1s, "q")
+  expect main() == exit_code
+  expect Log.lines.has("evidence: results.csv: {date} is in the future, on line 17")
+    == (exit_code == 1)
 }
