@@ -33,8 +33,10 @@ test "each choice lists the hazards that a walk along every branch finds" (
       :unsupported => branches.any(branch => not model.is_sound(dossier, branch))
       :failing => ends.any(end => model.has_failed(end))
       :untested => ends.any(end => end.runs.is_empty())
-      :stale => ends.any(end => end.runs.any(run => run.revision == 1))
-        or branches.any(branch => branch.steps.any(((_, link)) => model.is_old(link)))
+      :stale => ends.any(end => model.is_outdated(end))
+        or branches.any(
+          branch => branch.steps.any(((source, link)) => model.is_old(dossier, source, link))
+        )
     }
   })
 

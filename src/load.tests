@@ -95,13 +95,15 @@ test "bad results are refused" {
   expect refusal_of(Files { ..small(), results: "" }) == "results.csv: there's no column named test"
 }
 
-// Each item as text that doesn't depend on its position.
+// Each item as text that doesn't depend on its position, or on the order of its history.
 fn described(dossier: Dossier) -> Set<Text> {
   Set.of(dossier.items.map(each => {
     links = each.links.map(
       link => (dossier.items[link.target].id, link.source_revision, link.target_revision)
     )
-    "{each.id} {each.kind} {each.subsystem} {each.revisions} {each.runs} {links}"
+    revisions = each.revisions.map(revision => "{revision}").sorted()
+    runs = each.runs.map(run => "{run}").sorted()
+    "{each.id} {each.kind} {each.subsystem} {revisions} {runs} {links}"
   }))
 }
 
@@ -117,7 +119,7 @@ test "a dossier that's written from the top down is read back with nothing lost"
   for each in dossier.items.reversed() {
     files.items.add("{each.id},{each.kind.name},{each.subsystem},\n")
     for revision in each.revisions {
-      files.revisions.add("{each.id},{revision.number},{revision.date},\n")
+      files.revisions.add("{each.id},{revision.number},{revision.date},{revision.change}\n")
     }
 
     for run in each.runs {
@@ -132,4 +134,8 @@ test "a dossier that's written from the top down is read back with nothing lost"
 
   loaded = read(files, day(20))
   expect loaded.items.size == dossier.items.size and described(loaded) == described(dossier)
+  for each in loaded.items {
+    expect each.revisions.map(revision => revision.number).is_sorted()
+    expect each.runs.map(run => (run.date, run.outcome is :fail)).is_sorted()
+  }
 }

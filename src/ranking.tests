@@ -1,4 +1,4 @@
-import ./item { Item }
+import ./item { Item, Link }
 import ./model
 import ./sketch { Plans, add_hazard, add_requirement, add_test, current, dossier_of, stale }
 
@@ -41,7 +41,11 @@ test "the ranking agrees with a walk along every branch, and with approving each
 ) {
   dossier = dossier_of(plans)
   ranked = rank(dossier)
-  expect ranked.size == dossier.items.sum(each => each.links.count(link => model.is_old(link)))
+  old_links = List.filled_by(dossier.items.size, source => {
+    dossier.items[source].links.count(link => model.is_old(dossier, source, link))
+  })
+
+  expect ranked.size == old_links.sum()
   expect ranked.map(link => -link.hazards.size).is_sorted()
 
   for StaleLink { id, hazards, sole_cause_of } in ranked {
@@ -56,7 +60,13 @@ test "the ranking agrees with a walk along every branch, and with approving each
     expect not hazards.any(top => is_supported_by_model(dossier, top))
 
     var items = dossier.items
-    items[id.source].links[id.index] = current(dossier.link(id).target)
+    target = dossier.link(id).target
+    items[id.source].links[id.index] = Link {
+      target,
+      source_revision: model.newest(dossier.items[id.source]),
+      target_revision: model.newest(dossier.items[target]),
+    }
+
     approved = Dossier { items }
     expect sole_cause_of == hazards.count(top => is_supported_by_model(approved, top))
   }

@@ -1,13 +1,13 @@
 // Builds small dossiers for tests, by hand or from generated values.
 import time { Date }
 import ./dossier { Dossier }
-import ./item { Item, Kind, Link, Outcome, Revision, Run, Standing }
+import ./item { Item, Kind, Link, Outcome, Revision, RevisionNumber, Run, Standing }
 
 pub fn day(number: Int) -> Date {
   Date.of(2026, 1, number) else panic("that's a day in January")
 }
 
-// Every item has revisions 1 and 2.
+// An item that's built by hand has revisions 1 and 2.
 fn item_at(at: Size, kind: Kind) -> Item {
   Item {
     id: "{kind.name}-{at}",
@@ -47,45 +47,80 @@ pub fn add_hazard(edit items: List<Item>, links: [Link]) -> Size {
   items.size - 1
 }
 
-// Most links are current and most tests pass, or hardly any generated hazard would be supported.
-pub type Plan = test(standing: u8) | requirement(List<(u8, u8)>) | hazard(List<(u8, u8)>)
+// Each u8 is cut down to a few choices, so that revisions, days and targets often coincide.
+pub data Plan { role: Role, subsystem: u8, revision: u8, other_revisions: List<u8> }
+pub type Role = test(List<RunPlan>) | requirement(List<LinkPlan>) | hazard(List<LinkPlan>)
+pub data RunPlan { age: u8, day: u8, outcome: u8 }
+pub data LinkPlan { target: u8, source_age: u8, target_age: u8 }
 
 // The models walk every path, and the number of those can double with each item.
 pub type Plans = List<Plan> where it.size <= 14
 
-// Each choice picks an earlier item that `can_link` accepts, and which of the link's ends are old.
-fn links_for(items: [Item], choices: [(u8, u8)], can_link: fn(Kind) -> Bool) -> List<Link> {
+pub const subsystem_names: List<Text> = ["even", "odd", "Odd", ""]
+
+// Most links and runs are current and most runs pass, or hardly any hazard would be supported.
+fn revision_for(item: Item, age: u8) -> RevisionNumber {
+  newest_first = item.revisions.map(revision => revision.number).sorted().reversed()
+  newest_first[if age % 4 == 3 { (age / 4 + 1) % newest_first.size } else { 0 }]
+}
+
+fn run_for(item: Item, plan: RunPlan) -> Run {
+  Run {
+    revision: revision_for(item, plan.age),
+    date: day(9 + plan.day % 3),
+    outcome: if plan.outcome % 4 == 1 { :fail } else { :pass },
+  }
+}
+
+// Each plan picks one of the earlier items that the source may link to.
+fn links_for(items: [Item], source: Item, plans: [LinkPlan]) -> List<Link> {
   var targets = List<Size>(), links = List<Link>()
   for at, item in items {
-    if can_link(item.kind) { targets.push(at) }
+    if item.kind is :requirement or item.kind is :test and source.kind is :requirement {
+      targets.push(at)
+    }
   }
 
-  for (pick, age) in choices {
+  for plan in plans {
     if targets.is_empty() { break }
+    target = targets.remove(plan.target % targets.size)
     links.push(Link {
-      target: targets.remove(pick % targets.size),
-      source_revision: if age % 8 is 5 | 7 { 1 } else { 2 },
-      target_revision: if age % 8 is 6 | 7 { 1 } else { 2 },
+      target,
+      source_revision: revision_for(source, plan.source_age),
+      target_revision: revision_for(items[target], plan.target_age),
     })
   }
 
   links
 }
 
+table kind_of(role: Role) -> Kind {
+  :test(_)        => :test
+  :requirement(_) => :requirement
+  :hazard(_)      => :hazard
+}
+
+// The revisions are in no order and have gaps, and their dates don't follow their numbers.
+fn revisions_for(plan: Plan) -> List<Revision> {
+  numbers = Set.of(([plan.revision] + plan.other_revisions).map(pick => Int(pick % 12)))
+  numbers.map(number => Revision { number, date: day(1 + number % 5), change: "edit {number}" })
+}
+
 pub fn dossier_of(plans: [Plan]) -> Dossier {
   var items = List<Item>()
   for plan in plans {
-    _ = match plan {
-      :test(pick) => add_test(edit items, Standing.all.get(pick % 8) else :passing)
-      :requirement(choices) => {
-        links = links_for(items, choices, kind => kind is not :hazard)
-        add_requirement(edit items, links)
-      }
-      :hazard(choices) => {
-        links = links_for(items, choices, kind => kind is :requirement)
-        add_hazard(edit items, links)
-      }
+    var item = Item {
+      ..item_at(items.size, kind_of(plan.role)),
+      subsystem: subsystem_names[plan.subsystem % subsystem_names.size],
+      revisions: revisions_for(plan),
     }
+
+    match plan.role {
+      :test(runs) => item.runs = runs.map(run => run_for(item, run))
+      :requirement(links) | :hazard(links) => item.links = links_for(items, item, links)
+    }
+
+    items.push(item)
   }
 
   Dossier { items }

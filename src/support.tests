@@ -46,19 +46,5 @@ test "a stale link counts even if a current path leads to the same test" {
 
 test "statuses agree with a walk along every branch" (plans: Plans) {
   dossier = dossier_of(plans)
-  for at, status in statuses(dossier) {
-    branches = model.branches(dossier, at)
-    ends = branches.map(branch => dossier.items[branch.end])
-    expected: Status = if branches.all(branch => model.is_sound(dossier, branch)) {
-      :supported
-    } else if ends.any(end => model.has_failed(end)) {
-      :failing
-    } else if ends.any(end => end.runs.is_empty()) {
-      :untested
-    } else {
-      :stale
-    }
-
-    expect status == expected
-  }
+  for at, status in statuses(dossier) { expect status == model.status(dossier, at) }
 }

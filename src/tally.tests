@@ -23,7 +23,7 @@ test "the counts agree with a walk along every branch" (plans: Plans) {
     for branch in model.branches(dossier, top) {
       ends.add(branch.end)
       for (source, link) in branch.steps {
-        if model.is_old(link) { old_links.add((source, link.target)) }
+        if model.is_old(dossier, source, link) { old_links.add((source, link.target)) }
       }
     }
 
@@ -32,7 +32,7 @@ test "the counts agree with a walk along every branch" (plans: Plans) {
       tests: tests.size,
       passing: tests.count(each => model.passes(each)),
       failing: tests.count(each => model.has_failed(each)),
-      outdated: tests.count(each => each.runs.any(run => run.revision == 1)),
+      outdated: tests.count(each => model.is_outdated(each)),
       never_run: tests.count(each => each.runs.is_empty()),
       stale_links: old_links.size,
       dead_ends: ends.size - tests.size,
