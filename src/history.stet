@@ -43,17 +43,16 @@ fn run_text(run: Run) -> Text { "{past_tense(run.outcome)} on {run.date}" }
 
 // Shows the run that decides a test's standing.
 pub fn latest_result(item: Item) {
-  current = item.current_revision()
-  latest = item.runs.max_by(run => (run.revision, run.date, run.outcome is :fail))
-    else return ui.styled_text([look.marked(:untested, "This test has never been run.")])
+  standing = item.standing()
+  status = status_of_test(standing)
+  latest = item.deciding_run()
+    else return ui.styled_text([look.marked(status, "This test has never been run.")])
 
   result = "Rev {latest.revision} {run_text(latest)}"
-  if latest.revision == current {
-    status = status_of_test(item.standing())
-    return ui.styled_text([look.marked(status, "{result}.")])
-  }
+  if standing is not :outdated { return ui.styled_text([look.marked(status, "{result}.")]) }
 
-  ui.styled_text([look.marked(:stale, "{result}, but rev {current} hasn't been run.")])
+  current = item.current_revision()
+  ui.styled_text([look.marked(status, "{result}, but rev {current} hasn't been run.")])
   revisions_since(item, latest.revision)
 }
 

@@ -23,7 +23,10 @@ pub data Item {
   revisions: List<Revision>,
   runs: List<Run> = [],
   links: List<Link> = [],
-} where revisions.size > 0
+}
+  where revisions.size > 0 and every run in runs {
+    any revision in revisions { revision.number == run.revision }
+  }
 
 // What a test's runs say about it now. `outdated` means that only earlier revisions were run.
 pub type Standing = passing | failing | outdated | never_run
@@ -45,6 +48,15 @@ pub spec fn has_current_pass(item: Item) -> Bool {
   }
 }
 
+// The current revision has failed, and hasn't passed on any later day.
+pub spec fn has_current_failure(item: Item) -> Bool {
+  any run in item.runs {
+    is_current(item, run.revision) and run.outcome is :fail and every other in item.runs {
+      if other.revision == run.revision and other.outcome is :pass { other.date <= run.date }
+    }
+  }
+}
+
 pub fn Item.current_revision(self) -> RevisionNumber {
   claim is_current(self, result)
 
@@ -52,36 +64,34 @@ pub fn Item.current_revision(self) -> RevisionNumber {
   latest.number
 }
 
-// The last day on which that revision was run with that outcome.
-fn Item.last_day(self, revision: RevisionNumber, outcome: Outcome) -> Date? {
-  claim every run in @runs {
-    if run.revision == revision and run.outcome == outcome {
-      result is some(day) and run.date <= day
-    }
+// Whether `other` counts for more than `run`: it's of a later revision, or of the same one on a
+// later day, or it's a failure on the day of a pass.
+pub spec fn is_overruled(run: Run, other: Run) -> Bool {
+  if other.revision != run.revision { return other.revision > run.revision }
+  if other.date != run.date { return other.date > run.date }
+  other.outcome is :fail and run.outcome is :pass
+}
+
+// The run that's shown as the reason for a test's standing, which is worked out from it alone.
+pub fn Item.deciding_run(self) -> Run? {
+  claim (result is none) == @runs.is_empty()
+  claim if result is some(run) {
+    @runs.has(run) and every other in @runs { not is_overruled(run, other) }
   }
 
-  claim if result is some(day) { @runs.has(Run { revision, date: day, outcome }) }
-
-  var last: Date? = none
-  for run in @runs {
-    if run.revision != revision or run.outcome != outcome { continue }
-    if last is some(day) and day >= run.date { continue }
-    last = run.date
-  }
-
-  last
+  @runs.max_by(run => (run.revision, run.date, run.outcome is :fail))
 }
 
 pub fn Item.standing(self) -> Standing {
   claim (result is :passing) == has_current_pass(self)
+  claim (result is :failing) == has_current_failure(self)
   claim (result is :never_run) == @runs.is_empty()
   claim (result is :passing | :failing) == any run in @runs { is_current(self, run.revision) }
 
-  current = @current_revision()
-  match (@last_day(current, :pass), @last_day(current, :fail)) {
-    (some(passed), some(failed)) => if passed > failed { :passing } else { :failing }
-    (some(_), none) => :passing
-    (none, some(_)) => :failing
-    (none, none) => if @runs.is_empty() { :never_run } else { :outdated }
+  run = @deciding_run() else return :never_run
+  if run.revision < @current_revision() { return :outdated }
+  match run.outcome {
+    :pass => :passing
+    :fail => :failing
   }
 }

@@ -141,6 +141,17 @@ test "a test shows the run that decides it" {
   expect outdated.contains("TST-8 rev 2, 2026-11-02: Adds a brown-out")
 }
 
+test "that's the failure of two runs on a day, and never a later run of an old revision" {
+  (rows, shown) = each(
+    ("TST-1,2,2026-06-01,pass\nTST-1,2,2026-06-01,fail", "✗ Rev 2 failed on 2026-06-01."),
+    ("TST-1,2,2026-06-01,fail\nTST-1,2,2026-06-01,pass", "✗ Rev 2 failed on 2026-06-01."),
+    ("TST-1,1,2026-06-01,fail", "✓ Rev 2 passed on 2026-05-11."),
+    ("TST-1,1,2026-05-11,fail", "✓ Rev 2 passed on 2026-05-11."),
+  )
+  review = sample.review_of(Files { ..sample.files(), results: sample.files().results + rows })
+  expect frame_of(review, [enter, down, down]).text().contains(shown)
+}
+
 test "a test with no results says so" {
   review = sample.review_of(Files { ..sample.files(), results: "test,revision,date,outcome" })
   screen = squeezed(frame_of(review, [enter, "n"]).text())
