@@ -2,7 +2,7 @@
 // the screens only read it.
 import ./dossier { Dossier }
 import ./ranking { StaleLink, rank }
-import ./support { Status, is_supported, statuses }
+import ./support { Status, deserved_status, is_supported, statuses }
 import ./tally { Tally, tally }
 
 // `at` is the hazard's position in the dossier.
@@ -16,6 +16,7 @@ pub type Review {
 }
   claim @statuses.size == @dossier.items.size
   claim every at, status in @statuses { (status is :supported) == is_supported(@dossier, at) }
+  claim every at, status in @statuses { status == deserved_status(@dossier, at) }
   claim @stale_links == rank(@dossier)
   // No hazard is left off the list, and each has its own counts.
   claim every at, item in @dossier.items {
