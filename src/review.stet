@@ -25,12 +25,19 @@ pub type Review {
   claim every hazard in @hazards {
     hazard.at < @dossier.items.size and hazard.tally == tally(@dossier, [hazard.at])
   }
+  // Each is listed once, in the dossier's order, so the list's size is the number of hazards.
+  claim @hazards.all_distinct(hazard => hazard.at)
+  claim every i in 1..@hazards.size { @hazards[i - 1].at < @hazards[i].at }
+  claim @hazards.size == @dossier.items.count(item => item.kind is :hazard)
 
 pub fn Review.new(take dossier: Dossier) -> Review {
   claim result.dossier == old dossier
 
   var hazards = List<Hazard>()
   for at, item in dossier.items {
+    invariant every hazard in hazards { hazard.at < at }
+    invariant hazards.all_distinct(hazard => hazard.at)
+
     if item.kind is :hazard { hazards.push(Hazard { at, tally: tally(dossier, [at]) }) }
   }
 
