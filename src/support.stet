@@ -17,7 +17,7 @@ pub spec fn is_supported(dossier: Dossier, at: Int) -> Bool {
   }
 }
 
-pub spec fn is_failing_test(item: Item) -> Bool { item.kind is :test and has_current_failure(item) }
+pub spec fn is_failing_end(item: Item) -> Bool { item.kind is :test and has_current_failure(item) }
 
 // A test that was never run, or a hazard or a requirement that links to nothing.
 pub spec fn is_untested_end(item: Item) -> Bool {
@@ -25,7 +25,7 @@ pub spec fn is_untested_end(item: Item) -> Bool {
 }
 
 pub spec fn has_failing_branch(dossier: Dossier, top: Int) -> Bool {
-  any at, item in dossier.items { reaches(dossier, top, at) and is_failing_test(item) }
+  any at, item in dossier.items { reaches(dossier, top, at) and is_failing_end(item) }
 }
 
 pub spec fn has_untested_branch(dossier: Dossier, top: Int) -> Bool {
@@ -106,8 +106,7 @@ proof fn flaws_pass_up(dossier: Dossier, top: Size) {
 
   spec item = dossier.items[top]
   claim has_failing_branch(dossier, top)
-    == (is_failing_test(item)
-      or any link in item.links { has_failing_branch(dossier, link.target) })
+    == (is_failing_end(item) or any link in item.links { has_failing_branch(dossier, link.target) })
   claim has_untested_branch(dossier, top)
     == (is_untested_end(item)
       or any link in item.links { has_untested_branch(dossier, link.target) })

@@ -1,7 +1,9 @@
 // Counts the evidence beneath some hazards, and what's wrong with it.
-import ./dossier { Dossier }
-import ./item { Item, Standing, has_current_pass }
+import ./dossier { Dossier, is_out_of_date }
+import ./item { Item, Standing, has_current_failure, has_current_pass, is_superseded }
 import ./reach { beneath, is_beneath }
+
+part proofs/tally
 
 pub data Tally {
   tests: Int = 0,
@@ -38,6 +40,17 @@ pub fn tally(dossier: Dossier, tops: [Size]) -> Tally {
     .count(at => is_beneath(dossier, tops, at) and is_test(dossier, at))
   claim result.passing == range_list(0, dossier.items.size)
     .count(at => is_beneath(dossier, tops, at) and is_passing_test(dossier, at))
+  claim result.failing == range_list(0, dossier.items.size)
+    .count(at => is_beneath(dossier, tops, at) and is_failing_test(dossier, at))
+  claim result.outdated == range_list(0, dossier.items.size)
+    .count(at => is_beneath(dossier, tops, at) and is_outdated_test(dossier, at))
+  claim result.never_run == range_list(0, dossier.items.size)
+    .count(at => is_beneath(dossier, tops, at) and is_unrun_test(dossier, at))
+  claim result.dead_ends == range_list(0, dossier.items.size)
+    .count(at => is_beneath(dossier, tops, at) and is_dead_end(dossier, at))
+  claim result.stale_links
+    == range_list(0, dossier.items.size)
+      .sum(at => if is_beneath(dossier, tops, at) { stale_links_from(dossier, at) } else { 0 })
   claim result.tests == result.passing + result.failing + result.outdated + result.never_run
 
   found = beneath(dossier, tops)
@@ -45,6 +58,11 @@ pub fn tally(dossier: Dossier, tops: [Size]) -> Tally {
   for index, at in found {
     invariant total.tests == found[..index].count(done => is_test(dossier, done))
     invariant total.passing == found[..index].count(done => is_passing_test(dossier, done))
+    invariant total.failing == found[..index].count(done => is_failing_test(dossier, done))
+    invariant total.outdated == found[..index].count(done => is_outdated_test(dossier, done))
+    invariant total.never_run == found[..index].count(done => is_unrun_test(dossier, done))
+    invariant total.dead_ends == found[..index].count(done => is_dead_end(dossier, done))
+    invariant total.stale_links == found[..index].sum(done => stale_links_from(dossier, done))
     invariant total.tests == total.passing + total.failing + total.outdated + total.never_run
 
     item = dossier.items[at]
@@ -57,8 +75,13 @@ pub fn tally(dossier: Dossier, tops: [Size]) -> Tally {
     }
   }
 
-  proof count_by_position(found, dossier.items.size, at => is_test(dossier, at))
-  proof count_by_position(found, dossier.items.size, at => is_passing_test(dossier, at))
+  proof count_beneath(dossier, tops, found, at => is_test(dossier, at))
+  proof count_beneath(dossier, tops, found, at => is_passing_test(dossier, at))
+  proof count_beneath(dossier, tops, found, at => is_failing_test(dossier, at))
+  proof count_beneath(dossier, tops, found, at => is_outdated_test(dossier, at))
+  proof count_beneath(dossier, tops, found, at => is_unrun_test(dossier, at))
+  proof count_beneath(dossier, tops, found, at => is_dead_end(dossier, at))
+  proof sum_beneath(dossier, tops, found, at => stale_links_from(dossier, at))
   total
 }
 
@@ -70,20 +93,25 @@ pub spec fn is_passing_test(dossier: Dossier, at: Int) -> Bool {
   is_test(dossier, at) and has_current_pass(dossier.items[at])
 }
 
-// Counting in a list that has no repeats is the same as counting the positions that it includes.
-proof fn count_by_position(found: [Size], size: Size, counts: fn(Int) -> Bool) {
-  require found.all_distinct(at => at), every at in found { at < size }
-  claim found.count(at => counts(at))
-    == range_list(0, size).count(at => found.has(at) and counts(at))
-  decreases found.size
+pub spec fn is_failing_test(dossier: Dossier, at: Int) -> Bool {
+  is_test(dossier, at) and has_current_failure(dossier.items[at])
+}
 
-  last = found.last() else return
-  rest = found[..found.size - 1]
-  count_by_position(rest, size, counts)
-  count_differs_at(
-    range_list(0, size),
-    last,
-    at => found.has(at) and counts(at),
-    at => rest.has(at) and counts(at),
-  )
+pub spec fn is_outdated_test(dossier: Dossier, at: Int) -> Bool {
+  if not is_test(dossier, at) { return false }
+  item = dossier.items[at]
+  item.runs.size > 0 and every run in item.runs { is_superseded(item, run.revision) }
+}
+
+pub spec fn is_unrun_test(dossier: Dossier, at: Int) -> Bool {
+  is_test(dossier, at) and dossier.items[at].runs.size == 0
+}
+
+pub spec fn is_dead_end(dossier: Dossier, at: Int) -> Bool {
+  0 <= at < dossier.items.size and not is_test(dossier, at) and dossier.items[at].links.size == 0
+}
+
+pub spec fn stale_links_from(dossier: Dossier, at: Int) -> Int {
+  if not 0 <= at < dossier.items.size { return 0 }
+  dossier.items[at].links.count(link => is_out_of_date(dossier, dossier.items[at], link))
 }
