@@ -1,8 +1,10 @@
 // Ranks the stale links by how many hazards they leave unsupported.
 import ./dossier { Dossier, LinkId, is_out_of_date, reaches }
-import ./reach { beneath }
+import ./reach { beneath, is_beneath }
 import ./support { hides_no_flaw, is_supported }
-import ./tally { tally }
+import ./tally { is_dead_end, is_passing_test, is_test, stale_links_from, tally }
+
+part proofs/ranking
 
 pub data StaleLink {
   id: LinkId,
@@ -29,6 +31,33 @@ pub spec fn lists_hazards_above(dossier: Dossier, at: Int, hazards: [Size], size
     and every top in 0..size { hazards.has(top) == is_hazard_above(dossier, top, at) }
 }
 
+// No other link beneath `top` is stale.
+pub spec fn is_only_stale_link(dossier: Dossier, top: Int, id: LinkId) -> Bool {
+  every other: LinkId {
+    if names_stale_link(dossier, other) and reaches(dossier, top, other.source) { other == id }
+  }
+}
+
+pub spec fn ends_in_passes(dossier: Dossier, top: Int) -> Bool {
+  every at, item in dossier.items {
+    if reaches(dossier, top, at) and item.links.size == 0 { is_passing_test(dossier, at) }
+  }
+}
+
+pub spec fn is_only_flaw(dossier: Dossier, top: Int, id: LinkId) -> Bool {
+  is_only_stale_link(dossier, top, id) and ends_in_passes(dossier, top)
+}
+
+// Of two links with as many hazards, the first holds back more of them alone, or else starts from
+// an id that's no later.
+pub spec fn breaks_ties(dossier: Dossier, first: StaleLink, next: StaleLink) -> Bool {
+  if first.hazards.size != next.hazards.size { return true }
+  if first.sole_cause_of != next.sole_cause_of { return first.sole_cause_of > next.sole_cause_of }
+  first.id.source < dossier.items.size
+    and next.id.source < dossier.items.size
+    and dossier.items[first.id.source].id <= dossier.items[next.id.source].id
+}
+
 // No hazard is both shown as supported and counted against a stale link.
 pub proof fn leaves_unsupported(dossier: Dossier, id: LinkId, top: Size) {
   require names_stale_link(dossier, id), is_hazard_above(dossier, top, id.source)
@@ -51,16 +80,18 @@ pub fn rank(dossier: Dossier) -> List<StaleLink> {
   }
 
   claim every i in 1..result.size { result[i - 1].hazards.size >= result[i].hazards.size }
+  claim every stale in result {
+    stale.sole_cause_of == stale.hazards.count(top => is_only_flaw(dossier, top, stale.id))
+  }
+
+  claim every i in 1..result.size { breaks_ties(dossier, result[i - 1], result[i]) }
 
   ids = stale_ids(dossier)
   var is_wanted = List.filled(dossier.items.size, false)
   for id in ids { is_wanted[id.source] = true }
   above = hazards_above(dossier, is_wanted)
 
-  is_one_link_short = List.filled_by(dossier.items.size, at => {
-    dossier.items[at].kind is :hazard and tally(dossier, [at]).is_one_link_short()
-  })
-
+  is_one_link_short = List.filled_by(dossier.items.size, at => lacks_one_link(dossier, at))
   var ranked = ids.map(id => StaleLink {
     id,
     hazards: above[id.source],
@@ -71,6 +102,21 @@ pub fn rank(dossier: Dossier) -> List<StaleLink> {
     stale => (-stale.hazards.size, -stale.sole_cause_of, dossier.items[stale.id.source].id[..])
   )
   ranked
+}
+
+// Whether that item is a hazard, and one stale link is all that's wrong with it.
+fn lacks_one_link(dossier: Dossier, top: Size) -> Bool {
+  require top < dossier.items.size
+  claim every id: LinkId {
+    if names_stale_link(dossier, id) and is_hazard_above(dossier, top, id.source) {
+      result == is_only_flaw(dossier, top, id)
+    }
+  } by {
+    counts_one_stale_link(dossier, top, id)
+  }
+
+  proof counts_only_passes(dossier, top)
+  dossier.items[top].kind is :hazard and tally(dossier, [top]).is_one_link_short()
 }
 
 fn stale_ids(dossier: Dossier) -> List<LinkId> {

@@ -32,6 +32,17 @@ test "of two links with as many hazards, the one that's all they lack comes firs
     == [(5, 1), (2, 0)]
 }
 
+test "links that tie on both counts go by the id that they start from, and not by position" {
+  var items = List<Item>()
+  passed = add_test(edit items, :passing)
+  for id in ["B", "C", "A"] {
+    at = add_requirement(edit items, [stale(passed)])
+    items[at].id = id
+  }
+
+  expect rank(Dossier { items }).map(link => items[link.id.source].id) == ["A", "B", "C"]
+}
+
 fn is_supported_by_model(dossier: Dossier, top: Size) -> Bool {
   model.branches(dossier, top).all(branch => model.is_sound(dossier, branch))
 }
