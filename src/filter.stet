@@ -1,5 +1,9 @@
 // Chooses which rows are listed. It can't change a status or a count, since it only reads a Review.
+import ./dossier { Dossier, LinkId, reaches }
+import ./ranking { StaleLink, is_hazard_above, lists_hazards_above, names_stale_link }
 import ./review { Hazard, Review }
+import ./support { has_failing_branch, has_untested_branch, is_supported }
+import ./tally { has_stale_branch, shows_flaws }
 
 // The last three match a hazard that has such a flaw anywhere, even if its status is a worse one.
 // Otherwise a search for stale evidence would miss the hazards that also have a failing test.
@@ -14,6 +18,31 @@ pub table StatusChoice | title: Str {
 
 // `subsystem` is none to allow all of them.
 pub data Filter { subsystem: Text? = none, status: StatusChoice = :either }
+
+pub spec fn is_in_subsystem(dossier: Dossier, filter: Filter, at: Int) -> Bool {
+  0 <= at < dossier.items.size
+    and (filter.subsystem is not some(name) or dossier.items[at].subsystem == name)
+}
+
+pub spec fn matches_hazard(dossier: Dossier, filter: Filter, at: Int) -> Bool {
+  is_in_subsystem(dossier, filter, at) and match filter.status {
+    :either => true
+    :supported => is_supported(dossier, at)
+    :unsupported => not is_supported(dossier, at)
+    :failing => has_failing_branch(dossier, at)
+    :untested => has_untested_branch(dossier, at)
+    :stale => has_stale_branch(dossier, at)
+  }
+}
+
+pub spec fn matches_link(dossier: Dossier, filter: Filter, id: LinkId) -> Bool {
+  if not names_stale_link(dossier, id) { return false }
+  is_in_subsystem(dossier, filter, id.source)
+    or is_in_subsystem(dossier, filter, dossier.items[id.source].links[id.index].target)
+    or any top in 0..dossier.items.size {
+      is_hazard_above(dossier, top, id.source) and is_in_subsystem(dossier, filter, top)
+    }
+}
 
 fn Filter.allows_subsystem_of(self, review: Review, at: Size) -> Bool {
   @subsystem is none or @subsystem == some(review.dossier.items[at].subsystem)
@@ -32,19 +61,34 @@ fn Filter.allows_status_of(self, review: Review, hazard: Hazard) -> Bool {
 }
 
 pub fn Filter.hazards(self, review: Review) -> List<Hazard> {
+  claim result == review.hazards.filter(hazard => matches_hazard(review.dossier, self, hazard.at))
+
   review.hazards.filter(hazard => {
     @allows_subsystem_of(review, hazard.at) and @allows_status_of(review, hazard)
   })
 }
 
-// Returns positions in the review's ranking. A link concerns the subsystems of its two ends, and of
-// the hazards that it leaves unsupported. The status doesn't apply, since all of them are stale.
+// A link concerns the subsystems of its two ends, and of the hazards that it leaves unsupported.
+// The status doesn't apply, since all of them are stale.
+fn Filter.allows_link(self, review: Review, stale: StaleLink) -> Bool {
+  claim if review.stale_links.has(stale) { result == matches_link(review.dossier, self, stale.id) }
+
+  review.dossier.ends(stale.id).any(at => @allows_subsystem_of(review, at))
+    or stale.hazards.any(at => @allows_subsystem_of(review, at))
+}
+
+// Returns positions in the review's ranking.
 pub fn Filter.stale_links(self, review: Review) -> List<Size> {
+  claim every place in result { place < review.stale_links.size }
+  claim every place, stale in review.stale_links {
+    result.has(place) == matches_link(review.dossier, self, stale.id)
+  }
+
+  claim every i in 1..result.size { result[i - 1] < result[i] }
+
   var listed = List<Size>()
   for place, stale in review.stale_links {
-    is_allowed = review.dossier.ends(stale.id).any(at => @allows_subsystem_of(review, at))
-      or stale.hazards.any(at => @allows_subsystem_of(review, at))
-    if is_allowed { listed.push(place) }
+    if @allows_link(review, stale) { listed.push(place) }
   }
 
   listed

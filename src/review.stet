@@ -1,9 +1,9 @@
 // A dossier with everything that's worked out from it. It's made once, before any narrowing, and
 // the screens only read it.
 import ./dossier { Dossier }
-import ./ranking { StaleLink, rank }
+import ./ranking { StaleLink, lists_hazards_above, names_stale_link, rank }
 import ./support { Status, deserved_status, is_supported, statuses }
-import ./tally { Tally, tally }
+import ./tally { Tally, shows_flaws, tally }
 
 // `at` is the hazard's position in the dossier.
 pub data Hazard { at: Size, tally: Tally }
@@ -29,6 +29,12 @@ pub type Review {
   claim @hazards.all_distinct(hazard => hazard.at)
   claim every i in 1..@hazards.size { @hazards[i - 1].at < @hazards[i].at }
   claim @hazards.size == @dossier.items.count(item => item.kind is :hazard)
+  // The filter's proofs need these, since they can't suppose that `tally` and `rank` returned.
+  claim every hazard in @hazards { shows_flaws(@dossier, hazard.at, hazard.tally) }
+  claim every stale in @stale_links {
+    names_stale_link(@dossier, stale.id)
+      and lists_hazards_above(@dossier, stale.id.source, stale.hazards, @dossier.items.size)
+  }
 
 pub fn Review.new(take dossier: Dossier) -> Review {
   claim result.dossier == old dossier

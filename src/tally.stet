@@ -1,7 +1,8 @@
 // Counts the evidence beneath some hazards, and what's wrong with it.
-import ./dossier { Dossier, is_out_of_date }
+import ./dossier { Dossier, is_out_of_date, reaches }
 import ./item { Item, Standing, has_current_failure, has_current_pass, is_superseded }
 import ./reach { beneath, is_beneath }
+import ./support { has_failing_branch, has_untested_branch, is_failing_end, is_untested_end }
 
 part proofs/tally
 
@@ -52,6 +53,7 @@ pub fn tally(dossier: Dossier, tops: [Size]) -> Tally {
     == range_list(0, dossier.items.size)
       .sum(at => if is_beneath(dossier, tops, at) { stale_links_from(dossier, at) } else { 0 })
   claim result.tests == result.passing + result.failing + result.outdated + result.never_run
+  claim if tops.size == 1 { shows_flaws(dossier, tops[0], result) }
 
   found = beneath(dossier, tops)
   var total = Tally {}
@@ -82,6 +84,7 @@ pub fn tally(dossier: Dossier, tops: [Size]) -> Tally {
   proof count_beneath(dossier, tops, found, at => is_unrun_test(dossier, at))
   proof count_beneath(dossier, tops, found, at => is_dead_end(dossier, at))
   proof sum_beneath(dossier, tops, found, at => stale_links_from(dossier, at))
+  proof counts_show_flaws(dossier, tops)
   total
 }
 
@@ -114,4 +117,18 @@ pub spec fn is_dead_end(dossier: Dossier, at: Int) -> Bool {
 pub spec fn stale_links_from(dossier: Dossier, at: Int) -> Int {
   if not 0 <= at < dossier.items.size { return 0 }
   dossier.items[at].links.count(link => is_out_of_date(dossier, dossier.items[at], link))
+}
+
+pub spec fn has_stale_branch(dossier: Dossier, top: Int) -> Bool {
+  any at in 0..dossier.items.size {
+    reaches(dossier, top, at)
+      and (stale_links_from(dossier, at) > 0 or is_outdated_test(dossier, at))
+  }
+}
+
+// A kind of flaw is counted exactly when some branch has one. The status filter relies on this.
+pub spec fn shows_flaws(dossier: Dossier, top: Int, counts: Tally) -> Bool {
+  (counts.failing > 0) == has_failing_branch(dossier, top)
+    and (counts.never_run > 0 or counts.dead_ends > 0) == has_untested_branch(dossier, top)
+    and (counts.stale_links > 0 or counts.outdated > 0) == has_stale_branch(dossier, top)
 }

@@ -63,3 +63,41 @@ proof fn sum_by_position(found: [Size], size: Size, amount: fn(Int) -> Int) {
     at => if rest.has(at) { amount(at) } else { 0 },
   )
 }
+
+proof fn counts_show_flaws(dossier: Dossier, tops: [Size]) {
+  spec all = range_list(0, dossier.items.size)
+  spec failing = all.count(at => is_beneath(dossier, tops, at) and is_failing_test(dossier, at))
+  spec outdated = all.count(at => is_beneath(dossier, tops, at) and is_outdated_test(dossier, at))
+  spec never_run = all.count(at => is_beneath(dossier, tops, at) and is_unrun_test(dossier, at))
+  spec dead_ends = all.count(at => is_beneath(dossier, tops, at) and is_dead_end(dossier, at))
+  spec stale_links =
+    all.sum(at => if is_beneath(dossier, tops, at) { stale_links_from(dossier, at) } else { 0 })
+  claim if tops.size == 1 { (failing > 0) == has_failing_branch(dossier, tops[0]) }
+  claim if tops.size == 1 {
+    (never_run > 0 or dead_ends > 0) == has_untested_branch(dossier, tops[0])
+  }
+
+  claim if tops.size == 1 {
+    (stale_links > 0 or outdated > 0) == has_stale_branch(dossier, tops[0])
+  }
+
+  size = dossier.items.size
+  count_is_positive(size, at => is_beneath(dossier, tops, at) and is_failing_test(dossier, at))
+  count_is_positive(size, at => is_beneath(dossier, tops, at) and is_outdated_test(dossier, at))
+  count_is_positive(size, at => is_beneath(dossier, tops, at) and is_unrun_test(dossier, at))
+  count_is_positive(size, at => is_beneath(dossier, tops, at) and is_dead_end(dossier, at))
+  sum_is_positive(size, at => if is_beneath(dossier, tops, at) {
+    stale_links_from(dossier, at)
+  } else {
+    0
+  })
+}
+
+proof fn count_is_positive(size: Size, counts: fn(Int) -> Bool) {
+  claim (range_list(0, size).count(counts) > 0) == any at in 0..size { counts(at) }
+}
+
+proof fn sum_is_positive(size: Size, amount: fn(Int) -> Int) {
+  require every at in 0..size { amount(at) >= 0 }
+  claim (range_list(0, size).sum(amount) > 0) == any at in 0..size { amount(at) > 0 }
+}
