@@ -1,4 +1,5 @@
-import ./sketch { Plans, day, dossier_of }
+import ./export { files_of }
+import ./sketch { Plans, day, device, dossier_of }
 
 fn small() -> Files {
   Files {
@@ -95,7 +96,7 @@ test "bad results are refused" {
   expect refusal_of(Files { ..small(), results: "" }) == "results.csv: there's no column named test"
 }
 
-// Each item as text that doesn't depend on its position, or on the order of its history.
+// Each item as text that doesn't depend on its position, or on the order of its rows.
 fn described(dossier: Dossier) -> Set<Text> {
   Set.of(dossier.items.map(each => {
     links = each.links.map(
@@ -103,39 +104,25 @@ fn described(dossier: Dossier) -> Set<Text> {
     )
     revisions = each.revisions.map(revision => "{revision}").sorted()
     runs = each.runs.map(run => "{run}").sorted()
-    "{each.id} {each.kind} {each.subsystem} {revisions} {runs} {links}"
+    "{each.id} {each.kind} {each.subsystem} {each.title} {revisions} {runs} {links.sorted()}"
   }))
 }
 
-test "a dossier that's written from the top down is read back with nothing lost" (plans: Plans) {
-  dossier = dossier_of(plans)
-  var files = Files {
-    items: "id,kind,subsystem,title\n",
-    revisions: "item,revision,date,change\n",
-    links: "from,from_revision,to,to_revision\n",
-    results: "test,revision,date,outcome\n",
-  }
-
-  for each in dossier.items.reversed() {
-    files.items.add("{each.id},{each.kind.name},{each.subsystem},\n")
-    for revision in each.revisions {
-      files.revisions.add("{each.id},{revision.number},{revision.date},{revision.change}\n")
-    }
-
-    for run in each.runs {
-      files.results.add("{each.id},{run.revision},{run.date},{run.outcome.name}\n")
-    }
-
-    for link in each.links {
-      target = dossier.items[link.target]
-      files.links.add("{each.id},{link.source_revision},{target.id},{link.target_revision}\n")
-    }
-  }
-
+test "a dossier is read back with nothing lost, whatever the order of its rows" (
+  plans: Plans,
+  seed: u64,
+) {
+  dossier = each(dossier_of(plans), device(seed))
+  files = files_of(dossier, seed)
   loaded = read(files, day(20))
   expect loaded.items.size == dossier.items.size and described(loaded) == described(dossier)
   for each in loaded.items {
     expect each.revisions.map(revision => revision.number).is_sorted()
     expect each.runs.map(run => (run.date, run.outcome is :fail)).is_sorted()
+    expect each.links.map(link => loaded.items[link.target].id)
+      == csv.rows(files.links, ',').filter(row => row[0] == each.id).map(row => row[2])
   }
+
+  expect loaded.items.filter(each => each.kind is :hazard).map(each => each.id)
+    == csv.rows(files.items, ',').filter(row => row[1] == "hazard").map(row => row[0])
 }

@@ -1,7 +1,9 @@
 // Builds small dossiers for tests, by hand or from generated values.
+import random
 import time { Date }
 import ./dossier { Dossier }
 import ./item { Item, Kind, Link, Outcome, Revision, RevisionNumber, Run, Standing }
+import ./model
 
 pub fn day(number: Int) -> Date {
   Date.of(2026, 1, number) else panic("that's a day in January")
@@ -13,7 +15,7 @@ fn item_at(at: Size, kind: Kind) -> Item {
     id: "{kind.name}-{at}",
     kind,
     subsystem: if at % 2 == 0 { "even" } else { "odd" },
-    title: "",
+    title: "about {at}",
     revisions: [
       Revision { number: 1, date: day(1), change: "" },
       Revision { number: 2, date: day(2), change: "" },
@@ -124,4 +126,62 @@ pub fn dossier_of(plans: [Plan]) -> Dossier {
   }
 
   Dossier { items }
+}
+
+fn pick(edit rng: random.Rng) -> u8 { u8(rng.below(256)) }
+
+// Generated plans often put a hazard before anything that it could link to. These have tests, then
+// requirements and then hazards, so they're deeper and share more. Runs have odd ages, which makes
+// an old revision twice as likely.
+pub fn device(seed: u64) -> Dossier {
+  var rng = random.new(seed), plans = List<Plan>()
+  for at in 0..14 {
+    count = if rng.below(12) == 0 {
+      0
+    } else {
+      1 + rng.below(if at < 5 { 5 } else { 2 })
+    }
+
+    role: Role = if at < 5 {
+      :test(List.filled_by(count, _ => RunPlan {
+        age: pick(edit rng) | 1,
+        day: pick(edit rng),
+        outcome: pick(edit rng),
+      }))
+    } else {
+      links = List.filled_by(count, _ => LinkPlan {
+        target: pick(edit rng),
+        source_age: pick(edit rng),
+        target_age: pick(edit rng),
+      })
+
+      if at < 10 { :requirement(links) } else { :hazard(links) }
+    }
+
+    other_revisions = rng.bytes(rng.below(4))
+    plans.push(Plan { role, subsystem: pick(edit rng), revision: pick(edit rng), other_revisions })
+  }
+
+  dossier_of(plans)
+}
+
+test "the drawn devices often have each status, and each kind of history that's easy to misjudge" {
+  var seen = Map<Text, Int>()
+  for seed in 0..100 {
+    dossier = device(u64(seed))
+    for at, item in dossier.items {
+      if item.kind is :hazard { seen.increment(model.status(dossier, at).name) }
+      if model.is_outdated(item) { seen.increment("outdated") }
+      last = model.last_run(item, model.newest(item)) else continue
+      for run in item.runs.filter(other => other.outcome != last.outcome) {
+        if run.date > last.date { seen.increment("old revision run later") }
+        if run.revision != last.revision { continue }
+        seen.increment(if run.date == last.date { "same day" } else { "now a {last.outcome.name}" })
+      }
+    }
+  }
+
+  expect seen.size == 9
+  seen.retain((_, count) => count < 10)
+  expect seen == Map()
 }
