@@ -25,19 +25,7 @@ test "each choice lists the hazards that a walk along every branch finds" (
   review = Review.new(dossier_of(plans))
   dossier = review.dossier
   expected = review.hazards.filter(hazard => {
-    branches = model.branches(dossier, hazard.at)
-    ends = branches.map(branch => dossier.items[branch.end])
-    dossier.items[hazard.at].subsystem == "even" and match status {
-      :either => true
-      :supported => branches.all(branch => model.is_sound(dossier, branch))
-      :unsupported => branches.any(branch => not model.is_sound(dossier, branch))
-      :failing => ends.any(end => model.has_failed(end))
-      :untested => ends.any(end => end.runs.is_empty())
-      :stale => ends.any(end => model.is_outdated(end))
-        or branches.any(
-          branch => branch.steps.any(((source, link)) => model.is_old(dossier, source, link))
-        )
-    }
+    dossier.items[hazard.at].subsystem == "even" and model.matches(dossier, hazard.at, status)
   })
 
   expect Filter { subsystem: "even", status }.hazards(review) == expected

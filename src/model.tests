@@ -1,7 +1,9 @@
 // A slow model of SPEC.md, which writes out every branch. It calls none of the program's functions.
 import ./dossier { Dossier }
+import ./filter { StatusChoice }
 import ./item { Item, Link, Run }
 import ./support { Status }
+import ./tally { Tally }
 
 pub fn newest(item: Item) -> Int {
   item.revisions.map(revision => revision.number).sorted()[item.revisions.size - 1]
@@ -57,4 +59,57 @@ pub fn status(dossier: Dossier, top: Size) -> Status {
   if all.all(branch => is_sound(dossier, branch)) { return :supported }
   if ends.any(end => has_failed(end)) { return :failing }
   if ends.any(end => end.runs.is_empty()) { :untested } else { :stale }
+}
+
+pub fn counts(dossier: Dossier, tops: [Size]) -> Tally {
+  all = tops.flat_map(top => branches(dossier, top))
+  ends = Set.of(all.map(branch => branch.end))
+  steps = Set.of(all.flat_map(branch => branch.steps))
+  tests = ends.map(end => dossier.items[end]).filter(end => end.kind is :test)
+  Tally {
+    tests: tests.size,
+    passing: tests.count(each => passes(each)),
+    failing: tests.count(each => has_failed(each)),
+    outdated: tests.count(each => is_outdated(each)),
+    never_run: tests.count(each => each.runs.is_empty()),
+    stale_links: steps.count(((source, link)) => is_old(dossier, source, link)),
+    dead_ends: ends.size - tests.size,
+  }
+}
+
+pub fn matches(dossier: Dossier, top: Size, choice: StatusChoice) -> Bool {
+  all = branches(dossier, top)
+  ends = all.map(branch => dossier.items[branch.end])
+  match choice {
+    :either => true
+    :supported => all.all(branch => is_sound(dossier, branch))
+    :unsupported => all.any(branch => not is_sound(dossier, branch))
+    :failing => ends.any(end => has_failed(end))
+    :untested => ends.any(end => end.runs.is_empty())
+    :stale => ends.any(end => is_outdated(end))
+      or all.any(branch => branch.steps.any(((source, link)) => is_old(dossier, source, link)))
+  }
+}
+
+pub fn hazards_over(dossier: Dossier, source: Size, link: Link) -> List<Size> {
+  var hazards = List<Size>()
+  for top, item in dossier.items {
+    if item.kind is not :hazard { continue }
+    if branches(dossier, top).any(branch => branch.steps.has((source, link))) { hazards.push(top) }
+  }
+
+  hazards
+}
+
+// How many of the link's hazards would be supported if it were approved again.
+pub fn mended_by(dossier: Dossier, source: Size, link: Link) -> Int {
+  var items = dossier.items
+  for edit each in items[source].links {
+    if each != link { continue }
+    each.source_revision = newest(dossier.items[source])
+    each.target_revision = newest(dossier.items[link.target])
+  }
+
+  approved = Dossier { items }
+  hazards_over(dossier, source, link).count(top => status(approved, top) is :supported)
 }

@@ -1,4 +1,4 @@
-import ./item { Item, Link }
+import ./item { Item }
 import ./model
 import ./sketch { Plans, add_hazard, add_requirement, add_test, current, dossier_of, stale }
 
@@ -43,10 +43,6 @@ test "links that tie on both counts go by the id that they start from, and not b
   expect rank(Dossier { items }).map(link => items[link.id.source].id) == ["A", "B", "C"]
 }
 
-fn is_supported_by_model(dossier: Dossier, top: Size) -> Bool {
-  model.branches(dossier, top).all(branch => model.is_sound(dossier, branch))
-}
-
 test "the ranking agrees with a walk along every branch, and with approving each link" (
   plans: Plans,
 ) {
@@ -60,25 +56,8 @@ test "the ranking agrees with a walk along every branch, and with approving each
   expect ranked.map(link => -link.hazards.size).is_sorted()
 
   for StaleLink { id, hazards, sole_cause_of } in ranked {
-    var expected = List<Size>()
-    for top, each in dossier.items {
-      crosses =
-        model.branches(dossier, top).any(branch => branch.steps.has((id.source, dossier.link(id))))
-      if each.kind is :hazard and crosses { expected.push(top) }
-    }
-
-    expect hazards == expected
-    expect not hazards.any(top => is_supported_by_model(dossier, top))
-
-    var items = dossier.items
-    target = dossier.link(id).target
-    items[id.source].links[id.index] = Link {
-      target,
-      source_revision: model.newest(dossier.items[id.source]),
-      target_revision: model.newest(dossier.items[target]),
-    }
-
-    approved = Dossier { items }
-    expect sole_cause_of == hazards.count(top => is_supported_by_model(approved, top))
+    expect hazards == model.hazards_over(dossier, id.source, dossier.link(id))
+    expect not hazards.any(top => model.status(dossier, top) is :supported)
+    expect sole_cause_of == model.mended_by(dossier, id.source, dossier.link(id))
   }
 }

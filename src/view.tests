@@ -1,32 +1,7 @@
-// A Session runs the view with no terminal.
-import extra/tui { Frame }
+import ./driver { down, enter, escape, frame_of, left, render, right, squeezed }
 import ./load { Files }
 import ./sample
 import ./sketch { Plans, dossier_of }
-
-const down = "\x1b[B"
-const left = "\x1b[D"
-const right = "\x1b[C"
-const enter = "\r"
-const escape = "\x1b"
-
-fn render(edit session: ui.Session, review: Review, edit app: App) -> Frame {
-  session.render((edit provider) => with ui.View = edit provider { show(review, edit app) })
-}
-
-// Sends each group of keys in turn, on a screen of 80 by 24.
-fn frame_of(review: Review, groups: [Str]) -> Frame {
-  var app = App.new(review), session = ui.Session.new((80, 24))
-  for keys in groups {
-    session.send_keys(keys)
-    _ = render(edit session, review, edit app)
-  }
-
-  render(edit session, review, edit app)
-}
-
-// The text with each run of spaces as one, so that a test doesn't depend on the columns' widths.
-fn squeezed(text: Str) -> Text { text.words().list().join(" ") }
 
 fn screen_after(groups: [Str]) -> Text { squeezed(frame_of(sample.pacemaker(), groups).text()) }
 

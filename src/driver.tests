@@ -1,0 +1,30 @@
+// Types keys into the view. A Session runs it with no terminal.
+import extra/term_ui as ui
+import extra/tui { Frame }
+import ./app { App }
+import ./review { Review }
+import ./view { show }
+
+pub const down = "\x1b[B"
+pub const left = "\x1b[D"
+pub const right = "\x1b[C"
+pub const enter = "\r"
+pub const escape = "\x1b"
+
+pub fn render(edit session: ui.Session, review: Review, edit app: App) -> Frame {
+  session.render((edit provider) => with ui.View = edit provider { show(review, edit app) })
+}
+
+// Sends each group of keys in turn.
+pub fn frame_of(review: Review, groups: [Str], size: (Int, Int) = (80, 24)) -> Frame {
+  var app = App.new(review), session = ui.Session.new(size)
+  for keys in groups {
+    session.send_keys(keys)
+    _ = render(edit session, review, edit app)
+  }
+
+  render(edit session, review, edit app)
+}
+
+// The text with each run of spaces as one, so that a test doesn't depend on the columns' widths.
+pub fn squeezed(text: Str) -> Text { text.words().list().join(" ") }
