@@ -8,6 +8,7 @@ import ./view { show }
 pub const down = "\x1b[B"
 pub const left = "\x1b[D"
 pub const right = "\x1b[C"
+pub const page_down = "\x1b[6~"
 pub const enter = "\r"
 pub const escape = "\x1b"
 

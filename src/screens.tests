@@ -1,17 +1,21 @@
 // Follows drawn dossiers from their files to the screen. What each screen should say comes from the
 // slow model and the dossier as it was drawn, so nothing that loading does can affect it.
 import csv
+import extra/term_ui as ui
 import ./dossier { Dossier }
 import ./driver { down, enter, frame_of, squeezed }
 import ./export { files_of }
 import ./filter { StatusChoice }
-import ./item { Item, Link }
+import ./item { Item, Link, Revision }
 import ./load { Files }
 import ./model
 import ./review { Review }
 import ./sample
 import ./sketch { device }
 import ./support { Status }
+
+// Nothing is cut short on a screen of this size.
+const large = (130, 50)
 
 data Case { drawn: Dossier, files: Files, review: Review }
 
@@ -25,7 +29,7 @@ fn Case.new(seed: u64) -> Case {
 data Screen { heading: Text, rows: List<Text>, details: List<Text> }
 
 fn Case.screen_after(self, keys: [Str]) -> Screen {
-  text = frame_of(@review, keys, size: (130, 50)).text()
+  text = frame_of(@review, keys, size: large).text()
   parts = text.split_text("╭").list()
   details = parts.get(2) else ""  // An empty list has none.
   Screen {
@@ -164,4 +168,160 @@ test "so are the stale links, and the hazards that one opens to" (
   above = model.hazards_over(drawn, listed[row].0, listed[row].1)
   expect case.screen_after([keys, "\t", down.repeat(row), enter]).rows
     == case.hazards().filter(at => above.has(at)).map(at => hazard_row(drawn, at))
+}
+
+// `step` is the link that leads to the row, after the position of its source.
+data TreeRow { at: Size, step: (Size, Link)?, is_repeat: Bool }
+
+fn add_tree(edit rows: List<TreeRow>, links: [(Size, Link)], at: Size, step: (Size, Link)?) {
+  is_repeat = rows.any(row => row.at == at)
+  rows.push(TreeRow { at, step, is_repeat })
+  for (source, link) in links {
+    if source == at and not is_repeat { add_tree(edit rows, links, link.target, (source, link)) }
+  }
+}
+
+// Picks a hazard. Returns the keys that open it, and the rows that it should have.
+fn Case.pick_hazard(self, pick: u8) -> (Text, List<TreeRow>) {
+  hazards = @hazards()
+  var rows = List<TreeRow>()
+  add_tree(edit rows, @links(), hazards[pick % hazards.size], none)
+  (down.repeat(pick % hazards.size) + enter, rows)
+}
+
+fn TreeRow.has_stale_link(self, drawn: Dossier) -> Bool {
+  @step is some((source, link)) and model.is_old(drawn, source, link)
+}
+
+fn evidence(drawn: Dossier, at: Size) -> Str {
+  item = drawn.items[at]
+  if model.passes(item) { return "✓ passed" }
+  if model.has_failed(item) { return "✗ failed" }
+  if model.is_outdated(item) { return "~ old result" }
+  if item.kind is :test { return "? never run" }
+  if item.kind is :requirement and item.links.is_empty() { return "? no test" }
+  badge(model.status(drawn, at))
+}
+
+fn TreeRow.line(self, drawn: Dossier) -> Text {
+  item = drawn.items[@at]
+  name = if @is_repeat {
+    "↑ {item.id} (also above)"
+  } else {
+    "{if item.links.is_empty() { "•" } else { "▾" }} {item.id}"
+  }
+
+  link = if @has_stale_link(drawn) { " ~ stale" } else if @step is none { "" } else { " current" }
+  "{name} {item.title}{link} {evidence(drawn, @at)}"
+}
+
+fn findings(drawn: Dossier, at: Size) -> Text {
+  if drawn.items[at].links.is_empty() { return "? No requirement answers this hazard." }
+  counts = model.counts(drawn, [at])
+  flaws = [
+    ("✗", counts.failing.with_noun("failing test", "failing tests")),
+    ("?", counts.dead_ends.with_noun("requirement with no test", "requirements with no test")),
+    ("?", counts.never_run.with_noun("test never run", "tests never run")),
+    ("~", counts.stale_links.with_noun("stale link", "stale links")),
+    ("~", counts.outdated.with_noun("test not run since revised", "tests not run since revised")),
+  ]
+  found = flaws.filter(((_, words)) => not words.starts_with("0 "))
+  if found.is_empty() { return "✓ Every branch ends in a current passing test." }
+  found.map(((mark, words)) => "{mark} {words}").join(" ")
+}
+
+test "an opened hazard has the model's tree and flaws, and n goes round them all" (
+  seed: u64,
+  pick: u8,
+) {
+  case = Case.new(seed)
+  drawn = case.drawn
+  (keys, rows) = case.pick_hazard(pick)
+  screen = case.screen_after([keys])
+  expect screen.rows == rows.map(row => row.line(drawn))
+
+  hazard = drawn.items[rows[0].at]
+  counts = model.counts(drawn, [rows[0].at])
+  tests = "{counts.passing} of {counts.tests.with_noun("test", "tests")} passing"
+  expect screen.heading
+    == "{hazard.id} · {subsystem_of(hazard)} · {tests} {findings(drawn, rows[0].at)}"
+
+  flaws = rows.filter(row => {
+    item = drawn.items[row.at]
+    row.has_stale_link(drawn)
+      or item.links.is_empty() and not row.is_repeat and not model.passes(item)
+  })
+
+  expect flaws.is_empty() == (model.status(drawn, rows[0].at) is :supported)
+  for index, flaw in flaws + flaws.first_items(1) {
+    frame = frame_of(case.review, [keys, "n".repeat(index + 1)], size: large)
+    expect squeezed(ui.highlighted_text(frame)).ends_with(flaw.line(drawn))
+  }
+}
+
+fn newest_first(item: Item) -> List<Revision> {
+  item.revisions.sorted_by(revision => -revision.number)
+}
+
+fn revisions_since(item: Item, number: Int) -> List<Text> {
+  newest_first(item)
+    .filter(revision => revision.number > number)
+    .map(revision => "{item.id} rev {revision.number}, {revision.date}: {revision.change}")
+}
+
+fn result_lines(item: Item) -> List<Text> {
+  last_runs = newest_first(item).filter_map(revision => model.last_run(item, revision.number))
+  run = last_runs.first() else return ["? This test has never been run."]
+  words = "Rev {run.revision} {run.outcome.name}ed on {run.date}"
+  if model.passes(item) { return ["✓ {words}."] }
+  if model.has_failed(item) { return ["✗ {words}."] }
+  ["~ {words}, but rev {model.newest(item)} hasn't been run."] + revisions_since(item, run.revision)
+}
+
+fn approval_lines(drawn: Dossier, source: Size, link: Link) -> List<Text> {
+  (from, to) = (drawn.items[source], drawn.items[link.target])
+  verdict = if model.is_old(drawn, source, link) { "~ Stale" } else { "Current" }
+  ends = "{from.id} rev {link.source_revision} → {to.id} rev {link.target_revision}"
+  ["{verdict} link, approved for {ends}"]
+    + revisions_since(from, link.source_revision)
+    + revisions_since(to, link.target_revision)
+}
+
+test "each of its rows shows the run and the revisions behind its verdict" (seed: u64, pick: u8) {
+  case = Case.new(seed)
+  (keys, rows) = case.pick_hazard(pick)
+  for index, row in rows {
+    item = case.drawn.items[row.at]
+    var lines: List<Text> = [item.title]
+    if item.kind is :test { lines += result_lines(item) }
+    if row.step is some((source, link)) { lines += approval_lines(case.drawn, source, link) }
+    expect case.screen_after([keys, down.repeat(index)]).details == lines
+  }
+}
+
+// Leaves out the screen that shows around the dialog.
+fn history_lines(text: Str) -> List<Text> {
+  lines = text.lines()
+  top = lines.find_where(line => line.contains("╭ History")) else panic("the dialog is open")
+  left = lines[top].cut_text("╭ History").0.char_count()
+  right = lines[top].cut_text("╮").0.char_count()
+  below = lines[top + 1..].map(line => line.char_list())
+  height = below.find_where(chars => chars[left] == '╰') else panic("it fits on the screen")
+  below[..height].map(chars => squeezed(chars[left + 1..right].map(char => "{char}").join("")))
+}
+
+test "a history has every revision and every run, newest first" (seed: u64, pick: u8) {
+  case = Case.new(seed)
+  (keys, rows) = case.pick_hazard(pick)
+  item = case.drawn.items[rows[rows.size - 1].at]
+  var lines: List<Text> = ["{item.id} {item.title}", "{item.kind.name} · {subsystem_of(item)}"]
+  for revision in newest_first(item) {
+    lines.push("rev {revision.number}, {revision.date}: {revision.change}")
+    for run in item.runs.sorted_by(each => (-each.date.day_number(), each.outcome is :pass)) {
+      if run.revision == revision.number { lines.push("{run.outcome.name}ed on {run.date}") }
+    }
+  }
+
+  frame = frame_of(case.review, [keys, down.repeat(rows.size - 1), "h"], size: large)
+  expect history_lines(frame.text()) == lines
 }

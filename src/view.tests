@@ -1,4 +1,4 @@
-import ./driver { down, enter, escape, frame_of, left, render, right, squeezed }
+import ./driver { down, enter, escape, frame_of, left, page_down, render, right, squeezed }
 import ./load { Files }
 import ./sample
 import ./sketch { Plans, dossier_of }
@@ -138,6 +138,14 @@ test "h shows an item's whole history, including a failure that was put right" {
   expect screen.contains("rev 1, 2026-03-02: First release")
     and screen.contains("failed on 2026-04-27")
   expect screen_after([enter, down, "h", escape]) == screen_after([enter, down])
+}
+
+test "a history that's taller than the screen can be scrolled to its end" {
+  results = sample.files().results + "TST-2,1,2026-06-01,pass\n".repeat(40)
+  review = sample.review_of(Files { ..sample.files(), results })
+  pages = each(0, 3)
+  screen = frame_of(review, [enter, down.repeat(4), "h", page_down.repeat(pages)]).text()
+  expect screen.contains("failed on 2026-04-27") == (pages == 3)
 }
 
 test "Tab shows the stale links, with the most hazards first" {
