@@ -37,19 +37,23 @@ type Drafts { all: List<Draft> = [], positions: Map<Text, Size> = Map() }
 // outrank every real failure until then.
 pub fn read(files: Files, last_day: Date) -> Dossier {
   var drafts = Drafts {}
-  each_row<ItemRow>("items.csv", files.items, row => drafts.add_item(row))
-  each_row<RevisionRow>("revisions.csv", files.revisions, row => drafts.add_revision(row))
+  drafts.add_items(parse<ItemRow>("items.csv", files.items))
+  drafts.add_revisions(parse<RevisionRow>("revisions.csv", files.revisions))
   if drafts.all.first_where(draft => draft.revisions.is_empty()) is some(draft) {
     fail Refusal { message: "revisions.csv: {draft.row.id} has no revision" }
   }
 
-  each_row<LinkRow>("links.csv", files.links, row => drafts.add_link(row))
-  each_row<ResultRow>("results.csv", files.results, row => drafts.add_result(row, last_day))
+  drafts.add_links(parse<LinkRow>("links.csv", files.links))
+  drafts.add_results(parse<ResultRow>("results.csv", files.results), last_day)
   drafts.to_dossier()
 }
 
-// Adds the file's name and the line to whatever goes wrong.
-fn each_row<Row: csv.Csv + Owned>(file: Str, text: Str, add: fn(Row) fails Refusal) {
+// A file's rows, up to the first that can't be read. That one's `problem` is held back, so that a
+// contradiction above it is reported first.
+data Sheet<Row> { file: Text, rows: List<Row> = [], lines: List<Size> = [], problem: Text? = none }
+
+fn parse<Row: csv.Csv + Owned>(file: Str, text: Str) -> Sheet<Row> {
+  var sheet = Sheet<Row> { file }
   {
     var reader = csv.named_reader(text, ',')
 
@@ -61,20 +65,29 @@ fn each_row<Row: csv.Csv + Owned>(file: Str, text: Str, add: fn(Row) fails Refus
     }
 
     while reader.next() {
-      row = reader.decode<Row>(csv.RecordOptions { trim_cells: true })
-      add(row) catch e {
-        fail Refusal { message: "{e.message}, on line {reader.line}" }
-      }
+      sheet.rows.push(reader.decode<Row>(csv.RecordOptions { trim_cells: true }))
+      sheet.lines.push(reader.line)
     }
   } catch e {
-    reason = match e {
+    sheet.problem = match e {
       Refusal(refusal) => refusal.message
       csv.ParseError(error) => "{error}"
       csv.RecordError(error) => "{error}"
     }
-
-    fail Refusal { message: "{file}: {reason}" }
   }
+
+  sheet
+}
+
+// Adds the file's name and the line to whatever goes wrong.
+fn Sheet.each_row(self, add: fn(Row) fails Refusal) {
+  for at, row in @rows {
+    add(row) catch e {
+      fail Refusal { message: "{@file}: {e.message}, on line {@lines[at]}" }
+    }
+  }
+
+  if @problem is some(reason) { fail Refusal { message: "{@file}: {reason}" } }
 }
 
 table can_link(from: Kind, to: Kind) -> Bool {
@@ -96,10 +109,16 @@ fn Drafts.find_revision(self, id: Str, number: RevisionNumber) -> Size {
   at
 }
 
+fn Drafts.add_items(edit self, sheet: Sheet<ItemRow>) { sheet.each_row(row => @add_item(row)) }
+
 fn Drafts.add_item(edit self, row: ItemRow) {
   if @positions.has(row.id) { fail Refusal { message: "{row.id} is listed twice" } }
   @positions[row.id] = @all.size
   @all.push(Draft { row })
+}
+
+fn Drafts.add_revisions(edit self, sheet: Sheet<RevisionRow>) {
+  sheet.each_row(row => @add_revision(row))
 }
 
 fn Drafts.add_revision(edit self, row: RevisionRow) {
@@ -111,6 +130,8 @@ fn Drafts.add_revision(edit self, row: RevisionRow) {
 
   revisions[row.revision] = Revision { number: row.revision, date: row.date, change: row.change }
 }
+
+fn Drafts.add_links(edit self, sheet: Sheet<LinkRow>) { sheet.each_row(row => @add_link(row)) }
 
 fn Drafts.add_link(edit self, row: LinkRow) {
   source = @find_revision(row.from, row.from_revision)
@@ -130,6 +151,10 @@ fn Drafts.add_link(edit self, row: LinkRow) {
     source_revision: row.from_revision,
     target_revision: row.to_revision,
   }
+}
+
+fn Drafts.add_results(edit self, sheet: Sheet<ResultRow>, last_day: Date) {
+  sheet.each_row(row => @add_result(row, last_day))
 }
 
 fn Drafts.add_result(edit self, row: ResultRow, last_day: Date) {

@@ -96,6 +96,20 @@ test "bad results are refused" {
   expect refusal_of(Files { ..small(), results: "" }) == "results.csv: there's no column named test"
 }
 
+test "only the first problem is reported, whether or not its row can be read" {
+  (unknown, unreadable) = ("X,1,2026-01-10,pass\n", "T,1,soon,fail\n")
+  expect with_result(unknown + unreadable) == "results.csv: X isn't in items.csv, on line 3"
+  expect with_result(unreadable + unknown)
+    == "results.csv: date: must be a date, such as 2026-01-02, on line 3"
+  expect refusal_of(Files { ..small(), links: small().links + "R,1,X,1", results: "" })
+    == "links.csv: X isn't in items.csv, on line 5"
+}
+
+test "a problem's line counts blank lines, and those inside a cell" {
+  expect with_item("\nX,test,,\"Two\nlines\"\nR,test,,")
+    == "items.csv: R is listed twice, on line 9"
+}
+
 // Each item as text that doesn't depend on its position, or on the order of its rows.
 fn described(dossier: Dossier) -> Set<Text> {
   Set.of(dossier.items.map(each => {
