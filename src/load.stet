@@ -6,6 +6,8 @@ import time { Date }
 import ./dossier { Dossier }
 import ./item { Item, Kind, Link, Outcome, Revision, RevisionNumber, Run }
 
+part proofs/load
+
 pub data Files { items: Text, revisions: Text, links: Text, results: Text }
 
 pub data Refusal { message: Text }
@@ -32,20 +34,122 @@ data Draft {
 }
 
 type Drafts { all: List<Draft> = [], positions: Map<Text, Size> = Map() }
+  claim every at, draft in @all { @positions.get(draft.row.id) == some(at) }
+  claim every id, at in @positions { at < @all.size and @all[at].row.id == id }
+
+spec fn is_made_from(item: Item, row: ItemRow) -> Bool {
+  item.id == row.id
+    and item.kind == row.kind
+    and item.subsystem == row.subsystem
+    and item.title == row.title
+}
+
+// There's one item for each row, and no other.
+spec fn has_items(dossier: Dossier, rows: [ItemRow]) -> Bool {
+  dossier.items.size == rows.size
+    and dossier.items.all_distinct(item => item.id)
+    and (every row in rows {
+      any item in dossier.items { is_made_from(item, row) }
+    })
+    and every item in dossier.items {
+      any row in rows { is_made_from(item, row) }
+    }
+}
+
+spec fn revisions_of(id: Str, rows: [RevisionRow]) -> [Revision] {
+  rows
+    .filter(row => row.item == id)
+    .map(row => Revision { number: row.revision, date: row.date, change: row.change })
+}
+
+// Each row is a revision of the item that it names, and no item has any other.
+spec fn has_revisions(dossier: Dossier, rows: [RevisionRow]) -> Bool {
+  (every row in rows {
+    any item in dossier.items { item.id == row.item }
+  }) and every item in dossier.items { is_permutation(item.revisions, revisions_of(item.id, rows)) }
+}
+
+// A link as it's written, with an id in place of a position.
+spec data Approval { from_revision: Int, to: Text?, to_revision: Int }
+
+spec fn approvals_of(id: Str, rows: [LinkRow]) -> [Approval] {
+  rows.filter(row => row.from == id).map(row => Approval {
+    from_revision: row.from_revision,
+    to: row.to,
+    to_revision: row.to_revision,
+  })
+}
+
+spec fn as_approvals(links: [Link], ids: [Text]) -> [Approval] {
+  links.map(link => Approval {
+    from_revision: link.source_revision,
+    to: ids.get(link.target),
+    to_revision: link.target_revision,
+  })
+}
+
+// Each row is a link between the items that it names, and no item has any other.
+spec fn has_links(dossier: Dossier, rows: [LinkRow]) -> Bool {
+  ids = dossier.items.map(item => item.id)
+  (every row in rows {
+    any item in dossier.items { item.id == row.from }
+  })
+    and every item in dossier.items { as_approvals(item.links, ids) == approvals_of(item.id, rows) }
+}
+
+spec fn runs_of(id: Str, rows: [ResultRow]) -> [Run] {
+  rows
+    .filter(row => row.test == id)
+    .map(row => Run { revision: row.revision, date: row.date, outcome: row.outcome })
+}
+
+// Each row is a run of the test that it names, and no item has any other.
+spec fn has_results(dossier: Dossier, rows: [ResultRow]) -> Bool {
+  (every row in rows {
+    any item in dossier.items { item.id == row.test and item.kind is :test }
+  }) and every item in dossier.items { is_permutation(item.runs, runs_of(item.id, rows)) }
+}
 
 // A result that's dated after `last_day` is refused, since a pass with a mistyped year would
 // outrank every real failure until then.
 pub fn read(files: Files, last_day: Date) -> Dossier {
+  spec items = parse<ItemRow>("items.csv", files.items)
+  spec revisions = parse<RevisionRow>("revisions.csv", files.revisions)
+  spec links = parse<LinkRow>("links.csv", files.links)
+  spec results = parse<ResultRow>("results.csv", files.results)
+  claim if succeeds { items.problem is none and has_items(result, items.rows) }
+  claim if succeeds {
+    revisions.problem is none and has_revisions(result, revisions.rows)
+  }
+
+  claim if succeeds { links.problem is none and has_links(result, links.rows) }
+  claim if succeeds {
+    results.problem is none and has_results(result, results.rows)
+  }
+
   var drafts = Drafts {}
   drafts.add_items(parse<ItemRow>("items.csv", files.items))
+  spec fresh = drafts.all
   drafts.add_revisions(parse<RevisionRow>("revisions.csv", files.revisions))
+  spec revised = drafts.all
   if drafts.all.first_where(draft => draft.revisions.is_empty()) is some(draft) {
     fail Refusal { message: "revisions.csv: {draft.row.id} has no revision" }
   }
 
   drafts.add_links(parse<LinkRow>("links.csv", files.links))
+  spec linked = drafts.all
   drafts.add_results(parse<ResultRow>("results.csv", files.results), last_day)
-  drafts.to_dossier()
+  dossier = drafts.to_dossier()
+  spec rows = Rows {
+    items: items.rows,
+    revisions: revisions.rows,
+    links: links.rows,
+    results: results.rows,
+  }
+
+  proof stages_add_up(fresh, revised, linked, drafts.all, rows)
+  proof dossier_has_rows(dossier, drafts.all, rows)
+  dossier
 }
 
 // A file's rows, up to the first that can't be read. That one's `problem` is held back, so that a
@@ -109,7 +213,18 @@ fn Drafts.find_revision(self, id: Str, number: RevisionNumber) -> Size {
   at
 }
 
-fn Drafts.add_items(edit self, sheet: Sheet<ItemRow>) { sheet.each_row(row => @add_item(row)) }
+fn Drafts.add_items(edit self, sheet: Sheet<ItemRow>) {
+  proved require @all.size == 0
+  claim if succeeds { sheet.problem is none and are_fresh(@all, sheet.rows) }
+
+  spec var done = 0
+  sheet.each_row(row => {
+    invariant 0 <= done <= sheet.rows.size and are_fresh(@all, sheet.rows[..done])
+
+    @add_item(row)
+    spec done += 1
+  })
+}
 
 fn Drafts.add_item(edit self, row: ItemRow) {
   if @positions.has(row.id) { fail Refusal { message: "{row.id} is listed twice" } }
@@ -118,10 +233,24 @@ fn Drafts.add_item(edit self, row: ItemRow) {
 }
 
 fn Drafts.add_revisions(edit self, sheet: Sheet<RevisionRow>) {
-  sheet.each_row(row => @add_revision(row))
+  claim if succeeds {
+    sheet.problem is none and gained_revisions(old @all, @all, sheet.rows)
+  }
+
+  spec var done = 0
+  sheet.each_row(row => {
+    invariant 0 <= done <= sheet.rows.size and gained_revisions(old @all, @all, sheet.rows[..done])
+
+    spec before = @all
+    @add_revision(row)
+    proof revisions_add_up(old @all, before, @all, sheet.rows, done)
+    spec done += 1
+  })
 }
 
 fn Drafts.add_revision(edit self, row: RevisionRow) {
+  claim if succeeds { gained_revisions(old @all, @all, [row]) }
+
   at = @find(row.item)
   edit revisions = @all[at].revisions
   if revisions.has(row.revision) {
@@ -131,9 +260,25 @@ fn Drafts.add_revision(edit self, row: RevisionRow) {
   revisions[row.revision] = Revision { number: row.revision, date: row.date, change: row.change }
 }
 
-fn Drafts.add_links(edit self, sheet: Sheet<LinkRow>) { sheet.each_row(row => @add_link(row)) }
+fn Drafts.add_links(edit self, sheet: Sheet<LinkRow>) {
+  claim if succeeds {
+    sheet.problem is none and gained_links(old @all, @all, sheet.rows)
+  }
+
+  spec var done = 0
+  sheet.each_row(row => {
+    invariant 0 <= done <= sheet.rows.size and gained_links(old @all, @all, sheet.rows[..done])
+
+    spec before = @all
+    @add_link(row)
+    proof links_add_up(old @all, before, @all, sheet.rows, done)
+    spec done += 1
+  })
+}
 
 fn Drafts.add_link(edit self, row: LinkRow) {
+  claim if succeeds { gained_links(old @all, @all, [row]) }
+
   source = @find_revision(row.from, row.from_revision)
   target = @find_revision(row.to, row.to_revision)
   (from, to) = (@all[source].row.kind, @all[target].row.kind)
@@ -154,10 +299,24 @@ fn Drafts.add_link(edit self, row: LinkRow) {
 }
 
 fn Drafts.add_results(edit self, sheet: Sheet<ResultRow>, last_day: Date) {
-  sheet.each_row(row => @add_result(row, last_day))
+  claim if succeeds {
+    sheet.problem is none and gained_runs(old @all, @all, sheet.rows)
+  }
+
+  spec var done = 0
+  sheet.each_row(row => {
+    invariant 0 <= done <= sheet.rows.size and gained_runs(old @all, @all, sheet.rows[..done])
+
+    spec before = @all
+    @add_result(row, last_day)
+    proof runs_add_up(old @all, before, @all, sheet.rows, done)
+    spec done += 1
+  })
 }
 
 fn Drafts.add_result(edit self, row: ResultRow, last_day: Date) {
+  claim if succeeds { gained_runs(old @all, @all, [row]) }
+
   at = @find_revision(row.test, row.revision)
   if @all[at].row.kind is not :test { fail Refusal { message: "{row.test} isn't a test" } }
   if row.date > last_day { fail Refusal { message: "{row.date} is in the future" } }
@@ -167,37 +326,49 @@ fn Drafts.add_result(edit self, row: ResultRow, last_day: Date) {
 // Returns the drafts' positions, each after those that it links to. Nothing links to a hazard, so
 // the hazards can go last, in the order of their file.
 fn Drafts.bottom_up(self) -> List<Size> {
+  claim if succeeds { lists_each_once(result, @all.size) }
+
   links = graph.Graph.of(@all, (edges, draft) => for target, _ in draft.links { edges.add(target) })
   sorted = links.reverse_toposort() catch cycle {
     ids = cycle.nodes.map(at => @all[at].row.id)
     fail Refusal { message: "links.csv: these link in a circle: {ids.join(" → ")} → {ids[0]}" }
   }
 
-  var order = sorted.map(at => Size(at)).filter(at => @all[at].row.kind is not :hazard)
-  for at, draft in @all {
-    if draft.row.kind is :hazard { order.push(at) }
-  }
-
+  var order = sorted.map(at => Size(at))
+  proof pigeonhole(range_list(0, @all.size), at => at, order.map(at => Int(at)))
+  prove lists_each_once(order, @all.size)
+  order.sort_by_int(at => if @all[at].row.kind is :hazard { at + 1 } else { 0 })
   order
 }
 
+// `moved_to` has each draft's position in the dossier.
+fn Draft.to_item(self, moved_to: [Size]) -> Item {
+  claim is_item_for(result, self, moved_to)
+
+  Item {
+    id: @row.id,
+    kind: @row.kind,
+    subsystem: @row.subsystem,
+    title: @row.title,
+    revisions: @revisions.values().sorted_by(revision => revision.number),
+    runs: @runs.sorted_by(run => (run.date, run.outcome is :fail)),
+    links: @links.map((_, link) => Link { ..link, target: moved_to[link.target] }),
+  }
+}
+
 fn Drafts.to_dossier(self) -> Dossier {
+  claim if succeeds { has_drafts(result, @all) }
+
   order = @bottom_up()
   var moved_to = List.filled(order.size, Size(0))
-  for position, at in order { moved_to[at] = position }
+  for position, at in order {
+    invariant moved_to.size == order.size
+    invariant every earlier in 0..position { moved_to[order[earlier]] == earlier }
 
-  items = order.map(at => {
-    draft = @all[at]
-    Item {
-      id: draft.row.id,
-      kind: draft.row.kind,
-      subsystem: draft.row.subsystem,
-      title: draft.row.title,
-      revisions: draft.revisions.values().sorted_by(revision => revision.number),
-      runs: draft.runs.sorted_by(run => (run.date, run.outcome is :fail)),
-      links: draft.links.map((target, link) => Link { ..link, target: moved_to[target] }),
-    }
-  })
+    moved_to[at] = position
+  }
 
-  Dossier { items }
+  dossier = Dossier { items: order.map(at => @all[at].to_item(moved_to)) }
+  proof moving_keeps_drafts(dossier, @all, order, moved_to)
+  dossier
 }
