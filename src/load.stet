@@ -168,6 +168,7 @@ fn parse<Row: csv.Csv + Owned>(file: Str, text: Str) -> Sheet<Row> {
       }
     }
 
+    sheet.rows.reserve(text.count("\n"))
     while reader.next() {
       sheet.rows.push(reader.decode<Row>(csv.RecordOptions { trim_cells: true }))
       sheet.lines.push(reader.line)
@@ -217,6 +218,8 @@ fn Drafts.add_items(edit self, sheet: Sheet<ItemRow>) {
   proved require @all.size == 0
   claim if succeeds { sheet.problem is none and are_fresh(@all, sheet.rows) }
 
+  @all.reserve(sheet.rows.size)
+  @positions.reserve(sheet.rows.size)
   spec var done = 0
   sheet.each_row(row => {
     invariant 0 <= done <= sheet.rows.size and are_fresh(@all, sheet.rows[..done])
@@ -334,10 +337,21 @@ fn Drafts.bottom_up(self) -> List<Size> {
     fail Refusal { message: "links.csv: these link in a circle: {ids.join(" → ")} → {ids[0]}" }
   }
 
-  var order = sorted.map(at => Size(at))
+  spec all = sorted.map(at => Size(at))
+  proof pigeonhole(range_list(0, @all.size), at => at, all.map(at => Int(at)))
+  prove lists_each_once(all, @all.size)
+  var order = sorted.map(at => Size(at)).filter(at => @all[at].row.kind is not :hazard)
+  for at, draft in @all {
+    invariant order.all_distinct(each => each) and every each in order { each < @all.size }
+    invariant every other, each in @all {
+      order.has(other) == (each.row.kind is not :hazard or other < at)
+    }
+
+    if draft.row.kind is :hazard { order.push(at) }
+  }
+
   proof pigeonhole(range_list(0, @all.size), at => at, order.map(at => Int(at)))
-  prove lists_each_once(order, @all.size)
-  order.sort_by_int(at => if @all[at].row.kind is :hazard { at + 1 } else { 0 })
+  proof pigeonhole_in_range(order, at => at, 0, @all.size)
   order
 }
 
@@ -345,12 +359,14 @@ fn Drafts.bottom_up(self) -> List<Size> {
 fn Draft.to_item(self, moved_to: [Size]) -> Item {
   claim is_item_for(result, self, moved_to)
 
+  var revisions = @revisions.values()
+  revisions.sort_by(revision => revision.number)
   Item {
     id: @row.id,
     kind: @row.kind,
     subsystem: @row.subsystem,
     title: @row.title,
-    revisions: @revisions.values().sorted_by(revision => revision.number),
+    revisions,
     runs: @runs.sorted_by(run => (run.date, run.outcome is :fail)),
     links: @links.map((_, link) => Link { ..link, target: moved_to[link.target] }),
   }
