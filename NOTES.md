@@ -4,6 +4,7 @@
 - **Does a test have to be run again after its requirement changes?** Here, not always. Revising the requirement makes the link stale. Once someone approves the link for the new revision, the test's existing pass counts again, even if it's older than that revision.
 - **What if a test passed and failed on the same day?** Results have no time of day, so the failure counts.
 - **Does a stale link leave a hazard unsupported if something else is wrong too?** Here, yes: a link is ranked by all the hazards above it. The number that it alone holds back is shown beside that, and breaks ties.
+- **Should a result be refused if it's dated before the revision that it tests?** Here it's accepted. So a failure whose year is mistyped as an earlier one looks older than a pass that it really followed, and the pass counts.
 
 ## Rules that must always hold
 1. A hazard is shown as supported exactly when every branch beneath it ends in a current passing test, with no stale link on the way. A hazard with nothing beneath it is never supported.
@@ -18,6 +19,7 @@
 - These are refused: an id that's blank, repeated or unknown, an item with no revision, a revision that's repeated or unknown, two links between the same items, links that form a circle, a link between the wrong kinds (including a hazard straight to a test), and a result for something that isn't a test. Only the first problem is reported.
 - A result is refused if its date hasn't yet come anywhere in the world, since a pass with a mistyped year would hide every later failure. A revision's date is only shown.
 - Runs of an earlier revision don't affect a test whose current revision has been run, even if they're more recent.
+- The run that's shown for a test is the one that decides it. If the current revision hasn't been run, it's the latest run of the highest revision that has.
 - Ids and subsystems are case-sensitive, and spaces around a cell are dropped. A blank subsystem is shown as "(none)".
 - Hazards, and the links from each item, are listed in the order of their files. Stale links that tie on both counts are ordered by the id that they start from.
 - A hazard is narrowed by its own subsystem. A stale link is listed under the subsystems of its two ends and of the hazards above it, and the status filter doesn't apply to it.

@@ -54,13 +54,26 @@ The folder holds four CSV files in UTF-8, each with a header row. The columns ca
 A revision is a whole number, and an item's highest is its current one. Dates are written as 2026-09-14. A hazard links to requirements, and a requirement to tests or to other requirements. If a file can't be read or the records don't fit together, the program says why and exits with 1.
 
 ## What's proved
-These are proved of the records once they're loaded:
-- A hazard is supported exactly when every branch beneath it ends in a current passing test and crosses no stale link. No hazard is left out of the review.
+The proofs begin with the rows that were parsed from the four files, and end with the verdicts, counts and lists that the screens are given.
+- If the files are accepted, each row becomes exactly one item, revision, link or run, of the items that it names, and there are no others. Files in which the parser found a problem aren't accepted.
+- A hazard is supported exactly when every branch beneath it ends in a current passing test and crosses no stale link. Otherwise it has the status that the table above gives.
+- The review lists each hazard exactly once.
 - A link is stale exactly when one of its ends has a later revision than it was approved for.
-- A test is passing exactly when its current revision passed on a later day than any on which that revision failed.
-- The counts of tests and of passing tests include each test beneath the hazards once, however many paths reach it.
-- The ranking has every stale link once and nothing else, with the most hazards first. Each link counts every hazard above it once, and none of those is supported.
+- A test is passing exactly when its current revision passed on a later day than any on which that revision failed. It's failing exactly when that revision failed, and hasn't passed on a later day.
+- The run that's picked to explain a test's verdict is the latest run of the highest revision that was run, and the failure if that day had both.
+- The counts of tests, of passing tests and of each kind of flaw include each one beneath the hazards once, however many paths reach it.
+- The ranking has every stale link once and nothing else, with the most hazards first. Ties go by the Alone column, and then by the id that the link starts from. Each link counts every hazard above it once, and none of those is supported. Alone counts exactly those with no other flaw.
+- A filter lets through exactly the hazards and the stale links that match it, unchanged and in the same order.
 
-These are only tested: reading the files, which of the three other statuses an unsupported hazard gets, the counts of flaws, the Alone column, narrowing, the tree and all that's drawn. The statuses, counts, narrowing and tree are compared with a slow model that walks every path. The built program is also run on 155,000 items, and on a branch that's 100,000 deep.
+These are only tested:
+- Reading the files, and parsing their text into rows.
+- Which records are refused, including the last date that a result may have, and that valid files are accepted.
+- That hazards keep the order of their file.
+- The keys, the menus, the tree and all that's drawn. That includes passing the chosen filter and the listed hazards to the proved code, and the summary's count of supported hazards.
+- That the program doesn't crash or hang. The proofs are about the calls that return.
+
+Generated devices, with many revisions and runs, are written to files in a random order of rows. Their lists, summaries, trees, details and histories are then read off the screen, and compared with a slow model that walks every path. The built program is also run on 155,000 items, and on a branch that's 100,000 deep.
+
+The proofs rely on four things that are checked as the records are loaded: each item has a revision, each run is of one of its test's revisions, a test links to nothing, and no links form a circle.
 
 The runtime lets the program read only the folder that it's given, and write no file.
