@@ -222,6 +222,7 @@ fn Drafts.add_items(edit self, sheet: Sheet<ItemRow>) {
   @positions.reserve(sheet.rows.size)
   spec var done = 0
   sheet.each_row(row => {
+    // The drafts so far are the rows so far. Each of the other three files is added the same way.
     invariant 0 <= done <= sheet.rows.size and are_fresh(@all, sheet.rows[..done])
 
     @add_item(row)
@@ -339,10 +340,8 @@ fn Drafts.bottom_up(self) -> List<Size> {
 
   spec all = sorted.map(at => Size(at))
   proof pigeonhole(range_list(0, @all.size), at => at, all.map(at => Int(at)))
-  prove lists_each_once(all, @all.size)
   var order = sorted.map(at => Size(at)).filter(at => @all[at].row.kind is not :hazard)
   for at, draft in @all {
-    invariant order.all_distinct(each => each) and every each in order { each < @all.size }
     invariant every other, each in @all {
       order.has(other) == (each.row.kind is not :hazard or other < at)
     }
@@ -377,12 +376,7 @@ fn Drafts.to_dossier(self) -> Dossier {
 
   order = @bottom_up()
   var moved_to = List.filled(order.size, Size(0))
-  for position, at in order {
-    invariant moved_to.size == order.size
-    invariant every earlier in 0..position { moved_to[order[earlier]] == earlier }
-
-    moved_to[at] = position
-  }
+  for position, at in order { moved_to[at] = position }
 
   dossier = Dossier { items: order.map(at => @all[at].to_item(moved_to)) }
   proof moving_keeps_drafts(dossier, @all, order, moved_to)

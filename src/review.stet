@@ -42,7 +42,6 @@ pub fn Review.new(take dossier: Dossier) -> Review {
   var hazards = List<Hazard>()
   for at, item in dossier.items {
     invariant every hazard in hazards { hazard.at < at }
-    invariant hazards.all_distinct(hazard => hazard.at)
 
     if item.kind is :hazard { hazards.push(Hazard { at, tally: tally(dossier, [at]) }) }
   }

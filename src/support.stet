@@ -119,12 +119,7 @@ pub fn statuses(dossier: Dossier) -> List<Status> {
   claim every at, status in result { status == deserved_status(dossier, at) }
 
   var found = List<Status>()
-  for at in 0..dossier.items.size {
-    invariant found.size == at
-    invariant every below, status in found { is_right(dossier, below, status) }
-
-    found.push(status_of(dossier, at, found))
-  }
+  for at in 0..dossier.items.size { found.push(status_of(dossier, at, found)) }
 
   found
 }

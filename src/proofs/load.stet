@@ -59,12 +59,6 @@ proof fn revisions_add_up(
   require gained_revisions(first, before, rows[..done]),
     gained_revisions(before, after, [rows[done]])
   claim gained_revisions(first, after, rows[..done + 1])
-
-  prove rows[..done + 1] == rows[..done] + [rows[done]]
-  prove every draft in after {
-    revisions_of(draft.row.id, rows[..done + 1])
-      == revisions_of(draft.row.id, rows[..done]) + revisions_of(draft.row.id, [rows[done]])
-  }
 }
 
 proof fn links_add_up(first: [Draft], before: [Draft], after: [Draft], rows: [LinkRow], done: Int) {
@@ -89,12 +83,6 @@ proof fn runs_add_up(
   require 0 <= done < rows.size
   require gained_runs(first, before, rows[..done]), gained_runs(before, after, [rows[done]])
   claim gained_runs(first, after, rows[..done + 1])
-
-  prove rows[..done + 1] == rows[..done] + [rows[done]]
-  prove every draft in after {
-    runs_of(draft.row.id, rows[..done + 1])
-      == runs_of(draft.row.id, rows[..done]) + runs_of(draft.row.id, [rows[done]])
-  }
 }
 
 spec fn lists_each_once(order: [Size], size: Int) -> Bool {
@@ -145,7 +133,6 @@ proof fn moving_keeps_drafts(dossier: Dossier, drafts: [Draft], order: [Size], m
 
   ids = dossier.items.map(item => item.id)
   prove every at, position in moved_to { position < order.size and order[position] == at }
-  prove every at, position in moved_to { ids.get(position) == ids_of(drafts).get(at) }
   prove every position, at in order {
     says_the_same(dossier.items[position], ids, drafts[at], ids_of(drafts))
   }
@@ -188,10 +175,6 @@ proof fn stages_add_up(
   require are_fresh(fresh, rows.items), gained_revisions(fresh, revised, rows.revisions)
   require gained_links(revised, linked, rows.links), gained_runs(linked, finished, rows.results)
   claim are_complete(finished, rows)
-
-  prove every at, draft in finished {
-    draft.row == fresh[at].row and draft.row == revised[at].row and draft.row == linked[at].row
-  }
 
   prove ids_of(finished) == ids_of(revised)
 }

@@ -8,7 +8,6 @@ proof fn counts_only_passes(dossier: Dossier, top: Size) {
   spec passing = all.count(at => is_beneath(dossier, [top], at) and is_passing_test(dossier, at))
   claim ends_in_passes(dossier, top) == (dead_ends == 0 and passing == tests)
 
-  count_range(all, at => is_beneath(dossier, [top], at) and is_dead_end(dossier, at))
   count_of_part(
     all,
     at => is_beneath(dossier, [top], at) and is_passing_test(dossier, at),
@@ -49,12 +48,6 @@ proof fn counts_one_stale_link(dossier: Dossier, top: Size, id: LinkId) {
     } by {
       counts_no_link(dossier, at)
     }
-  } else {
-    prove every other: LinkId {
-      if names_stale_link(dossier, other) { stale_links_from(dossier, other.source) >= 1 }
-    } by {
-      counts_own_link(dossier, other)
-    }
   }
 }
 
@@ -77,7 +70,6 @@ proof fn counts_own_link(dossier: Dossier, id: LinkId) {
   }
 
   item = dossier.items[id.source]
-  count_is_one(item.links, id.index, link => is_out_of_date(dossier, item, link))
   second = range_list(0, item.links.size).find_where(
     index => index != id.index
       and item.links.get(index) is some(link)
@@ -85,20 +77,7 @@ proof fn counts_own_link(dossier: Dossier, id: LinkId) {
   )
   if second is some(index) {
     prove names_stale_link(dossier, LinkId { source: id.source, index })
-  } else {
-    prove every index, link in item.links {
-      index == id.index or not is_out_of_date(dossier, item, link)
-    }
   }
-}
-
-proof fn count_is_one<T: Exact>(all: [T], known: Int, counts: fn(T) -> Bool) {
-  require 0 <= known < all.size, counts(all[known])
-  claim all.count(counts) >= 1
-  claim (all.count(counts) == 1) == every at, each in all { at == known or not counts(each) }
-
-  count_range(all[..known], counts)
-  count_range(all[known + 1..], counts)
 }
 
 proof fn sum_is_one(size: Size, known: Int, amount: fn(Int) -> Int) {

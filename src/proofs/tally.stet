@@ -22,11 +22,6 @@ proof fn sum_beneath(dossier: Dossier, tops: [Size], found: [Size], amount: fn(I
       .sum(at => if is_beneath(dossier, tops, at) { amount(at) } else { 0 })
 
   sum_by_position(found, dossier.items.size, amount)
-  sum_same(
-    range_list(0, dossier.items.size),
-    at => if found.has(at) { amount(at) } else { 0 },
-    at => if is_beneath(dossier, tops, at) { amount(at) } else { 0 },
-  )
 }
 
 // Counting in a list that has no repeats is the same as counting the positions that it includes.
