@@ -60,8 +60,12 @@ pub spec fn has_current_failure(item: Item) -> Bool {
 pub fn Item.current_revision(self) -> RevisionNumber {
   claim is_current(self, result)
 
-  latest = @revisions.max_by(revision => revision.number) else panic("an item has a revision")
-  latest.number
+  var latest = @revisions[0].number
+  for revision in @revisions[1..] {
+    if revision.number > latest { latest = revision.number }
+  }
+
+  latest
 }
 
 // Whether `other` counts for more than `run`: it's of a later revision, or of the same one on a
