@@ -52,6 +52,22 @@ test "s and t narrow the list together, and the summary follows" {
   expect screen.contains("~ stale HAZ-1 ") and not screen.contains("HAZ-2")
 }
 
+test "a difference that can't be seen doesn't hide a hazard from its subsystem" {
+  (written, usual) = each(
+    ("Pacing\u{a0}", "Pacing"),
+    ("Pacing\u{200b}", "Pacing"),
+    ("\"Pacing\n\"", "Pacing"),
+    ("Pace\u{a0}timer", "Pace timer"),
+    ("Pe\u{301}riode", "P\u{e9}riode"),
+  )
+  items = sample.files().items
+    .replace("HAZ-1,hazard,Pacing", "HAZ-1,hazard,{written}")
+    .replace(",Pacing,", ",{usual},")
+  review = sample.review_of(Files { ..sample.files(), items })
+  screen = squeezed(frame_of(review, ["s", down, down, enter]).text())
+  expect screen.contains("Subsystem: {usual} Status: all 1 of 2 hazards supported")
+}
+
 test "Esc leaves the filter as it was, and a lists everything again" {
   expect screen_after(["t", down, escape]) == screen_after([])
   expect screen_after(["t", down, down, enter, "s", down, down, enter, "a"]) == screen_after([])
