@@ -1,3 +1,4 @@
+import random
 import ./export { files_of }
 import ./sketch { Plans, day, device, dossier_of }
 
@@ -139,4 +140,55 @@ test "a dossier is read back with nothing lost, whatever the order of its rows" 
 
   expect loaded.items.filter(each => each.kind is :hazard).map(each => each.id)
     == csv.rows(files.items, ',').filter(row => row[1] == "hazard").map(row => row[0])
+}
+
+// Writes a name in another way that reads the same.
+fn disguised(name: Str, edit rng: random.Rng) -> Text {
+  spaces: List<Str> = [" ", "  ", "\t", "\r\n", "\u{a0}", "\u{202f}", "\u{3000}"]
+  unseen: List<Str> = ["", "", "", "\u{ad}", "\u{200b}", "\u{200e}", "\u{2060}", "\u{feff}"]
+  var written = Text()
+  for char in "{" ".repeat(rng.below(2))}{name}{" ".repeat(rng.below(2))}".chars {
+    filler = unseen[rng.below(unseen.size)]
+    written += match char {
+      ' ' => "{spaces[rng.below(spaces.size)]}{filler}"
+      '\u{e9}' if rng.below(2) == 0 => "e{filler}\u{301}"
+      else => "{char}{filler}"
+    }
+  }
+
+  written
+}
+
+fn with_disguised_names(text: Str, edit rng: random.Rng) -> Text {
+  var rows = csv.rows(text, ','), written = Text()
+  header = copy rows[0]
+  for edit row in rows[1..] {
+    for at, column in header {
+      if column is "id" | "subsystem" | "item" | "from" | "to" | "test" {
+        row[at] = disguised(row[at], edit rng)
+      }
+    }
+  }
+
+  for row in rows { csv.add_exact_row(edit written, row, ',') }
+  written
+}
+
+test "ids and subsystems that read the same are the same, in every file" (seed: u64) {
+  var drawn = device(seed).items
+  for at, edit each in drawn {
+    each.id = "{each.kind.name} num\u{e9}ro {at}"
+    if each.subsystem == "even" { each.subsystem = "D\u{e9}tection du pouls" }
+  }
+
+  files = files_of(Dossier { items: drawn }, seed)
+  var rng = random.new(seed)
+  pasted = Files {
+    items: with_disguised_names(files.items, edit rng),
+    revisions: with_disguised_names(files.revisions, edit rng),
+    links: with_disguised_names(files.links, edit rng),
+    results: with_disguised_names(files.results, edit rng),
+  }
+
+  expect described(read(pasted, day(20))) == described(Dossier { items: drawn })
 }
