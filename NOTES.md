@@ -20,7 +20,8 @@
 - A result is refused if its date hasn't yet come anywhere in the world, since a pass with a mistyped year would hide every later failure. A revision's date is only shown.
 - Runs of an earlier revision don't affect a test whose current revision has been run, even if they're more recent.
 - The run that's shown for a test is the one that decides it. If the current revision hasn't been run, it's the latest run of the highest revision that has.
-- Ids and subsystems are case-sensitive, and spaces around a cell are dropped. A blank subsystem is shown as "(none)".
+- Spaces and tabs around a cell are dropped. A blank subsystem is shown as "(none)".
+- Ids and subsystems are case-sensitive, but a difference that can't be seen doesn't count. Invisible characters are dropped, spaces of any kind and line breaks are dropped at the ends and count as one space elsewhere, and an accented letter is the same however it was typed.
 - Hazards, and the links from each item, are listed in the order of their files. Stale links that tie on both counts are ordered by the id that they start from.
 - A hazard is narrowed by its own subsystem. A stale link is listed under the subsystems of its two ends and of the hazards above it, and the status filter doesn't apply to it.
 - "Anything failing", "anything untested" and "anything stale" match a hazard with such a flaw anywhere beneath it, even if its status is a worse one.

@@ -1,5 +1,6 @@
 // Chooses which rows are listed. It can't change a status or a count, since it only reads a Review.
 import ./dossier { Dossier, LinkId, reaches }
+import ./name { Name }
 import ./ranking { StaleLink, is_hazard_above, lists_hazards_above, names_stale_link }
 import ./review { Hazard, Review }
 import ./support { has_failing_branch, has_untested_branch, is_supported }
@@ -17,7 +18,7 @@ pub table StatusChoice | title: Str {
 }
 
 // `subsystem` is none to allow all of them.
-pub data Filter { subsystem: Text? = none, status: StatusChoice = :either }
+pub data Filter { subsystem: Name? = none, status: StatusChoice = :either }
 
 pub spec fn is_in_subsystem(dossier: Dossier, filter: Filter, at: Int) -> Bool {
   0 <= at < dossier.items.size
@@ -95,12 +96,12 @@ pub fn Filter.stale_links(self, review: Review) -> List<Size> {
 }
 
 // Returns each subsystem that has a hazard or a stale link, in alphabetical order.
-pub fn subsystems(review: Review) -> List<Text> {
-  var names = Set<Text>()
+pub fn subsystems(review: Review) -> List<Name> {
+  var names = Set<Name>()
   for hazard in review.hazards { names.add(review.dossier.items[hazard.at].subsystem) }
   for stale in review.stale_links {
     for at in review.dossier.ends(stale.id) { names.add(review.dossier.items[at].subsystem) }
   }
 
-  names.keys().sorted_by(name => name.lower_ascii())
+  names.keys().sorted_by(name => Str(name).lower_ascii())
 }

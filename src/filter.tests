@@ -4,7 +4,7 @@ import ./sketch { Plans, dossier_of }
 
 fn listed(filter: Filter) -> Text {
   review = sample.pacemaker()
-  filter.hazards(review).map(hazard => review.dossier.items[hazard.at].id).join(" ")
+  filter.hazards(review).map(hazard => Text(review.dossier.items[hazard.at].id)).join(" ")
 }
 
 test "a hazard has to match both the subsystem and the status" {

@@ -9,7 +9,10 @@ import ./tally { Tally }
 fn columns(review: Review) -> [ui.TableColumn; 5] {
   [
     ui.TableColumn { title: "Status", width: :fixed(11) },
-    look.fitted_column("ID", review.hazards.map(hazard => review.dossier.items[hazard.at].id.size)),
+    look.fitted_column(
+      "ID",
+      review.hazards.map(hazard => Str(review.dossier.items[hazard.at].id).size),
+    ),
     ui.TableColumn { title: "Hazard" },
     ui.TableColumn { title: "Subsystem", width: :percent(13) },
     ui.TableColumn {
@@ -42,7 +45,7 @@ fn cell(review: Review, hazard: Hazard, column: Size) {
   item = review.dossier.items[hazard.at]
   match column {
     0 => ui.styled_text([look.badge(review.statuses[hazard.at])], wraps: false)
-    1 => ui.label(item.id)
+    1 => ui.label(Str(item.id))
     2 => ui.label(item.title)
     3 => ui.label(look.subsystem(item.subsystem))
     else => ui.label(passing(hazard), align: :right)

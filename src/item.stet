@@ -1,5 +1,6 @@
 // A hazard, a requirement or a test, with its history. The rules here need only that one item.
 import time { Date }
+import ./name { Name }
 
 pub type Kind = hazard | requirement | test
 pub type Outcome = pass | fail
@@ -16,9 +17,9 @@ pub data Run { revision: RevisionNumber, date: Date, outcome: Outcome }
 pub data Link { target: Size, source_revision: RevisionNumber, target_revision: RevisionNumber }
 
 pub data Item {
-  id: Text,
+  id: Name,
   kind: Kind,
-  subsystem: Text,
+  subsystem: Name,
   title: Text,
   revisions: List<Revision>,
   runs: List<Run> = [],

@@ -5,6 +5,7 @@ import graph
 import time { Date }
 import ./dossier { Dossier }
 import ./item { Item, Kind, Link, Outcome, Revision, RevisionNumber, Run }
+import ./name { Name }
 
 part proofs/load
 
@@ -12,9 +13,9 @@ pub data Files { items: Text, revisions: Text, links: Text, results: Text }
 
 pub data Refusal { message: Text }
 
-type Id = Text where not it.is_empty(), "can't be blank"
+type Id = Name where it != "", "can't be blank"
 
-data ItemRow is csv.Csv { id: Id, kind: Kind, subsystem: Text, title: Text }
+data ItemRow is csv.Csv { id: Id, kind: Kind, subsystem: Name, title: Text }
 data RevisionRow is csv.Csv { item: Id, revision: RevisionNumber, date: Date, change: Text }
 data ResultRow is csv.Csv { test: Id, revision: RevisionNumber, date: Date, outcome: Outcome }
 
@@ -33,7 +34,7 @@ data Draft {
   links: Map<Size, Link> = Map(),
 }
 
-type Drafts { all: List<Draft> = [], positions: Map<Text, Size> = Map() }
+type Drafts { all: List<Draft> = [], positions: Map<Name, Size> = Map() }
   claim every at, draft in @all { @positions.get(draft.row.id) == some(at) }
   claim every id, at in @positions { at < @all.size and @all[at].row.id == id }
 
@@ -56,7 +57,7 @@ spec fn has_items(dossier: Dossier, rows: [ItemRow]) -> Bool {
     }
 }
 
-spec fn revisions_of(id: Str, rows: [RevisionRow]) -> [Revision] {
+spec fn revisions_of(id: Name, rows: [RevisionRow]) -> [Revision] {
   rows
     .filter(row => row.item == id)
     .map(row => Revision { number: row.revision, date: row.date, change: row.change })
@@ -70,9 +71,9 @@ spec fn has_revisions(dossier: Dossier, rows: [RevisionRow]) -> Bool {
 }
 
 // A link as it's written, with an id in place of a position.
-spec data Approval { from_revision: Int, to: Text?, to_revision: Int }
+spec data Approval { from_revision: Int, to: Name?, to_revision: Int }
 
-spec fn approvals_of(id: Str, rows: [LinkRow]) -> [Approval] {
+spec fn approvals_of(id: Name, rows: [LinkRow]) -> [Approval] {
   rows.filter(row => row.from == id).map(row => Approval {
     from_revision: row.from_revision,
     to: row.to,
@@ -80,7 +81,7 @@ spec fn approvals_of(id: Str, rows: [LinkRow]) -> [Approval] {
   })
 }
 
-spec fn as_approvals(links: [Link], ids: [Text]) -> [Approval] {
+spec fn as_approvals(links: [Link], ids: [Name]) -> [Approval] {
   links.map(link => Approval {
     from_revision: link.source_revision,
     to: ids.get(link.target),
@@ -97,7 +98,7 @@ spec fn has_links(dossier: Dossier, rows: [LinkRow]) -> Bool {
     and every item in dossier.items { as_approvals(item.links, ids) == approvals_of(item.id, rows) }
 }
 
-spec fn runs_of(id: Str, rows: [ResultRow]) -> [Run] {
+spec fn runs_of(id: Name, rows: [ResultRow]) -> [Run] {
   rows
     .filter(row => row.test == id)
     .map(row => Run { revision: row.revision, date: row.date, outcome: row.outcome })
@@ -201,11 +202,11 @@ table can_link(from: Kind, to: Kind) -> Bool {
   _            | _                     => false
 }
 
-fn Drafts.find(self, id: Str) -> Size {
+fn Drafts.find(self, id: Name) -> Size {
   @positions.get(id) else fail Refusal { message: "{id} isn't in items.csv" }
 }
 
-fn Drafts.find_revision(self, id: Str, number: RevisionNumber) -> Size {
+fn Drafts.find_revision(self, id: Name, number: RevisionNumber) -> Size {
   at = @find(id)
   if not @all[at].revisions.has(number) {
     fail Refusal { message: "{id} has no revision {number}" }
@@ -334,7 +335,7 @@ fn Drafts.bottom_up(self) -> List<Size> {
 
   links = graph.Graph.of(@all, (edges, draft) => for target, _ in draft.links { edges.add(target) })
   sorted = links.reverse_toposort() catch cycle {
-    ids = cycle.nodes.map(at => @all[at].row.id)
+    ids = cycle.nodes.map(at => Text(@all[at].row.id))
     fail Refusal { message: "links.csv: these link in a circle: {ids.join(" → ")} → {ids[0]}" }
   }
 

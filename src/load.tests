@@ -46,6 +46,8 @@ test "bad items and revisions are refused" {
   expect with_item("R,test,,") == "items.csv: R is listed twice, on line 6"
   expect with_item("X,test,,") == "revisions.csv: X has no revision"
   expect with_item(" ,test,,") == "items.csv: id: can't be blank, on line 6"
+  expect with_item("\u{a0}\u{200b},test,,") == "items.csv: id: can't be blank, on line 6"
+  expect with_item("R\u{a0},test,,") == "items.csv: R is listed twice, on line 6"
   expect with_item("X,risk,,")
     == "items.csv: kind: must be one of the allowed values (hazard, requirement, test), on line 6"
   expect with_item("X,test")
@@ -134,11 +136,11 @@ test "a dossier is read back with nothing lost, whatever the order of its rows" 
   for each in loaded.items {
     expect each.revisions.map(revision => revision.number).is_sorted()
     expect each.runs.map(run => (run.date, run.outcome is :fail)).is_sorted()
-    expect each.links.map(link => loaded.items[link.target].id)
-      == csv.rows(files.links, ',').filter(row => row[0] == each.id).map(row => row[2])
+    expect each.links.map(link => Text(loaded.items[link.target].id))
+      == csv.rows(files.links, ',').filter(row => row[0] == Str(each.id)).map(row => row[2])
   }
 
-  expect loaded.items.filter(each => each.kind is :hazard).map(each => each.id)
+  expect loaded.items.filter(each => each.kind is :hazard).map(each => Text(each.id))
     == csv.rows(files.items, ',').filter(row => row[1] == "hazard").map(row => row[0])
 }
 
@@ -177,7 +179,7 @@ fn with_disguised_names(text: Str, edit rng: random.Rng) -> Text {
 test "ids and subsystems that read the same are the same, in every file" (seed: u64) {
   var drawn = device(seed).items
   for at, edit each in drawn {
-    each.id = "{each.kind.name} num\u{e9}ro {at}"
+    each.id = Name("{each.kind.name} num\u{e9}ro {at}")
     if each.subsystem == "even" { each.subsystem = "D\u{e9}tection du pouls" }
   }
 

@@ -1,6 +1,7 @@
 // The words, marks and colors that the screens share. Nothing is shown by color alone.
 import extra/term_ui as ui
 import extra/tui { Run, Style }
+import ./name { Name }
 import ./support { Status }
 
 pub const bold = Style { bold: true }
@@ -29,8 +30,8 @@ pub fn dim(text: Str) -> Run { Run { text, style: muted } }
 
 pub fn badge(status: Status) -> Run { marked(status, status.name) }
 
-pub fn subsystem(name: Str) -> Str {
-  if name.is_empty() { "(none)" } else { name }
+pub fn subsystem(name: Name) -> Str {
+  if name == "" { "(none)" } else { Str(name) }
 }
 
 // A column that's wide enough for its title and for cells of those sizes.

@@ -99,7 +99,7 @@ pub fn rank(dossier: Dossier) -> List<StaleLink> {
   })
 
   ranked.sort_by(
-    stale => (-stale.hazards.size, -stale.sole_cause_of, dossier.items[stale.id.source].id[..])
+    stale => (-stale.hazards.size, -stale.sole_cause_of, Str(dossier.items[stale.id.source].id))
   )
   ranked
 }

@@ -1,5 +1,6 @@
 import ./item { Item }
 import ./model
+import ./name { Name }
 import ./sketch { Plans, add_hazard, add_requirement, add_test, current, dossier_of, stale }
 
 test "a hazard counts once for a link, however many of its branches cross it" {
@@ -37,7 +38,7 @@ test "links that tie on both counts go by the id that they start from, and not b
   passed = add_test(edit items, :passing)
   for id in ["B", "C", "A"] {
     at = add_requirement(edit items, [stale(passed)])
-    items[at].id = id
+    items[at].id = Name(id)
   }
 
   expect rank(Dossier { items }).map(link => items[link.id.source].id) == ["A", "B", "C"]

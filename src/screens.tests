@@ -54,11 +54,11 @@ table badge(status: Status) -> Str {
 }
 
 fn subsystem_of(item: Item) -> Str {
-  if item.subsystem == "" { "(none)" } else { item.subsystem }
+  if item.subsystem == "" { "(none)" } else { Str(item.subsystem) }
 }
 
 fn Case.position(self, id: Str) -> Size {
-  @drawn.items.find_where(item => item.id == id) else panic("the files have only drawn items")
+  @drawn.items.find_where(item => Str(item.id) == id) else panic("the files have only drawn items")
 }
 
 // These are in the order of items.csv.
@@ -148,7 +148,7 @@ test "so are the stale links, and the hazards that one opens to" (
   (keys, subsystem) = case.pick_subsystem(pick)
   ranked = case.stale_links().sorted_by(((source, link)) => {
     hazards = model.hazards_over(drawn, source, link).size
-    (-hazards, -model.mended_by(drawn, source, link), drawn.items[source].id[..])
+    (-hazards, -model.mended_by(drawn, source, link), Str(drawn.items[source].id))
   })
 
   expect case.screen_after(["\t"]).rows

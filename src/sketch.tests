@@ -4,6 +4,7 @@ import time { Date }
 import ./dossier { Dossier }
 import ./item { Item, Kind, Link, Outcome, Revision, RevisionNumber, Run, Standing }
 import ./model
+import ./name { Name }
 
 pub fn day(number: Int) -> Date {
   Date.of(2026, 1, number) else panic("that's a day in January")
@@ -12,7 +13,7 @@ pub fn day(number: Int) -> Date {
 // An item that's built by hand has revisions 1 and 2.
 fn item_at(at: Size, kind: Kind) -> Item {
   Item {
-    id: "{kind.name}-{at}",
+    id: Name("{kind.name}-{at}"),
     kind,
     subsystem: if at % 2 == 0 { "even" } else { "odd" },
     title: "about {at}",
@@ -58,7 +59,7 @@ pub data LinkPlan { target: u8, source_age: u8, target_age: u8 }
 // The models walk every path, and the number of those can double with each item.
 pub type Plans = List<Plan> where it.size <= 14
 
-pub const subsystem_names: List<Text> = ["even", "odd", "Odd", ""]
+pub const subsystem_names: List<Name> = ["even", "odd", "Odd", ""]
 
 // Most links and runs are current and most runs pass, or hardly any hazard would be supported.
 fn revision_for(item: Item, age: u8) -> RevisionNumber {

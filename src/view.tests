@@ -58,7 +58,7 @@ test "a difference that can't be seen doesn't hide a hazard from its subsystem" 
     ("Pacing\u{200b}", "Pacing"),
     ("\"Pacing\n\"", "Pacing"),
     ("Pace\u{a0}timer", "Pace timer"),
-    ("Pe\u{301}riode", "P\u{e9}riode"),
+    ("Pace\u{301}", "Pac\u{e9}"),
   )
   items = sample.files().items
     .replace("HAZ-1,hazard,Pacing", "HAZ-1,hazard,{written}")

@@ -22,7 +22,7 @@ spec fn gained_revisions(before: [Draft], after: [Draft], rows: [RevisionRow]) -
     }
 }
 
-spec fn ids_of(drafts: [Draft]) -> [Text] { drafts.map(draft => draft.row.id) }
+spec fn ids_of(drafts: [Draft]) -> [Name] { drafts.map(draft => draft.row.id) }
 
 spec fn gained_links(before: [Draft], after: [Draft], rows: [LinkRow]) -> Bool {
   after.size == before.size
@@ -107,7 +107,7 @@ spec fn is_item_for(item: Item, draft: Draft, moved_to: [Size]) -> Bool {
     }
 }
 
-spec fn says_the_same(item: Item, item_ids: [Text], draft: Draft, draft_ids: [Text]) -> Bool {
+spec fn says_the_same(item: Item, item_ids: [Name], draft: Draft, draft_ids: [Name]) -> Bool {
   has_history_of(item, draft)
     and as_approvals(item.links, item_ids) == as_approvals(draft.links.values(), draft_ids)
 }

@@ -1,0 +1,24 @@
+// An id or a subsystem. Text that's pasted into a spreadsheet picks up characters that can't be
+// seen, and those mustn't make two names of one.
+import unicode
+
+pub type Name = distinct Text where is_tidy(it)
+
+pub Name is Shown {
+  fn text(self) -> Text { Text(self) }
+}
+
+pub Name is FromText {
+  fn read(text: Str) -> Name? { Name(tidied(text)) }
+}
+
+fn is_tidy(text: Str) -> Bool { is_plain(text) or tidied(text) == text }
+
+// Most names are like this, and need no look at Unicode's tables.
+fn is_plain(text: Str) -> Bool { text.bytes.all(byte => byte is '!'..='~') }
+
+fn tidied(text: Str) -> Text {
+  if is_plain(text) { return text }
+  visible = unicode.split_where(text, unicode.is_default_ignorable).join("")
+  unicode.nfc(unicode.words(visible).join(" "))
+}
