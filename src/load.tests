@@ -42,6 +42,11 @@ test "a spreadsheet's export is read, whatever its order of columns and its extr
   expect read(Files { ..small(), results }, day(20)) == read(small(), day(20))
 }
 
+test "extra columns are ignored even if they share a name" {
+  results = "test,revision,signed,date,outcome,signed\nT,1,Ann,2026-01-09,pass,Bo\n"
+  expect read(Files { ..small(), results }, day(20)) == read(small(), day(20))
+}
+
 test "bad items and revisions are refused" {
   expect with_item("R,test,,") == "items.csv: R is listed twice, on line 6"
   expect with_item("X,test,,") == "revisions.csv: X has no revision"
