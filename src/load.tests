@@ -199,3 +199,41 @@ test "ids and subsystems that read the same are the same, in every file" (seed: 
 
   expect described(read(pasted, day(20))) == described(Dossier { items: drawn })
 }
+
+// Adds columns with these headings, and puts all of the columns in a random order.
+fn with_columns(text: Str, headings: [Str], edit rng: random.Rng) -> Text {
+  cells: List<Str> = ["", "fail", "9", "Ann, \"Bo\"", "two\nlines"]
+  rows = csv.rows(text, ',')
+  var order = List.filled_by(rows[0].size + headings.size, at => at), written = Text()
+  rng.shuffle(edit order)
+  for index, row in rows {
+    extras =
+      headings.map(heading => Text(if index == 0 { heading } else { cells[rng.below(cells.size)] }))
+    wider = row + extras
+    csv.add_exact_row(edit written, order.map(at => wider[at]), ',')
+  }
+
+  written
+}
+
+test "no extra columns change what's read, in any file" (seed: u64, picks: List<u8>) {
+  choices: List<Str> = ["", " ", "by", " by", "Outcome", "ID", "two\nlines"]
+  headings = picks.map(pick => choices[pick % choices.size])
+  files = files_of(device(seed), seed)
+  var rng = random.new(seed)
+  wider = Files {
+    items: with_columns(files.items, headings, edit rng),
+    revisions: with_columns(files.revisions, headings, edit rng),
+    links: with_columns(files.links, headings, edit rng),
+    results: with_columns(files.results, headings, edit rng),
+  }
+
+  expect read(wider, day(20)) == read(files, day(20))
+}
+
+test "a column that's needed can't be there twice, since the two could disagree" (seed: u64) {
+  column = each("test", "revision", "date", "outcome")
+  var rng = random.new(seed)
+  results = with_columns(small().results, [each(column, " {column}")], edit rng)
+  expect refusal_of(Files { ..small(), results }) == "results.csv: two columns are named {column}"
+}
