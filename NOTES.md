@@ -16,7 +16,7 @@
 7. Records that contradict each other are refused with a reason. None is skipped, and my files are never changed.
 
 ## Other rules
-- These are refused: an id that's blank, repeated or unknown, an item with no revision, a revision that's repeated or unknown, two links between the same items, links that form a circle, a link between the wrong kinds (including a hazard straight to a test), and a result for something that isn't a test. Only the first problem is reported.
+- These are refused: a needed column that's missing or repeated, an id that's blank, repeated or unknown, an item with no revision, a revision that's repeated or unknown, two links between the same items, links that form a circle, a link between the wrong kinds (including a hazard straight to a test), and a result for something that isn't a test. Only the first problem is reported.
 - A result is refused if its date hasn't yet come anywhere in the world, since a pass with a mistyped year would hide every later failure. A revision's date is only shown.
 - Runs of an earlier revision don't affect a test whose current revision has been run, even if they're more recent.
 - The run that's shown for a test is the one that decides it. If the current revision hasn't been run, it's the latest run of the highest revision that has.

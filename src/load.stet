@@ -160,20 +160,28 @@ data Sheet<Row> { file: Text, rows: List<Row> = [], lines: List<Size> = [], prob
 fn parse<Row: csv.Csv + Owned>(file: Str, text: Str) -> Sheet<Row> {
   var sheet = Sheet<Row> { file }
   {
-    var reader = csv.named_reader(text, ',')
+    check_header(text, csv.column_names<Row>())
+    lines = text.lines()
+    sheet.rows.reserve(lines.size)
 
-    // This is checked here so that a file which was emptied doesn't pass for one with no rows.
-    for column in csv.column_names<Row>() {
-      if not reader.names.any(name => name.trim() == column) {
-        fail Refusal { message: "there's no column named {column}" }
+    // Only the line reader lets the extra columns share a name.
+    var reader = csv.named_line_reader_with(csv.Options {
+      header_rules: csv.HeaderRules { duplicate_names: :first },
+      max_row_bytes: Size.largest(),
+    })
+
+    for line in lines {
+      match reader.add_line(line) {
+        :row => {
+          sheet.rows.push(reader.decode<Row>(csv.RecordOptions { trim_cells: true }))
+          sheet.lines.push(reader.line)
+        }
+        :need_input => {}
+        :invalid(kind) => fail csv.ParseError { line: reader.error_line(), kind }
       }
     }
 
-    sheet.rows.reserve(text.count("\n"))
-    while reader.next() {
-      sheet.rows.push(reader.decode<Row>(csv.RecordOptions { trim_cells: true }))
-      sheet.lines.push(reader.line)
-    }
+    if reader.end() is :invalid(kind) { fail csv.ParseError { line: reader.error_line(), kind } }
   } catch e {
     sheet.problem = match e {
       Refusal(refusal) => refusal.message
@@ -183,6 +191,18 @@ fn parse<Row: csv.Csv + Owned>(file: Str, text: Str) -> Sheet<Row> {
   }
 
   sheet
+}
+
+// This is checked apart from the rows, so that a file which was emptied doesn't pass for one with
+// no rows.
+fn check_header(text: Str, columns: [Text]) {
+  var header = csv.reader(text, ',')
+  _ = header.next()
+  for column in columns {
+    count = header.row.count(heading => heading.trim() == column)
+    if count == 0 { fail Refusal { message: "there's no column named {column}" } }
+    if count > 1 { fail Refusal { message: "two columns are named {column}" } }
+  }
 }
 
 // Adds the file's name and the line to whatever goes wrong.

@@ -104,6 +104,11 @@ test "bad results are refused" {
   expect refusal_of(Files { ..small(), results: "" }) == "results.csv: there's no column named test"
 }
 
+test "a quote that's never closed doesn't swallow the rows after it" {
+  expect with_result("T,1,2026-01-10,\"pass\nT,1,2026-01-11,fail\n")
+    == "results.csv: a quote isn't closed, on line 3"
+}
+
 test "only the first problem is reported, whether or not its row can be read" {
   (unknown, unreadable) = ("X,1,2026-01-10,pass\n", "T,1,soon,fail\n")
   expect with_result(unknown + unreadable) == "results.csv: X isn't in items.csv, on line 3"
