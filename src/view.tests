@@ -68,6 +68,13 @@ test "a difference that can't be seen doesn't hide a hazard from its subsystem" 
   expect screen.contains("Subsystem: {usual} Status: all 1 of 2 hazards supported")
 }
 
+test "a subsystem's long name doesn't hide that the status is narrowed too" {
+  items = sample.files().items.replace(",Pacing,", ",Implantable pulse generator firmware,")
+  review = sample.review_of(Files { ..sample.files(), items })
+  screen = squeezed(frame_of(review, ["s", down, enter, "t", down, enter]).text())
+  expect screen.contains("Status: supported 1 of 1 hazard supported")
+}
+
 test "Esc leaves the filter as it was, and a lists everything again" {
   expect screen_after(["t", down, escape]) == screen_after([])
   expect screen_after(["t", down, down, enter, "s", down, down, enter, "a"]) == screen_after([])
