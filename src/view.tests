@@ -1,7 +1,9 @@
+import ./dossier { Dossier }
 import ./driver { down, enter, escape, frame_of, left, page_down, render, right, squeezed }
+import ./item { Item }
 import ./load { Files }
 import ./sample
-import ./sketch { Plans, dossier_of }
+import ./sketch { Plans, add_hazard, add_requirement, add_test, current, dossier_of }
 
 fn screen_after(groups: [Str]) -> Text { squeezed(frame_of(sample.pacemaker(), groups).text()) }
 
@@ -258,4 +260,62 @@ test "a short terminal still has room for the selected row" {
   var app = App.new(review), session = ui.Session.new((80, 14))
   session.send_keys(each("\rn", "\t"))
   expect ui.highlighted_text(render(edit session, review, edit app)).contains("TST-7")
+}
+
+type NameSize = Int where 1 <= it <= 150
+
+// The pacemaker with HAZ-1, its title and its subsystem made longer. The subsystem is the first in
+// the menu, and only its last letter tells it from the second.
+fn long_winded(id_size: NameSize, title_size: NameSize, subsystem: Str) -> Review {
+  files = sample.files()
+  id = "{"H".repeat(id_size)},"
+  sample.review_of(Files {
+    ..files,
+    items: files.items
+      .replace("HAZ-1,", id)
+      .replace("No pacing", "word ".repeat(title_size))
+      .replace(",Pacing,", ",{subsystem}1,")
+      .replace(",Sensing,", ",{subsystem}2,"),
+    revisions: files.revisions.replace("HAZ-1,", id),
+    links: files.links.replace("HAZ-1,", id),
+  })
+}
+
+test "no name or title is long enough to push a filter, a verdict or a count off the screen" (
+  id_size: NameSize,
+  title_size: NameSize,
+  subsystem_size: NameSize,
+) {
+  review = long_winded(id_size, title_size, "A".repeat(subsystem_size))
+  narrow: List<Str> = ["s", down, enter, "t", down, down, enter]
+  (keys, phrases): (List<Str>, List<Str>) = each(
+    ([], ["Subsystem: all", "Status: all", "~ stale H", " 4/4 ", "~ 1 stale link"]),
+    (narrow, ["Subsystem: A", "Status: not supported", "0 of 1 hazard", "9 hazards hidden"]),
+    (narrow + ["\t"], ["Subsystem: A", "1 stale link · 2 links hidden", "3 2 REQ-8"]),
+    ([enter], ["4 of 4 tests passing", "~ 1 stale link"]),
+    (["\t", enter], ["~ stale H", " 4/4 "]),
+  )
+
+  screen = squeezed(frame_of(review, keys).text())
+  for phrase in phrases { expect screen.contains(phrase) }
+}
+
+test "nor to make two rows of the subsystem menu look the same" (size: NameSize) {
+  review = long_winded(1, 1, "A".repeat(size))
+  expect ui.highlighted_text(frame_of(review, ["s", down]))
+    != ui.highlighted_text(frame_of(review, ["s", down, down]))
+}
+
+test "nor do large counts hide how many hazards are hidden" {
+  var items = List<Item>()
+  for _ in 0..1_200 {
+    requirement = add_requirement(edit items, [current(add_test(edit items, :passing))])
+    _ = add_hazard(edit items, [current(requirement)])
+    _ = add_hazard(edit items, [])
+  }
+
+  screen = squeezed(frame_of(Review.new(Dossier { items }), ["t", down, enter]).text())
+  expect screen.contains(
+    "1,200 of 1,200 hazards supported · 1,200 of 1,200 tests passing · 1,200 hazards hidden"
+  )
 }
