@@ -6,13 +6,13 @@ import ./review { Hazard, Review }
 import ./support { Status }
 import ./tally { Tally }
 
-fn columns(review: Review) -> [ui.TableColumn; 5] {
+// The ids get at most half of the width, or one long id would push out every hazard's counts.
+fn columns(review: Review, width: Size) -> [ui.TableColumn; 5] {
+  id_sizes: List<Size> =
+    review.hazards.map(hazard => min(Str(review.dossier.items[hazard.at].id).size, width / 2))
   [
     ui.TableColumn { title: "Status", width: :fixed(11) },
-    look.fitted_column(
-      "ID",
-      review.hazards.map(hazard => Str(review.dossier.items[hazard.at].id).size),
-    ),
+    look.fitted_column("ID", id_sizes),
     ui.TableColumn { title: "Hazard" },
     ui.TableColumn { title: "Subsystem", width: :percent(13) },
     ui.TableColumn {
@@ -32,8 +32,14 @@ pub fn show(review: Review, title: Str, hazards: [Hazard], selected: Size) -> Si
       return ui.label("There are no hazards to list.", style: look.muted)
     }
 
-    row = ui.table_list("hazards", columns(review), hazards.size, selected, (at, column) => {
-      cell(review, hazards[at], column)
+    ui.with_size((width, _) => {
+      row = ui.table_list(
+        "hazards",
+        columns(review, width),
+        hazards.size,
+        selected,
+        (at, column) => { cell(review, hazards[at], column) },
+      )
     })
   })
 

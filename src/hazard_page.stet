@@ -26,7 +26,18 @@ pub fn show(review: Review, edit page: Page) {
   item = review.dossier.items[hazard.at]
   tests = look.share(hazard.tally.passing, hazard.tally.tests, "test", "tests")
   ui.column(padding: (1, 0), () => {
-    ui.label("{item.id} · {look.subsystem(item.subsystem)} · {tests} passing", style: look.bold)
+    // These are two labels, so that a long name is cut short and the count isn't.
+    ui.with_size(height: :fixed(1), (width, _) => ui.row(() => {
+      count = " · {tests} passing"
+      room = Size(max(width - count.char_count(), 0))
+      ui.label(
+        "{item.id} · {look.subsystem(item.subsystem)}",
+        style: look.bold,
+        width: :at_most(room),
+      )
+      ui.label(count, style: look.bold)
+    }))
+
     ui.styled_text(hazard_list.findings(review, hazard))
   })
 

@@ -85,20 +85,19 @@ fn links_tab(review: Review, edit app: App) {
   if ui.is_pressed(:tab, help: "hazards") { app.tab = :hazards }
 }
 
-// A filter that's on stands out, so that a short list isn't taken for the whole device.
+// A filter that's on stands out, so that a short list isn't taken for the whole device. If
+// there's no room for both, it's the subsystem's name that's cut short.
 fn filters(filter: Filter, tab: Tab) {
   subsystem = if filter.subsystem is some(name) { look.subsystem(name) } else { "all" }
-  var runs: List<Run> = [look.dim("Subsystem: "), setting(subsystem, filter.subsystem is not none)]
+  setting("Subsystem", subsystem, filter.subsystem is not none, :fill)
   if tab is :hazards {
-    runs.push(look.dim("  Status: "))
-    runs.push(setting(filter.status.title, filter.status is not :either))
+    setting("Status", filter.status.title, filter.status is not :either, :fit)
   }
-
-  ui.styled_text(runs, wraps: false, align: :right, width: :fill)
 }
 
-fn setting(text: Str, is_on: Bool) -> Run {
-  Run { text, style: Style { color: if is_on { :cyan } else { :usual }, bold: is_on } }
+fn setting(name: Str, text: Str, is_on: Bool, width: ui.Length) {
+  value = Run { text, style: Style { color: if is_on { :cyan } else { :usual }, bold: is_on } }
+  ui.styled_text([look.dim("{name}: "), value], wraps: false, align: :right, width: width)
 }
 
 fn hidden_note(hidden: Int, one: Str, many: Str) -> Text {
@@ -110,7 +109,10 @@ fn summary(review: Review, listing: Listing) {
   hazards = look.share(supported, listing.hazards.size, "hazard", "hazards")
   tests = look.share(listing.total.passing, listing.total.tests, "test", "tests")
   note = hidden_note(review.hazards.size - listing.hazards.size, "hazard", "hazards")
-  ui.label(" {hazards} supported · {tests} passing{note}", style: look.bold)
+  ui.column(
+    padding: (1, 0),
+    () => ui.text("{hazards} supported · {tests} passing{note}", style: look.bold),
+  )
 }
 
 const menu_rows = 12
@@ -118,11 +120,10 @@ const menu_rows = 12
 fn menu(review: Review, edit app: App) {
   Menu { title, choices, row } = copy app.menu else return
   ui.dialog("menu", title, width: :fixed(44), () => {
-    height: ui.Length = :fixed(min(choices.size, menu_rows))
-    selected = ui.list("choices", choices.size, row, height: height, at => {
+    selected = ui.list("choices", choices.size, row, height: :at_most(menu_rows), at => {
       choice = choices[at]
       ui.row(gap: 1, () => {
-        ui.label(choice.title, width: :fill)
+        ui.text(choice.title, width: :fill)
         ui.label(choice.rows.with_commas())
       })
     })

@@ -319,3 +319,8 @@ test "nor do large counts hide how many hazards are hidden" {
     "1,200 of 1,200 hazards supported · 1,200 of 1,200 tests passing · 1,200 hazards hidden"
   )
 }
+
+test "a menu that's taller than the terminal keeps its selected row in sight" {
+  frame = frame_of(sample.pacemaker(), ["s", down.repeat(5)], size: (80, each(5..=8)))
+  expect ui.highlighted_text(frame).contains("Telemetry")
+}
