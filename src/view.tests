@@ -77,6 +77,12 @@ test "a subsystem's long name doesn't hide that the status is narrowed too" {
   expect screen.contains("Status: supported 1 of 1 hazard supported")
 }
 
+test "choosing a subsystem keeps the status that was chosen before" {
+  (subsystem, status) = ("s{down}{down}{enter}", "t{down}{down}{enter}")
+  expect screen_after([status, "s"]).contains("Pacing 1 │")
+  expect screen_after([status, subsystem]) == screen_after([subsystem, status])
+}
+
 test "Esc leaves the filter as it was, and a lists everything again" {
   expect screen_after(["t", down, escape]) == screen_after([])
   expect screen_after(["t", down, down, enter, "s", down, down, enter, "a"]) == screen_after([])
@@ -193,6 +199,12 @@ test "narrowing the stale links doesn't change their counts" {
   expect screen_after(["t", down, enter, "\t"]).contains("3 stale links")
 }
 
+test "their menu counts links, and the selection stays on its link" {
+  screen = screen_after(["\t", "s"])
+  expect screen.contains("all 3 │") and screen.contains("Leads 1 │")
+  expect selected_after(["\t", "s", down, enter, "a"]).contains("HAZ-9 → REQ-13")
+}
+
 test "h shows the history of both ends of a link" {
   screen = screen_after(["\t", "h"])
   expect screen.contains("REQ-8 Measure the battery") and screen.contains("TST-7 Battery gauge")
@@ -217,6 +229,13 @@ test "one of those opens at the link, and Esc retraces the steps" {
     .contains("TST-7 Battery gauge calibration ~ stale")
   expect screen_after(["\t", enter, down, enter, escape]) == screen_after(["\t", enter, down])
   expect screen_after(["\t", down, enter, enter, escape, escape]) == screen_after(["\t", down])
+}
+
+test "that's the link's own row, even if another link reaches the same item first" {
+  links = sample.files().links.replace("HAZ-5,1,REQ-8,2", "HAZ-5,1,REQ-8,1")
+  review = sample.review_of(Files { ..sample.files(), links })
+  frame = frame_of(review, ["\t", down, down, enter, enter])
+  expect ui.highlighted_text(frame).contains("↑ REQ-8 (also above)")
 }
 
 test "q quits from every screen" {
