@@ -1,10 +1,12 @@
 # Notes
 
 ## Open questions
+- **Should a result be refused if it's dated before the revision that it tests?** Here it's accepted, in case a revision's date is that of an approval which came after the run. That can show a hazard as supported with no warning. A failure in January 2027 that's mistyped as 2026 looks older than the pass that it really followed. And an old pass that's entered under a newer revision counts as current. If a test is never run before its revision's date, such a result should be refused.
 - **Does a test have to be run again after its requirement changes?** Here, not always. Revising the requirement makes the link stale. Once someone approves the link for the new revision, the test's existing pass counts again, even if it's older than that revision.
 - **What if a test passed and failed on the same day?** Results have no time of day, so the failure counts.
 - **Does a stale link leave a hazard unsupported if something else is wrong too?** Here, yes: a link is ranked by all the hazards above it. The number that it alone holds back is shown beside that, and breaks ties.
-- **Should a result be refused if it's dated before the revision that it tests?** Here it's accepted. So a failure whose year is mistyped as an earlier one looks older than a pass that it really followed, and the pass counts.
+- **Should there be a warning about requirements and tests that are beneath no hazard?** Here they aren't shown or counted. So if a row is missing from links.csv, a failing test can vanish, and the hazard that it belonged to can show as supported.
+- **Are "Pacing" and "pacing" one subsystem?** Here they're two, so narrowing to one hides the other's hazards. The menu lists them next to each other.
 
 ## Rules that must always hold
 1. A hazard is shown as supported exactly when every branch beneath it ends in a current passing test, with no stale link on the way. A hazard with nothing beneath it is never supported.

@@ -32,7 +32,7 @@ In the list of stale links, **Hazards** is how many hazards the link leaves unsu
 ## Keys
 | Key | What it does |
 |-|-|
-| Up, Down, Page Up, Page Down, Home, End | Move through a list |
+| Up, Down, Page Up, Page Down, Home, End | Move through a list. Page Up and Page Down also scroll a long history |
 | Tab | Switch between the hazards and the stale links |
 | s, t, a | Narrow by subsystem, narrow by status, or list all again |
 | Enter | Open a hazard down to its tests, or a stale link to its hazards |
@@ -51,7 +51,7 @@ The folder holds four CSV files in UTF-8, each with a header row. The columns ca
 | links.csv | from, from_revision, to, to_revision | a link, and the revisions that it was approved for |
 | results.csv | test, revision, date, outcome | one run of a test, which is a `pass` or a `fail` |
 
-A revision is a whole number, and an item's highest is its current one. Dates are written as 2026-09-14. A hazard links to requirements, and a requirement to tests or to other requirements. If a file can't be read or the records don't fit together, the program says why and exits with 1.
+A revision is a whole number, and an item's highest is its current one. Dates are written as 2026-09-14. A hazard links to requirements, and a requirement to tests or to other requirements. If a file can't be read or the records don't fit together, the program says why and exits with 1. It can't tell that whole rows are missing, so a links.csv or a results.csv that was cut short can hide a failure.
 
 ## What's proved
 The proofs begin with the rows that were parsed from the four files, and end with the verdicts, counts and lists that the screens are given.
@@ -66,7 +66,7 @@ The proofs begin with the rows that were parsed from the four files, and end wit
 - A filter lets through exactly the hazards and the stale links that match it, unchanged and in the same order.
 
 These are only tested:
-- Reading the files, and parsing their text into rows.
+- Reading the files, and parsing their text into rows. That includes finding the columns, and treating ids or subsystems as the same when they differ in ways that can't be seen.
 - Which records are refused, including the last date that a result may have, and that valid files are accepted.
 - That hazards keep the order of their file.
 - The keys, the menus, the tree and all that's drawn. That includes passing the chosen filter and the listed hazards to the proved code, and the summary's count of supported hazards.
