@@ -2,9 +2,6 @@
 
 ## Open questions
 - **Should a result be refused if it's dated before the revision that it tests?** Here it's accepted, in case a revision's date is that of an approval which came after the run. That can show a hazard as supported with no warning. A failure in January 2027 that's mistyped as 2026 looks older than the pass that it really followed. And an old pass that's entered under a newer revision counts as current. If a test is never run before its revision's date, such a result should be refused.
-- **Does a test have to be run again after its requirement changes?** Here, not always. Revising the requirement makes the link stale. Once someone approves the link for the new revision, the test's existing pass counts again, even if it's older than that revision.
-- **What if a test passed and failed on the same day?** Results have no time of day, so the failure counts.
-- **Does a stale link leave a hazard unsupported if something else is wrong too?** Here, yes: a link is ranked by all the hazards above it. The number that it alone holds back is shown beside that, and breaks ties.
 - **Should there be a warning about requirements and tests that are beneath no hazard?** Here they aren't shown or counted. So if a row is missing from links.csv, a failing test can vanish, and the hazard that it belonged to can show as supported.
 - **Are "Pacing" and "pacing" one subsystem?** Here they're two, so narrowing to one hides the other's hazards. The menu lists them next to each other.
 
@@ -20,6 +17,9 @@
 ## Other rules
 - These are refused: a needed column that's missing or repeated, an id that's blank, repeated or unknown, an item with no revision, a revision that's repeated or unknown, two links between the same items, links that form a circle, a link between the wrong kinds (including a hazard straight to a test), and a result for something that isn't a test. Only the first problem is reported.
 - A result is refused if its date hasn't yet come anywhere in the world, since a pass with a mistyped year would hide every later failure. A revision's date is only shown.
+- A pass and a failure on one day count as failing, since results have no time of day.
+- A stale link is ranked by all the hazards above it, even those that have something else wrong too.
+- Approving a link again accepts the test's existing pass, even one that's older than the requirement's revision.
 - Runs of an earlier revision don't affect a test whose current revision has been run, even if they're more recent.
 - The run that's shown for a test is the one that decides it. If the current revision hasn't been run, it's the latest run of the highest revision that has.
 - Spaces and tabs around a cell are dropped. A blank subsystem is shown as "(none)".

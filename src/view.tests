@@ -158,6 +158,12 @@ test "that's the failure of two runs on a day, and never a later run of an old r
   expect frame_of(review, [enter, down, down]).text().contains(shown)
 }
 
+test "approving a link again accepts a pass that's older than the requirement's revision" {
+  links = sample.files().links.replace("REQ-8,1,TST-7,1", "REQ-8,2,TST-7,1")
+  review = sample.review_of(Files { ..sample.files(), links })
+  expect squeezed(frame_of(review, []).text()).contains("✓ supported HAZ-5 ")
+}
+
 test "a test with no results says so" {
   review = sample.review_of(Files { ..sample.files(), results: "test,revision,date,outcome" })
   screen = squeezed(frame_of(review, [enter, "n"]).text())
