@@ -77,3 +77,18 @@ test "a result may be dated tomorrow from 10:00 UTC, when that day begins in Kir
   expect Log.lines.has("evidence: results.csv: {date} is in the future, on line 17")
     == (exit_code == 1)
 }
+
+test "a result that's dated before its revision is refused, with both dates" {
+  (test, revision, date, outcome, revised) = each(
+    ("TST-8", 2, "2026-04-20", "pass", "2026-11-02"),
+    ("TST-8", 2, "2026-11-01", "pass", "2026-11-02"),
+    ("TST-3", 1, "2026-01-08", "fail", "2026-03-02"),
+    ("TST-1", 1, "2026-03-01", "pass", "2026-03-02"),
+  )
+  Fs.files["device/results.csv"].extend("{test},{revision},{date},{outcome}\n")
+  Stdin.after(1s, "q")
+  expect main() == 1 and Stdout.out.is_empty()
+
+  reason = "{test} was run on {date}, but its revision {revision} dates from {revised}"
+  expect Log.lines == ["evidence: results.csv: {reason}, on line 17"]
+}

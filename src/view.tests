@@ -158,6 +158,19 @@ test "that's the failure of two runs on a day, and never a later run of an old r
   expect frame_of(review, [enter, down, down]).text().contains(shown)
 }
 
+test "a result may be dated on its revision's own day, or before a later revision" {
+  results = sample.files().results
+  same_day =
+    sample.review_of(Files { ..sample.files(), results: results + "TST-8,2,2026-11-02,pass" })
+  screen = squeezed(frame_of(same_day, []).text())
+  expect screen.contains("3 of 10 hazards supported · 10 of 12 tests passing")
+  expect screen.contains("✓ supported HAZ-6 ")
+
+  earlier =
+    sample.review_of(Files { ..sample.files(), results: results + "TST-1,1,2026-04-01,fail" })
+  expect squeezed(frame_of(earlier, []).text()) == screen_after([])
+}
+
 test "approving a link again accepts a pass that's older than the requirement's revision" {
   links = sample.files().links.replace("REQ-8,1,TST-7,1", "REQ-8,2,TST-7,1")
   review = sample.review_of(Files { ..sample.files(), links })
