@@ -111,6 +111,17 @@ spec fn has_results(dossier: Dossier, rows: [ResultRow]) -> Bool {
   }) and every item in dossier.items { is_permutation(item.runs, runs_of(item.id, rows)) }
 }
 
+// No test was run before the revision that it was run on existed.
+spec fn has_no_early_run(dossier: Dossier) -> Bool {
+  every item in dossier.items {
+    every run in item.runs {
+      every revision in item.revisions {
+        if revision.number == run.revision { revision.date <= run.date }
+      }
+    }
+  }
+}
+
 // A result that's dated after `last_day` is refused, since a pass with a mistyped year would
 // outrank every real failure until then.
 pub fn read(files: Files, last_day: Date) -> Dossier {
@@ -127,6 +138,8 @@ pub fn read(files: Files, last_day: Date) -> Dossier {
   claim if succeeds {
     results.problem is none and has_results(result, results.rows)
   }
+
+  claim if succeeds { has_no_early_run(result) }
 
   var drafts = Drafts {}
   drafts.add_items(parse<ItemRow>("items.csv", files.items))

@@ -104,6 +104,27 @@ test "bad results are refused" {
   expect refusal_of(Files { ..small(), results: "" }) == "results.csv: there's no column named test"
 }
 
+test "a result is accepted from the day of its own revision, whatever the others' dates" (
+  seed: u64,
+  pick: u8,
+  outcome: Outcome,
+) {
+  dossier = device(seed)
+  files = files_of(dossier, seed)
+  tests = dossier.items.filter(each => each.kind is :test)
+  tested = tests[pick % tests.size]
+  line = (files.results + "\n").lines().size + 1
+  for revision in tested.revisions {
+    for date in List.filled_by(6, at => day(at + 1)) {
+      results = "{files.results}\n{tested.id},{revision.number},{date},{outcome.name}"
+      run = "{tested.id} was run on {date}"
+      reason = "{run}, but its revision {revision.number} dates from {revision.date}"
+      expect refusal_of(Files { ..files, results })
+        == if date >= revision.date { "accepted" } else { "results.csv: {reason}, on line {line}" }
+    }
+  }
+}
+
 test "a quote that's never closed doesn't swallow the rows after it" {
   expect with_result("T,1,2026-01-10,\"pass\nT,1,2026-01-11,fail\n")
     == "results.csv: a quote isn't closed, on line 3"
