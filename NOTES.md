@@ -1,7 +1,6 @@
 # Notes
 
 ## Open questions
-- **Should a result be refused if it's dated before the revision that it tests?** Here it's accepted, in case a revision's date is that of an approval which came after the run. That can show a hazard as supported with no warning. A failure in January 2027 that's mistyped as 2026 looks older than the pass that it really followed. And an old pass that's entered under a newer revision counts as current. If a test is never run before its revision's date, such a result should be refused.
 - **Should there be a warning about requirements and tests that are beneath no hazard?** Here they aren't shown or counted. So if a row is missing from links.csv, a failing test can vanish, and the hazard that it belonged to can show as supported.
 - **Are "Pacing" and "pacing" one subsystem?** Here they're two, so narrowing to one hides the other's hazards. The menu lists them next to each other.
 
@@ -13,10 +12,12 @@
 5. Every stale link is listed once, ranked by how many different hazards it leaves unsupported.
 6. Narrowing a list only hides rows. It never changes a hazard's status or a link's count.
 7. Records that contradict each other are refused with a reason. None is skipped, and my files are never changed.
+8. No result that's older than the revision that it tests is ever accepted.
 
 ## Other rules
 - These are refused: a needed column that's missing or repeated, an id that's blank, repeated or unknown, an item with no revision, a revision that's repeated or unknown, two links between the same items, links that form a circle, a link between the wrong kinds (including a hazard straight to a test), and a result for something that isn't a test. Only the first problem is reported.
-- A result is refused if its date hasn't yet come anywhere in the world, since a pass with a mistyped year would hide every later failure. A revision's date is only shown.
+- A result is refused if its date hasn't yet come anywhere in the world, since a pass with a mistyped year would hide every later failure.
+- A result is refused if it's dated before the revision that it tests, whatever its outcome and whether or not that revision is current. The revision's own day is allowed. The message has both dates, since either may be the wrong one.
 - A pass and a failure on one day count as failing, since results have no time of day.
 - A stale link is ranked by all the hazards above it, even those that have something else wrong too.
 - Approving a link again accepts the test's existing pass, even one that's older than the requirement's revision.

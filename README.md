@@ -51,15 +51,17 @@ The folder holds four CSV files in UTF-8, each with a header row. The columns ca
 | links.csv | from, from_revision, to, to_revision | a link, and the revisions that it was approved for |
 | results.csv | test, revision, date, outcome | one run of a test, which is a `pass` or a `fail` |
 
-A revision is a whole number, and an item's highest is its current one. Dates are written as 2026-09-14. A hazard links to requirements, and a requirement to tests or to other requirements. If a file can't be read or the records don't fit together, the program says why and exits with 1.
+A revision is a whole number, and an item's highest is its current one. Dates are written as 2026-09-14, and a result can't be dated before the revision that it tests. A hazard links to requirements, and a requirement to tests or to other requirements. If a file can't be read or the records don't fit together, the program says why and exits with 1.
 
 ## What it can't tell
 - That a test should have been run again after its requirement changed. Approving a link again accepts the test's existing pass, even one that's older than the requirement's revision.
+- That a date is wrong, if it's still a possible one. A failure that's dated too early, but not before its revision, can hide behind a pass.
 - That whole rows are missing. A links.csv or a results.csv that was cut short can hide a failure.
 
 ## What's proved
 The proofs begin with the rows that were parsed from the four files, and end with the verdicts, counts and lists that the screens are given.
 - If the files are accepted, each row becomes exactly one item, revision, link or run, of the items that it names, and there are no others. Files in which the parser found a problem aren't accepted.
+- No result is accepted that's dated before the revision that it tests.
 - A hazard is supported exactly when every branch beneath it ends in a current passing test and crosses no stale link. Otherwise it has the status that the table above gives.
 - The review lists each hazard exactly once.
 - A link is stale exactly when one of its ends has a later revision than it was approved for.
@@ -71,7 +73,7 @@ The proofs begin with the rows that were parsed from the four files, and end wit
 
 These are only tested:
 - Reading the files, and parsing their text into rows. That includes finding the columns, and treating ids or subsystems as the same when they differ in ways that can't be seen.
-- Which records are refused, including the last date that a result may have, and that valid files are accepted.
+- Which other records are refused, including the last date that a result may have, and that valid files are accepted.
 - That hazards keep the order of their file.
 - The keys, the menus, the tree and all that's drawn. That includes passing the chosen filter and the listed hazards to the proved code, and the summary's count of supported hazards.
 - That the program doesn't crash or hang. The proofs are about the calls that return.

@@ -37,6 +37,7 @@ data Draft {
 type Drafts { all: List<Draft> = [], positions: Map<Name, Size> = Map() }
   claim every at, draft in @all { @positions.get(draft.row.id) == some(at) }
   claim every id, at in @positions { at < @all.size and @all[at].row.id == id }
+  claim every draft in @all { has_timely_runs(draft) }
 
 spec fn is_made_from(item: Item, row: ItemRow) -> Bool {
   item.id == row.id
@@ -358,6 +359,13 @@ fn Drafts.add_result(edit self, row: ResultRow, last_day: Date) {
   at = @find_revision(row.test, row.revision)
   if @all[at].row.kind is not :test { fail Refusal { message: "{row.test} isn't a test" } }
   if row.date > last_day { fail Refusal { message: "{row.date} is in the future" } }
+
+  revised = @all[at].revisions[row.revision].date
+  if row.date < revised {
+    run = "{row.test} was run on {row.date}"
+    fail Refusal { message: "{run}, but its revision {row.revision} dates from {revised}" }
+  }
+
   @all[at].runs.push(Run { revision: row.revision, date: row.date, outcome: row.outcome })
 }
 
@@ -406,7 +414,7 @@ fn Draft.to_item(self, moved_to: [Size]) -> Item {
 }
 
 fn Drafts.to_dossier(self) -> Dossier {
-  claim if succeeds { has_drafts(result, @all) }
+  claim if succeeds { has_drafts(result, @all) and has_no_early_run(result) }
 
   order = @bottom_up()
   var moved_to = List.filled(order.size, Size(0))

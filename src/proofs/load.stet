@@ -10,6 +10,14 @@ spec fn are_fresh(drafts: [Draft], rows: [ItemRow]) -> Bool {
   }
 }
 
+// Each revision is kept under its own number, and each run is no older than its revision.
+spec fn has_timely_runs(draft: Draft) -> Bool {
+  (every number, revision in draft.revisions { revision.number == number })
+    and every run in draft.runs {
+      draft.revisions.get(run.revision) is some(revision) and revision.date <= run.date
+    }
+}
+
 spec fn gained_revisions(before: [Draft], after: [Draft], rows: [RevisionRow]) -> Bool {
   after.size == before.size
     and (every row in rows {
