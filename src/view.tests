@@ -257,6 +257,32 @@ test "that's the link's own row, even if another link reaches the same item firs
   expect ui.highlighted_text(frame).contains("↑ REQ-8 (also above)")
 }
 
+// The pacemaker with one row missing from links.csv.
+fn without_link(row: Str) -> Review {
+  sample.review_of(Files { ..sample.files(), links: sample.files().links.replace("{row}\n", "") })
+}
+
+test "a failing test that has lost its link to a hazard is still reported, whatever the filter" {
+  review = without_link("REQ-10,1,REQ-11,1")
+  warning = "✗ 2 untraced items, including 1 failing test"
+  screen = squeezed(frame_of(review, []).text())
+  expect screen.contains("3 of 10 hazards supported · 9 of 11 tests passing {warning}")
+  expect screen.contains("✓ supported HAZ-7 ")
+
+  pacing = "s{down}{down}{enter}"
+  narrowed = squeezed(frame_of(review, [pacing]).text())
+  expect narrowed.contains("Subsystem: Pacing") and narrowed.contains(warning)
+  expect narrowed.contains("u untraced") and narrowed.ends_with("q quit")
+
+  rows = [
+    "TST-10 Recorded session replay Telemetry ✗ failed",
+    "REQ-11 Reject replayed commands Telemetry ✗ failing",
+  ]
+  expect squeezed(frame_of(review, [pacing, "u"]).text()).contains(rows.join(" │ │ "))
+  expect frame_of(review, [pacing, "u", "h"]).text().contains("failed on 2026-11-16")
+  expect squeezed(frame_of(review, [pacing, "u", escape]).text()) == narrowed
+}
+
 test "q quits from every screen" {
   review = sample.pacemaker()
   var app = App.new(review), session = ui.Session.new((80, 24))
