@@ -113,3 +113,14 @@ pub fn mended_by(dossier: Dossier, source: Size, link: Link) -> Int {
   approved = Dossier { items }
   hazards_over(dossier, source, link).count(top => status(approved, top) is :supported)
 }
+
+// A requirement or a test that's on no branch of any hazard.
+pub fn is_untraced(dossier: Dossier, at: Size) -> Bool {
+  for top, item in dossier.items {
+    if item.kind is not :hazard { continue }
+    steps = branches(dossier, top).flat_map(branch => branch.steps)
+    if steps.any(((_, link)) => link.target == at) { return false }
+  }
+
+  dossier.items[at].kind is not :hazard
+}

@@ -3,7 +3,7 @@
 import csv
 import extra/term_ui as ui
 import ./dossier { Dossier }
-import ./driver { down, enter, frame_of, squeezed }
+import ./driver { down, enter, escape, frame_of, squeezed }
 import ./export { files_of }
 import ./filter { StatusChoice }
 import ./item { Item, Link, Revision }
@@ -62,9 +62,13 @@ fn Case.position(self, id: Str) -> Size {
 }
 
 // These are in the order of items.csv.
-fn Case.hazards(self) -> List<Size> {
-  csv.rows(@files.items, ',').filter(row => row[1] == "hazard").map(row => @position(row[0]))
+fn Case.items(self) -> List<Size> {
+  csv.rows(@files.items, ',')[1..].map(row => @position(row[0]))
 }
+
+fn Case.hazards(self) -> List<Size> { @items().filter(at => @drawn.items[at].kind is :hazard) }
+
+fn Case.untraced(self) -> List<Size> { @items().filter(at => model.is_untraced(@drawn, at)) }
 
 // Each link after the position of its source, in the order of links.csv.
 fn Case.links(self) -> List<(Size, Link)> {
@@ -103,6 +107,16 @@ fn hazard_row(drawn: Dossier, at: Size) -> Text {
   "{status} {item.id} {item.title} {subsystem_of(item)} {counts.passing}/{counts.tests}"
 }
 
+// What the hazards screen says after its summary.
+fn Case.untraced_note(self) -> Text {
+  untraced = @untraced()
+  if untraced.is_empty() { return "" }
+  items = untraced.size.with_noun("untraced item", "untraced items")
+  failures = untraced.count(at => model.has_failed(@drawn.items[at]))
+  if failures == 0 { return " {items}, with no failing test" }
+  " ✗ {items}, including {failures.with_noun("failing test", "failing tests")}"
+}
+
 test "the hazards and their summary are the model's, under any filter" (
   seed: u64,
   pick: u8,
@@ -126,7 +140,7 @@ test "the hazards and their summary are the model's, under any filter" (
     summary += " · {hidden.with_noun("hazard", "hazards")} hidden"
   }
 
-  expect screen.heading.ends_with(summary)
+  expect screen.heading.ends_with(summary + case.untraced_note())
 }
 
 fn link_row(drawn: Dossier, source: Size, link: Link) -> Text {
@@ -310,10 +324,7 @@ fn history_lines(text: Str) -> List<Text> {
   below[..height].map(chars => squeezed(chars[left + 1..right].map(char => "{char}").join("")))
 }
 
-test "a history has every revision and every run, newest first" (seed: u64, pick: u8) {
-  case = Case.new(seed)
-  (keys, rows) = case.pick_hazard(pick)
-  item = case.drawn.items[rows[rows.size - 1].at]
+fn history_of(item: Item) -> List<Text> {
   var lines: List<Text> = ["{item.id} {item.title}", "{item.kind.name} · {subsystem_of(item)}"]
   for revision in newest_first(item) {
     lines.push("rev {revision.number}, {revision.date}: {revision.change}")
@@ -322,6 +333,58 @@ test "a history has every revision and every run, newest first" (seed: u64, pick
     }
   }
 
+  lines
+}
+
+test "a history has every revision and every run, newest first" (seed: u64, pick: u8) {
+  case = Case.new(seed)
+  (keys, rows) = case.pick_hazard(pick)
   frame = frame_of(case.review, [keys, down.repeat(rows.size - 1), "h"], size: large)
-  expect history_lines(frame.text()) == lines
+  expect history_lines(frame.text()) == history_of(case.drawn.items[rows[rows.size - 1].at])
+}
+
+test "every requirement and test is in a hazard's tree or listed once as untraced, never both" (
+  seed: u64,
+) {
+  case = Case.new(seed)
+  hazards = case.screen_after([])
+  trees =
+    List.filled_by(hazards.rows.size, row => case.screen_after([down.repeat(row), enter]).rows)
+  after_u = case.screen_after(["u"])
+  untraced: List<Text> = if after_u == hazards { [] } else { after_u.rows }
+  for item in case.drawn.items.filter(each => each.kind is not :hazard) {
+    is_in_a_tree = trees.any(rows => rows.any(row => row.words().has(Str(item.id))))
+    times_listed = untraced.count(row => row.words().has(Str(item.id)))
+    expect times_listed == if is_in_a_tree { 0 } else { 1 }
+  }
+}
+
+test "the untraced items are the model's, with failing tests first, from either list and under any filter" (
+  seed: u64,
+  pick: u8,
+  status: StatusChoice,
+) {
+  case = Case.new(seed)
+  drawn = case.drawn
+  (subsystem, _) = case.pick_subsystem(pick)
+  keys = "{subsystem}t{down.repeat(Int(status))}{enter}{each("", "\t")}"
+  before = case.screen_after([keys])
+  untraced = case.untraced()
+  if untraced.is_empty() {
+    expect case.screen_after([keys, "u"]) == before
+    return
+  }
+
+  listed = untraced.filter(at => model.has_failed(drawn.items[at]))
+    + untraced.filter(at => not model.has_failed(drawn.items[at]))
+  expect case.screen_after([keys, "u"]).rows == listed.map(at => {
+    item = drawn.items[at]
+    "{item.id} {item.title} {subsystem_of(item)} {evidence(drawn, at)}"
+  })
+
+  expect case.screen_after([keys, "u", escape]) == before
+
+  row = pick % listed.size
+  frame = frame_of(case.review, [keys, "u", down.repeat(row), "h"], size: large)
+  expect history_lines(frame.text()) == history_of(drawn.items[listed[row]])
 }

@@ -172,6 +172,10 @@ test "the drawn devices often have each status, and each kind of history that's 
     dossier = device(u64(seed))
     for at, item in dossier.items {
       if item.kind is :hazard { seen.increment(model.status(dossier, at).name) }
+      if model.is_untraced(dossier, at) {
+        seen.increment(if model.has_failed(item) { "untraced failure" } else { "untraced" })
+      }
+
       if model.is_outdated(item) { seen.increment("outdated") }
       last = model.last_run(item, model.newest(item)) else continue
       for run in item.runs.filter(other => other.outcome != last.outcome) {
@@ -182,7 +186,7 @@ test "the drawn devices often have each status, and each kind of history that's 
     }
   }
 
-  expect seen.size == 9
+  expect seen.size == 11
   seen.retain((_, count) => count < 10)
   expect seen == Map()
 }
