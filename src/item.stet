@@ -21,6 +21,8 @@ pub data Item {
   kind: Kind,
   subsystem: Name,
   title: Text,
+  // Its place among the items of items.csv, counting from 0.
+  row: Size,
   revisions: List<Revision>,
   runs: List<Run> = [],
   links: List<Link> = [],

@@ -7,6 +7,7 @@ fn test_with(revisions: [RevisionNumber], runs: [(RevisionNumber, Int, Outcome)]
     kind: :test,
     subsystem: "",
     title: "",
+    row: 0,
     revisions: revisions.map(number => Revision { number, date: day(1), change: "" }),
     runs: runs.map(((revision, number, outcome)) => Run { revision, date: day(number), outcome }),
   }

@@ -53,9 +53,7 @@ spec fn has_items(dossier: Dossier, rows: [ItemRow]) -> Bool {
     and (every row in rows {
       any item in dossier.items { is_made_from(item, row) }
     })
-    and every item in dossier.items {
-      any row in rows { is_made_from(item, row) }
-    }
+    and every item in dossier.items { item.row < rows.size and is_made_from(item, rows[item.row]) }
 }
 
 spec fn revisions_of(id: Name, rows: [RevisionRow]) -> [Revision] {
@@ -396,9 +394,9 @@ fn Drafts.bottom_up(self) -> List<Size> {
   order
 }
 
-// `moved_to` has each draft's position in the dossier.
-fn Draft.to_item(self, moved_to: [Size]) -> Item {
-  claim is_item_for(result, self, moved_to)
+// `at` is this draft's own position, and `moved_to` has each draft's position in the dossier.
+fn Draft.to_item(self, at: Size, moved_to: [Size]) -> Item {
+  claim is_item_for(result, self, moved_to) and result.row == at
 
   var revisions = @revisions.values()
   revisions.sort_by(revision => revision.number)
@@ -407,6 +405,7 @@ fn Draft.to_item(self, moved_to: [Size]) -> Item {
     kind: @row.kind,
     subsystem: @row.subsystem,
     title: @row.title,
+    row: at,
     revisions,
     runs: @runs.sorted_by(run => (run.date, run.outcome is :fail)),
     links: @links.map((_, link) => Link { ..link, target: moved_to[link.target] }),
@@ -420,7 +419,8 @@ fn Drafts.to_dossier(self) -> Dossier {
   var moved_to = List.filled(order.size, Size(0))
   for position, at in order { moved_to[at] = position }
 
-  dossier = Dossier { items: order.map(at => @all[at].to_item(moved_to)) }
+  dossier = Dossier { items: order.map(at => @all[at].to_item(at, moved_to)) }
   proof moving_keeps_drafts(dossier, @all, order, moved_to)
+  proof keeps_runs_timely(dossier, @all)
   dossier
 }

@@ -4,6 +4,7 @@ import ./dossier { Dossier }
 import ./ranking { StaleLink, lists_hazards_above, names_stale_link, rank }
 import ./support { Status, deserved_status, is_supported, statuses }
 import ./tally { Tally, shows_flaws, tally }
+import ./untraced { Untraced, lists_untraced }
 
 // `at` is the hazard's position in the dossier.
 pub data Hazard { at: Size, tally: Tally }
@@ -13,6 +14,7 @@ pub type Review {
   pub readonly statuses: List<Status>,
   pub readonly hazards: List<Hazard>,
   pub readonly stale_links: List<StaleLink>,
+  pub readonly untraced: Untraced,
 }
   claim @statuses.size == @dossier.items.size
   claim every at, status in @statuses { (status is :supported) == is_supported(@dossier, at) }
@@ -29,6 +31,8 @@ pub type Review {
   claim @hazards.all_distinct(hazard => hazard.at)
   claim every i in 1..@hazards.size { @hazards[i - 1].at < @hazards[i].at }
   claim @hazards.size == @dossier.items.count(item => item.kind is :hazard)
+  // Each requirement and test is either beneath some hazard or listed once as untraced.
+  claim lists_untraced(@dossier, @untraced)
   // The filter's proofs need these, since they can't suppose that `tally` and `rank` returned.
   claim every hazard in @hazards { shows_flaws(@dossier, hazard.at, hazard.tally) }
   claim every stale in @stale_links {
@@ -46,5 +50,11 @@ pub fn Review.new(take dossier: Dossier) -> Review {
     if item.kind is :hazard { hazards.push(Hazard { at, tally: tally(dossier, [at]) }) }
   }
 
-  Review { statuses: statuses(dossier), hazards, stale_links: rank(dossier), dossier }
+  Review {
+    statuses: statuses(dossier),
+    hazards,
+    stale_links: rank(dossier),
+    untraced: Untraced(dossier),
+    dossier,
+  }
 }

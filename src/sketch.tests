@@ -17,6 +17,7 @@ fn item_at(at: Size, kind: Kind) -> Item {
     kind,
     subsystem: if at % 2 == 0 { "even" } else { "odd" },
     title: "about {at}",
+    row: at,
     revisions: [
       Revision { number: 1, date: day(1), change: "" },
       Revision { number: 2, date: day(2), change: "" },

@@ -128,7 +128,7 @@ spec fn has_drafts(dossier: Dossier, drafts: [Draft]) -> Bool {
       any item in dossier.items { says_the_same(item, ids, draft, ids_of(drafts)) }
     })
     and every item in dossier.items {
-      any draft in drafts { says_the_same(item, ids, draft, ids_of(drafts)) }
+      item.row < drafts.size and says_the_same(item, ids, drafts[item.row], ids_of(drafts))
     }
 }
 
@@ -137,6 +137,7 @@ proof fn moving_keeps_drafts(dossier: Dossier, drafts: [Draft], order: [Size], m
   require moved_to.size == order.size, dossier.items.size == order.size
   require every position, at in order { moved_to[at] == position }
   require every position, at in order { is_item_for(dossier.items[position], drafts[at], moved_to) }
+  require every position, at in order { dossier.items[position].row == at }
   claim has_drafts(dossier, drafts)
 
   ids = dossier.items.map(item => item.id)
@@ -144,6 +145,15 @@ proof fn moving_keeps_drafts(dossier: Dossier, drafts: [Draft], order: [Size], m
   prove every position, at in order {
     says_the_same(dossier.items[position], ids, drafts[at], ids_of(drafts))
   }
+}
+
+proof fn keeps_runs_timely(dossier: Dossier, drafts: [Draft]) {
+  require every draft in drafts { has_timely_runs(draft) }
+  require every item in dossier.items {
+    item.row < drafts.size and has_history_of(item, drafts[item.row])
+  }
+
+  claim has_no_early_run(dossier)
 }
 
 spec data Rows {
