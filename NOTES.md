@@ -1,7 +1,6 @@
 # Notes
 
 ## Open questions
-- **Should there be a warning about requirements and tests that are beneath no hazard?** Here they aren't shown or counted. So if a row is missing from links.csv, a failing test can vanish, and the hazard that it belonged to can show as supported.
 - **Are "Pacing" and "pacing" one subsystem?** Here they're two, so narrowing to one hides the other's hazards. The menu lists them next to each other.
 
 ## Rules that must always hold
@@ -13,6 +12,7 @@
 6. Narrowing a list only hides rows. It never changes a hazard's status or a link's count.
 7. Records that contradict each other are refused with a reason. None is skipped, and my files are never changed.
 8. No result that's older than the revision that it tests is ever accepted.
+9. Every requirement and test is either beneath some hazard or listed once as untraced, and never both.
 
 ## Other rules
 - These are refused: a needed column that's missing or repeated, an id that's blank, repeated or unknown, an item with no revision, a revision that's repeated or unknown, two links between the same items, links that form a circle, a link between the wrong kinds (including a hazard straight to a test), and a result for something that isn't a test. Only the first problem is reported.
@@ -29,5 +29,6 @@
 - A hazard is narrowed by its own subsystem. A stale link is listed under the subsystems of its two ends and of the hazards above it, and the status filter doesn't apply to it.
 - "Anything failing", "anything untested" and "anything stale" match a hazard with such a flaw anywhere beneath it, even if its status is a worse one.
 - The summary above the hazards covers only those that are listed, and says how many are hidden. An opened stale link lists all of its hazards, whatever the filter.
-- A stale link that no hazard depends on is still listed, with 0 hazards. Otherwise, items that are beneath no hazard aren't shown or counted.
+- A stale link that no hazard depends on is still listed, with 0 hazards.
+- Untraced items aren't refused, and don't affect any hazard's status, count of tests or ranking of links. Their count and their list cover the whole dossier, whatever the filter. Failing tests are listed first and then the rest, even a failing requirement, each group in the order of items.csv.
 - The files are read once, at the start.

@@ -29,16 +29,19 @@ A hazard has the first of these statuses that's true of any branch beneath it:
 
 In the list of stale links, **Hazards** is how many hazards the link leaves unsupported, and **Alone** is how many of those have nothing else wrong.
 
+A requirement or a test is **untraced** if no hazard reaches it by any links, stale or current. If there are any, the hazards screen says how many, and how many of those are failing tests.
+
 ## Keys
 | Key | What it does |
 |-|-|
 | Up, Down, Page Up, Page Down, Home, End | Move through a list. Page Up and Page Down also scroll a long history |
 | Tab | Switch between the hazards and the stale links |
 | s, t, a | Narrow by subsystem, narrow by status, or list all again |
+| u | From either list, show the untraced items, if there are any |
 | Enter | Open a hazard down to its tests, or a stale link to its hazards |
 | n | In a hazard, go to the next flaw |
 | Left, Right | In a hazard, fold or unfold a branch |
-| h | Show all the revisions and runs of an item in a hazard, or of a stale link's two ends |
+| h | Show all the revisions and runs of an item in a hazard, of an untraced item, or of a stale link's two ends |
 | Esc, q | Go back, or quit |
 
 ## The files
@@ -56,6 +59,7 @@ A revision is a whole number, and an item's highest is its current one. Dates ar
 ## What it can't tell
 - That a test should have been run again after its requirement changed. Approving a link again accepts the test's existing pass, even one that's older than the requirement's revision.
 - That a date is wrong, if it's still a possible one. A failure that's dated too early, but not before its revision, can hide behind a pass.
+- That a link is missing, if some hazard still reaches the item that it led to. The hazard that lost it can show as supported, and nothing is untraced.
 - That whole rows are missing. A links.csv or a results.csv that was cut short can hide a failure.
 
 ## What's proved
@@ -69,6 +73,7 @@ The proofs begin with the rows that were parsed from the four files, and end wit
 - The run that's picked to explain a test's verdict is the latest run of the highest revision that was run, and the failure if that day had both.
 - The counts of tests, of passing tests and of each kind of flaw include each one beneath the hazards once, however many paths reach it.
 - The ranking has every stale link once and nothing else, with the most hazards first. Ties go by the Alone column, and then by the id that the link starts from. Each link counts every hazard above it once, and none of those is supported. Alone counts exactly those with no other flaw.
+- Every requirement and test is either beneath some hazard or listed once as untraced, and never both. The failing tests among those are counted exactly and come first, and each group is in the order of items.csv.
 - A filter lets through exactly the hazards and the stale links that match it, unchanged and in the same order.
 
 These are only tested:

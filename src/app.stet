@@ -29,6 +29,8 @@ pub data App {
   link: OpenLink? = none,
   // This covers `link` if both are open.
   page: Page? = none,
+  // The selected row of the untraced items, while their list is open.
+  untraced_row: Size? = none,
   // The items whose whole history is open in a dialog.
   history_of: List<Size> = [],
 }

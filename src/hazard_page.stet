@@ -87,11 +87,15 @@ fn cell(review: Review, rows: [Row], index: Size, column: Size) -> List<Run> {
       some(joint) if review.dossier.is_stale_id(joint.link) => [look.badge(:stale)]
       some(_) => [look.dim("current")]
     }
-    else => [look.marked(review.statuses[row.at], evidence(review, row.at))]
+    else => [evidence(review, row.at)]
   }
 }
 
-fn evidence(review: Review, at: Size) -> Str {
+pub fn evidence(review: Review, at: Size) -> Run {
+  look.marked(review.statuses[at], evidence_words(review, at))
+}
+
+fn evidence_words(review: Review, at: Size) -> Str {
   item = review.dossier.items[at]
   if item.kind is :requirement and item.links.is_empty() { return "no test" }
   if item.kind is not :test { return review.statuses[at].name }

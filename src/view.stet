@@ -10,6 +10,8 @@ import ./link_list
 import ./look
 import ./page { Page }
 import ./review { Review }
+import ./untraced { Untraced }
+import ./untraced_list
 
 pub fn show(review: Review, edit app: App) {
   if edit app.page is some(page) {
@@ -20,6 +22,11 @@ pub fn show(review: Review, edit app: App) {
   } else if edit app.link is some(link) {
     if link_screen(review, edit link) is some(opened) { app.page = opened }
     if ui.is_pressed(:escape, help: "back") { app.link = none }
+  } else if edit app.untraced_row is some(row) {
+    row = untraced_list.show(review, row)
+    at = review.untraced.items[row]
+    if ui.is_pressed(:char('h'), help: "history") { app.history_of = [at] }
+    if ui.is_pressed(:escape, help: "back") { app.untraced_row = none }
   } else {
     lists(review, edit app)
   }
@@ -54,6 +61,10 @@ fn lists(review: Review, edit app: App) {
   if ui.is_pressed(:char('s'), help: "subsystem") { app.open_subsystem_menu(review) }
   if app.listing.filter != Filter {} and ui.is_pressed(:char('a'), help: "all") {
     app.narrow(review, Filter {})
+  }
+
+  if not review.untraced.items.is_empty() and ui.is_pressed(:char('u'), help: "untraced") {
+    app.untraced_row = 0
   }
 }
 
@@ -109,10 +120,17 @@ fn summary(review: Review, listing: Listing) {
   hazards = look.share(supported, listing.hazards.size, "hazard", "hazards")
   tests = look.share(listing.total.passing, listing.total.tests, "test", "tests")
   note = hidden_note(review.hazards.size - listing.hazards.size, "hazard", "hazards")
-  ui.column(
-    padding: (1, 0),
-    () => ui.text("{hazards} supported · {tests} passing{note}", style: look.bold),
-  )
+  ui.column(padding: (1, 0), () => {
+    ui.text("{hazards} supported · {tests} passing{note}", style: look.bold)
+    if not review.untraced.items.is_empty() { ui.styled_text([untraced_note(review.untraced)]) }
+  })
+}
+
+fn untraced_note(untraced: Untraced) -> Run {
+  items = untraced.items.size.with_noun("untraced item", "untraced items")
+  if untraced.failing_tests == 0 { return Run { text: "{items}, with no failing test" } }
+  failures = untraced.failing_tests.with_noun("failing test", "failing tests")
+  look.marked(:failing, "{items}, including {failures}")
 }
 
 const menu_rows = 12

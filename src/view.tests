@@ -283,10 +283,38 @@ test "a failing test that has lost its link to a hazard is still reported, whate
   expect squeezed(frame_of(review, [pacing, "u", escape]).text()) == narrowed
 }
 
+test "untraced items are reported even if none of them has failed" {
+  review = without_link("HAZ-4,1,REQ-6,1")
+  screen = squeezed(frame_of(review, []).text())
+  expect screen.contains("8 of 11 tests passing 2 untraced items, with no failing test")
+  expect screen.contains("? untested HAZ-4 ")
+
+  rows = [
+    "REQ-6 Never pace in the refractory period Sensing ✓ supported",
+    "TST-5 Premature beat library Sensing ✓ passed",
+  ]
+  expect squeezed(frame_of(review, [each("u", "\tu")]).text()).contains(rows.join(" │ │ "))
+}
+
+test "an item that any hazard reaches isn't untraced, and with none, u does nothing" {
+  review = each(sample.pacemaker(), without_link("HAZ-8,1,REQ-7,1"))
+  tab = each("", "\t")
+  screen = frame_of(review, [tab]).text()
+  expect not screen.contains("untraced") and frame_of(review, [tab, "u"]).text() == screen
+}
+
+test "Esc closes an untraced item's history, and then goes back to the same row of either list" {
+  review = without_link("REQ-10,1,REQ-11,1")
+  start = each(down, "\t{down}")
+  history = "{start}u{down}h"
+  expect ui.highlighted_text(frame_of(review, [history, escape])).contains("REQ-11")
+  expect frame_of(review, [history, escape, escape]).text() == frame_of(review, [start]).text()
+}
+
 test "q quits from every screen" {
-  review = sample.pacemaker()
+  review = without_link("REQ-10,1,REQ-11,1")
   var app = App.new(review), session = ui.Session.new((80, 24))
-  session.send_keys(each("q", "sq", "\rq", "\rhq", "\tq", "\t\rq", "\t\r\rq"))
+  session.send_keys(each("q", "sq", "\rq", "\rhq", "\tq", "\t\rq", "\t\r\rq", "uq", "uhq"))
   _ = render(edit session, review, edit app)
   expect session.has_quit()
 }
@@ -304,6 +332,7 @@ fn explore(review: Review, size: (Int, Int), choices: Choices) {
     expect app.hazard_row < max(app.listing.hazards.size, 1)
     expect app.link_row < max(app.listing.stale_links.size, 1)
     if app.page is some(page) { expect page.selected < page.rows.size }
+    if app.untraced_row is some(row) { expect row < review.untraced.items.size }
   }
 }
 
@@ -312,7 +341,11 @@ test "no keys or clicks lose the selection, on a screen of any size" (
   rows: u8,
   choices: Choices,
 ) {
-  explore(sample.pacemaker(), (Int(columns), Int(rows)), choices)
+  explore(
+    each(sample.pacemaker(), without_link("REQ-10,1,REQ-11,1")),
+    (Int(columns), Int(rows)),
+    choices,
+  )
 }
 
 test "nor do they in any other dossier" (plans: Plans, choices: Choices) {
@@ -364,6 +397,24 @@ test "no name or title is long enough to push a filter, a verdict or a count off
   for phrase in phrases { expect screen.contains(phrase) }
 }
 
+test "nor an untraced item's evidence" (
+  id_size: NameSize,
+  title_size: NameSize,
+  subsystem_size: NameSize,
+) {
+  files = sample.files()
+  id = "T".repeat(id_size)
+  review = sample.review_of(Files {
+    ..files,
+    items: files.items + "{id},test,{"A".repeat(subsystem_size)},{"word ".repeat(title_size)}",
+    revisions: files.revisions + "{id},1,2026-01-01,",
+  })
+
+  row = squeezed(ui.highlighted_text(frame_of(review, ["u"])))
+  expect row.starts_with("T".repeat(min(id_size, 30))) and row.contains(" word ")
+  expect row.contains(" A") and row.ends_with("? never run")
+}
+
 test "nor to make two rows of the subsystem menu look the same" (size: NameSize) {
   review = long_winded(1, 1, "A".repeat(size))
   expect ui.highlighted_text(frame_of(review, ["s", down]))
@@ -382,6 +433,17 @@ test "nor do large counts hide how many hazards are hidden" {
   expect screen.contains(
     "1,200 of 1,200 hazards supported · 1,200 of 1,200 tests passing · 1,200 hazards hidden"
   )
+}
+
+test "nor how many untraced tests are failing" {
+  var items = List<Item>()
+  for at in 0..2_400 {
+    _ = add_test(edit items, if at % 2 == 0 { :failing } else { :passing })
+  }
+
+  expect frame_of(Review.new(Dossier { items }), [])
+    .text()
+    .contains("✗ 2,400 untraced items, including 1,200 failing tests")
 }
 
 test "a menu that's taller than the terminal keeps its selected row in sight" {

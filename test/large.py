@@ -38,6 +38,15 @@ def review(folder, summary, ranking, top_link, first_hazard):
         program.quit()
 
 
+def review_untraced(folder, summary, first_row, last_row):
+    with Program(folder) as program:
+        program.expect("", summary)
+        program.expect("u", first_row)
+        program.expect("\x1b[F", last_row)
+        program.expect("h", "History")
+        program.quit()
+
+
 # Each hazard has ten requirements of its own, with two tests each. One in 100 has been revised.
 write("wide", ids("H", 5_000), ids("R", 50_000), ids("T", 100_000),
       [(f"H{n // 10}", f"R{n}") for n in range(50_000)] + [(f"R{n // 2}", f"T{n}") for n in range(100_000)],
@@ -60,3 +69,9 @@ write("deep", ["H"], ids("R", 100_000), ["T"],
       ["R99999"])
 review("deep", "0 of 1 hazard supported · 1 of 1 test passing",
        "3 stale links", "R99997 → R99999", "H · Part 0 · 1 of 1 test passing")
+
+# No hazard has a link, so all of the requirements and tests are untraced.
+write("untraced", ids("H", 5_000), ids("R", 50_000), ids("T", 100_000),
+      [(f"R{n // 2}", f"T{n}") for n in range(100_000)], [])
+review_untraced("untraced", "150,000 untraced items, with no failing test",
+                "R0 About R0 Part 0 ✓ supported", "T99999 About T99999 Part 19 ✓ passed")
