@@ -92,3 +92,24 @@ test "a result that's dated before its revision is refused, with both dates" {
   reason = "{test} was run on {date}, but its revision {revision} dates from {revised}"
   expect Log.lines == ["evidence: results.csv: {reason}, on line 17"]
 }
+
+test "two subsystems that differ only by case are refused, with both spellings" {
+  items = sample.files().items
+  (edited, first, second, line) = each(
+    (items.replace("HAZ-1,hazard,Pacing", "HAZ-1,hazard,pacing"), "pacing", "Pacing", 3),
+    (
+      items
+        .replace("REQ-13,requirement,Leads", "REQ-13,requirement,Électrodes")
+        .replace("TST-11,test,Leads", "TST-11,test,électrodes"),
+      "Électrodes",
+      "électrodes",
+      36,
+    ),
+  )
+  Fs.files["device/items.csv"] = copy edited.bytes
+  Stdin.after(1s, "q")
+  expect main() == 1 and Stdout.out.is_empty()
+
+  reason = "subsystems \"{first}\" and \"{second}\" differ only by case"
+  expect Log.lines == ["evidence: items.csv: {reason}, on line {line}"]
+}
