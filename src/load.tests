@@ -1,4 +1,5 @@
 import random
+import unicode
 import ./export { files_of }
 import ./sketch { Plans, day, device, dossier_of }
 
@@ -224,6 +225,48 @@ test "ids and subsystems that read the same are the same, in every file" (seed: 
   }
 
   expect described(read(pasted, day(20))) == described(Dossier { items: drawn })
+}
+
+// Each row has the ways to write one letter. An accent makes a different letter.
+const letters: List<List<Text>> = [
+  ["e", "E"],
+  ["é", "É"],
+  ["è", "È"],
+  ["ł", "Ł"],
+  ["ß", "ẞ", "ss", "SS"],
+  ["σ", "ς", "Σ"],
+  ["ж", "Ж"],
+]
+
+test "items are refused at the first that spells an earlier subsystem in another case" (seed: u64) {
+  var rng = random.new(seed), items = small().items, revisions = small().revisions
+  var spellings = Map<List<Int>, Text>(), refusal: Text? = none
+  for line in 6..16 {
+    word = List.filled_by(1 + rng.below(2), _ => Int(rng.below(letters.size)))
+    spelling = word.map(letter => letters[letter][rng.below(letters[letter].size)]).join("")
+    typed = if rng.below(2) == 0 { unicode.nfd(spelling) } else { spelling }
+    items += "X{line},{Kind.all[rng.below(3)].name},{typed},\n"
+    revisions += "X{line},1,2026-01-01,\n"
+
+    first = spellings.get_or_insert(word, spelling)
+    if first != spelling and refusal is none {
+      refusal =
+        "items.csv: subsystems \"{first}\" and \"{spelling}\" differ only by case, on line {line}"
+    }
+
+    expect refusal_of(Files { ..small(), items, revisions }) == (refusal else "accepted")
+  }
+}
+
+test "ids that differ only by case are still two items" {
+  files = Files {
+    ..small(),
+    items: small().items + "t,test,,",
+    revisions: small().revisions + "t,1,2026-01-01,",
+  }
+
+  expect read(files, day(20)).items.size == 5
+  expect with_result("t,1,2026-01-10,pass") == "results.csv: t isn't in items.csv, on line 3"
 }
 
 // Adds columns with these headings, and puts all of the columns in a random order.

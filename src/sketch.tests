@@ -60,7 +60,7 @@ pub data LinkPlan { target: u8, source_age: u8, target_age: u8 }
 // The models walk every path, and the number of those can double with each item.
 pub type Plans = List<Plan> where it.size <= 14
 
-pub const subsystem_names: List<Name> = ["even", "odd", "Odd", ""]
+pub const subsystem_names: List<Name> = ["even", "odd", "Other", ""]
 
 // Most links and runs are current and most runs pass, or hardly any hazard would be supported.
 fn revision_for(item: Item, age: u8) -> RevisionNumber {
