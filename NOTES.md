@@ -1,7 +1,7 @@
 # Notes
 
 ## Open questions
-- **Are "Pacing" and "pacing" one subsystem?** Here they're two, so narrowing to one hides the other's hazards. The menu lists them next to each other.
+None.
 
 ## Rules that must always hold
 1. A hazard is shown as supported exactly when every branch beneath it ends in a current passing test, with no stale link on the way. A hazard with nothing beneath it is never supported.
@@ -24,7 +24,8 @@
 - Runs of an earlier revision don't affect a test whose current revision has been run, even if they're more recent.
 - The run that's shown for a test is the one that decides it. If the current revision hasn't been run, it's the latest run of the highest revision that has.
 - Spaces and tabs around a cell are dropped. A blank subsystem is shown as "(none)".
-- Ids and subsystems are case-sensitive, but a difference that can't be seen doesn't count. Invisible characters are dropped, spaces of any kind and line breaks are dropped at the ends and count as one space elsewhere, and an accented letter is the same however it was typed.
+- Ids are case-sensitive. An items.csv is refused if two subsystems differ only by case, whatever the kinds of their items, and the message has both spellings and the first line with the second one. Case follows Unicode's default rules, so É pairs with é and SS with ß, but the Turkish İ doesn't pair with i.
+- In an id or a subsystem, a difference that can't be seen doesn't count. Invisible characters are dropped, spaces of any kind and line breaks are dropped at the ends and count as one space elsewhere, and an accented letter is the same however it was typed.
 - Hazards, and the links from each item, are listed in the order of their files. Stale links that tie on both counts are ordered by the id that they start from.
 - A hazard is narrowed by its own subsystem. A stale link is listed under the subsystems of its two ends and of the hazards above it, and the status filter doesn't apply to it.
 - "Anything failing", "anything untested" and "anything stale" match a hazard with such a flaw anywhere beneath it, even if its status is a worse one.

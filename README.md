@@ -54,7 +54,7 @@ The folder holds four CSV files in UTF-8, each with a header row. The columns ca
 | links.csv | from, from_revision, to, to_revision | a link, and the revisions that it was approved for |
 | results.csv | test, revision, date, outcome | one run of a test, which is a `pass` or a `fail` |
 
-A revision is a whole number, and an item's highest is its current one. Dates are written as 2026-09-14, and a result can't be dated before the revision that it tests. A hazard links to requirements, and a requirement to tests or to other requirements. If a file can't be read or the records don't fit together, the program says why and exits with 1.
+A revision is a whole number, and an item's highest is its current one. Dates are written as 2026-09-14, and a result can't be dated before the revision that it tests. A hazard links to requirements, and a requirement to tests or to other requirements. Two subsystems can't differ only by case. If a file can't be read or the records don't fit together, the program says why and exits with 1.
 
 ## What it can't tell
 - That a test should have been run again after its requirement changed. Approving a link again accepts the test's existing pass, even one that's older than the requirement's revision.

@@ -3,6 +3,7 @@
 import csv
 import graph
 import time { Date }
+import unicode
 import ./dossier { Dossier }
 import ./item { Item, Kind, Link, Outcome, Revision, RevisionNumber, Run }
 import ./name { Name }
@@ -34,7 +35,12 @@ data Draft {
   links: Map<Size, Link> = Map(),
 }
 
-type Drafts { all: List<Draft> = [], positions: Map<Name, Size> = Map() }
+type Drafts {
+  all: List<Draft> = [],
+  positions: Map<Name, Size> = Map(),
+  // Each subsystem as it was first spelled, under a key that ignores case.
+  subsystems: Map<Text, Name> = Map(),
+}
   claim every at, draft in @all { @positions.get(draft.row.id) == some(at) }
   claim every id, at in @positions { at < @all.size and @all[at].row.id == id }
   claim every draft in @all { has_timely_runs(draft) }
@@ -265,6 +271,12 @@ fn Drafts.add_items(edit self, sheet: Sheet<ItemRow>) {
 
 fn Drafts.add_item(edit self, row: ItemRow) {
   if @positions.has(row.id) { fail Refusal { message: "{row.id} is listed twice" } }
+
+  first = @subsystems.get_or_insert(unicode.name_key(Str(row.subsystem)), row.subsystem)
+  if first != row.subsystem {
+    fail Refusal { message: "subsystems \"{first}\" and \"{row.subsystem}\" differ only by case" }
+  }
+
   @positions[row.id] = @all.size
   @all.push(Draft { row })
 }
