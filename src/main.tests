@@ -113,3 +113,9 @@ test "two subsystems that differ only by case are refused, with both spellings" 
   reason = "subsystems \"{first}\" and \"{second}\" differ only by case"
   expect Log.lines == ["evidence: items.csv: {reason}, on line {line}"]
 }
+
+test "an empty row is counted in the line of a later row that's refused" {
+  Fs.files["device/results.csv"].extend(",,,\n,1,2026-06-01,fail\n")
+  Stdin.after(1s, "q")
+  expect main() == 1 and Log.lines == ["evidence: results.csv: test: can't be blank, on line 18"]
+}

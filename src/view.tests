@@ -38,6 +38,24 @@ fn empty_review() -> Review {
   })
 }
 
+fn with_empty_rows(text: Str) -> Text {
+  lines = text.lines()
+  "{lines[0]}\n,,,\n{lines[1..].join("\n")}\n , ,,\n"
+}
+
+test "a spreadsheet's empty rows change no screen" {
+  files = sample.files()
+  review = sample.review_of(Files {
+    items: with_empty_rows(files.items),
+    revisions: with_empty_rows(files.revisions),
+    links: with_empty_rows(files.links),
+    results: with_empty_rows(files.results),
+  })
+
+  keys = each("", "s", "t", "u", enter, "{enter}nh", "\t", "\t{enter}")
+  expect frame_of(review, [keys]).text() == frame_of(sample.pacemaker(), [keys]).text()
+}
+
 test "an empty dossier says so" {
   expect frame_of(empty_review(), [down]).text().contains("There are no hazards to list.")
 }
