@@ -306,3 +306,53 @@ test "a column that's needed can't be there twice, since the two could disagree"
   results = with_columns(small().results, [each(column, " {column}")], edit rng)
   expect refusal_of(Files { ..small(), results }) == "results.csv: two columns are named {column}"
 }
+
+// It has up to seven cells, which needn't be as many as the header has.
+fn blank_row(edit rng: random.Rng) -> Text {
+  blanks: List<Str> = ["", "", " ", "\t", "\"\"", "\" \n\"", "\u{a0}", "\u{200b}"]
+  List.filled_by(1 + rng.below(7), _ => blanks[rng.below(blanks.size)]).join(",")
+}
+
+// Puts blank rows anywhere below the header, in a file that may have an extra column.
+fn with_blank_rows(text: Str, edit rng: random.Rng) -> Text {
+  headings: List<Str> = if rng.below(2) == 0 { [] } else { ["by"] }
+  var written = Text()
+  for row in csv.rows(with_columns(text, headings, edit rng), ',') {
+    csv.add_exact_row(edit written, row, ',')
+    for _ in 0..rng.below(3) { written += "{blank_row(edit rng)}\r\n" }
+  }
+
+  written + blank_row(edit rng)
+}
+
+test "no blank rows change what's read, in any file, but they count as lines" (seed: u64) {
+  files = files_of(device(seed), seed)
+  var rng = random.new(seed)
+  spaced = Files {
+    items: with_blank_rows(files.items, edit rng),
+    revisions: with_blank_rows(files.revisions, edit rng),
+    links: with_blank_rows(files.links, edit rng),
+    results: with_blank_rows(files.results, edit rng),
+  }
+
+  expect read(spaced, day(20)) == read(files, day(20))
+
+  blank = blank_row(edit rng)
+  expect with_item("{blank}\nR,test,,")
+    == "items.csv: R is listed twice, on line {7 + blank.count("\n")}"
+}
+
+test "a row with anything in any one cell isn't ignored, even if that column is an extra one" {
+  size = each(1..=7)
+  filled = each(0..size)
+  content = each("x", "0", "\",\"", "\"\"\"\"", "\"\nx\"")
+  row = List.filled_by(size, at => if at == filled { content } else { "" }).join(",")
+  refusal = refusal_of(Files { ..small(), results: "test,revision,date,outcome,by\n{row}\n" })
+  expect refusal.starts_with("results.csv: ") and refusal.ends_with(", on line 2")
+  expect refusal.contains("a different number of cells") == (size != 5)
+}
+
+test "a blank row can't stand above the header" {
+  expect refusal_of(Files { ..small(), results: ",,,\n" + small().results })
+    == "results.csv: there's no column named test"
+}
