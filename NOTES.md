@@ -23,6 +23,7 @@ None.
 - Approving a link again accepts the test's existing pass, even one that's older than the requirement's revision.
 - Runs of an earlier revision don't affect a test whose current revision has been run, even if they're more recent.
 - The run that's shown for a test is the one that decides it. If the current revision hasn't been run, it's the latest run of the highest revision that has.
+- A row below the header is ignored if all of its cells are blank, however many it has, and still counts in line numbers. A cell is blank if it has only spaces of any kind, line breaks and invisible characters, as for an id.
 - Spaces and tabs around a cell are dropped. A blank subsystem is shown as "(none)".
 - Ids are case-sensitive. An items.csv is refused if two subsystems differ only by case, whatever the kinds of their items, and the message has both spellings and the first line with the second one. Case follows Unicode's default rules, so É pairs with é and SS with ß, but the Turkish İ doesn't pair with i.
 - In an id or a subsystem, a difference that can't be seen doesn't count. Invisible characters are dropped, spaces of any kind and line breaks are dropped at the ends and count as one space elsewhere, and an accented letter is the same however it was typed.

@@ -45,7 +45,7 @@ A requirement or a test is **untraced** if no hazard reaches it by any links, st
 | Esc, q | Go back, or quit |
 
 ## The files
-The folder holds four CSV files in UTF-8, each with a header row. The columns can be in any order, and extra ones are ignored.
+The folder holds four CSV files in UTF-8, each with a header row. The columns can be in any order, and extra ones are ignored. So is a row below the header in which every cell is blank.
 
 | File | Columns | A row is |
 |-|-|-|
@@ -77,7 +77,7 @@ The proofs begin with the rows that were parsed from the four files, and end wit
 - A filter lets through exactly the hazards and the stale links that match it, unchanged and in the same order.
 
 These are only tested:
-- Reading the files, and parsing their text into rows. That includes finding the columns, and treating ids or subsystems as the same when they differ in ways that can't be seen.
+- Reading the files, and parsing their text into rows. That includes finding the columns, ignoring blank rows, and treating ids or subsystems as the same when they differ in ways that can't be seen.
 - Which other records are refused, including the last date that a result may have, and that valid files are accepted.
 - That hazards keep the order of their file.
 - The keys, the menus, the tree and all that's drawn. That includes passing the chosen filter and the listed hazards to the proved code, and the summary's count of supported hazards.

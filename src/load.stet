@@ -190,6 +190,10 @@ fn parse<Row: csv.Csv + Owned>(file: Str, text: Str) -> Sheet<Row> {
 
     for line in lines {
       match reader.add_line(line) {
+        :row if is_blank_row(reader.row) => {}
+        // The reader keeps no cells of a row that's too short or too long, so it's read again.
+        :invalid(:wrong_cell_count)
+          if csv.rows(reader.raw_lines().utf8_lossy(), ',').all(row => is_blank_row(row)) => {}
         :row => {
           sheet.rows.push(reader.decode<Row>(csv.RecordOptions { trim_cells: true }))
           sheet.lines.push(reader.line)
@@ -210,6 +214,9 @@ fn parse<Row: csv.Csv + Owned>(file: Str, text: Str) -> Sheet<Row> {
 
   sheet
 }
+
+// A spreadsheet exports an empty row as its commas alone.
+fn is_blank_row(cells: [Text]) -> Bool { cells.all(cell => name.is_blank(cell)) }
 
 // This is checked apart from the rows, so that a file which was emptied doesn't pass for one with
 // no rows.

@@ -12,6 +12,11 @@ pub Name is FromText {
   fn read(text: Str) -> Name? { Name(tidied(text)) }
 }
 
+// Whether there's nothing in it that can be seen.
+pub fn is_blank(text: Str) -> Bool {
+  not text.bytes.any(byte => byte is '!'..='~') and tidied(text).is_empty()
+}
+
 fn is_tidy(text: Str) -> Bool { is_plain(text) or tidied(text) == text }
 
 // Most names are like this, and need no look at Unicode's tables.
