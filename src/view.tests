@@ -229,6 +229,33 @@ test "Tab shows the stale links, with the most hazards first" {
   expect screen_after([right]) == screen
 }
 
+// Writes REQ-8 as PM3-SYS-REQ-008, and so on.
+fn with_long_ids(text: Str) -> Text {
+  var renamed = Text(text)
+  for kind in ["HAZ", "REQ", "TST"] {
+    for number in 1..=14 {
+      renamed = renamed.replace("{kind}-{number},", "PM3-SYS-{kind}-{number.zero_pad(3)},")
+    }
+  }
+
+  renamed
+}
+
+test "ids of an ordinary length don't hide where a stale link ends" {
+  files = sample.files()
+  review = sample.review_of(Files {
+    items: with_long_ids(files.items),
+    revisions: with_long_ids(files.revisions),
+    links: with_long_ids(files.links),
+    results: with_long_ids(files.results),
+  })
+
+  screen = squeezed(frame_of(review, ["\t"]).text())
+  expect screen.contains("│ 3 2 PM3-SYS-REQ-008 → PM3-SYS-TST-007 ")
+  expect screen.contains("│ 1 1 PM3-SYS-HAZ-004 → PM3-SYS-REQ-006 ")
+  expect screen.contains("│ 1 0 PM3-SYS-HAZ-009 → PM3-SYS-REQ-013 ")
+}
+
 test "narrowing the stale links doesn't change their counts" {
   screen = screen_after(["\t", "s", down, down, enter])
   expect screen.contains("Subsystem: Pacing 1 stale link · 2 links hidden")
