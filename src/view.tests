@@ -1,9 +1,10 @@
 import ./dossier { Dossier }
-import ./driver { down, enter, escape, frame_of, left, page_down, render, right, squeezed }
+import ./driver { down, end, enter, escape, frame_of, left, page_down, render, right, squeezed }
 import ./item { Item }
 import ./load { Files }
+import ./name { Name }
 import ./sample
-import ./sketch { Plans, add_hazard, add_requirement, add_test, current, dossier_of }
+import ./sketch { Plans, add_hazard, add_requirement, add_test, current, dossier_of, stale }
 
 fn screen_after(groups: [Str]) -> Text { squeezed(frame_of(sample.pacemaker(), groups).text()) }
 
@@ -494,4 +495,35 @@ test "nor how many untraced tests are failing" {
 test "a menu that's taller than the terminal keeps its selected row in sight" {
   frame = frame_of(sample.pacemaker(), ["s", down.repeat(5)], size: (80, each(5..=8)))
   expect ui.highlighted_text(frame).contains("Telemetry")
+}
+
+// The last of those stale links is between those two ids, and the others have short ones.
+fn with_last_link(count: Int, from: Str, to: Str) -> Review {
+  var items = List<Item>()
+  for _ in 0..count {
+    _ = add_requirement(edit items, [stale(add_test(edit items, :passing))])
+  }
+
+  items[items.size - 1].id = Name(from)
+  items[items.size - 2].id = Name(to)
+  Review.new(Dossier { items })
+}
+
+test "a stale link's ids are both shown in full whenever they fit beside its counts" {
+  columns = each(40, 80, 81, 131)
+  room = columns - 20  // The rest is for the borders, the scroll bar and the two counts.
+  count = each(1, 30)
+  (letter, letter_width) = each(("x", 1), ("é", 1), ("電", 2))
+  for width in 7..=room {
+    from = "z{letter.repeat((width - 5) / 3)}"
+    from_width = 1 + (width - 5) / 3 * letter_width
+    to = "T".repeat(width - from_width - 3)
+    frame = frame_of(with_last_link(count, from, to), ["\t", end], size: (columns, 24))
+    row = squeezed(ui.highlighted_text(frame))
+    expect "{row} ".contains(" 0 0 {from} → {to} ")
+
+    // What was revised has the room that's left.
+    revised = "{to} rev 1 to 2"
+    if max(width, room / 2) + 1 + revised.size <= room { expect row.ends_with(revised) }
+  }
 }
