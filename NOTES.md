@@ -31,6 +31,7 @@ None.
 - A hazard is narrowed by its own subsystem. A stale link is listed under the subsystems of its two ends and of the hazards above it, and the status filter doesn't apply to it.
 - "Anything failing", "anything untested" and "anything stale" match a hazard with such a flaw anywhere beneath it, even if its status is a worse one.
 - The summary above the hazards covers only those that are listed, and says how many are hidden. An opened stale link lists all of its hazards, whatever the filter.
+- The list of stale links shows both ids in full whenever they fit beside the two counts. "Revised since approval" gives way first, as far as the widest listed link needs.
 - A stale link that no hazard depends on is still listed, with 0 hazards.
 - Untraced items aren't refused, and don't affect any hazard's status, count of tests or ranking of links. Their count and their list cover the whole dossier, whatever the filter. Failing tests are listed first and then the rest, even a failing requirement, each group in the order of items.csv.
 - The files are read once, at the start.

@@ -1,6 +1,7 @@
 // The state of the interface, and what the reviewer can do to it.
 import ./dossier { LinkId }
 import ./filter { Filter, StatusChoice, subsystems }
+import ./link_list
 import ./look
 import ./page { Page }
 import ./ranking { StaleLink }
@@ -10,7 +11,14 @@ import ./tally { Tally, tally }
 pub type Tab = hazards | stale_links
 
 // What a filter lets through. `total` counts the evidence beneath all of those hazards together.
-pub data Listing { filter: Filter, hazards: List<Hazard>, total: Tally, stale_links: List<Size> }
+// `link_width` is kept here so that a long list of links isn't measured again for each key.
+pub data Listing {
+  filter: Filter,
+  hazards: List<Hazard>,
+  total: Tally,
+  stale_links: List<Size>,
+  link_width: Size,
+}
 
 // A filter that a menu offers, and the number of rows that it would list.
 pub data Choice { title: Text, filter: Filter, rows: Size }
@@ -38,7 +46,9 @@ pub data App {
 fn listing_for(review: Review, filter: Filter) -> Frozen<Listing> {
   hazards = filter.hazards(review)
   total = tally(review.dossier, hazards.map(hazard => hazard.at))
-  Frozen.of(Listing { filter, hazards, total, stale_links: filter.stale_links(review) })
+  stale_links = filter.stale_links(review)
+  link_width = link_list.widest(review, stale_links)
+  Frozen.of(Listing { filter, hazards, total, stale_links, link_width })
 }
 
 pub fn App.new(review: Review) -> App { App { listing: listing_for(review, Filter {}) } }

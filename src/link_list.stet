@@ -1,20 +1,39 @@
 // The ranked table of stale links, and what has changed under the selected one.
 import extra/term_ui as ui
+import extra/tui
 import ./dossier { Dossier, LinkId }
 import ./history
 import ./look
 import ./ranking { StaleLink }
 import ./review { Review }
 
-const columns = [
-  ui.TableColumn { title: "Hazards", width: :fixed(7), align: :right },
-  ui.TableColumn { title: "Alone", width: :fixed(6), align: :right },
-  ui.TableColumn { title: "Link", width: :weighted(2) },
-  ui.TableColumn { title: "Revised since approval", width: :weighted(3) },
-]
+// The two counts with a space after each, and the scroll bar.
+const reserved_width = 16
 
-// `listed` has positions in the review's ranking. Returns the row that's now selected.
-pub fn show(review: Review, listed: [Size], selected: Size) -> Size {
+// The links get two fifths of what's left, or more if the widest needs it. The last column is left
+// out if that leaves it no room, since even an empty one would cut the ids short.
+fn columns(width: Size, link_width: Size) -> List<ui.TableColumn> {
+  counts: List<ui.TableColumn> = [
+    ui.TableColumn { title: "Hazards", width: :fixed(7), align: :right },
+    ui.TableColumn { title: "Alone", width: :fixed(6), align: :right },
+  ]
+
+  room = width - reserved_width - 1
+  if link_width >= room { return counts + [ui.TableColumn { title: "Link" }] }
+  counts + [
+    ui.TableColumn { title: "Link", width: :fixed(max(link_width, room * 2 / 5)) },
+    ui.TableColumn { title: "Revised since approval" },
+  ]
+}
+
+// The width on the screen of the widest name. `listed` has positions in the review's ranking.
+pub fn widest(review: Review, listed: [Size]) -> Size {
+  listed.map(place => tui.display_width(name(review.dossier, review.stale_links[place].id))).max()
+    else 0
+}
+
+// `link_width` is the `widest` of those listed. Returns the row that's now selected.
+pub fn show(review: Review, listed: [Size], link_width: Size, selected: Size) -> Size {
   var row = selected
   ui.panel(
     "Stale links, by the hazards they leave unsupported",
@@ -25,8 +44,14 @@ pub fn show(review: Review, listed: [Size], selected: Size) -> Size {
         return ui.label("There are no stale links to list.", style: look.muted)
       }
 
-      row = ui.table_list("links", columns, listed.size, selected, (at, column) => {
-        cell(review.dossier, review.stale_links[listed[at]], column)
+      ui.with_size((width, _) => {
+        row = ui.table_list(
+          "links",
+          columns(width, link_width),
+          listed.size,
+          selected,
+          (at, column) => { cell(review.dossier, review.stale_links[listed[at]], column) },
+        )
       })
     },
   )

@@ -84,7 +84,8 @@ fn links_tab(review: Review, edit app: App) {
   count = app.listing.stale_links.size
   note = hidden_note(review.stale_links.size - count, "link", "links")
   ui.label(" {count.with_noun("stale link", "stale links")}{note}", style: look.bold)
-  app.link_row = link_list.show(review, app.listing.stale_links, app.link_row)
+  app.link_row =
+    link_list.show(review, app.listing.stale_links, app.listing.link_width, app.link_row)
   if app.listing.stale_links.get(app.link_row) is some(place) {
     stale = review.stale_links[place]
     if ui.is_pressed(:enter, help: "open") { app.open_link(review, stale) }
