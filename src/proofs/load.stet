@@ -74,7 +74,6 @@ proof fn links_add_up(first: [Draft], before: [Draft], after: [Draft], rows: [Li
   require gained_links(first, before, rows[..done]), gained_links(before, after, [rows[done]])
   claim gained_links(first, after, rows[..done + 1])
 
-  prove rows[..done + 1] == rows[..done] + [rows[done]]
   prove every draft in after {
     approvals_of(draft.row.id, rows[..done + 1])
       == approvals_of(draft.row.id, rows[..done]) + approvals_of(draft.row.id, [rows[done]])

@@ -8,6 +8,7 @@ proof fn counts_only_passes(dossier: Dossier, top: Size) {
   spec passing = all.count(at => is_beneath(dossier, [top], at) and is_passing_test(dossier, at))
   claim ends_in_passes(dossier, top) == (dead_ends == 0 and passing == tests)
 
+  // The passing tests are some of the tests, so the counts are equal only if they all pass.
   count_of_part(
     all,
     at => is_beneath(dossier, [top], at) and is_passing_test(dossier, at),
