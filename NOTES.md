@@ -9,10 +9,13 @@ None.
 3. A test counts as passing only if the latest run of its current revision passed.
 4. A test reached by several paths is counted once.
 5. Every stale link is listed once, ranked by how many different hazards it leaves unsupported.
-6. Narrowing a list only hides rows. It never changes a hazard's status or a link's count.
+6. Narrowing a list only hides rows. It never changes a hazard's status, a link's or a job's counts, or the forecast.
 7. Records that contradict each other are refused with a reason. None is skipped, and my files are never changed.
 8. No result that's older than the revision that it tests is ever accepted.
 9. Every requirement and test is either beneath some hazard or listed once as untraced, and never both.
+10. Every flaw is exactly one job, on the screen and in print.
+11. The forecast is exactly how many hazards would be supported if the files recorded just the ticked jobs as done: by a new pass, a link approved again, or a new branch that ends in a pass.
+12. Ticking changes no status, count or order outside the forecast.
 
 ## Other rules
 - These are refused: a needed column that's missing or repeated, an id that's blank, repeated or unknown, an item with no revision, a revision that's repeated or unknown, two links between the same items, links that form a circle, a link between the wrong kinds (including a hazard straight to a test), and a result for something that isn't a test. Only the first problem is reported.
@@ -28,10 +31,17 @@ None.
 - Ids are case-sensitive. An items.csv is refused if two subsystems differ only by case, whatever the kinds of their items, and the message has both spellings and the first line with the second one. Case follows Unicode's default rules, so É pairs with é and SS with ß, but the Turkish İ doesn't pair with i.
 - In an id or a subsystem, a difference that can't be seen doesn't count. Invisible characters are dropped, spaces of any kind and line breaks are dropped at the ends and count as one space elsewhere, and an accented letter is the same however it was typed.
 - Hazards, and the links from each item, are listed in the order of their files. Stale links that tie on both counts are ordered by the id that they start from.
-- A hazard is narrowed by its own subsystem. A stale link is listed under the subsystems of its two ends and of the hazards above it, and the status filter doesn't apply to it.
+- Jobs are ordered by Hazards and then Alone, most first, and then as fix, add requirement, add test, run, rerun, review link. Remaining ties follow items.csv, or for links the stale list. An empty hazard counts for its own job.
+- A hazard is narrowed by its own subsystem. A stale link or a job is listed under the subsystems of its item or its two ends, and of the hazards above it, and the status filter doesn't apply to it.
+- A subsystem that has a job but no hazard or stale link is offered only by the Work screen's menu. Once it's chosen, it narrows the other lists too.
 - "Anything failing", "anything untested" and "anything stale" match a hazard with such a flaw anywhere beneath it, even if its status is a worse one.
-- The summary above the hazards covers only those that are listed, and says how many are hidden. An opened stale link lists all of its hazards, whatever the filter.
+- The summary above the hazards covers only those that are listed, and says how many are hidden. An opened stale link or job lists all of its hazards, whatever the filter.
 - The list of stale links shows both ids in full whenever they fit beside the two counts. "Revised since approval" gives way first, as far as the widest listed link needs.
-- A stale link that no hazard depends on is still listed, with 0 hazards.
+- In the list of jobs, the title gives way first, as far as the widest listed id or link needs.
+- A stale link or a job that no hazard depends on is still listed, with 0 hazards.
+- A stale link's older passes are the passing tests, at or beneath its lower end, whose deciding run is dated before the current revision of either end, even an end that wasn't revised since approval. The same day isn't older. They aren't jobs, and change no status.
+- A job's details count all of its older passes, and name as many whole ids as fit, in the order of items.csv. What was revised gets the room that's left.
+- The forecast covers the whole dossier, whatever the filter. It takes a new pass to be on a later day than any failure. Ticks stay with their jobs until the program quits, and `c` clears hidden ones too.
+- `--work` prints each cell exactly as it was read, so a spreadsheet may take a title that begins with = for a formula. If the output can't be written, the exit code isn't 0.
 - Untraced items aren't refused, and don't affect any hazard's status, count of tests or ranking of links. Their count and their list cover the whole dossier, whatever the filter. Failing tests are listed first and then the rest, even a failing requirement, each group in the order of items.csv.
 - The files are read once, at the start.
