@@ -1,7 +1,8 @@
 // Chooses which rows are listed. It can't change a status or a count, since it only reads a Review.
 import ./dossier { Dossier, LinkId, reaches }
+import ./flaw { names_stale_link }
 import ./name { Name }
-import ./ranking { StaleLink, is_hazard_above, lists_hazards_above, names_stale_link }
+import ./ranking { StaleLink, is_hazard_above, lists_hazards_above }
 import ./review { Hazard, Review }
 import ./support { has_failing_branch, has_untested_branch, is_supported }
 import ./tally { has_stale_branch, shows_flaws }

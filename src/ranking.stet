@@ -1,10 +1,8 @@
 // Ranks the stale links by how many hazards they leave unsupported.
-import ./dossier { Dossier, LinkId, is_out_of_date, reaches }
-import ./reach { beneath, is_beneath }
+import ./dossier { Dossier, LinkId, reaches }
+import ./flaw { is_only_flaw, names_stale_link, one_flaw_short }
+import ./reach { beneath }
 import ./support { hides_no_flaw, is_supported }
-import ./tally { is_dead_end, is_passing_test, is_test, stale_links_from, tally }
-
-part proofs/ranking
 
 pub data StaleLink {
   id: LinkId,
@@ -12,12 +10,6 @@ pub data StaleLink {
   hazards: List<Size>,
   // How many of those have nothing else wrong.
   sole_cause_of: Size,
-}
-
-pub spec fn names_stale_link(dossier: Dossier, id: LinkId) -> Bool {
-  id.source < dossier.items.size
-    and id.index < dossier.items[id.source].links.size
-    and is_out_of_date(dossier, dossier.items[id.source], dossier.items[id.source].links[id.index])
 }
 
 pub spec fn is_hazard_above(dossier: Dossier, top: Int, at: Int) -> Bool {
@@ -29,23 +21,6 @@ pub spec fn lists_hazards_above(dossier: Dossier, at: Int, hazards: [Size], size
   hazards.all_distinct(top => top)
     and (every top in hazards { top < size })
     and every top in 0..size { hazards.has(top) == is_hazard_above(dossier, top, at) }
-}
-
-// No other link beneath `top` is stale.
-pub spec fn is_only_stale_link(dossier: Dossier, top: Int, id: LinkId) -> Bool {
-  every other: LinkId {
-    if names_stale_link(dossier, other) and reaches(dossier, top, other.source) { other == id }
-  }
-}
-
-pub spec fn ends_in_passes(dossier: Dossier, top: Int) -> Bool {
-  every at, item in dossier.items {
-    if reaches(dossier, top, at) and item.links.size == 0 { is_passing_test(dossier, at) }
-  }
-}
-
-pub spec fn is_only_flaw(dossier: Dossier, top: Int, id: LinkId) -> Bool {
-  is_only_stale_link(dossier, top, id) and ends_in_passes(dossier, top)
 }
 
 // Of two links with as many hazards, the first holds back more of them alone, or else starts from
@@ -81,7 +56,7 @@ pub fn rank(dossier: Dossier) -> List<StaleLink> {
 
   claim every i in 1..result.size { result[i - 1].hazards.size >= result[i].hazards.size }
   claim every stale in result {
-    stale.sole_cause_of == stale.hazards.count(top => is_only_flaw(dossier, top, stale.id))
+    stale.sole_cause_of == stale.hazards.count(top => is_only_flaw(dossier, top, :link(stale.id)))
   }
 
   claim every i in 1..result.size { breaks_ties(dossier, result[i - 1], result[i]) }
@@ -91,32 +66,17 @@ pub fn rank(dossier: Dossier) -> List<StaleLink> {
   for id in ids { is_wanted[id.source] = true }
   above = hazards_above(dossier, is_wanted)
 
-  is_one_link_short = List.filled_by(dossier.items.size, at => lacks_one_link(dossier, at))
+  is_one_flaw_short = one_flaw_short(dossier)
   var ranked = ids.map(id => StaleLink {
     id,
     hazards: above[id.source],
-    sole_cause_of: above[id.source].count(hazard => is_one_link_short[hazard]),
+    sole_cause_of: above[id.source].count(hazard => is_one_flaw_short[hazard]),
   })
 
   ranked.sort_by(
     stale => (-stale.hazards.size, -stale.sole_cause_of, Str(dossier.items[stale.id.source].id))
   )
   ranked
-}
-
-// Whether that item is a hazard, and one stale link is all that's wrong with it.
-fn lacks_one_link(dossier: Dossier, top: Size) -> Bool {
-  require top < dossier.items.size
-  claim every id: LinkId {
-    if names_stale_link(dossier, id) and is_hazard_above(dossier, top, id.source) {
-      result == is_only_flaw(dossier, top, id)
-    }
-  } by {
-    counts_one_stale_link(dossier, top, id)
-  }
-
-  proof counts_only_passes(dossier, top)
-  dossier.items[top].kind is :hazard and tally(dossier, [top]).is_one_link_short()
 }
 
 fn stale_ids(dossier: Dossier) -> List<LinkId> {

@@ -1,7 +1,8 @@
 // A dossier with everything that's worked out from it. It's made once, before any narrowing, and
 // the screens only read it.
 import ./dossier { Dossier }
-import ./ranking { StaleLink, lists_hazards_above, names_stale_link, rank }
+import ./flaw { names_stale_link }
+import ./ranking { StaleLink, lists_hazards_above, rank }
 import ./support { Status, deserved_status, is_supported, statuses }
 import ./tally { Tally, shows_flaws, tally }
 import ./untraced { Untraced, lists_untraced }

@@ -28,11 +28,6 @@ fn Tally.add_test(edit self, standing: Standing) {
   }
 }
 
-// Whether one stale link is all that's wrong.
-pub fn Tally.is_one_link_short(self) -> Bool {
-  @stale_links == 1 and @dead_ends == 0 and @passing == @tests
-}
-
 pub fn tally(dossier: Dossier, tops: [Size]) -> Tally {
   require every top in tops { top < dossier.items.size }
 
