@@ -124,3 +124,47 @@ pub fn is_untraced(dossier: Dossier, at: Size) -> Bool {
 
   dossier.items[at].kind is not :hazard
 }
+
+// `link` is none for a job on the item itself. Otherwise `at` is the link's upper end.
+pub data Chore { name: Text, at: Size, link: Link? = none }
+
+pub const chore_names: List<Text> = [
+  "fix", "add requirement", "add test", "run", "rerun", "review link",
+]
+
+pub fn chores(dossier: Dossier) -> List<Chore> {
+  var all = List<Chore>()
+  for at, item in dossier.items {
+    applies = [
+      has_failed(item),
+      item.kind is :hazard and item.links.is_empty(),
+      item.kind is :requirement and item.links.is_empty(),
+      item.kind is :test and item.runs.is_empty(),
+      is_outdated(item),
+    ]
+    for index, does_apply in applies {
+      if does_apply { all.push(Chore { name: chore_names[index], at }) }
+    }
+
+    for link in item.links {
+      if is_old(dossier, at, link) { all.push(Chore { name: "review link", at, link }) }
+    }
+  }
+
+  all
+}
+
+pub fn hazards_for(dossier: Dossier, chore: Chore) -> List<Size> {
+  if chore.link is some(link) { return hazards_over(dossier, chore.at, link) }
+  List.filled_by(dossier.items.size, top => Size(top)).filter(top => {
+    dossier.items[top].kind is :hazard
+      and branches(dossier, top).any(branch => branch.end == chore.at)
+  })
+}
+
+// How many of the job's hazards wait on no other job.
+pub fn alone(dossier: Dossier, chore: Chore) -> Int {
+  others = chores(dossier).filter(other => other != chore)
+  waiting = others.flat_map(other => hazards_for(dossier, other))
+  hazards_for(dossier, chore).count(top => not waiting.has(top))
+}

@@ -23,6 +23,22 @@ pub spec fn lists_hazards_above(dossier: Dossier, at: Int, hazards: [Size], size
     and every top in 0..size { hazards.has(top) == is_hazard_above(dossier, top, at) }
 }
 
+// Every stale link is there once, with its own counts, and nothing else is.
+pub spec fn lists_stale_links(dossier: Dossier, links: [StaleLink]) -> Bool {
+  links.all_distinct(stale => stale.id)
+    and (every id: LinkId {
+      if names_stale_link(dossier, id) {
+        any stale in links { stale.id == id }
+      }
+    })
+    and every stale in links {
+      names_stale_link(dossier, stale.id)
+        and lists_hazards_above(dossier, stale.id.source, stale.hazards, dossier.items.size)
+        and stale.sole_cause_of
+          == stale.hazards.count(top => is_only_flaw(dossier, top, :link(stale.id)))
+    }
+}
+
 // Of two links with as many hazards, the first holds back more of them alone, or else starts from
 // an id that's no later.
 pub spec fn breaks_ties(dossier: Dossier, first: StaleLink, next: StaleLink) -> Bool {
@@ -101,7 +117,7 @@ fn stale_ids(dossier: Dossier) -> List<LinkId> {
 
 // Returns the hazards above each wanted item. Keeping them for every item could take memory in
 // proportion to the items times the hazards.
-fn hazards_above(dossier: Dossier, is_wanted: [Bool]) -> List<List<Size>> {
+pub fn hazards_above(dossier: Dossier, is_wanted: [Bool]) -> List<List<Size>> {
   require is_wanted.size == dossier.items.size
   claim result.size == dossier.items.size
   claim every at, hazards in result {

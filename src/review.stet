@@ -6,6 +6,7 @@ import ./ranking { StaleLink, lists_hazards_above, rank }
 import ./support { Status, deserved_status, is_supported, statuses }
 import ./tally { Tally, shows_flaws, tally }
 import ./untraced { Untraced, lists_untraced }
+import ./work { Job, lists_jobs }
 
 // `at` is the hazard's position in the dossier.
 pub data Hazard { at: Size, tally: Tally }
@@ -15,6 +16,7 @@ pub type Review {
   pub readonly statuses: List<Status>,
   pub readonly hazards: List<Hazard>,
   pub readonly stale_links: List<StaleLink>,
+  pub readonly jobs: List<Job>,
   pub readonly untraced: Untraced,
 }
   claim @statuses.size == @dossier.items.size
@@ -32,6 +34,8 @@ pub type Review {
   claim @hazards.all_distinct(hazard => hazard.at)
   claim every i in 1..@hazards.size { @hazards[i - 1].at < @hazards[i].at }
   claim @hazards.size == @dossier.items.count(item => item.kind is :hazard)
+  // Every flaw is exactly one job.
+  claim lists_jobs(@dossier, @stale_links, @jobs)
   // Each requirement and test is either beneath some hazard or listed once as untraced.
   claim lists_untraced(@dossier, @untraced)
   // The filter's proofs need these, since they can't suppose that `tally` and `rank` returned.
@@ -51,10 +55,12 @@ pub fn Review.new(take dossier: Dossier) -> Review {
     if item.kind is :hazard { hazards.push(Hazard { at, tally: tally(dossier, [at]) }) }
   }
 
+  stale_links = rank(dossier)
   Review {
     statuses: statuses(dossier),
     hazards,
-    stale_links: rank(dossier),
+    jobs: work.jobs(dossier, stale_links),
+    stale_links,
     untraced: Untraced(dossier),
     dossier,
   }
