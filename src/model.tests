@@ -1,4 +1,5 @@
 // A slow model of SPEC.md, which writes out every branch. It calls none of the program's functions.
+import time { Date }
 import ./dossier { Dossier }
 import ./filter { StatusChoice }
 import ./item { Item, Link, Run }
@@ -167,4 +168,16 @@ pub fn alone(dossier: Dossier, chore: Chore) -> Int {
   others = chores(dossier).filter(other => other != chore)
   waiting = others.flat_map(other => hazards_for(dossier, other))
   hazards_for(dossier, chore).count(top => not waiting.has(top))
+}
+
+fn newest_date(item: Item) -> Date {
+  item.revisions.filter(revision => revision.number == newest(item))[0].date
+}
+
+pub fn is_older_pass(dossier: Dossier, source: Size, link: Link, at: Size) -> Bool {
+  item = dossier.items[at]
+  run = last_run(item, newest(item)) else return false
+  run.outcome == :pass
+    and branches(dossier, link.target).any(branch => branch.end == at)
+    and [source, link.target].any(end => run.date < newest_date(dossier.items[end]))
 }

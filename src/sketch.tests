@@ -104,10 +104,16 @@ table kind_of(role: Role) -> Kind {
   :hazard(_)      => :hazard
 }
 
-// The revisions are in no order and have gaps, and their dates don't follow their numbers.
+// The revisions are in no order and have gaps, and their dates don't follow their numbers. A test's
+// come before any run, and another item's may come before, between or after the runs.
 fn revisions_for(plan: Plan) -> List<Revision> {
   numbers = Set.of(([plan.revision] + plan.other_revisions).map(pick => Int(pick % 12)))
-  numbers.map(number => Revision { number, date: day(1 + number % 5), change: "edit {number}" })
+  step = if plan.role is :test(_) { 1 } else { 3 }
+  numbers.map(number => Revision {
+    number,
+    date: day(1 + number % 5 * step),
+    change: "edit {number}",
+  })
 }
 
 pub fn dossier_of(plans: [Plan]) -> Dossier {
@@ -177,6 +183,14 @@ test "the drawn devices often have each status, and each kind of history that's 
         seen.increment(if model.has_failed(item) { "untraced failure" } else { "untraced" })
       }
 
+      for link in item.links.filter(each => model.is_old(dossier, at, each)) {
+        for end in Set.of(model.branches(dossier, link.target).map(branch => branch.end)) {
+          if not model.passes(dossier.items[end]) { continue }
+          is_older = model.is_older_pass(dossier, at, link, end)
+          seen.increment(if is_older { "older pass" } else { "newer pass" })
+        }
+      }
+
       if model.is_outdated(item) { seen.increment("outdated") }
       last = model.last_run(item, model.newest(item)) else continue
       for run in item.runs.filter(other => other.outcome != last.outcome) {
@@ -187,7 +201,7 @@ test "the drawn devices often have each status, and each kind of history that's 
     }
   }
 
-  expect seen.size == 11
+  expect seen.size == 13
   seen.retain((_, count) => count < 10)
   expect seen == Map()
 }
