@@ -1,7 +1,7 @@
-// evidence FOLDER
+// evidence [--work] FOLDER
 //
 // Loads a device's hazards, requirements and tests from FOLDER, and shows them until the user
-// quits.
+// quits. With --work, it prints the jobs that are left instead.
 import cli
 import io
 import screen_io { ScreenIo }
@@ -11,12 +11,16 @@ import time
 import extra/term_ui as ui
 import ./app { App }
 import ./load { Files, Refusal }
+import ./printout
 import ./review { Review }
 import ./view
 
 // Follows hazards through requirements to test results, and shows what's out of date. FOLDER holds
 // items.csv, revisions.csv, links.csv and results.csv.
-data Options { folder: cli.File }
+data Options {
+  folder: cli.File,
+  work: Bool,  // print the jobs that are left as CSV, and exit
+}
 
 Options is cli.Cli { folder as "FOLDER" }
 
@@ -59,6 +63,14 @@ fn main() -> u8 {
       io.Error(error) => io.report(1, "evidence: {error}")
       Refusal(refusal) => io.report(1, "evidence: {system.unquoted_line(refusal.message)}")
     }
+  }
+
+  if options.work {
+    io.with_stdout(add => printout.write(review, add)) catch e {
+      return io.report(1, "evidence: output was lost: {e}")
+    }
+
+    return 0
   }
 
   ending = run_on_screen(review) catch e {

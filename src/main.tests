@@ -119,3 +119,30 @@ test "an empty row is counted in the line of a later row that's refused" {
   Stdin.after(1s, "q")
   expect main() == 1 and Log.lines == ["evidence: results.csv: test: can't be blank, on line 18"]
 }
+
+test "--work prints the jobs, with no terminal, and writes no file" {
+  Env.arguments = each(["--work", "device"], ["device", "--work"])
+  Terminal.attached = false
+  expect main() == 0 and Log.lines.is_empty() and Fs.files == disk_with_sample().files
+  expect Stdout.out == """
+    job,id,to,title,subsystem,hazards,alone,hazard_ids,older_passes
+    review link,REQ-8,TST-7,Measure the battery every day,Power,3,2,HAZ-1; HAZ-5; HAZ-8,TST-7
+    fix,TST-10,,Recorded session replay,Telemetry,1,1,HAZ-7,
+    add requirement,HAZ-10,,Lead tip heats during an MRI scan,Leads,1,1,HAZ-10,
+    rerun,TST-8,,Brown-out and restart,Power,1,1,HAZ-6,
+    review link,HAZ-4,REQ-6,A pulse lands on the T wave,Sensing,1,1,HAZ-4,TST-5
+    fix,TST-12,,Wake-up flood for 72 hours,Telemetry,1,0,HAZ-8,
+    add test,REQ-14,,Go unipolar if a lead breaks,Leads,1,0,HAZ-9,
+    review link,HAZ-9,REQ-13,A broken lead goes unnoticed,Leads,1,0,HAZ-9,
+
+    """
+}
+
+test "--work refuses files as usual, and prints nothing" {
+  Env.arguments = ["--work", "device"]
+  Fs.files["device/results.csv"].extend("TST-8,2,2026-11-01,pass\n")
+  expect main() == 1 and Stdout.out.is_empty()
+
+  reason = "TST-8 was run on 2026-11-01, but its revision 2 dates from 2026-11-02"
+  expect Log.lines == ["evidence: results.csv: {reason}, on line 17"]
+}

@@ -16,3 +16,24 @@ pub fn review_of(texts: Files) -> Review {
 }
 
 pub fn pacemaker() -> Review { review_of(files()) }
+
+// Only HAZ-2 and its branch to TST-3, which has no flaw.
+pub fn flawless() -> Review {
+  review_of(Files {
+    items: rows_about(items, ["HAZ-2,", "REQ-3,", "TST-3,"]),
+    revisions: rows_about(revisions, ["HAZ-2,", "REQ-3,", "TST-3,"]),
+    links: rows_about(links, ["HAZ-2,1,REQ-3,", "REQ-3,1,TST-3,"]),
+    results: rows_about(results, ["TST-3,"]),
+  })
+}
+
+fn rows_about(file: Str, starts: [Str]) -> Text {
+  lines = file.lines()
+  rows = lines.filter(line => starts.any(start => line.starts_with(start)))
+  "{lines[0]}\n{rows.join("\n")}"
+}
+
+// The pacemaker with one row missing from links.csv.
+pub fn without_link(row: Str) -> Review {
+  review_of(Files { ..files(), links: links.replace("{row}\n", "") })
+}

@@ -8,7 +8,8 @@ import ./export { files_of }
 import ./filter { StatusChoice }
 import ./item { Item, Link, Revision }
 import ./load { Files }
-import ./model
+import ./model { Chore }
+import ./printout
 import ./review { Review }
 import ./sample
 import ./sketch { device }
@@ -80,6 +81,13 @@ fn Case.links(self) -> List<(Size, Link)> {
 
 fn Case.stale_links(self) -> List<(Size, Link)> {
   @links().filter(((source, link)) => model.is_old(@drawn, source, link))
+}
+
+fn Case.ranked_links(self) -> List<(Size, Link)> {
+  @stale_links().sorted_by(((source, link)) => {
+    hazards = model.hazards_over(@drawn, source, link).size
+    (-hazards, -model.mended_by(@drawn, source, link), Str(@drawn.items[source].id))
+  })
 }
 
 // Picks a row of the subsystem menu. Returns the keys that choose it, and what it says.
@@ -160,11 +168,7 @@ test "so are the stale links, and the hazards that one opens to" (
   case = Case.new(seed)
   drawn = case.drawn
   (keys, subsystem) = case.pick_subsystem(pick)
-  ranked = case.stale_links().sorted_by(((source, link)) => {
-    hazards = model.hazards_over(drawn, source, link).size
-    (-hazards, -model.mended_by(drawn, source, link), Str(drawn.items[source].id))
-  })
-
+  ranked = case.ranked_links()
   expect case.screen_after(["\t"]).rows
     == ranked.map(((source, link)) => link_row(drawn, source, link))
 
@@ -387,4 +391,50 @@ test "the untraced items are the model's, with failing tests first, from either 
   row = pick % listed.size
   frame = frame_of(case.review, [keys, "u", down.repeat(row), "h"], size: large)
   expect history_lines(frame.text()) == history_of(drawn.items[listed[row]])
+}
+
+fn Case.chores(self) -> List<Chore> {
+  (items, links) = (@items(), @ranked_links())
+  model.chores(@drawn).sorted_by(chore => {
+    place = if chore.link is some(link) {
+      links.find((chore.at, link))
+    } else {
+      items.find(chore.at)
+    }
+
+    (
+      -model.hazards_for(@drawn, chore).size,
+      -model.alone(@drawn, chore),
+      model.chore_names.find(chore.name) else panic("it's in the table"),
+      place else panic("it's in the files"),
+    )
+  })
+}
+
+fn Case.hazards_for(self, chore: Chore) -> List<Size> {
+  above = model.hazards_for(@drawn, chore)
+  @hazards().filter(at => above.has(at))
+}
+
+fn Case.older_passes(self, chore: Chore) -> List<Size> {
+  link = chore.link else return []
+  @items().filter(at => model.is_older_pass(@drawn, chore.at, link, at))
+}
+
+fn Case.ids(self, positions: [Size]) -> Text {
+  positions.map(at => Text(@drawn.items[at].id)).join("; ")
+}
+
+test "the printed jobs are the model's, each once and in order" (seed: u64) {
+  case = Case.new(seed)
+  var printed = List<u8>()
+  printout.write(case.review, line => printed.extend(line))
+  expect printed.utf8_lossy().lines()[1..].map(line => Text(line)) == case.chores().map(chore => {
+    item = case.drawn.items[chore.at]
+    to = if chore.link is some(link) { case.ids([link.target]) } else { "" }
+    hazards = case.hazards_for(chore)
+    counts = "{hazards.size},{model.alone(case.drawn, chore)}"
+    lists = "{case.ids(hazards)},{case.ids(case.older_passes(chore))}"
+    "{chore.name},{item.id},{to},{item.title},{item.subsystem},{counts},{lists}"
+  })
 }

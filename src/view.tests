@@ -3,7 +3,7 @@ import ./driver { down, end, enter, escape, frame_of, left, page_down, render, r
 import ./item { Item }
 import ./load { Files }
 import ./name { Name }
-import ./sample
+import ./sample { without_link }
 import ./sketch { Plans, add_hazard, add_requirement, add_test, current, dossier_of, stale }
 
 fn screen_after(groups: [Str]) -> Text { squeezed(frame_of(sample.pacemaker(), groups).text()) }
@@ -301,11 +301,6 @@ test "that's the link's own row, even if another link reaches the same item firs
   review = sample.review_of(Files { ..sample.files(), links })
   frame = frame_of(review, ["\t", down, down, enter, enter])
   expect ui.highlighted_text(frame).contains("↑ REQ-8 (also above)")
-}
-
-// The pacemaker with one row missing from links.csv.
-fn without_link(row: Str) -> Review {
-  sample.review_of(Files { ..sample.files(), links: sample.files().links.replace("{row}\n", "") })
 }
 
 test "a failing test that has lost its link to a hazard is still reported, whatever the filter" {

@@ -1,0 +1,53 @@
+import ./item { Item }
+import ./load { Files }
+import ./sample
+import ./sketch { add_hazard, add_requirement, current }
+
+fn printed(review: Review) -> Text {
+  var bytes = List<u8>()
+  write(review, line => bytes.extend(line))
+  bytes.utf8_lossy()
+}
+
+test "a cell with a comma, a quote or a line break is quoted, and a blank subsystem stays empty" {
+  title =
+    each(`"Replay, ""live"""`, `"a,b"`, `"6"" lead"`, "\"Two\nlines\"", "=1+1", "long".repeat(99))
+  items = sample.files().items.replace("Telemetry,Recorded session replay", ",{title}")
+  expect printed(sample.review_of(Files { ..sample.files(), items }))
+    .contains("\nfix,TST-10,,{title},,1,1,HAZ-7,\n")
+}
+
+test "a job that no hazard waits on is still printed" {
+  text = printed(sample.without_link("REQ-10,1,REQ-11,1"))
+  expect text.lines().size == 9
+  expect text.ends_with("\nfix,TST-10,,Recorded session replay,Telemetry,0,0,,\n")
+}
+
+test "every older pass is printed" {
+  revisions = sample.files().revisions + "HAZ-1,2,2026-06-02,Reworded"
+  expect printed(sample.review_of(Files { ..sample.files(), revisions })).contains(
+    "\nreview link,HAZ-1,REQ-7,No pacing when the heart needs it,Pacing,1,0,HAZ-1,TST-6; TST-7\n"
+  )
+}
+
+test "a failing test comes before the stale link to it, and is no older pass" {
+  results = sample.files().results + "TST-7,1,2026-09-13,fail"
+  expect printed(sample.review_of(Files { ..sample.files(), results })).lines()[1..3] == [
+    "fix,TST-7,,Battery gauge calibration,Power,3,0,HAZ-1; HAZ-5; HAZ-8,",
+    "review link,REQ-8,TST-7,Measure the battery every day,Power,3,0,HAZ-1; HAZ-5; HAZ-8,",
+  ]
+}
+
+test "with no jobs, there's only the header" {
+  expect printed(sample.flawless())
+    == "job,id,to,title,subsystem,hazards,alone,hazard_ids,older_passes\n"
+}
+
+test "large numbers have no commas, and no hazard is left out" {
+  var items = List<Item>()
+  untested = add_requirement(edit items, [])
+  for _ in 0..1_200 { _ = add_hazard(edit items, [current(untested)]) }
+
+  hazards = items[1..].map(item => Text(item.id)).join("; ")
+  expect printed(Review.new(Dossier { items })).ends_with(",even,1200,1200,{hazards},\n")
+}
