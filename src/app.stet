@@ -1,23 +1,27 @@
 // The state of the interface, and what the reviewer can do to it.
 import ./dossier { LinkId }
 import ./filter { Filter, StatusChoice, subsystems }
+import ./job_list
 import ./link_list
 import ./look
+import ./name { Name }
 import ./page { Page }
 import ./ranking { StaleLink }
 import ./review { Hazard, Review }
 import ./tally { Tally, tally }
 
-pub type Tab = hazards | stale_links
+pub type Tab = hazards | stale_links | work
 
 // What a filter lets through. `total` counts the evidence beneath all of those hazards together.
-// `link_width` is kept here so that a long list of links isn't measured again for each key.
+// The widths are kept here so that a long list isn't measured again for each key.
 pub data Listing {
   filter: Filter,
   hazards: List<Hazard>,
   total: Tally,
   stale_links: List<Size>,
   link_width: Size,
+  jobs: List<Size>,
+  job_width: Size,
 }
 
 // A filter that a menu offers, and the number of rows that it would list.
@@ -33,6 +37,7 @@ pub data App {
   tab: Tab = :hazards,
   hazard_row: Size = 0,
   link_row: Size = 0,
+  job_row: Size = 0,
   menu: Menu? = none,
   link: OpenLink? = none,
   // This covers `link` if both are open.
@@ -48,16 +53,19 @@ fn listing_for(review: Review, filter: Filter) -> Frozen<Listing> {
   total = tally(review.dossier, hazards.map(hazard => hazard.at))
   stale_links = filter.stale_links(review)
   link_width = link_list.widest(review, stale_links)
-  Frozen.of(Listing { filter, hazards, total, stale_links, link_width })
+  jobs = filter.jobs(review)
+  job_width = job_list.widest(review, jobs)
+  Frozen.of(Listing { filter, hazards, total, stale_links, link_width, jobs, job_width })
 }
 
 pub fn App.new(review: Review) -> App { App { listing: listing_for(review, Filter {}) } }
 
-// The selection stays on its hazard or link if that's still listed.
+// The selection stays on its hazard, link or job if that's still listed.
 pub fn App.narrow(edit self, review: Review, filter: Filter) {
   listing = listing_for(review, filter)
   @hazard_row = same_row(@listing.hazards, @hazard_row, listing.hazards)
   @link_row = same_row(@listing.stale_links, @link_row, listing.stale_links)
+  @job_row = same_row(@listing.jobs, @job_row, listing.jobs)
   @listing = listing
   @menu = none
 }
@@ -73,10 +81,21 @@ pub fn App.open_link(edit self, review: Review, stale: StaleLink) {
   @link = OpenLink { id: stale.id, hazards: Frozen.of(hazards) }
 }
 
+// A subsystem may have nothing but jobs. The other lists offer it only while it's the one in use.
+fn App.other_subsystems(self, review: Review) -> Set<Name> {
+  var names = Set<Name>()
+  if @listing.filter.subsystem is some(name) { names.add(name) }
+  if @tab is :work {
+    for job in review.jobs { names.add(review.dossier.items[job.flaw.at()].subsystem) }
+  }
+
+  names
+}
+
 pub fn App.open_subsystem_menu(edit self, review: Review) {
   status = @listing.filter.status
   var offers: List<(Text, Filter)> = [("all", Filter { status })]
-  for name in subsystems(review) {
+  for name in subsystems(review, @other_subsystems(review)) {
     offers.push((look.subsystem(name), Filter { subsystem: name, status }))
   }
 
@@ -92,6 +111,7 @@ fn App.row_count(self, review: Review, filter: Filter) -> Size {
   match @tab {
     :hazards => filter.hazards(review).size
     :stale_links => filter.stale_links(review).size
+    :work => filter.jobs(review).size
   }
 }
 

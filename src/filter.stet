@@ -1,11 +1,12 @@
 // Chooses which rows are listed. It can't change a status or a count, since it only reads a Review.
 import ./dossier { Dossier, LinkId, reaches }
-import ./flaw { names_stale_link }
+import ./flaw { Flaw, names_stale_link }
 import ./name { Name }
 import ./ranking { StaleLink, is_hazard_above, lists_hazards_above }
 import ./review { Hazard, Review }
 import ./support { has_failing_branch, has_untested_branch, is_supported }
 import ./tally { has_stale_branch, shows_flaws }
+import ./work { Job }
 
 // The last three match a hazard that has such a flaw anywhere, even if its status is a worse one.
 // Otherwise a search for stale evidence would miss the hazards that also have a failing test.
@@ -44,6 +45,15 @@ pub spec fn matches_link(dossier: Dossier, filter: Filter, id: LinkId) -> Bool {
     or any top in 0..dossier.items.size {
       is_hazard_above(dossier, top, id.source) and is_in_subsystem(dossier, filter, top)
     }
+}
+
+pub spec fn matches_job(dossier: Dossier, filter: Filter, flaw: Flaw) -> Bool {
+  match flaw {
+    :link(id) => matches_link(dossier, filter, id)
+    :end(at) => is_in_subsystem(dossier, filter, at) or any top in 0..dossier.items.size {
+      is_hazard_above(dossier, top, at) and is_in_subsystem(dossier, filter, top)
+    }
+  }
 }
 
 fn Filter.allows_subsystem_of(self, review: Review, at: Size) -> Bool {
@@ -96,9 +106,36 @@ pub fn Filter.stale_links(self, review: Review) -> List<Size> {
   listed
 }
 
-// Returns each subsystem that has a hazard or a stale link, in alphabetical order.
-pub fn subsystems(review: Review) -> List<Name> {
-  var names = Set<Name>()
+// A job is listed as a stale link is, and the status doesn't apply to it either.
+fn Filter.allows_job(self, review: Review, job: Job) -> Bool {
+  claim if review.jobs.has(job) { result == matches_job(review.dossier, self, job.flaw) }
+
+  @allows_subsystem_of(review, job.flaw.at())
+    or (job.flaw is :link(id) and @allows_subsystem_of(review, review.dossier.link(id).target))
+    or job.hazards.any(at => @allows_subsystem_of(review, at))
+}
+
+// Returns positions in the review's jobs.
+pub fn Filter.jobs(self, review: Review) -> List<Size> {
+  claim every place in result { place < review.jobs.size }
+  claim every place, job in review.jobs {
+    result.has(place) == matches_job(review.dossier, self, job.flaw)
+  }
+
+  claim every i in 1..result.size { result[i - 1] < result[i] }
+
+  var listed = List<Size>()
+  for place, job in review.jobs {
+    if @allows_job(review, job) { listed.push(place) }
+  }
+
+  listed
+}
+
+// Returns each subsystem that has a hazard or a stale link, and those others, in alphabetical
+// order.
+pub fn subsystems(review: Review, take others: Set<Name> = Set()) -> List<Name> {
+  var names = others
   for hazard in review.hazards { names.add(review.dossier.items[hazard.at].subsystem) }
   for stale in review.stale_links {
     for at in review.dossier.ends(stale.id) { names.add(review.dossier.items[at].subsystem) }

@@ -14,6 +14,14 @@ pub fn Flaw.at(self) -> Size {
   }
 }
 
+// The positions of its item, or of a link's two ends.
+pub fn Flaw.items(self, dossier: Dossier) -> List<Size> {
+  match self {
+    :end(at) => [at]
+    :link(id) => copy dossier.ends(id)[..]
+  }
+}
+
 pub spec fn names_stale_link(dossier: Dossier, id: LinkId) -> Bool {
   id.source < dossier.items.size
     and id.index < dossier.items[id.source].links.size

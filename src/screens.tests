@@ -3,7 +3,7 @@
 import csv
 import extra/term_ui as ui
 import ./dossier { Dossier }
-import ./driver { down, enter, escape, frame_of, squeezed }
+import ./driver { down, enter, escape, frame_of, home, squeezed }
 import ./export { files_of }
 import ./filter { StatusChoice }
 import ./item { Item, Link, Revision }
@@ -371,7 +371,7 @@ test "the untraced items are the model's, with failing tests first, from either 
   case = Case.new(seed)
   drawn = case.drawn
   (subsystem, _) = case.pick_subsystem(pick)
-  keys = "{subsystem}t{down.repeat(Int(status))}{enter}{each("", "\t")}"
+  keys = "{subsystem}t{down.repeat(Int(status))}{enter}{each("", "\t", "\t\t")}"
   before = case.screen_after([keys])
   untraced = case.untraced()
   if untraced.is_empty() {
@@ -437,4 +437,43 @@ test "the printed jobs are the model's, each once and in order" (seed: u64) {
     lists = "{case.ids(hazards)},{case.ids(case.older_passes(chore))}"
     "{chore.name},{item.id},{to},{item.title},{item.subsystem},{counts},{lists}"
   })
+}
+
+// The positions of a job's item, or of its link's two ends.
+fn items_of(chore: Chore) -> List<Size> {
+  if chore.link is some(link) { [chore.at, link.target] } else { [chore.at] }
+}
+
+fn job_row(drawn: Dossier, chore: Chore) -> Text {
+  counts = "{model.hazards_for(drawn, chore).size} {model.alone(drawn, chore)}"
+  ids = items_of(chore).map(at => Text(drawn.items[at].id)).join(" → ")
+  "{counts} {chore.name} {ids} {drawn.items[chore.at].title}"
+}
+
+// Picks a row of the Work screen's subsystem menu. Returns the keys that choose it from that
+// screen, and the jobs that should then be listed.
+fn Case.pick_jobs(self, pick: u8) -> (Text, List<Chore>) {
+  chores = @chores()
+  items = @hazards() + chores.flat_map(chore => items_of(chore))
+  names = Set.of(items.map(at => "{subsystem_of(@drawn.items[at])}")).keys()
+  offers: List<Text> = ["all"] + names.sorted_by(name => name.lower_ascii())
+  row = pick % offers.size
+  listed = chores.filter(chore => {
+    (items_of(chore) + @hazards_for(chore)).any(at => @is_in(offers[row], at))
+  })
+
+  ("s{home}{down.repeat(row)}{enter}", listed)
+}
+
+test "so are those on the screen, under any filter" (seed: u64, pick: u8, status: StatusChoice) {
+  case = Case.new(seed)
+  chores = case.chores()
+  expect case.screen_after(["\t\t"]).rows == chores.map(chore => job_row(case.drawn, chore))
+
+  (keys, listed) = case.pick_jobs(pick)
+  screen = case.screen_after(["t", down.repeat(Int(status)), enter, "\t\t", keys])
+  expect screen.rows == listed.map(chore => job_row(case.drawn, chore))
+
+  hidden = (chores.size - listed.size).with_noun("job", "jobs")
+  expect screen.heading.contains(" {listed.size.with_noun("job", "jobs")} listed · {hidden} hidden")
 }

@@ -6,6 +6,7 @@ import ./filter { Filter }
 import ./hazard_list
 import ./hazard_page
 import ./history
+import ./job_list
 import ./link_list
 import ./look
 import ./page { Page }
@@ -48,7 +49,7 @@ fn link_screen(review: Review, edit link: OpenLink) -> Page? {
 fn lists(review: Review, edit app: App) {
   ui.row(gap: 2, padding: (1, 0), () => {
     var tab = Size(Int(app.tab))
-    ui.tabs("lists", ["Hazards", "Stale links"], edit tab, takes_focus: false)
+    ui.tabs("lists", ["Hazards", "Stale links", "Work"], edit tab, takes_focus: false)
     app.tab = Tab.all[tab]
     filters(app.listing.filter, app.tab)
   })
@@ -56,6 +57,7 @@ fn lists(review: Review, edit app: App) {
   match app.tab {
     :hazards => hazards_tab(review, edit app)
     :stale_links => links_tab(review, edit app)
+    :work => work_tab(review, edit app)
   }
 
   if ui.is_pressed(:char('s'), help: "subsystem") { app.open_subsystem_menu(review) }
@@ -94,6 +96,14 @@ fn links_tab(review: Review, edit app: App) {
     }
   }
 
+  if ui.is_pressed(:tab, help: "work") { app.tab = :work }
+}
+
+fn work_tab(review: Review, edit app: App) {
+  listed = app.listing.jobs.size.with_noun("job", "jobs")
+  hidden = (review.jobs.size - app.listing.jobs.size).with_noun("job", "jobs")
+  ui.label(" {listed} listed · {hidden} hidden", style: look.bold)
+  app.job_row = job_list.show(review, app.listing.jobs, app.listing.job_width, app.job_row)
   if ui.is_pressed(:tab, help: "hazards") { app.tab = :hazards }
 }
 

@@ -53,7 +53,7 @@ test "a spreadsheet's empty rows change no screen" {
     results: with_empty_rows(files.results),
   })
 
-  keys = each("", "s", "t", "u", enter, "{enter}nh", "\t", "\t{enter}")
+  keys = each("", "s", "t", "u", enter, "{enter}nh", "\t", "\t{enter}", "\t\t")
   expect frame_of(review, [keys]).text() == frame_of(sample.pacemaker(), [keys]).text()
 }
 
@@ -226,7 +226,7 @@ test "Tab shows the stale links, with the most hazards first" {
   ]
   expect screen.contains(rows.join(" │ │ "))
   expect screen.contains("Leaves 3 hazards unsupported, 2 for this reason alone.")
-  expect screen_after([down, "\t", down, "\t"]) == screen_after([down])
+  expect screen_after([down, "\t", down, "\t", down, "\t"]) == screen_after([down])
   expect screen_after([right]) == screen
 }
 
@@ -355,7 +355,7 @@ test "Esc closes an untraced item's history, and then goes back to the same row 
 test "q quits from every screen" {
   review = without_link("REQ-10,1,REQ-11,1")
   var app = App.new(review), session = ui.Session.new((80, 24))
-  session.send_keys(each("q", "sq", "\rq", "\rhq", "\tq", "\t\rq", "\t\r\rq", "uq", "uhq"))
+  session.send_keys(each("q", "sq", "\rq", "\rhq", "\tq", "\t\rq", "\t\r\rq", "uq", "uhq", "\t\tq"))
   _ = render(edit session, review, edit app)
   expect session.has_quit()
 }
@@ -372,6 +372,7 @@ fn explore(review: Review, size: (Int, Int), choices: Choices) {
     _ = render(edit session, review, edit app)
     expect app.hazard_row < max(app.listing.hazards.size, 1)
     expect app.link_row < max(app.listing.stale_links.size, 1)
+    expect app.job_row < max(app.listing.jobs.size, 1)
     if app.page is some(page) { expect page.selected < page.rows.size }
     if app.untraced_row is some(row) { expect row < review.untraced.items.size }
   }
@@ -431,6 +432,7 @@ test "no name or title is long enough to push a filter, a verdict or a count off
     (narrow, ["Subsystem: A", "Status: not supported", "0 of 1 hazard", "9 hazards hidden"]),
     (narrow + ["\t"], ["Subsystem: A", "1 stale link · 2 links hidden", "3 2 REQ-8"]),
     ([enter], ["4 of 4 tests passing", "~ 1 stale link"]),
+    (narrow + ["\t\t"], ["Subsystem: A", "1 job listed · 7 jobs hidden", "3 2 review link REQ-8"]),
     (["\t", enter], ["~ stale H", " 4/4 "]),
   )
 

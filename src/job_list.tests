@@ -1,0 +1,92 @@
+import ./driver { down, end, enter, frame_of, squeezed }
+import ./item { Item }
+import ./load { Files }
+import ./name { Name }
+import ./sample
+import ./sketch { add_requirement, add_test, stale }
+
+// These start from the Work screen.
+fn screen_of(review: Review, groups: [Str]) -> Text {
+  squeezed(frame_of(review, ["\t\t"] + groups).text())
+}
+
+fn selected_of(review: Review, groups: [Str]) -> Text {
+  squeezed(ui.highlighted_text(frame_of(review, ["\t\t"] + groups)))
+}
+
+fn screen_after(groups: [Str]) -> Text { screen_of(sample.pacemaker(), groups) }
+
+const pacing = "s{down}{down}{enter}"
+
+test "two Tabs show the jobs in order, and a third returns to the hazards" {
+  rows = [
+    "3 2 review link REQ-8 → TST-7 Measure the battery every day",
+    "1 1 fix TST-10 Recorded session replay",
+    "1 1 add requirement HAZ-10 Lead tip heats during an MRI scan",
+    "1 1 rerun TST-8 Brown-out and restart",
+    "1 1 review link HAZ-4 → REQ-6 A pulse lands on the T wave",
+    "1 0 fix TST-12 Wake-up flood for 72 hours",
+    "1 0 add test REQ-14 Go unipolar if a lead breaks",
+    "1 0 review link HAZ-9 → REQ-13 A broken lead goes unnoticed",
+  ]
+  wide = frame_of(sample.pacemaker(), ["\t\t"], size: (100, 24))
+  expect squeezed(wide.text()).contains(rows.join(" │ │ "))
+
+  // At 80 columns, the end of a title may be cut.
+  for index, row in rows {
+    expect selected_of(sample.pacemaker(), [down.repeat(index)]).contains(row.first_bytes(50))
+  }
+
+  expect screen_after([]).contains("8 jobs listed · 0 jobs hidden")
+  expect screen_after(["\t"]) == squeezed(frame_of(sample.pacemaker(), []).text())
+}
+
+test "narrowing the jobs doesn't change their counts, and the status doesn't apply" {
+  screen = screen_after([pacing])
+  expect screen.contains("Subsystem: Pacing 1 job listed · 7 jobs hidden")
+  expect screen.contains("3 2 review link REQ-8 → TST-7")
+  expect screen_after([pacing, "a"]) == screen_after([])
+  expect screen_after(["\t", "t", down, enter, "\t\t"]).contains("8 jobs listed")
+}
+
+test "their menu counts jobs, and the selection stays on its job" {
+  screen = screen_after(["s"])
+  expect screen.contains("all 8 │") and screen.contains("Leads 3 │")
+  expect selected_of(sample.pacemaker(), [down.repeat(5), "s", end, enter]).contains("TST-12")
+}
+
+test "a subsystem that has only a job can be chosen, and the other menus have it while it is" {
+  items = sample.files().items.replace("TST-10,test,Telemetry", "TST-10,test,Vault")
+  review = sample.review_of(Files { ..sample.files(), items })
+  vault = "s{end}{enter}"
+  expect screen_of(review, [vault]).contains("Subsystem: Vault 1 job listed · 7 jobs hidden")
+
+  tab = each("\t", "\t\t")
+  expect not screen_of(review, [tab, "s"]).contains("Vault")
+  expect selected_of(review, [vault, tab, "s"]).contains("Vault 0")
+}
+
+test "a dossier with no jobs says so" {
+  expect screen_of(sample.flawless(), []).contains("There are no jobs to list.")
+}
+
+test "a job's ids are shown in full whenever they fit, and its title has what's left" {
+  columns = each(60, 80, 81, 131)
+  room = columns - 35  // The rest is for the borders, the scroll bar, the counts and the job.
+  count = each(1, 30)
+  for width in 8..=room {
+    var items = List<Item>()
+    for _ in 0..count - 1 {
+      at = add_test(edit items, :failing)
+      items[at].id = Name("{at}")
+    }
+
+    at = add_requirement(edit items, [stale(add_test(edit items, :passing))])
+    to = "T".repeat(width - 7)
+    (items[at].id, items[at - 1].id, items[at].title) = ("é電z", Name(to), "Title")
+    frame = frame_of(Review.new(Dossier { items }), ["\t\t", end], size: (columns, 24))
+    row = squeezed(ui.highlighted_text(frame))
+    expect "{row} ".contains("0 0 review link é電z → {to} ")
+    if width + 6 <= room { expect row.ends_with(" Title") }
+  }
+}
