@@ -1,12 +1,11 @@
 // The state of the interface, and what the reviewer can do to it.
-import ./dossier { LinkId }
 import ./filter { Filter, StatusChoice, subsystems }
+import ./flaw { Flaw }
 import ./job_list
 import ./link_list
 import ./look
 import ./name { Name }
 import ./page { Page }
-import ./ranking { StaleLink }
 import ./review { Hazard, Review }
 import ./tally { Tally, tally }
 
@@ -28,8 +27,8 @@ pub data Listing {
 pub data Choice { title: Text, filter: Filter, rows: Size }
 pub data Menu { title: Text, choices: Frozen<List<Choice>>, row: Size }
 
-// A stale link that's been opened, with all the hazards that it leaves unsupported.
-pub data OpenLink { id: LinkId, hazards: Frozen<List<Hazard>>, row: Size = 0 }
+// A stale link or a job that's been opened, with all the hazards that it leaves unsupported.
+pub data OpenFlaw { flaw: Flaw, hazards: Frozen<List<Hazard>>, row: Size = 0 }
 
 // This is copied for each key, so whatever grows with the dossier is Frozen.
 pub data App {
@@ -39,8 +38,8 @@ pub data App {
   link_row: Size = 0,
   job_row: Size = 0,
   menu: Menu? = none,
-  link: OpenLink? = none,
-  // This covers `link` if both are open.
+  opened: OpenFlaw? = none,
+  // This covers `opened` if both are open.
   page: Page? = none,
   // The selected row of the untraced items, while their list is open.
   untraced_row: Size? = none,
@@ -75,10 +74,10 @@ fn same_row<T: Equal>(before: [T], row: Size, after: [T]) -> Size {
   after.find(selected) else 0
 }
 
-pub fn App.open_link(edit self, review: Review, stale: StaleLink) {
-  affected = Set.of(stale.hazards)
+pub fn App.open_flaw(edit self, review: Review, flaw: Flaw, above: [Size]) {
+  affected = Set.of(above)
   hazards = review.hazards.filter(hazard => affected.has(hazard.at))
-  @link = OpenLink { id: stale.id, hazards: Frozen.of(hazards) }
+  @opened = OpenFlaw { flaw, hazards: Frozen.of(hazards) }
 }
 
 // A subsystem may have nothing but jobs. The other lists offer it only while it's the one in use.

@@ -1,4 +1,4 @@
-import ./driver { down, end, enter, frame_of, squeezed }
+import ./driver { down, end, enter, escape, frame_of, squeezed }
 import ./item { Item }
 import ./load { Files }
 import ./name { Name }
@@ -66,8 +66,48 @@ test "a subsystem that has only a job can be chosen, and the other menus have it
   expect selected_of(review, [vault, tab, "s"]).contains("Vault 0")
 }
 
-test "a dossier with no jobs says so" {
-  expect screen_of(sample.flawless(), []).contains("There are no jobs to list.")
+test "Enter lists a job's hazards, one of those opens at the flaw, and Esc retraces the steps" {
+  results = sample.files().results.replace("TST-6,1,2026-06-01,pass\n", "")
+  review =
+    sample.review_of(Files { ..sample.files(), results: results + "TST-4,1,2026-12-01,fail" })
+  screen = screen_of(review, [each("", pacing), enter])
+  expect screen.contains("Hazards left unsupported by TST-6")
+  expect ["HAZ-1 ", "HAZ-5 ", "HAZ-8 "].all(id => screen.contains(id))
+  expect screen.count("HAZ-") == 4  // The selected one is named again over its details.
+
+  expect screen_of(review, [enter, enter]).starts_with("HAZ-1 · Pacing")
+  expect selected_of(review, [enter, enter]).contains("• TST-6 ")
+  expect screen_of(review, [enter, enter, escape, escape]) == screen_of(review, [])
+  expect selected_of(review, [down, down, enter, enter]).contains("• TST-4 ")
+  expect selected_of(review, [down, down, enter, enter, escape, escape]).contains("fix TST-4")
+}
+
+test "an empty hazard's job opens at the hazard itself" {
+  expect selected_of(sample.pacemaker(), [down, down, enter, enter]).contains("• HAZ-10 ")
+}
+
+test "h shows the history of a job's item, and then of an untraced one" {
+  review = sample.without_link("REQ-10,1,REQ-11,1")
+  expect screen_of(review, [end, enter]).contains("There are no hazards to list.")
+
+  history = screen_of(review, [end, "h"])
+  expect history.contains("│ TST-10 Recorded session replay │")
+  expect history.contains("passed on 2026-07-06")
+
+  untraced = screen_of(review, [end, "h", escape, "u", down, "h"])
+  expect untraced.contains("│ REQ-11 Reject replayed commands │")
+  expect not untraced.contains("passed on")
+}
+
+test "or of both ends of its link" {
+  screen = screen_after(["h"])
+  expect screen.contains("requirement · Power") and screen.contains("TST-7 Battery gauge")
+}
+
+test "a dossier with no jobs says so, and a job's keys do nothing" {
+  screen = screen_of(sample.flawless(), [])
+  expect screen.contains("There are no jobs to list.")
+  expect screen_of(sample.flawless(), [each("h", enter)]) == screen
 }
 
 test "a job's ids are shown in full whenever they fit, and its title has what's left" {

@@ -1,5 +1,5 @@
 // A hazard that's been opened: its tree, and the reviewer's place in it.
-import ./dossier { LinkId }
+import ./flaw { Flaw }
 import ./outline { Row }
 import ./review { Hazard, Review }
 
@@ -10,11 +10,14 @@ pub fn Page.new(review: Review, hazard: Hazard) -> Page {
   Page { hazard, folded: Set(), rows, selected: 0 }
 }
 
-// Opens the hazard with that link selected. The link has to be on one of its branches.
-pub fn Page.at_link(review: Review, hazard: Hazard, id: LinkId) -> Page {
+// Opens the hazard with that flaw selected. The flaw has to be on one of its branches.
+pub fn Page.at_flaw(review: Review, hazard: Hazard, flaw: Flaw) -> Page {
   page = Page.new(review, hazard)
-  selected = page.rows.find_where(row => row.joint?.link == some(id))
-    else panic("every link beneath a hazard has a row")
+  selected = page.rows.find_where(row => match flaw {
+    :end(at) => row.at == at
+    :link(id) => row.joint?.link == some(id)
+  }) else panic("every item and link beneath a hazard has a row")
+
   Page { ..page, selected }
 }
 

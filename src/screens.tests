@@ -477,3 +477,26 @@ test "so are those on the screen, under any filter" (seed: u64, pick: u8, status
   hidden = (chores.size - listed.size).with_noun("job", "jobs")
   expect screen.heading.contains(" {listed.size.with_noun("job", "jobs")} listed · {hidden} hidden")
 }
+
+test "each job opens to its hazards, and one of those opens at the flaw" (seed: u64, pick: u8) {
+  case = Case.new(seed)
+  for row, chore in case.chores() {
+    keys = "\t\t{down.repeat(row)}{enter}"
+    hazards = case.hazards_for(chore)
+    expect case.screen_after([keys]).rows == hazards.map(at => hazard_row(case.drawn, at))
+    if hazards.is_empty() { continue }
+
+    var tree = List<TreeRow>()
+    add_tree(edit tree, case.links(), hazards[pick % hazards.size], none)
+    flaw = tree.first_where(each => {
+      if chore.link is some(link) {
+        each.step == some((chore.at, link))
+      } else {
+        each.at == chore.at
+      }
+    }) else panic("the flaw is beneath its hazard")
+
+    frame = frame_of(case.review, [keys, down.repeat(pick % hazards.size), enter], size: large)
+    expect squeezed(ui.highlighted_text(frame)).ends_with(flaw.line(case.drawn))
+  }
+}

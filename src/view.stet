@@ -1,8 +1,9 @@
 // Lays out the screen, and says what each key does.
 import extra/term_ui as ui
 import extra/tui { Run, Style }
-import ./app { App, Listing, Menu, OpenLink, Tab }
+import ./app { App, Listing, Menu, OpenFlaw, Tab }
 import ./filter { Filter }
+import ./flaw { Flaw }
 import ./hazard_list
 import ./hazard_page
 import ./history
@@ -20,9 +21,9 @@ pub fn show(review: Review, edit app: App) {
     at = page.rows[page.selected].at
     if ui.is_pressed(:char('h'), help: "history") { app.history_of = [at] }
     if ui.is_pressed(:escape, help: "back") { app.page = none }
-  } else if edit app.link is some(link) {
-    if link_screen(review, edit link) is some(opened) { app.page = opened }
-    if ui.is_pressed(:escape, help: "back") { app.link = none }
+  } else if edit app.opened is some(opened) {
+    if flaw_screen(review, edit opened) is some(page) { app.page = page }
+    if ui.is_pressed(:escape, help: "back") { app.opened = none }
   } else if edit app.untraced_row is some(row) {
     row = untraced_list.show(review, row)
     at = review.untraced.items[row]
@@ -39,11 +40,11 @@ pub fn show(review: Review, edit app: App) {
 }
 
 // Returns the page of a hazard, if the reviewer has just opened one.
-fn link_screen(review: Review, edit link: OpenLink) -> Page? {
-  title = "Hazards left unsupported by {link_list.name(review.dossier, link.id)}"
-  link.row = hazard_list.show(review, title, link.hazards, link.row)
-  hazard = try link.hazards.get(link.row)
-  if ui.is_pressed(:enter, help: "open") { Page.at_link(review, hazard, link.id) } else { none }
+fn flaw_screen(review: Review, edit opened: OpenFlaw) -> Page? {
+  title = "Hazards left unsupported by {job_list.name(review.dossier, opened.flaw)}"
+  opened.row = hazard_list.show(review, title, opened.hazards, opened.row)
+  hazard = try opened.hazards.get(opened.row)
+  if ui.is_pressed(:enter, help: "open") { Page.at_flaw(review, hazard, opened.flaw) } else { none }
 }
 
 fn lists(review: Review, edit app: App) {
@@ -90,10 +91,7 @@ fn links_tab(review: Review, edit app: App) {
     link_list.show(review, app.listing.stale_links, app.listing.link_width, app.link_row)
   if app.listing.stale_links.get(app.link_row) is some(place) {
     stale = review.stale_links[place]
-    if ui.is_pressed(:enter, help: "open") { app.open_link(review, stale) }
-    if ui.is_pressed(:char('h'), help: "history") {
-      app.history_of = copy review.dossier.ends(stale.id)[..]
-    }
+    flaw_keys(review, edit app, :link(stale.id), stale.hazards)
   }
 
   if ui.is_pressed(:tab, help: "work") { app.tab = :work }
@@ -104,7 +102,18 @@ fn work_tab(review: Review, edit app: App) {
   hidden = (review.jobs.size - app.listing.jobs.size).with_noun("job", "jobs")
   ui.label(" {listed} listed · {hidden} hidden", style: look.bold)
   app.job_row = job_list.show(review, app.listing.jobs, app.listing.job_width, app.job_row)
+  if app.listing.jobs.get(app.job_row) is some(place) {
+    job = review.jobs[place]
+    flaw_keys(review, edit app, job.flaw, job.hazards)
+  }
+
   if ui.is_pressed(:tab, help: "hazards") { app.tab = :hazards }
+}
+
+// The keys for the selected stale link or job.
+fn flaw_keys(review: Review, edit app: App, flaw: Flaw, hazards: [Size]) {
+  if ui.is_pressed(:enter, help: "open") { app.open_flaw(review, flaw, hazards) }
+  if ui.is_pressed(:char('h'), help: "history") { app.history_of = flaw.items(review.dossier) }
 }
 
 // A filter that's on stands out, so that a short list isn't taken for the whole device. If

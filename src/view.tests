@@ -355,7 +355,22 @@ test "Esc closes an untraced item's history, and then goes back to the same row 
 test "q quits from every screen" {
   review = without_link("REQ-10,1,REQ-11,1")
   var app = App.new(review), session = ui.Session.new((80, 24))
-  session.send_keys(each("q", "sq", "\rq", "\rhq", "\tq", "\t\rq", "\t\r\rq", "uq", "uhq", "\t\tq"))
+  session.send_keys(
+    each(
+      "q",
+      "sq",
+      "\rq",
+      "\rhq",
+      "\tq",
+      "\t\rq",
+      "\t\r\rq",
+      "uq",
+      "uhq",
+      "\t\tq",
+      "\t\t\rq",
+      "\t\thq",
+    )
+  )
   _ = render(edit session, review, edit app)
   expect session.has_quit()
 }
