@@ -1,10 +1,12 @@
-// The ranked table of jobs.
+// The ranked table of jobs, and what's behind the selected one.
 import extra/term_ui as ui
 import extra/tui
-import ./dossier { Dossier }
+import ./dossier { Dossier, LinkId }
 import ./flaw { Flaw }
+import ./history
 import ./link_list
 import ./look
+import ./older
 import ./review { Review }
 import ./work { Job }
 
@@ -52,6 +54,7 @@ pub fn show(review: Review, listed: [Size], id_width: Size, selected: Size) -> S
     })
   })
 
+  if listed.get(row) is some(place) { details(review.dossier, review.jobs[place]) }
   row
 }
 
@@ -63,4 +66,58 @@ fn cell(dossier: Dossier, job: Job, column: Size) {
     3 => ui.label(name(dossier, job.flaw))
     else => ui.label(dossier.items[job.flaw.at()].title)
   }
+}
+
+fn details(dossier: Dossier, job: Job) {
+  item = dossier.items[job.flaw.at()]
+  title = "{name(dossier, job.flaw)} · {job.task.title}"
+  ui.panel(title, height: :percent(34), padding: (1, 0), () => {
+    if job.flaw is :link(id) { return link_details(dossier, id) }
+
+    ui.text(item.title, style: look.bold)
+    match item.kind {
+      :test => history.latest_result(item)
+      :requirement => ui.styled_text([look.marked(:untested, "No test checks this requirement.")])
+      :hazard => ui.styled_text([look.marked(:untested, "No requirement answers this hazard.")])
+    }
+  })
+}
+
+// The older passes come before what was revised, since no other screen has them.
+fn link_details(dossier: Dossier, id: LinkId) {
+  ui.label(dossier.items[id.source].title, style: look.bold)
+  ui.with_size((width, height) => {
+    lines = older_lines(dossier, older.passes(dossier, id), width, height)
+    for line in lines { ui.label(line) }
+    if lines.size < height {
+      ui.column(height: :fill, () => history.approval(dossier, id))
+    }
+  })
+}
+
+// Counts the passes and names as many as fit. Wrapping a paragraph instead could cut an id in two,
+// so that TST-12 was read as TST-1.
+fn older_lines(dossier: Dossier, passes: [Size], width: Size, height: Size) -> List<Text> {
+  count = passes.size.with_noun("older pass", "older passes")
+  if passes.is_empty() { return [count] }
+
+  var lines = List<Text>(), line = "{count}:"
+  for index, at in passes {
+    is_last = index == passes.size - 1
+    word = "{dossier.items[at].id}{if is_last { "" } else { ";" }}"
+    has_next_line = lines.size + 1 < height
+
+    // The last line keeps room to show that there are more.
+    room = if is_last or has_next_line { width } else { width - 2 }
+    if tui.display_width("{line} {word}") <= room {
+      line += " {word}"
+    } else if has_next_line {
+      lines.push(replace(edit line, word))
+    } else {
+      line += " …"
+      break
+    }
+  }
+
+  lines + [line]
 }

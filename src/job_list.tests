@@ -3,7 +3,7 @@ import ./item { Item }
 import ./load { Files }
 import ./name { Name }
 import ./sample
-import ./sketch { add_requirement, add_test, stale }
+import ./sketch { add_requirement, add_test, current, day, stale }
 
 // These start from the Work screen.
 fn screen_of(review: Review, groups: [Str]) -> Text {
@@ -129,4 +129,52 @@ test "a job's ids are shown in full whenever they fit, and its title has what's 
     expect "{row} ".contains("0 0 review link é電z → {to} ")
     if width + 6 <= room { expect row.ends_with(" Title") }
   }
+}
+
+test "a link's details count its older passes and name them" {
+  revisions = sample.files().revisions + "HAZ-1,2,2026-06-02,Reworded"
+  review = sample.review_of(Files { ..sample.files(), revisions })
+  row = review.jobs.find_where(job => name(review.dossier, job.flaw) == "HAZ-1 → REQ-7")
+    else panic("that link is stale")
+  screen = screen_of(review, [down.repeat(row)])
+  expect screen.contains("│ 2 older passes: TST-6; TST-7 │")
+  expect screen.contains("HAZ-1 rev 2, 2026-06-02: Reworded")
+
+  expect screen_after([]).contains("│ 1 older pass: TST-7 │")
+  expect screen_after([end]).contains("│ 0 older passes │")
+}
+
+test "a long title or many revisions don't push them off the screen" {
+  files = sample.files()
+  review = sample.review_of(Files {
+    ..files,
+    items: files.items.replace("Measure the battery", "word ".repeat(200)),
+    revisions: files.revisions + List.filled_by(20, n => "REQ-8,{n + 3},2026-09-15,\n").join(""),
+  })
+
+  frame = frame_of(review, ["\t\t"], size: (80, each(14, 24)))
+  expect squeezed(frame.text()).contains("│ 1 older pass: TST-7 │")
+}
+
+test "of many older passes, the first are named in full, until there's no more room" {
+  (count, columns) = (each(1..=60), each(79, 80, 81))
+  var items = List<Item>()
+  tests = List.filled_by(count, _ => add_test(edit items, :passing))
+  top = add_requirement(edit items, [
+    stale(add_requirement(edit items, tests.map(at => current(at)))),
+  ])
+  items[top].revisions[1].date = day(4)
+
+  text = frame_of(Review.new(Dossier { items }), ["\t\t"], size: (columns, 24)).text()
+  (_, some(rest)) = text.cut_text("│ {count.with_noun("older pass", "older passes")}: ")
+    else panic("they're counted")
+  named = rest.words().filter(word => word.starts_with("t")).filter(word => word != "tab")
+  expect named.map(word => Text(word.trim_suffix(";")))
+    == tests[..named.size].map(at => "test-{at}")
+  if named.size == count { return }
+
+  // The panel's last line ends with a mark, and has no room for another id.
+  lines = rest.cut_text("╰").0.lines()
+  last = lines[lines.size - 1].trim_suffix("│").trim_end()
+  expect last.ends_with("; …") and last.char_count() + " test-00;".size > columns - 2
 }

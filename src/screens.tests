@@ -500,3 +500,25 @@ test "each job opens to its hazards, and one of those opens at the flaw" (seed: 
     expect squeezed(ui.highlighted_text(frame)).ends_with(flaw.line(case.drawn))
   }
 }
+
+test "each job's details have the model's run, or its older passes and revisions" (seed: u64) {
+  case = Case.new(seed)
+  for row, chore in case.chores() {
+    item = case.drawn.items[chore.at]
+    var lines: List<Text> = [item.title]
+    if chore.link is some(link) {
+      older = case.older_passes(chore)
+      count = older.size.with_noun("older pass", "older passes")
+      lines.push(if older.is_empty() { count } else { "{count}: {case.ids(older)}" })
+      lines += approval_lines(case.drawn, chore.at, link)
+    } else {
+      lines += match item.kind {
+        :test => result_lines(item)
+        :requirement => ["? No test checks this requirement."]
+        :hazard => ["? No requirement answers this hazard."]
+      }
+    }
+
+    expect case.screen_after(["\t\t", down.repeat(row)]).details == lines
+  }
+}
