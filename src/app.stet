@@ -1,6 +1,7 @@
 // The state of the interface, and what the reviewer can do to it.
 import ./filter { Filter, StatusChoice, subsystems }
 import ./flaw { Flaw }
+import ./forecast { supported_hazards }
 import ./job_list
 import ./link_list
 import ./look
@@ -23,6 +24,9 @@ pub data Listing {
   job_width: Size,
 }
 
+// The ticked jobs, by their flaws, and how many hazards would be supported once they're done.
+pub data Ticks { flaws: Set<Flaw>, forecast: Size }
+
 // A filter that a menu offers, and the number of rows that it would list.
 pub data Choice { title: Text, filter: Filter, rows: Size }
 pub data Menu { title: Text, choices: Frozen<List<Choice>>, row: Size }
@@ -33,6 +37,7 @@ pub data OpenFlaw { flaw: Flaw, hazards: Frozen<List<Hazard>>, row: Size = 0 }
 // This is copied for each key, so whatever grows with the dossier is Frozen.
 pub data App {
   listing: Frozen<Listing>,
+  ticks: Frozen<Ticks>,
   tab: Tab = :hazards,
   hazard_row: Size = 0,
   link_row: Size = 0,
@@ -57,7 +62,34 @@ fn listing_for(review: Review, filter: Filter) -> Frozen<Listing> {
   Frozen.of(Listing { filter, hazards, total, stale_links, link_width, jobs, job_width })
 }
 
-pub fn App.new(review: Review) -> App { App { listing: listing_for(review, Filter {}) } }
+fn ticks_for(review: Review, take flaws: Set<Flaw>) -> Frozen<Ticks> {
+  Frozen.of(Ticks { forecast: supported_hazards(review.dossier, flaws), flaws })
+}
+
+pub fn App.new(review: Review) -> App {
+  App { listing: listing_for(review, Filter {}), ticks: ticks_for(review, Set()) }
+}
+
+// Ticks that job, or unticks it.
+pub fn App.toggle(edit self, review: Review, job: Flaw) {
+  claim identical(self, App { ..old self, ticks: @ticks })
+  claim every flaw: Flaw {
+    @ticks.flaws.has(flaw) == ((old @ticks).flaws.has(flaw) != (flaw == job))
+  }
+
+  claim @ticks.forecast == supported_hazards(review.dossier, @ticks.flaws)
+
+  var flaws = copy @ticks.flaws
+  if flaws.has(job) { _ = flaws.swap_remove(job) } else { flaws.add(job) }
+  @ticks = ticks_for(review, flaws)
+}
+
+pub fn App.clear_ticks(edit self, review: Review) {
+  claim identical(self, App { ..old self, ticks: @ticks }) and @ticks.flaws.is_empty()
+  claim @ticks.forecast == supported_hazards(review.dossier, @ticks.flaws)
+
+  @ticks = ticks_for(review, Set())
+}
 
 // The selection stays on its hazard, link or job if that's still listed.
 pub fn App.narrow(edit self, review: Review, filter: Filter) {

@@ -10,13 +10,14 @@ import ./older
 import ./review { Review }
 import ./work { Job }
 
-// The two counts and the job with a space after each, and the scroll bar.
-const reserved_width = 31
+// The tick, the two counts and the job with a space after each, and the scroll bar.
+const reserved_width = 35
 
 // The title gets what the ids leave. It's left out if that's nothing, since even an empty column
 // would cut the ids short.
 fn columns(width: Size, id_width: Size) -> List<ui.TableColumn> {
   first: List<ui.TableColumn> = [
+    ui.TableColumn { title: "", width: :fixed(3) },
     ui.TableColumn { title: "Hazards", width: :fixed(7), align: :right },
     ui.TableColumn { title: "Alone", width: :fixed(5), align: :right },
     ui.TableColumn { title: "Job", width: :fixed(15) },
@@ -40,7 +41,13 @@ pub fn widest(review: Review, listed: [Size]) -> Size {
 }
 
 // `id_width` is the `widest` of those listed. Returns the row that's now selected.
-pub fn show(review: Review, listed: [Size], id_width: Size, selected: Size) -> Size {
+pub fn show(
+  review: Review,
+  listed: [Size],
+  id_width: Size,
+  ticked: Set<Flaw>,
+  selected: Size,
+) -> Size {
   var row = selected
   ui.panel("Jobs, by the hazards that wait on them", height: :fill, padding: (1, 0), () => {
     if listed.is_empty() {
@@ -49,7 +56,7 @@ pub fn show(review: Review, listed: [Size], id_width: Size, selected: Size) -> S
 
     ui.with_size((width, _) => {
       row = ui.table_list("jobs", columns(width, id_width), listed.size, selected, (at, column) => {
-        cell(review.dossier, review.jobs[listed[at]], column)
+        cell(review.dossier, review.jobs[listed[at]], ticked, column)
       })
     })
   })
@@ -58,12 +65,13 @@ pub fn show(review: Review, listed: [Size], id_width: Size, selected: Size) -> S
   row
 }
 
-fn cell(dossier: Dossier, job: Job, column: Size) {
+fn cell(dossier: Dossier, job: Job, ticked: Set<Flaw>, column: Size) {
   match column {
-    0 => ui.label(job.hazards.size.with_commas(), style: look.bold, align: :right)
-    1 => ui.label(job.sole_cause_of.with_commas(), align: :right)
-    2 => ui.label(job.task.title)
-    3 => ui.label(name(dossier, job.flaw))
+    0 => ui.label(if ticked.has(job.flaw) { "[x]" } else { "[ ]" })
+    1 => ui.label(job.hazards.size.with_commas(), style: look.bold, align: :right)
+    2 => ui.label(job.sole_cause_of.with_commas(), align: :right)
+    3 => ui.label(job.task.title)
+    4 => ui.label(name(dossier, job.flaw))
     else => ui.label(dossier.items[job.flaw.at()].title)
   }
 }

@@ -1,9 +1,9 @@
-import ./driver { down, end, enter, escape, frame_of, squeezed }
+import ./driver { down, end, enter, escape, frame_of, home, squeezed }
 import ./item { Item }
 import ./load { Files }
 import ./name { Name }
 import ./sample
-import ./sketch { add_requirement, add_test, current, day, stale }
+import ./sketch { add_hazard, add_requirement, add_test, current, day, stale }
 
 // These start from the Work screen.
 fn screen_of(review: Review, groups: [Str]) -> Text {
@@ -30,11 +30,11 @@ test "two Tabs show the jobs in order, and a third returns to the hazards" {
     "1 0 review link HAZ-9 → REQ-13 A broken lead goes unnoticed",
   ]
   wide = frame_of(sample.pacemaker(), ["\t\t"], size: (100, 24))
-  expect squeezed(wide.text()).contains(rows.join(" │ │ "))
+  expect squeezed(wide.text()).contains(rows.join(" │ │ [ ] "))
 
   // At 80 columns, the end of a title may be cut.
   for index, row in rows {
-    expect selected_of(sample.pacemaker(), [down.repeat(index)]).contains(row.first_bytes(50))
+    expect selected_of(sample.pacemaker(), [down.repeat(index)]).contains(row.first_bytes(45))
   }
 
   expect screen_after([]).contains("8 jobs listed · 0 jobs hidden")
@@ -107,12 +107,14 @@ test "or of both ends of its link" {
 test "a dossier with no jobs says so, and a job's keys do nothing" {
   screen = screen_of(sample.flawless(), [])
   expect screen.contains("There are no jobs to list.")
-  expect screen_of(sample.flawless(), [each("h", enter)]) == screen
+  expect screen_of(sample.flawless(), [each(" ", "c", "h", enter)]) == screen
 }
 
 test "a job's ids are shown in full whenever they fit, and its title has what's left" {
-  columns = each(60, 80, 81, 131)
-  room = columns - 35  // The rest is for the borders, the scroll bar, the counts and the job.
+  columns = each(64, 80, 81, 131)
+
+  // The rest is for the borders, the scroll bar, the tick, the counts and the job.
+  room = columns - 39
   count = each(1, 30)
   for width in 8..=room {
     var items = List<Item>()
@@ -168,13 +170,95 @@ test "of many older passes, the first are named in full, until there's no more r
   text = frame_of(Review.new(Dossier { items }), ["\t\t"], size: (columns, 24)).text()
   (_, some(rest)) = text.cut_text("│ {count.with_noun("older pass", "older passes")}: ")
     else panic("they're counted")
-  named = rest.words().filter(word => word.starts_with("t")).filter(word => word != "tab")
+  details = rest.cut_text("╰").0
+  named = details.words().filter(word => word.starts_with("t"))
   expect named.map(word => Text(word.trim_suffix(";")))
     == tests[..named.size].map(at => "test-{at}")
   if named.size == count { return }
 
   // The panel's last line ends with a mark, and has no room for another id.
-  lines = rest.cut_text("╰").0.lines()
+  lines = details.lines()
   last = lines[lines.size - 1].trim_suffix("│").trim_end()
   expect last.ends_with("; …") and last.char_count() + " test-00;".size > columns - 2
+}
+
+fn forecast(count: Int) -> Text {
+  "Forecast: {count} of 10 hazards would be supported with the ticked jobs done"
+}
+
+test "the forecast follows each tick, and nothing else changes" {
+  (keys, ticked, supported) = each(
+    ("", 0, 2),
+    (" ", 1, 4),
+    (" {down.repeat(5)} ", 2, 5),
+    (" {down.repeat(5)} {down} ", 3, 5),
+    (" {down.repeat(5)} {down} {down} ", 4, 6),
+    (" {down.repeat(5)} {down} {down} {home} ", 3, 3),
+    (" {down}".repeat(8), 8, 10),
+  )
+  screen = screen_after([keys, home])
+  expect screen.contains("{ticked} ticked, 0 of those hidden {forecast(supported)} ╭")
+  expect screen.count("[x]") == ticked
+  expect panels(screen).replace("[x]", "[ ]") == panels(screen_after([]))
+
+  other = each("\t", "\t\t")
+  expect screen_after([keys, other]) == screen_after([other])
+  expect screen_after([keys, "\t"]).contains("2 of 10 hazards supported · 9 of 12 tests passing")
+}
+
+// Leaves out the heading.
+fn panels(screen: Str) -> Text { screen.cut_text("╭").1 else panic("there's a panel") }
+
+test "hidden ticks are counted and forecast, and c clears them too" {
+  keys = " {down} {pacing}"
+  screen = screen_after([keys])
+  expect screen.contains("1 job listed · 7 jobs hidden · 2 ticked, 1 of those hidden {forecast(5)}")
+  expect screen.contains("[x] 3 2 review link REQ-8 → TST-7") and not screen.contains("[ ]")
+
+  cleared = screen_after([keys, "c", "s", end, enter])
+  expect cleared.contains(
+    "3 jobs listed · 5 jobs hidden · 0 ticked, 0 of those hidden {forecast(2)}"
+  )
+  for job in ["3 2 review link REQ-8 → TST-7", "1 1 fix TST-10", "1 0 fix TST-12"] {
+    expect cleared.contains("[ ] {job}")
+  }
+}
+
+test "even if no job is listed" {
+  items = sample.files().items.replace("HAZ-2,hazard,Pacing", "HAZ-2,hazard,Clock")
+  review = sample.review_of(Files { ..sample.files(), items })
+  keys = " s{down}{enter} "
+  expect screen_of(review, [keys]).contains("0 jobs listed · 8 jobs hidden · 1 ticked, 1 of those")
+  expect screen_of(review, [keys, "c"]).contains("0 ticked, 0 of those hidden {forecast(2)}")
+}
+
+test "ticks stay through other screens, where Space and c do nothing" {
+  (away, back) = each(("\t", "\t\t"), ("\t\t", "\t"), (enter, escape), ("h", escape), ("s", escape))
+  expect screen_after([" ", away, " c", back]) == screen_after([" "])
+}
+
+test "a job that no hazard waits on gains nothing" {
+  review = sample.without_link("REQ-10,1,REQ-11,1")
+  expect screen_of(review, [end, " "]).contains("1 ticked, 0 of those hidden {forecast(3)}")
+  expect screen_of(review, [end, " ", "\t"]).contains("3 of 10 hazards supported")
+}
+
+test "large counts don't cut the forecast short" {
+  var items = List<Item>()
+  for _ in 0..1_200 {
+    requirement = add_requirement(edit items, [current(add_test(edit items, :passing))])
+    _ = add_hazard(edit items, [current(requirement)])
+    _ = add_hazard(edit items, [])
+  }
+
+  expect screen_of(Review.new(Dossier { items }), [" "])
+    .contains("Forecast: 1,201 of 2,400 hazards would be supported with the ticked jobs done")
+}
+
+test "every key is listed at 80 columns, and none is split between lines" {
+  review = sample.without_link("REQ-10,1,REQ-11,1")
+  screen = frame_of(review, ["\t\t ", pacing]).text()
+  for key in ["space tick", "c clear all ticks", "s subsystem", "a all", "u untraced", "q quit"] {
+    expect screen.contains(key)
+  }
 }

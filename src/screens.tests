@@ -4,7 +4,7 @@ import csv
 import extra/term_ui as ui
 import ./dossier { Dossier }
 import ./driver { down, enter, escape, frame_of, home, squeezed }
-import ./export { files_of }
+import ./export { files_of, record_as_done }
 import ./filter { StatusChoice }
 import ./item { Item, Link, Revision }
 import ./load { Files }
@@ -444,10 +444,10 @@ fn items_of(chore: Chore) -> List<Size> {
   if chore.link is some(link) { [chore.at, link.target] } else { [chore.at] }
 }
 
-fn job_row(drawn: Dossier, chore: Chore) -> Text {
+fn job_row(drawn: Dossier, chore: Chore, is_ticked: Bool = false) -> Text {
   counts = "{model.hazards_for(drawn, chore).size} {model.alone(drawn, chore)}"
   ids = items_of(chore).map(at => Text(drawn.items[at].id)).join(" → ")
-  "{counts} {chore.name} {ids} {drawn.items[chore.at].title}"
+  "{if is_ticked { "[x]" } else { "[ ]" }} {counts} {chore.name} {ids} {drawn.items[chore.at].title}"
 }
 
 // Picks a row of the Work screen's subsystem menu. Returns the keys that choose it from that
@@ -521,4 +521,52 @@ test "each job's details have the model's run, or its older passes and revisions
 
     expect case.screen_after(["\t\t", down.repeat(row)]).details == lines
   }
+}
+
+// The index of a row or of a subsystem comes from a u8.
+type Step = tick(u8) | narrow(u8) | clear | go_round
+type Steps = List<Step> where it.size <= 10
+
+test "the forecast is what the files would support with the ticked jobs done, after any steps" (
+  seed: u64,
+  steps: Steps,
+) {
+  case = Case.new(seed)
+  var keys: List<Text> = ["\t\t"], listed = case.chores(), ticked = List<Chore>()
+  for step in steps {
+    match step {
+      :tick(pick) => if not listed.is_empty() {
+        chore = listed[pick % listed.size]
+        if ticked.find(chore) is some(at) { _ = ticked.remove(at) } else { ticked.push(chore) }
+        keys.push("{home}{down.repeat(pick % listed.size)} ")
+      }
+      :narrow(pick) => {
+        (choice, left) = case.pick_jobs(pick)
+        keys.push(choice)
+        listed = left
+      }
+      :clear => {
+        ticked.clear()
+        keys.push("c")
+      }
+      :go_round => keys.push("\t\t\t")
+    }
+  }
+
+  var files = copy case.files
+  for chore in ticked { record_as_done(edit files, case.drawn, chore) }
+  after = sample.review_of(files).dossier
+  hazards =
+    List.filled_by(after.items.size, at => Size(at)).filter(at => after.items[at].kind is :hazard)
+  supported = hazards.count(at => model.status(after, at) is :supported)
+
+  screen = case.screen_after([keys.join("")])
+  expect screen.rows == listed.map(chore => job_row(case.drawn, chore, ticked.has(chore)))
+  expect screen.heading.contains(
+    " {ticked.size} ticked, {ticked.count(chore => not listed.has(chore))} of those hidden "
+      + "Forecast: {supported} of {hazards.size} hazards would be supported"
+  )
+
+  other = each("\ta", "\t\ta")
+  expect case.screen_after([keys.join(""), other]).rows == case.screen_after(["\t\t", other]).rows
 }

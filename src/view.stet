@@ -1,7 +1,7 @@
 // Lays out the screen, and says what each key does.
 import extra/term_ui as ui
 import extra/tui { Run, Style }
-import ./app { App, Listing, Menu, OpenFlaw, Tab }
+import ./app { App, Listing, Menu, OpenFlaw, Tab, Ticks }
 import ./filter { Filter }
 import ./flaw { Flaw }
 import ./hazard_list
@@ -98,13 +98,17 @@ fn links_tab(review: Review, edit app: App) {
 }
 
 fn work_tab(review: Review, edit app: App) {
-  listed = app.listing.jobs.size.with_noun("job", "jobs")
-  hidden = (review.jobs.size - app.listing.jobs.size).with_noun("job", "jobs")
-  ui.label(" {listed} listed · {hidden} hidden", style: look.bold)
-  app.job_row = job_list.show(review, app.listing.jobs, app.listing.job_width, app.job_row)
+  work_summary(review, app.listing, app.ticks)
+  app.job_row =
+    job_list.show(review, app.listing.jobs, app.listing.job_width, app.ticks.flaws, app.job_row)
   if app.listing.jobs.get(app.job_row) is some(place) {
     job = review.jobs[place]
+    if ui.is_pressed(:char(' '), help: "tick") { app.toggle(review, job.flaw) }
     flaw_keys(review, edit app, job.flaw, job.hazards)
+  }
+
+  if not review.jobs.is_empty() and ui.is_pressed(:char('c'), help: "clear all ticks") {
+    app.clear_ticks(review)
   }
 
   if ui.is_pressed(:tab, help: "hazards") { app.tab = :hazards }
@@ -151,6 +155,19 @@ fn untraced_note(untraced: Untraced) -> Run {
   if untraced.failing_tests == 0 { return Run { text: "{items}, with no failing test" } }
   failures = untraced.failing_tests.with_noun("failing test", "failing tests")
   look.marked(:failing, "{items}, including {failures}")
+}
+
+fn work_summary(review: Review, listing: Listing, ticks: Ticks) {
+  listed = listing.jobs.size.with_noun("job", "jobs")
+  hidden = (review.jobs.size - listing.jobs.size).with_noun("job", "jobs")
+  ticks_listed = listing.jobs.count(place => ticks.flaws.has(review.jobs[place].flaw))
+  ticks_hidden = (ticks.flaws.size - ticks_listed).with_commas()
+  ticked = "{ticks.flaws.size.with_commas()} ticked, {ticks_hidden} of those hidden"
+  hazards = look.share(ticks.forecast, review.hazards.size, "hazard", "hazards")
+  ui.column(padding: (1, 0), () => {
+    ui.text("{listed} listed · {hidden} hidden · {ticked}", style: look.bold)
+    ui.text("Forecast: {hazards} would be supported with the ticked jobs done")
+  })
 }
 
 const menu_rows = 12

@@ -387,6 +387,7 @@ fn explore(review: Review, size: (Int, Int), choices: Choices) {
     _ = render(edit session, review, edit app)
     expect app.hazard_row < max(app.listing.hazards.size, 1)
     expect app.link_row < max(app.listing.stale_links.size, 1)
+    expect app.ticks.flaws.all(flaw => review.jobs.any(job => job.flaw == flaw))
     expect app.job_row < max(app.listing.jobs.size, 1)
     if app.page is some(page) { expect page.selected < page.rows.size }
     if app.untraced_row is some(row) { expect row < review.untraced.items.size }
@@ -412,7 +413,7 @@ test "nor do they in any other dossier" (plans: Plans, choices: Choices) {
 test "a short terminal still has room for the selected row" {
   review = sample.pacemaker()
   var app = App.new(review), session = ui.Session.new((80, 14))
-  session.send_keys(each("\rn", "\t"))
+  session.send_keys(each("\rn", "\t", "\t\t"))
   expect ui.highlighted_text(render(edit session, review, edit app)).contains("TST-7")
 }
 
