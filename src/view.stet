@@ -48,11 +48,12 @@ fn flaw_screen(review: Review, edit opened: OpenFlaw) -> Page? {
 }
 
 fn lists(review: Review, edit app: App) {
-  ui.row(gap: 2, padding: (1, 0), () => {
+  // The tabs end in a space of their own, and a gap would come out of the subsystem's name.
+  ui.row(padding: (1, 0), () => {
     var tab = Size(Int(app.tab))
     ui.tabs("lists", ["Hazards", "Stale links", "Work"], edit tab, takes_focus: false)
     app.tab = Tab.all[tab]
-    filters(app.listing.filter, app.tab)
+    ui.row(width: :fill, gap: 2, () => filters(app.listing.filter, app.tab))
   })
 
   match app.tab {

@@ -96,6 +96,11 @@ test "a subsystem's long name doesn't hide that the status is narrowed too" {
   expect screen.contains("Status: supported 1 of 1 hazard supported")
 }
 
+test "the tabs leave room for the sample's longest subsystem beside the longest status" {
+  expect screen_after(["s", end, enter, "t", down.repeat(4), enter])
+    .contains("Work Subsystem: Telemetry Status: anything untested")
+}
+
 test "choosing a subsystem keeps the status that was chosen before" {
   (subsystem, status) = ("s{down}{down}{enter}", "t{down}{down}{enter}")
   expect screen_after([status, "s"]).contains("Pacing 1 │")
