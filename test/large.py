@@ -1,11 +1,11 @@
 #!/usr/bin/env python3
 """Goes through every screen on dossiers that are far larger or deeper than a real device's."""
-import os
+import csv, os, subprocess, time
 from terminal import Program
 
 
-def write(folder, hazards, requirements, tests, links, revised):
-    """Every test passes, and every link is approved for revision 1. `revised` have a second."""
+def write(folder, hazards, requirements, tests, links, revised, are_run=True):
+    """Every test that's run passes, and every link is approved for revision 1. `revised` have a second."""
     kinds = {"hazard": hazards, "requirement": requirements, "test": tests}
     files = {
         "items": ["id,kind,subsystem,title"]
@@ -14,7 +14,7 @@ def write(folder, hazards, requirements, tests, links, revised):
         + [f"{id},1,2020-01-01," for id in hazards + requirements + tests]
         + [f"{id},2,2020-03-01,Reworded" for id in revised],
         "links": ["from,from_revision,to,to_revision"] + [f"{a},1,{b},1" for a, b in links],
-        "results": ["test,revision,date,outcome"] + [f"{id},1,2020-02-01,pass" for id in tests],
+        "results": ["test,revision,date,outcome"] + [f"{id},1,2020-02-01,pass" for id in tests if are_run],
     }
     os.makedirs(folder)
     for name, lines in files.items():
@@ -47,12 +47,41 @@ def review_untraced(folder, summary, first_row, last_row):
         program.quit()
 
 
+def review_work(folder, count, first_row, forecast, details):
+    """Ticks the first job, and then prints them all. Returns the printed rows."""
+    with Program(folder) as program:
+        program.expect("", "supported")
+        program.expect("\t\t", f"{count:,} jobs listed")
+        program.expect(" ", f"[x] {first_row}")
+        program.expect("\x1b[H", f"Forecast: {forecast} would be supported")
+        program.expect("\x1b[H", details)
+        program.expect("s", "Part 0")
+        program.expect("\r\r", "Hazards left unsupported by")
+        program.expect("\rh", "History")
+        program.quit()
+
+    started = time.monotonic()
+    printed = subprocess.run([os.environ["PROGRAM"], "--work", folder], stdin=subprocess.DEVNULL,
+                             capture_output=True, text=True, check=True).stdout
+    print(f"{time.monotonic() - started:.3f} s: --work {folder}")
+    rows = list(csv.DictReader(printed.splitlines()))
+    assert len({(row["id"], row["to"]) for row in rows}) == len(rows) == count
+    return rows
+
+
 # Each hazard has ten requirements of its own, with two tests each. One in 100 has been revised.
 write("wide", ids("H", 5_000), ids("R", 50_000), ids("T", 100_000),
       [(f"H{n // 10}", f"R{n}") for n in range(50_000)] + [(f"R{n // 2}", f"T{n}") for n in range(100_000)],
       [f"R{n}" for n in range(0, 50_000, 100)])
 review("wide", "4,500 of 5,000 hazards supported · 100,000 of 100,000 tests passing",
        "1,500 stale links", "H0 → R0", "H0 · Part 0 · 20 of 20 tests passing")
+review_work("wide", 1_500, "1 0 review link H0 → R0", "4,500 of 5,000 hazards", "2 older passes: T0; T1")
+
+# The same, but nothing has been run and every requirement has been revised.
+write("undone", ids("H", 5_000), ids("R", 50_000), ids("T", 100_000),
+      [(f"H{n // 10}", f"R{n}") for n in range(50_000)] + [(f"R{n // 2}", f"T{n}") for n in range(100_000)],
+      ids("R", 50_000), are_run=False)
+review_work("undone", 250_000, "1 0 run T0", "0 of 5,000 hazards", "This test has never been run.")
 
 # Every hazard rests on the same 10,000 requirements and their tests.
 write("shared", ids("H", 1_000), ["ROOT"] + ids("R", 10_000), ids("T", 10_000),
@@ -61,6 +90,8 @@ write("shared", ids("H", 1_000), ["ROOT"] + ids("R", 10_000), ids("T", 10_000),
       [f"R{n}" for n in range(0, 10_000, 10)])
 review("shared", "0 of 1,000 hazards supported · 10,000 of 10,000 tests passing",
        "Leaves 1,000 hazards unsupported", "R0 → T0", "H0 · Part 0 · 10,000 of 10,000 tests passing")
+rows = review_work("shared", 2_000, "1,000 0 review link R0 → T0", "0 of 1,000 hazards", "1 older pass: T0")
+assert all(row["hazard_ids"] == "; ".join(ids("H", 1_000)) for row in rows)
 
 # Each requirement links to the next two, so the paths to the one test are beyond counting.
 write("deep", ["H"], ids("R", 100_000), ["T"],
@@ -69,6 +100,7 @@ write("deep", ["H"], ids("R", 100_000), ["T"],
       ["R99999"])
 review("deep", "0 of 1 hazard supported · 1 of 1 test passing",
        "3 stale links", "R99997 → R99999", "H · Part 0 · 1 of 1 test passing")
+review_work("deep", 3, "1 0 review link R99997 → R99999", "0 of 1 hazard", "1 older pass: T")
 
 # No hazard has a link, so all of the requirements and tests are untraced.
 write("untraced", ids("H", 5_000), ids("R", 50_000), ids("T", 100_000),
