@@ -67,6 +67,9 @@ fn ticks_for(review: Review, take flaws: Set<Flaw>) -> Frozen<Ticks> {
 }
 
 pub fn App.new(review: Review) -> App {
+  claim result.ticks.flaws.is_empty()
+  claim result.ticks.forecast == supported_hazards(review.dossier, result.ticks.flaws)
+
   App { listing: listing_for(review, Filter {}), ticks: ticks_for(review, Set()) }
 }
 
@@ -93,6 +96,8 @@ pub fn App.clear_ticks(edit self, review: Review) {
 
 // The selection stays on its hazard, link or job if that's still listed.
 pub fn App.narrow(edit self, review: Review, filter: Filter) {
+  claim identical(@ticks, old @ticks)
+
   listing = listing_for(review, filter)
   @hazard_row = same_row(@listing.hazards, @hazard_row, listing.hazards)
   @link_row = same_row(@listing.stale_links, @link_row, listing.stale_links)

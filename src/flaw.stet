@@ -57,17 +57,48 @@ pub fn is_flawed_end(item: Item) -> Bool {
 // The flaws beneath an item. A lone one is named, so that two paths to it don't make it two.
 type Found = nothing | one(Flaw) | several
 
+// Whether `found` sums up the flaws that pass that test.
+spec fn describes(found: Found, is_there: fn(Flaw) -> Bool) -> Bool {
+  match found {
+    :nothing => every flaw: Flaw { not is_there(flaw) }
+    :one(lone) => is_there(lone) and every flaw: Flaw {
+      if is_there(flaw) { flaw == lone }
+    }
+    :several => any first: Flaw {
+      is_there(first) and any second: Flaw { is_there(second) and first != second }
+    }
+  }
+}
+
+// The flaw is one of the item's first `count` links, or is beneath one of them.
+spec fn is_down_links(dossier: Dossier, at: Size, count: Int, flaw: Flaw) -> Bool {
+  if at >= dossier.items.size or not is_flaw(dossier, flaw) { return false }
+  (flaw is :link(id) and id.source == at and id.index < count)
+    or any index, link in dossier.items[at].links {
+      index < count and reaches(dossier, link.target, flaw.at())
+    }
+}
+
 fn joined(a: Found, b: Found) -> Found {
   if a is :nothing { b } else if b is :nothing or a == b { a } else { :several }
 }
 
 // `earlier` has what was found beneath the items before this one.
 fn found_beneath(dossier: Dossier, at: Size, earlier: [Found]) -> Found {
+  proved require at < dossier.items.size and earlier.size == at
+  proved require every below, found in earlier {
+    describes(found, flaw => is_flaw_beneath(dossier, below, flaw))
+  }
+
+  claim describes(result, flaw => is_flaw_beneath(dossier, at, flaw))
+
   item = dossier.items[at]
   if is_flawed_end(item) { return :one(:end(at)) }
 
   var found = Found.nothing
   for index, link in item.links {
+    invariant describes(found, flaw => is_down_links(dossier, at, index, flaw))
+
     found = joined(found, earlier[link.target])
     if dossier.is_stale(item, link) {
       found = joined(found, :one(:link(LinkId { source: at, index })))

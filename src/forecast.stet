@@ -1,6 +1,6 @@
 // Works out how many hazards would be supported once some flaws are mended.
 import ./dossier { Dossier, LinkId, is_out_of_date }
-import ./flaw { Flaw, is_flaw_beneath, is_flawed_end }
+import ./flaw { Flaw, is_flaw, is_flaw_beneath, is_flawed_end }
 import ./item { Item, Link, has_current_pass, is_current }
 import ./support { is_supported }
 
@@ -22,6 +22,11 @@ pub fn supported_hazards(dossier: Dossier, done: Set<Flaw>) -> Size {
 
   var cleared = List<Bool>(), count: Size = 0
   for at, item in dossier.items {
+    invariant cleared.size == at
+    invariant every below, is_clear in cleared { is_clear == is_cleared(dossier, done, below) }
+    invariant count
+      == range_list(0, at).count(top => is_hazard(dossier, top) and is_cleared(dossier, done, top))
+
     cleared.push(would_clear(dossier, done, at, cleared))
     if item.kind is :hazard and cleared[at] { count += 1 }
   }
@@ -31,6 +36,11 @@ pub fn supported_hazards(dossier: Dossier, done: Set<Flaw>) -> Size {
 
 // `earlier` has the answers for the items before this one.
 fn would_clear(dossier: Dossier, done: Set<Flaw>, at: Size, earlier: [Bool]) -> Bool {
+  proved require at < dossier.items.size and earlier.size == at
+  proved require every below, is_clear in earlier { is_clear == is_cleared(dossier, done, below) }
+  claim result == is_cleared(dossier, done, at)
+
+  proof clears_upward(dossier, done, at)
   item = dossier.items[at]
   if is_flawed_end(item) { return done.has(:end(at)) }
 
@@ -42,6 +52,18 @@ fn would_clear(dossier: Dossier, done: Set<Flaw>, at: Size, earlier: [Bool]) -> 
   }
 
   true
+}
+
+proof fn clears_upward(dossier: Dossier, done: Set<Flaw>, at: Size) {
+  require at < dossier.items.size
+
+  spec item = dossier.items[at]
+  claim is_cleared(dossier, done, at)
+    == ((not is_flaw(dossier, :end(at)) or done.has(:end(at))) and every index, link in item.links {
+      is_cleared(dossier, done, link.target)
+        and (not is_out_of_date(dossier, item, link)
+          or done.has(:link(LinkId { source: at, index })))
+    })
 }
 
 // The dossier that the files would give if they recorded some jobs as done. New branches bring new
@@ -89,4 +111,24 @@ pub proof fn is_exact(before: Dossier, done: Set<Flaw>, after: Sequel) {
   require records(before, done, after)
   claim supported_hazards(before, done) == range_list(0, before.items.size)
     .count(at => is_hazard(before, at) and is_supported(after.dossier, after.moved_to[at]))
+
+  prove every at in 0..before.items.size {
+    is_cleared(before, done, at) == is_supported(after.dossier, after.moved_to[at])
+  } by {
+    cleared_is_supported(before, done, after, at)
+  }
+}
+
+proof fn cleared_is_supported(before: Dossier, done: Set<Flaw>, after: Sequel, at: Size) {
+  require records(before, done, after), at < before.items.size
+  claim is_cleared(before, done, at) == is_supported(after.dossier, after.moved_to[at])
+  decreases at
+
+  clears_upward(before, done, at)
+  prove every link in before.items[at].links {
+    is_cleared(before, done, link.target)
+      == is_supported(after.dossier, after.moved_to[link.target])
+  } by {
+    cleared_is_supported(before, done, after, link.target)
+  }
 }

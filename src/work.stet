@@ -76,7 +76,12 @@ pub fn jobs(dossier: Dossier, stale_links: [StaleLink]) -> List<Job> {
   claim lists_jobs(dossier, stale_links, result)
 
   var all = end_jobs(dossier)
+  spec ends = all
   for place, stale in stale_links {
+    invariant all.size == ends.size + place and ends.is_prefix_of(all)
+    invariant every done in 0..place { all[ends.size + done].flaw == :link(stale_links[done].id) }
+    invariant every job in all { is_job(dossier, stale_links, job) }
+
     all.push(Job {
       flaw: :link(stale.id),
       task: :review_link,
@@ -86,12 +91,36 @@ pub fn jobs(dossier: Dossier, stale_links: [StaleLink]) -> List<Job> {
     })
   }
 
+  prove all.all_distinct(job => job.flaw)
+  prove every flaw: Flaw {
+    if is_flaw(dossier, flaw) {
+      any job in all { job.flaw == flaw }
+    }
+  }
+
   all.sort_by(job => (-job.hazards.size, -job.sole_cause_of, Int(job.task), job.place))
+  prove all.all_distinct(job => job.flaw)
+  prove every job in all { is_job(dossier, stale_links, job) }
+  prove every flaw: Flaw {
+    if is_flaw(dossier, flaw) {
+      any job in all { job.flaw == flaw }
+    }
+  }
+
+  prove every i in 1..all.size { may_precede(all[i - 1], all[i]) }
   all
 }
 
 // The jobs for branches that end without a current pass.
 fn end_jobs(dossier: Dossier) -> List<Job> {
+  claim result.all_distinct(job => job.flaw)
+  claim every job in result { job.flaw is :end(_) and is_job(dossier, [], job) }
+  claim every at: Size {
+    if is_flaw(dossier, :end(at)) {
+      any job in result { job.flaw == :end(at) }
+    }
+  }
+
   is_flawed = dossier.items.map(item => is_flawed_end(item))
   above = hazards_above(dossier, is_flawed)
   is_one_flaw_short = one_flaw_short(dossier)
