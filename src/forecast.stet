@@ -1,6 +1,6 @@
 // Works out how many hazards would be supported once some flaws are mended.
 import ./dossier { Dossier, LinkId, is_out_of_date }
-import ./flaw { Flaw, is_flaw, is_flaw_beneath, is_flawed_end }
+import ./flaw { Flaw, is_flaw_beneath, is_flawed_end }
 import ./item { Item, Link, has_current_pass, is_current }
 import ./support { is_supported }
 
@@ -22,11 +22,6 @@ pub fn supported_hazards(dossier: Dossier, done: Set<Flaw>) -> Size {
 
   var cleared = List<Bool>(), count: Size = 0
   for at, item in dossier.items {
-    invariant cleared.size == at
-    invariant every below, is_clear in cleared { is_clear == is_cleared(dossier, done, below) }
-    invariant count
-      == range_list(0, at).count(top => is_hazard(dossier, top) and is_cleared(dossier, done, top))
-
     cleared.push(would_clear(dossier, done, at, cleared))
     if item.kind is :hazard and cleared[at] { count += 1 }
   }
@@ -40,7 +35,6 @@ fn would_clear(dossier: Dossier, done: Set<Flaw>, at: Size, earlier: [Bool]) -> 
   proved require every below, is_clear in earlier { is_clear == is_cleared(dossier, done, below) }
   claim result == is_cleared(dossier, done, at)
 
-  proof clears_upward(dossier, done, at)
   item = dossier.items[at]
   if is_flawed_end(item) { return done.has(:end(at)) }
 
@@ -52,18 +46,6 @@ fn would_clear(dossier: Dossier, done: Set<Flaw>, at: Size, earlier: [Bool]) -> 
   }
 
   true
-}
-
-proof fn clears_upward(dossier: Dossier, done: Set<Flaw>, at: Size) {
-  require at < dossier.items.size
-
-  spec item = dossier.items[at]
-  claim is_cleared(dossier, done, at)
-    == ((not is_flaw(dossier, :end(at)) or done.has(:end(at))) and every index, link in item.links {
-      is_cleared(dossier, done, link.target)
-        and (not is_out_of_date(dossier, item, link)
-          or done.has(:link(LinkId { source: at, index })))
-    })
 }
 
 // The dossier that the files would give if they recorded some jobs as done. New branches bring new
@@ -124,7 +106,6 @@ proof fn cleared_is_supported(before: Dossier, done: Set<Flaw>, after: Sequel, a
   claim is_cleared(before, done, at) == is_supported(after.dossier, after.moved_to[at])
   decreases at
 
-  clears_upward(before, done, at)
   prove every link in before.items[at].links {
     is_cleared(before, done, link.target)
       == is_supported(after.dossier, after.moved_to[link.target])

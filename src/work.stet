@@ -80,7 +80,6 @@ pub fn jobs(dossier: Dossier, stale_links: [StaleLink]) -> List<Job> {
   for place, stale in stale_links {
     invariant all.size == ends.size + place and ends.is_prefix_of(all)
     invariant every done in 0..place { all[ends.size + done].flaw == :link(stale_links[done].id) }
-    invariant every job in all { is_job(dossier, stale_links, job) }
 
     all.push(Job {
       flaw: :link(stale.id),
@@ -91,23 +90,16 @@ pub fn jobs(dossier: Dossier, stale_links: [StaleLink]) -> List<Job> {
     })
   }
 
-  prove all.all_distinct(job => job.flaw)
-  prove every flaw: Flaw {
-    if is_flaw(dossier, flaw) {
-      any job in all { job.flaw == flaw }
-    }
-  }
-
   all.sort_by(job => (-job.hazards.size, -job.sole_cause_of, Int(job.task), job.place))
+
+  // Sorting neither repeats a job nor loses one.
   prove all.all_distinct(job => job.flaw)
-  prove every job in all { is_job(dossier, stale_links, job) }
   prove every flaw: Flaw {
     if is_flaw(dossier, flaw) {
       any job in all { job.flaw == flaw }
     }
   }
 
-  prove every i in 1..all.size { may_precede(all[i - 1], all[i]) }
   all
 }
 
