@@ -40,7 +40,7 @@ None.
 - In the list of jobs, the title gives way first, as far as the widest listed id or link needs.
 - A stale link or a job that no hazard depends on is still listed, with 0 hazards.
 - A stale link's older passes are the passing tests, at or beneath its lower end, whose deciding run is dated before the current revision of either end, even an end that wasn't revised since approval. The same day isn't older. They aren't jobs, and change no status.
-- A job's details count all of its older passes, and name as many whole ids as fit, in the order of items.csv. What was revised gets the room that's left.
+- A job's details count all of its older passes, and name as many as fit, with "…" if there are more, in the order of items.csv. What was revised gets the room that's left.
 - The forecast covers the whole dossier, whatever the filter. It takes a new pass to be on a later day than any failure. Ticks stay with their jobs until the program quits, and `c` clears hidden ones too.
 - `--work` prints each cell exactly as it was read, so a spreadsheet may take a title that begins with = for a formula. If the output can't be written, the exit code isn't 0.
 - Untraced items aren't refused, and don't affect any hazard's status, count of tests or ranking of links. Their count and their list cover the whole dossier, whatever the filter. Failing tests are listed first and then the rest, even a failing requirement, each group in the order of items.csv.

@@ -4,6 +4,7 @@ A full-screen terminal program that follows a device's hazards through requireme
 
     stet build
     tmp/main sample
+    tmp/main --work sample > work.csv
 
 ```text
  HAZ-5 · Power · 2 of 2 tests passing
@@ -31,17 +32,42 @@ In the list of stale links, **Hazards** is how many hazards the link leaves unsu
 
 A requirement or a test is **untraced** if no hazard reaches it by any links, stale or current. If there are any, the hazards screen says how many, and how many of those are failing tests.
 
+## The work that's left
+Every flaw is one **job**, however many hazards reach it, even none. The Work screen lists the jobs by Hazards and then Alone, counted as for a stale link, and then in this order:
+
+| Job | For |
+|-|-|
+| fix | a failing test |
+| add requirement | a hazard with nothing beneath it |
+| add test | a requirement with nothing beneath it |
+| run | a test that's never been run |
+| rerun | a test that's been run only at earlier revisions |
+| review link | a stale link |
+
+A link's details give its **older passes**: the passing tests, at or beneath its lower end, whose deciding run is dated before the current revision of either end. They aren't jobs, and change no status.
+
+Tick some jobs, and the **forecast** says how many of all the hazards would be supported once those are done, whatever the filter. Ticks aren't saved.
+
+With `--work`, the program prints every job in order as CSV, and needs no terminal. For a link, `id`, `title` and `subsystem` are those of its upper end, and `to` is its lower end.
+
+```text
+job,id,to,title,subsystem,hazards,alone,hazard_ids,older_passes
+review link,REQ-8,TST-7,Measure the battery every day,Power,3,2,HAZ-1; HAZ-5; HAZ-8,TST-7
+fix,TST-10,,Recorded session replay,Telemetry,1,1,HAZ-7,
+```
+
 ## Keys
 | Key | What it does |
 |-|-|
 | Up, Down, Page Up, Page Down, Home, End | Move through a list. Page Up and Page Down also scroll a long history |
-| Tab | Switch between the hazards and the stale links |
+| Tab | Go round the hazards, the stale links and the work |
 | s, t, a | Narrow by subsystem, narrow by status, or list all again |
-| u | From either list, show the untraced items, if there are any |
-| Enter | Open a hazard down to its tests, or a stale link to its hazards |
+| u | From any of those, show the untraced items, if there are any |
+| Enter | Open a hazard down to its tests, or a stale link or a job to its hazards |
+| Space, c | In the work, tick or untick a job, or clear all ticks, even hidden ones |
 | n | In a hazard, go to the next flaw |
 | Left, Right | In a hazard, fold or unfold a branch |
-| h | Show all the revisions and runs of an item in a hazard, of an untraced item, or of a stale link's two ends |
+| h | Show all the revisions and runs of an item in a hazard, of an untraced item, of a job's item, or of a stale link's two ends |
 | Esc, q | Go back, or quit |
 
 ## The files
@@ -57,7 +83,7 @@ The folder holds four CSV files in UTF-8, each with a header row. The columns ca
 A revision is a whole number, and an item's highest is its current one. Dates are written as 2026-09-14, and a result can't be dated before the revision that it tests. A hazard links to requirements, and a requirement to tests or to other requirements. Two subsystems can't differ only by case. If a file can't be read or the records don't fit together, the program says why and exits with 1.
 
 ## What it can't tell
-- That a test should have been run again after its requirement changed. Approving a link again accepts the test's existing pass, even one that's older than the requirement's revision.
+- That a test should have been run again after its requirement changed. Approving a link again accepts the test's existing pass, even one that's older than the requirement's revision. Such passes are named only while the link is stale.
 - That a date is wrong, if it's still a possible one. A failure that's dated too early, but not before its revision, can hide behind a pass.
 - That a link is missing, if some hazard still reaches the item that it led to. The hazard that lost it can show as supported, and nothing is untraced.
 - That whole rows are missing. A links.csv or a results.csv that was cut short can hide a failure.
@@ -74,16 +100,21 @@ The proofs begin with the rows that were parsed from the four files, and end wit
 - The counts of tests, of passing tests and of each kind of flaw include each one beneath the hazards once, however many paths reach it.
 - The ranking has every stale link once and nothing else, with the most hazards first. Ties go by the Alone column, and then by the id that the link starts from. Each link counts every hazard above it once, and none of those is supported. Alone counts exactly those with no other flaw.
 - Every requirement and test is either beneath some hazard or listed once as untraced, and never both. The failing tests among those are counted exactly and come first, and each group is in the order of items.csv.
-- A filter lets through exactly the hazards and the stale links that match it, unchanged and in the same order.
+- Every flaw is exactly one job, of the kind that the table gives, and there are no other jobs. Each counts every hazard above it once, and Alone counts exactly those with no other flaw. The jobs are ordered by those counts, then by kind, and then by items.csv or the stale list.
+- A link's older passes are exactly those described above, each once, in the order of items.csv.
+- The forecast is exactly how many hazards would be supported if the records differed just by the ticked jobs being done: by a new pass, a link approved again, or new branches that end in passes.
+- Ticking a job, or clearing the ticks, changes nothing but those ticks and the forecast. Narrowing changes neither.
+- A filter lets through exactly the hazards, the stale links and the jobs that match it, unchanged and in the same order.
 
 These are only tested:
 - Reading the files, and parsing their text into rows. That includes finding the columns, ignoring blank rows, and treating ids or subsystems as the same when they differ in ways that can't be seen.
 - Which other records are refused, including the last date that a result may have, and that valid files are accepted.
-- That hazards keep the order of their file.
-- The keys, the menus, the tree and all that's drawn. That includes passing the chosen filter and the listed hazards to the proved code, and the summary's count of supported hazards.
+- That hazards keep the order of their file, and that the kinds of job are ranked as in the table.
+- The keys, the menus, the tree and all that's drawn. That includes passing the chosen filter and the listed hazards or the selected job to the proved code, the summary's count of supported hazards, and the counts of hidden jobs and ticks.
+- Printing the jobs as CSV.
 - That the program doesn't crash or hang. The proofs are about the calls that return.
 
-Generated devices, with many revisions and runs, are written to files in a random order of rows. Their lists, summaries, trees, details and histories are then read off the screen, and compared with a slow model that walks every path. The built program is also run on 155,000 items, and on a branch that's 100,000 deep.
+Generated devices, with many revisions and runs, are written to files in a random order of rows. Their lists, summaries, trees, details and histories are then read off the screen, and compared with a slow model that walks every path, as are their printed jobs. For the forecast, the ticked jobs are recorded in the files, which are then loaded again. The built program is also run on 155,000 items with 250,000 jobs, and on a branch that's 100,000 deep. `--work` walks what's beneath each stale link, so it takes minutes if every link of such a branch is stale.
 
 The proofs rely on four things that are checked as the records are loaded: each item has a revision, each run is of one of its test's revisions, a test links to nothing, and no links form a circle.
 
