@@ -1,7 +1,7 @@
 # Notes
 
 ## Open questions
-None.
+- Should the `total` row of `--summary` count a test again for each subsystem that reaches it? The ticket says that the row adds up those above it, but SPEC.md and rule 4 say that a test is counted once, and the ticket doesn't set that aside. So it's counted once, and where subsystems share a test, the total's `tests` and `passing` can be less than their columns' sums. In sample/ they're 12 and 9, as on the hazards screen, where the sums are 16 and 13.
 
 ## Rules that must always hold
 1. A hazard is shown as supported exactly when every branch beneath it ends in a current passing test, with no stale link on the way. A hazard with nothing beneath it is never supported.
@@ -16,6 +16,8 @@ None.
 10. Every flaw is exactly one job, on the screen and in print.
 11. The forecast is exactly how many hazards would be supported if the files recorded just the ticked jobs as done: by a new pass, a link approved again, or a new branch that ends in a pass.
 12. Ticking changes no status, count or order outside the forecast.
+13. Each subsystem's row in `--summary` agrees with the hazards screen when it's narrowed to that subsystem.
+14. `--summary` counts every hazard in exactly one subsystem's row, under exactly one status.
 
 ## Other rules
 - These are refused: a needed column that's missing or repeated, an id that's blank, repeated or unknown, an item with no revision, a revision that's repeated or unknown, two links between the same items, links that form a circle, a link between the wrong kinds (including a hazard straight to a test), and a result for something that isn't a test. Only the first problem is reported.
@@ -42,6 +44,8 @@ None.
 - A stale link's older passes are the passing tests, at or beneath its lower end, whose deciding run is dated before the current revision of either end, even an end that wasn't revised since approval. The same day isn't older. They aren't jobs, and change no status.
 - A job's details count all of its older passes, and name as many as fit, with "…" if there are more, in the order of items.csv. What was revised gets the room that's left.
 - The forecast covers the whole dossier, whatever the filter. It takes a new pass to be on a later day than any failure. Ticks stay with their jobs until the program quits, and `c` clears hidden ones too.
-- `--work` prints each cell exactly as it was read, so a spreadsheet may take a title that begins with = for a formula. If the output can't be written, the exit code isn't 0.
+- `--work` and `--summary` print each cell exactly as it was read, so a spreadsheet may take a title or a subsystem that begins with = for a formula. Their numbers have no commas. If the output can't be written, the exit code isn't 0.
+- `--summary` prints its line about untraced items only once the table has been written. That line's numbers have commas, as on the screen.
+- `--summary` with `--work` is refused before any file is read.
 - Untraced items aren't refused, and don't affect any hazard's status, count of tests or ranking of links. Their count and their list cover the whole dossier, whatever the filter. Failing tests are listed first and then the rest, even a failing requirement, each group in the order of items.csv.
 - The files are read once, at the start.
