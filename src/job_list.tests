@@ -232,6 +232,17 @@ test "even if no job is listed" {
   expect screen_of(review, [keys, "c"]).contains("0 ticked, 0 of those hidden {forecast(2)}")
 }
 
+test "a tick in a narrowed list is on the selected job, and stays there once all are listed" {
+  keys = "s{down}{enter}{home} "
+  expect screen_after([keys]).contains("Subsystem: Leads 3 jobs listed")
+  for screen in [screen_after([keys]), screen_after([keys, "a"])] {
+    expect screen.contains("[x] 1 1 add requirement HAZ-10 ") and screen.count("[x]") == 1
+    expect screen.contains("1 ticked, 0 of those hidden {forecast(3)}")
+  }
+
+  expect screen_after([keys, "a"]).contains("Subsystem: all 8 jobs listed")
+}
+
 test "ticks stay through other screens, where Space and c do nothing" {
   (away, back) = each(("\t", "\t\t"), ("\t\t", "\t"), (enter, escape), ("h", escape), ("s", escape))
   expect screen_after([" ", away, " c", back]) == screen_after([" "])
