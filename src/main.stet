@@ -1,7 +1,8 @@
-// evidence [--work] FOLDER
+// evidence [--work | --summary] FOLDER
 //
 // Loads a device's hazards, requirements and tests from FOLDER, and shows them until the user
-// quits. With --work, it prints the jobs that are left instead.
+// quits. With --work, it prints the jobs that are left instead, and with --summary, where each
+// subsystem stands.
 import cli
 import io
 import screen_io { ScreenIo }
@@ -13,14 +14,16 @@ import ./app { App }
 import ./load { Files, Refusal }
 import ./printout
 import ./review { Review }
+import ./summary { Summary }
 import ./view
 
 // Follows hazards through requirements to test results, and shows what's out of date. FOLDER holds
 // items.csv, revisions.csv, links.csv and results.csv.
 data Options {
   folder: cli.File,
-  work: Bool,  // print the jobs that are left as CSV, and exit
-}
+  work: Bool,     // print the jobs that are left as CSV, and exit
+  summary: Bool,  // print where each subsystem stands as CSV, and exit
+} where not (work and summary), "it takes only one of --summary and --work"
 
 Options is cli.Cli { folder as "FOLDER" }
 
@@ -56,6 +59,12 @@ fn run_on_screen(review: Review) -> ui.Ending {
   ending
 }
 
+fn print_work(review: Review) { io.with_stdout(add => printout.write_jobs(review, add)) }
+
+fn print_summary(review: Review) {
+  io.with_stdout(add => printout.write_summary(Summary(review), add))
+}
+
 fn main() -> u8 {
   options = cli.read<Options>("evidence") catch e { return cli.report(e) }
   review = load_review(options.folder.path()) catch e {
@@ -65,8 +74,8 @@ fn main() -> u8 {
     }
   }
 
-  if options.work {
-    io.with_stdout(add => printout.write(review, add)) catch e {
+  if options.work or options.summary {
+    (if options.work { print_work(review) } else { print_summary(review) }) catch e {
       return io.report(1, "evidence: output was lost: {e}")
     }
 

@@ -3,10 +3,12 @@ import sockets { FakeSignals }
 import system { FakeDisk, FakeEnv, FakeLog, FakeStdin, FakeStdout }
 import tasks
 import unix { FakeTerminal }
+import ./load { Files }
 import ./sample
 
-fn disk_with_sample() -> FakeDisk {
-  files = sample.files()
+fn disk_with_sample() -> FakeDisk { disk_with(sample.files()) }
+
+fn disk_with(files: Files) -> FakeDisk {
   var disk = FakeDisk.new()
   disk.files["device/items.csv"] = copy files.items.bytes
   disk.files["device/revisions.csv"] = copy files.revisions.bytes
@@ -145,4 +147,143 @@ test "--work refuses files as usual, and prints nothing" {
 
   reason = "TST-8 was run on 2026-11-01, but its revision 2 dates from 2026-11-02"
   expect Log.lines == ["evidence: results.csv: {reason}, on line 17"]
+}
+
+fn small_device() -> Files {
+  ids = ["H1", "H2", "H3", "H4", "R1", "R2", "R3", "T1", "T2", "T3", "T4"]
+  Files {
+    items: """
+      id,kind,subsystem,title
+      H1,hazard,Sensing,
+      H2,hazard,Power,
+      H3,hazard,Power,
+      H4,hazard,Leads,
+      R1,requirement,Firmware,
+      R2,requirement,Firmware,
+      R3,requirement,Firmware,
+      T1,test,Bench,
+      T2,test,Bench,
+      T3,test,Bench,
+      T4,test,Bench,
+
+      """,
+    revisions: "item,revision,date,change\n" + ids.map(id => "{id},1,2026-01-12,\n").join(""),
+    links: """
+      from,from_revision,to,to_revision
+      H1,1,R1,1
+      R1,1,T1,1
+      H2,1,R2,1
+      R2,1,T2,1
+      R2,1,T3,1
+      H3,1,R3,1
+      R3,1,T4,1
+
+      """,
+    results: """
+      test,revision,date,outcome
+      T1,1,2026-03-02,pass
+      T2,1,2026-03-02,pass
+      T3,1,2026-03-02,pass
+      T4,1,2026-03-02,fail
+
+      """,
+  }
+}
+
+// Runs --summary with no terminal, and returns the exit code.
+fn summarize(files: Files) -> u8 {
+  Fs.files = disk_with(files).files
+  Env.arguments = ["--summary", "device"]
+  Terminal.attached = false
+  main()
+}
+
+test "--summary prints a row for each subsystem, with no terminal, and writes no file" {
+  expect summarize(small_device()) == 0 and Log.lines.is_empty()
+  expect Fs.files == disk_with(small_device()).files
+  expect Stdout.out == """
+    subsystem,hazards,supported,stale,untested,failing,tests,passing
+    Leads,1,0,0,1,0,0,0
+    Power,2,1,0,0,1,3,2
+    Sensing,1,1,0,0,0,1,1
+    total,4,2,0,1,1,4,3
+
+    """
+}
+
+test "--summary counts only a hazard's worst status, and has no row for just a stale link" {
+  var files = small_device()
+  for id in ["R2", "R3", "T1"] { files.revisions.add("{id},2,2026-04-01,\n") }
+  expect summarize(files) == 0 and Log.lines.is_empty()
+  expect Stdout.out == """
+    subsystem,hazards,supported,stale,untested,failing,tests,passing
+    Leads,1,0,0,1,0,0,0
+    Power,2,0,1,0,1,3,2
+    Sensing,1,0,1,0,0,1,0
+    total,4,0,2,1,1,4,2
+
+    """
+}
+
+test "--summary keeps a blank subsystem, one that needs quotes and one that's called total" {
+  items = small_device().items
+    .replace("H1,hazard,Sensing", "H1,hazard,")
+    .replace("H2,hazard,Power", "H2,hazard,total")
+    .replace("H4,hazard,Leads", `H4,hazard,"leads, ""tip"""`)
+  expect summarize(Files { ..small_device(), items }) == 0 and Log.lines.is_empty()
+  expect Stdout.out
+    == [
+      "subsystem,hazards,supported,stale,untested,failing,tests,passing",
+      ",1,1,0,0,0,1,1",
+      `"leads, ""tip""",1,0,0,1,0,0,0`,
+      "Power,1,0,0,0,1,1,0",
+      "total,1,1,0,0,0,2,2",
+      "total,4,2,0,1,1,4,3",
+      "",
+    ].join("\n")
+}
+
+test "--summary prints the total even if there are no rows" {
+  Files { items, revisions, links, results } = small_device()
+  headers = Files {
+    items: items.lines()[0],
+    revisions: revisions.lines()[0],
+    links: links.lines()[0],
+    results: results.lines()[0],
+  }
+
+  expect summarize(headers) == 0 and Log.lines.is_empty()
+  expect Stdout.out
+    == "subsystem,hazards,supported,stale,untested,failing,tests,passing\ntotal,0,0,0,0,0,0,0\n"
+}
+
+test "--summary counts the sample's shared tests once in the total, as the hazards screen does" {
+  expect summarize(sample.files()) == 0 and Log.lines.is_empty()
+  expect Stdout.out == """
+    subsystem,hazards,supported,stale,untested,failing,tests,passing
+    Leads,2,0,0,2,0,1,1
+    Pacing,2,1,1,0,0,5,5
+    Power,2,0,2,0,0,3,2
+    Sensing,2,1,1,0,0,2,2
+    Telemetry,2,0,0,0,2,5,3
+    total,10,2,4,2,2,12,9
+
+    """
+}
+
+test "--summary refuses files as usual, and prints nothing" {
+  var files = small_device()
+  files.results.add("T1,1,2026-01-11,pass\n")
+  expect summarize(files) == 1 and Stdout.out.is_empty()
+
+  reason = "T1 was run on 2026-01-11, but its revision 1 dates from 2026-01-12"
+  expect Log.lines == ["evidence: results.csv: {reason}, on line 6"]
+}
+
+test "--summary and --work are refused together, whatever the folder holds" {
+  Fs.files = disk_with(small_device()).files
+  folder = each("device", "missing")
+  Env.arguments = each(["--summary", "--work", folder], ["--work", "--summary", folder])
+  expect main() == 2 and Stdout.out.is_empty()
+  expect Log.lines == ["evidence: it takes only one of --summary and --work (see --help)"]
 }

@@ -1,23 +1,38 @@
-// The list of jobs as CSV, for the people who will do them.
+// The list of jobs as CSV, for the people who will do them, and the summary for a design review.
 import csv
 import ./dossier { Dossier }
 import ./older
 import ./review { Review }
+import ./summary { Figures, Summary }
 import ./work { Job }
 
-const header = "job,id,to,title,subsystem,hazards,alone,hazard_ids,older_passes\n"
+const job_header = "job,id,to,title,subsystem,hazards,alone,hazard_ids,older_passes\n"
+const summary_header = "subsystem,hazards,supported,stale,untested,failing,tests,passing\n"
 
 // Passes on a line at a time, since the whole list can be far larger than the dossier.
-pub fn write<E>(review: Review, add: fn([u8]) fails E) {
-  add(header)
-  for job in review.jobs {
-    var line = ""
-    csv.add_exact_row(edit line, cells(review.dossier, job), ',', line_ending: :lf)
-    add(line)
-  }
+pub fn write_jobs<E>(review: Review, add: fn([u8]) fails E) {
+  add(job_header)
+  for job in review.jobs { add(line_of(job_cells(review.dossier, job))) }
 }
 
-fn cells(dossier: Dossier, job: Job) -> List<Text> {
+pub fn write_summary<E>(summary: Summary, add: fn([u8]) fails E) {
+  add(summary_header)
+  for row in summary.rows { add(line_of(summary_cells(Str(row.subsystem), row.figures))) }
+  add(line_of(summary_cells("total", summary.total)))
+}
+
+fn line_of(cells: [Text]) -> Text {
+  var line = ""
+  csv.add_exact_row(edit line, cells, ',', line_ending: :lf)
+  line
+}
+
+fn summary_cells(name: Str, figures: Figures) -> List<Text> {
+  Figures { hazards, supported, stale, untested, failing, tests, passing } = figures
+  [Text(name)] + [hazards, supported, stale, untested, failing, tests, passing].map(n => "{n}")
+}
+
+fn job_cells(dossier: Dossier, job: Job) -> List<Text> {
   item = dossier.items[job.flaw.at()]
   (to, older_passes): (Text, Text) = match job.flaw {
     :end(_) => ("", "")

@@ -5,7 +5,7 @@ import ./sketch { add_hazard, add_requirement, current }
 
 fn printed(review: Review) -> Text {
   var bytes = List<u8>()
-  write(review, line => bytes.extend(line))
+  write_jobs(review, line => bytes.extend(line))
   bytes.utf8_lossy()
 }
 

@@ -428,7 +428,7 @@ fn Case.ids(self, positions: [Size]) -> Text {
 test "the printed jobs are the model's, each once and in order" (seed: u64) {
   case = Case.new(seed)
   var printed = List<u8>()
-  printout.write(case.review, line => printed.extend(line))
+  printout.write_jobs(case.review, line => printed.extend(line))
   expect printed.utf8_lossy().lines()[1..].map(line => Text(line)) == case.chores().map(chore => {
     item = case.drawn.items[chore.at]
     to = if chore.link is some(link) { case.ids([link.target]) } else { "" }
