@@ -63,6 +63,7 @@ fn print_work(review: Review) { io.with_stdout(add => printout.write_jobs(review
 
 fn print_summary(review: Review) {
   io.with_stdout(add => printout.write_summary(Summary(review), add))
+  if not review.untraced.items.is_empty() { Log.line(system.unquoted_line(review.untraced.note())) }
 }
 
 fn main() -> u8 {

@@ -225,6 +225,33 @@ test "--summary counts only a hazard's worst status, and has no row for just a s
     """
 }
 
+test "--summary leaves untraced items out, and reports them on standard error" {
+  links = small_device().links.replace("H3,1,R3,1\n", "")
+  expect summarize(Files { ..small_device(), links }) == 0
+  expect Log.lines == ["2 untraced items, including 1 failing test"]
+  expect Stdout.out == """
+    subsystem,hazards,supported,stale,untested,failing,tests,passing
+    Leads,1,0,0,1,0,0,0
+    Power,2,1,0,1,0,2,2
+    Sensing,1,1,0,0,0,1,1
+    total,4,2,0,2,0,3,3
+
+    """
+}
+
+test "--summary reports them even if none has failed" {
+  links = small_device().links.replace("R2,1,T3,1\n", "")
+  expect summarize(Files { ..small_device(), links }) == 0
+  expect Log.lines == ["1 untraced item, with no failing test"]
+}
+
+test "--summary says only that its output was lost, if it was" {
+  Stdout.lost = true
+  links = small_device().links.replace("H3,1,R3,1\n", "")
+  expect summarize(Files { ..small_device(), links }) == 1
+  expect Log.lines.size == 1 and Log.lines[0].starts_with("evidence: output was lost: ")
+}
+
 test "--summary keeps a blank subsystem, one that needs quotes and one that's called total" {
   items = small_device().items
     .replace("H1,hazard,Sensing", "H1,hazard,")

@@ -152,10 +152,8 @@ fn summary(review: Review, listing: Listing) {
 }
 
 fn untraced_note(untraced: Untraced) -> Run {
-  items = untraced.items.size.with_noun("untraced item", "untraced items")
-  if untraced.failing_tests == 0 { return Run { text: "{items}, with no failing test" } }
-  failures = untraced.failing_tests.with_noun("failing test", "failing tests")
-  look.marked(:failing, "{items}, including {failures}")
+  text = untraced.note()
+  if untraced.failing_tests == 0 { Run { text } } else { look.marked(:failing, text) }
 }
 
 fn work_summary(review: Review, listing: Listing, ticks: Ticks) {
