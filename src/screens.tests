@@ -13,6 +13,7 @@ import ./printout
 import ./review { Review }
 import ./sample
 import ./sketch { device }
+import ./summary { Summary }
 import ./support { Status }
 
 // Nothing is cut short on a screen of this size.
@@ -149,6 +150,46 @@ test "the hazards and their summary are the model's, under any filter" (
   }
 
   expect screen.heading.ends_with(summary + case.untraced_note())
+}
+
+// The figures of a row of the summary, counted by eye from the hazards screen.
+fn Screen.figures(self) -> List<Int> {
+  statuses: List<Status> = [:supported, :stale, :untested, :failing]
+  counts = statuses.map(status => Int(@rows.count(row => row.starts_with(badge(status)))))
+  (_, some(rest)) = @heading.cut_text(" supported · ") else panic("the tests are counted")
+  [passing, "of", tests, ..] = rest.words().list() else panic("the tests are counted")
+  [Int(@rows.size)] + counts + [tests, passing].map(word => word.to_int() else panic("a number"))
+}
+
+test "the printed summary has what the hazards screen shows for each choice of subsystem" (
+  seed: u64,
+) {
+  case = Case.new(seed)
+  var expected = List<(Text, List<Int>)>()
+  for row in 1..=filter.subsystems(case.review).size {
+    (keys, subsystem) = case.pick_subsystem(u8(row))
+    screen = case.screen_after([keys])
+    if screen.rows.is_empty() { continue }
+    expected.push((subsystem.replace("(none)", ""), screen.figures()))
+  }
+
+  // The total adds up the rows, less each repeat of a test that several subsystems reach.
+  var total = List.filled_by(7, column => expected.sum(((_, figures)) => figures[column]))
+  for at, item in case.drawn.items {
+    if item.kind is not :test { continue }
+    above = model.hazards_for(case.drawn, Chore { name: "", at })
+    repeats = max(Set.of(above.map(top => case.drawn.items[top].subsystem)).size - 1, 0)
+    total[5] -= repeats
+    if model.passes(item) { total[6] -= repeats }
+  }
+
+  expect total == case.screen_after([]).figures() and total[0] == case.hazards().size
+  expected.push(("total", total))
+
+  var printed = List<u8>()
+  printout.write_summary(Summary(case.review), line => printed.extend(line))
+  expect printed.utf8_lossy().lines()[1..].map(line => Text(line))
+    == expected.map(((name, figures)) => "{name},{figures.map(n => "{n}").join(",")}")
 }
 
 fn link_row(drawn: Dossier, source: Size, link: Link) -> Text {

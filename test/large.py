@@ -4,12 +4,12 @@ import csv, os, subprocess, time
 from terminal import Program
 
 
-def write(folder, hazards, requirements, tests, links, revised, are_run=True):
+def write(folder, hazards, requirements, tests, links, revised, are_run=True, subsystems=20):
     """Every test that's run passes, and every link is approved for revision 1. `revised` have a second."""
     kinds = {"hazard": hazards, "requirement": requirements, "test": tests}
     files = {
         "items": ["id,kind,subsystem,title"]
-        + [f"{id},{kind},Part {n % 20},About {id}" for kind, ids in kinds.items() for n, id in enumerate(ids)],
+        + [f"{id},{kind},Part {n % subsystems},About {id}" for kind, ids in kinds.items() for n, id in enumerate(ids)],
         "revisions": ["item,revision,date,change"]
         + [f"{id},1,2020-01-01," for id in hazards + requirements + tests]
         + [f"{id},2,2020-03-01,Reworded" for id in revised],
@@ -69,6 +69,17 @@ def review_work(folder, count, first_row, forecast, details):
     return rows
 
 
+def summarize(folder, subsystems, figures, total, note=""):
+    """Every subsystem's row should have the same figures."""
+    started = time.monotonic()
+    run = subprocess.run([os.environ["PROGRAM"], "--summary", folder], stdin=subprocess.DEVNULL,
+                         capture_output=True, check=True)
+    print(f"{time.monotonic() - started:.3f} s: --summary {folder}")
+    rows = [f"{name},{figures}" for name in sorted(ids("Part ", subsystems))]
+    assert run.stdout.decode().split("\n")[1:] == rows + [f"total,{total}", ""]
+    assert run.stderr.decode() == note
+
+
 # Each hazard has ten requirements of its own, with two tests each. One in 100 has been revised.
 write("wide", ids("H", 5_000), ids("R", 50_000), ids("T", 100_000),
       [(f"H{n // 10}", f"R{n}") for n in range(50_000)] + [(f"R{n // 2}", f"T{n}") for n in range(100_000)],
@@ -82,6 +93,7 @@ write("undone", ids("H", 5_000), ids("R", 50_000), ids("T", 100_000),
       [(f"H{n // 10}", f"R{n}") for n in range(50_000)] + [(f"R{n // 2}", f"T{n}") for n in range(100_000)],
       ids("R", 50_000), are_run=False)
 review_work("undone", 250_000, "1 0 run T0", "0 of 5,000 hazards", "This test has never been run.")
+summarize("undone", 20, "250,0,0,250,0,5000,0", "5000,0,0,5000,0,100000,0")
 
 # Every hazard rests on the same 10,000 requirements and their tests.
 write("shared", ids("H", 1_000), ["ROOT"] + ids("R", 10_000), ids("T", 10_000),
@@ -92,6 +104,7 @@ review("shared", "0 of 1,000 hazards supported · 10,000 of 10,000 tests passing
        "Leaves 1,000 hazards unsupported", "R0 → T0", "H0 · Part 0 · 10,000 of 10,000 tests passing")
 rows = review_work("shared", 2_000, "1,000 0 review link R0 → T0", "0 of 1,000 hazards", "1 older pass: T0")
 assert all(row["hazard_ids"] == "; ".join(ids("H", 1_000)) for row in rows)
+summarize("shared", 20, "50,0,50,0,0,10000,10000", "1000,0,1000,0,0,10000,10000")
 
 # Each requirement links to the next two, so the paths to the one test are beyond counting.
 write("deep", ["H"], ids("R", 100_000), ["T"],
@@ -101,9 +114,18 @@ write("deep", ["H"], ids("R", 100_000), ["T"],
 review("deep", "0 of 1 hazard supported · 1 of 1 test passing",
        "3 stale links", "R99997 → R99999", "H · Part 0 · 1 of 1 test passing")
 review_work("deep", 3, "1 0 review link R99997 → R99999", "0 of 1 hazard", "1 older pass: T")
+summarize("deep", 1, "1,0,1,0,0,1,1", "1,0,1,0,0,1,1")
 
 # No hazard has a link, so all of the requirements and tests are untraced.
 write("untraced", ids("H", 5_000), ids("R", 50_000), ids("T", 100_000),
       [(f"R{n // 2}", f"T{n}") for n in range(100_000)], [])
 review_untraced("untraced", "150,000 untraced items, with no failing test",
                 "R0 About R0 Part 0 ✓ supported", "T99999 About T99999 Part 19 ✓ passed")
+summarize("untraced", 20, "250,0,0,250,0,0,0", "5000,0,0,5000,0,0,0",
+          "150,000 untraced items, with no failing test\n")
+
+# Each hazard has a subsystem of its own.
+write("scattered", ids("H", 50_000), ids("R", 50_000), ids("T", 50_000),
+      [link for n in range(50_000) for link in [(f"H{n}", f"R{n}"), (f"R{n}", f"T{n}")]],
+      [], subsystems=50_000)
+summarize("scattered", 50_000, "1,1,0,0,0,1,1", "50000,50000,0,0,0,50000,50000")
