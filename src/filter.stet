@@ -135,10 +135,18 @@ pub fn Filter.jobs(self, review: Review) -> List<Size> {
 // Returns each subsystem that has a hazard or a stale link, and those others, in alphabetical
 // order.
 pub fn subsystems(review: Review, take others: Set<Name> = Set()) -> List<Name> {
+  claim result.all_distinct(name => name)
+  claim every hazard in review.hazards { result.has(review.dossier.items[hazard.at].subsystem) }
+
   var names = others
   for hazard in review.hazards { names.add(review.dossier.items[hazard.at].subsystem) }
   for stale in review.stale_links {
     for at in review.dossier.ends(stale.id) { names.add(review.dossier.items[at].subsystem) }
+  }
+
+  prove every hazard in review.hazards { names.has(review.dossier.items[hazard.at].subsystem) }
+  prove every hazard in review.hazards {
+    names.keys().has(review.dossier.items[hazard.at].subsystem)
   }
 
   names.keys().sorted_by(name => Str(name).lower_ascii())
