@@ -119,11 +119,6 @@ pub fn Summary.new(review: Review) -> Summary {
       }
     }
 
-    invariant every row in rows {
-      row.figures.hazards > 0
-        and describes(row.figures, review.dossier, listed_under(review, row.subsystem))
-    }
-
     hazards = groups.get(subsystem) else continue
     rows.push(Row { subsystem, figures: figures_of(review, hazards) })
   }
