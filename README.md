@@ -5,6 +5,7 @@ A full-screen terminal program that follows a device's hazards through requireme
     stet build
     tmp/main sample
     tmp/main --work sample > work.csv
+    tmp/main --summary sample > summary.csv
 
 ```text
  HAZ-5 · Power · 2 of 2 tests passing
@@ -56,6 +57,25 @@ review link,REQ-8,TST-7,Measure the battery every day,Power,3,2,HAZ-1; HAZ-5; HA
 fix,TST-10,,Recorded session replay,Telemetry,1,1,HAZ-7,
 ```
 
+## The summary by subsystem
+With `--summary`, the program prints where each subsystem stands as CSV, and needs no terminal.
+
+```text
+subsystem,hazards,supported,stale,untested,failing,tests,passing
+Leads,2,0,0,2,0,1,1
+Pacing,2,1,1,0,0,5,5
+Power,2,0,2,0,0,3,2
+Sensing,2,1,1,0,0,2,2
+Telemetry,2,0,0,0,2,5,3
+total,10,2,4,2,2,12,9
+```
+
+Each subsystem that has a hazard gets a row, in the order of the subsystem menu, and a blank one's cell stays empty. The row covers what the hazards screen lists when it's narrowed to that subsystem. Each hazard is counted under the status that's beside it, and `tests` and `passing` are the figures above the list.
+
+The last row is always the total, even if a subsystem is called "total" too. It adds up the rows, except that **a test that several subsystems reach is in each of their rows, but only once in the total.** So it matches the hazards screen with nothing hidden. Here Pacing, Power and Telemetry share TST-6 and TST-7, which is why there are 12 tests and not 16.
+
+Untraced items are in no row. If there are any, the hazards screen's line about them goes to standard error, and the exit code is still 0. Given both `--summary` and `--work`, the program says that it takes only one, and exits with 2.
+
 ## Keys
 | Key | What it does |
 |-|-|
@@ -89,7 +109,7 @@ A revision is a whole number, and an item's highest is its current one. Dates ar
 - That whole rows are missing. A links.csv or a results.csv that was cut short can hide a failure.
 
 ## What's proved
-The proofs begin with the rows that were parsed from the four files, and end with the verdicts, counts and lists that the screens are given.
+The proofs begin with the rows that were parsed from the four files, and end with the verdicts, counts and lists that the screens and the printouts are given.
 - If the files are accepted, each row becomes exactly one item, revision, link or run, of the items that it names, and there are no others. Files in which the parser found a problem aren't accepted.
 - No result is accepted that's dated before the revision that it tests.
 - A hazard is supported exactly when every branch beneath it ends in a current passing test and crosses no stale link. Otherwise it has the status that the table above gives.
@@ -105,16 +125,17 @@ The proofs begin with the rows that were parsed from the four files, and end wit
 - The forecast is exactly how many hazards would be supported if the records differed just by the ticked jobs being done: by a new pass, a link approved again, or new branches that end in passes.
 - Ticking a job, or clearing the ticks, changes nothing but those ticks and the forecast. Narrowing changes neither.
 - A filter lets through exactly the hazards, the stale links and the jobs that match it, unchanged and in the same order.
+- The summary has one row for each subsystem that has a hazard, and no others. A row counts exactly the hazards that the filter lets through for its subsystem, each under its one status, and counts each test beneath them once. The total does the same for all of the hazards.
 
 These are only tested:
 - Reading the files, and parsing their text into rows. That includes finding the columns, ignoring blank rows, and treating ids or subsystems as the same when they differ in ways that can't be seen.
 - Which other records are refused, including the last date that a result may have, and that valid files are accepted.
 - That hazards keep the order of their file, and that the kinds of job are ranked as in the table.
-- The keys, the menus, the tree and all that's drawn. That includes passing the chosen filter and the listed hazards or the selected job to the proved code, the summary's count of supported hazards, and the counts of hidden jobs and ticks.
-- Printing the jobs as CSV.
+- The keys, the menus, the tree and all that's drawn. That includes passing the chosen filter and the listed hazards or the selected job to the proved code, the hazards screen's count of supported hazards, and the counts of hidden jobs and ticks.
+- Printing the jobs and the summary as CSV, the order of the summary's rows, and its line about untraced items.
 - That the program doesn't crash or hang. The proofs are about the calls that return.
 
-Generated devices, with many revisions and runs, are written to files in a random order of rows. Their lists, summaries, trees, details and histories are then read off the screen, and compared with a slow model that walks every path, as are their printed jobs. For the forecast, the ticked jobs are recorded in the files, which are then loaded again. The built program is also run on 155,000 items with 250,000 jobs, and on a branch that's 100,000 deep. `--work` walks what's beneath each stale link, so it takes minutes if every link of such a branch is stale.
+Generated devices, with many revisions and runs, are written to files in a random order of rows. Their lists, summaries, trees, details and histories are then read off the screen, and compared with a slow model that walks every path, as are their printed jobs. Their printed summary is compared with the hazards screen, narrowed to each subsystem in turn. For the forecast, the ticked jobs are recorded in the files, which are then loaded again. The built program is also run on 155,000 items with 250,000 jobs, and on a branch that's 100,000 deep. `--work` walks what's beneath each stale link, so it takes minutes if every link of such a branch is stale.
 
 The proofs rely on four things that are checked as the records are loaded: each item has a revision, each run is of one of its test's revisions, a test links to nothing, and no links form a circle.
 
