@@ -109,29 +109,30 @@ A revision is a whole number, and an item's highest is its current one. Dates ar
 - That whole rows are missing. A links.csv or a results.csv that was cut short can hide a failure.
 
 ## What's proved
-The proofs begin with the rows that were parsed from the four files, and end with the verdicts, counts and lists that the screens and the printouts are given.
-- If the files are accepted, each row becomes exactly one item, revision, link or run, of the items that it names, and there are no others. Files in which the parser found a problem aren't accepted.
+The proofs cover how the verdicts, counts and lists are worked out from the rows of the four files. Reading those rows, and showing or printing the answers, are only tested.
+- If the files are accepted, each row becomes exactly one item, revision, link or run, just as it was read, and there are no others. A file isn't accepted if one of its rows couldn't be read.
 - No result is accepted that's dated before the revision that it tests.
 - A hazard is supported exactly when every branch beneath it ends in a current passing test and crosses no stale link. Otherwise it has the status that the table above gives.
-- The review lists each hazard exactly once.
+- Until it's narrowed, the list of hazards has each one exactly once.
 - A link is stale exactly when one of its ends has a later revision than it was approved for.
-- A test is passing exactly when its current revision passed on a later day than any on which that revision failed. It's failing exactly when that revision failed, and hasn't passed on a later day.
+- A test is passing exactly when the latest run of its current revision passed, and failing exactly when that run failed. If a pass and a failure share a day, the failure is taken as the later.
 - The run that's picked to explain a test's verdict is the latest run of the highest revision that was run, and the failure if that day had both.
 - The counts of tests, of passing tests and of each kind of flaw include each one beneath the hazards once, however many paths reach it.
-- The ranking has every stale link once and nothing else, with the most hazards first. Ties go by the Alone column, and then by the id that the link starts from. Each link counts every hazard above it once, and none of those is supported. Alone counts exactly those with no other flaw.
+- The list of stale links has each one once and nothing else, with the most hazards first. Ties go by the Alone column, and then by the id that the link starts from. Every hazard above a link is counted once, and none of those is supported. Alone counts exactly those with no other flaw.
 - Every requirement and test is either beneath some hazard or listed once as untraced, and never both. The failing tests among those are counted exactly and come first, and each group is in the order of items.csv.
 - Every flaw is exactly one job, of the kind that the table gives, and there are no other jobs. Each counts every hazard above it once, and Alone counts exactly those with no other flaw. The jobs are ordered by those counts, then by kind, and then by items.csv or the stale list.
 - A link's older passes are exactly those described above, each once, in the order of items.csv.
-- The forecast is exactly how many hazards would be supported if the records differed just by the ticked jobs being done: by a new pass, a link approved again, or new branches that end in passes.
-- Ticking a job, or clearing the ticks, changes nothing but those ticks and the forecast. Narrowing changes neither.
+- The forecast is exactly how many hazards would be supported if the ticked jobs were done and nothing else changed. Done means a new pass on a later day than any failure, a link approved again, or new branches that end in passes.
+- Ticking a job, or clearing the ticks, changes nothing but those ticks and the forecast. Narrowing leaves the ticks and the forecast as they are.
 - A filter lets through exactly the hazards, the stale links and the jobs that match it, unchanged and in the same order.
-- The summary has one row for each subsystem that has a hazard, and no others. A row counts exactly the hazards that the filter lets through for its subsystem, each under its one status, and counts each test beneath them once. The total does the same for all of the hazards.
+- The summary has one row for each subsystem that has a hazard, and no others. A row counts exactly the hazards that narrowing to its subsystem would list, each under its one status, and counts each test beneath them once. The total does the same for all of the hazards.
 
 These are only tested:
-- Reading the files, and parsing their text into rows. That includes finding the columns, ignoring blank rows, and treating ids or subsystems as the same when they differ in ways that can't be seen.
+- Reading the files, and splitting their text into rows. That includes finding the columns, reading numbers and dates, ignoring blank rows, and treating ids or subsystems as the same when they differ in ways that can't be seen.
 - Which other records are refused, including the last date that a result may have, and that valid files are accepted.
 - That hazards keep the order of their file, and that the kinds of job are ranked as in the table.
-- The keys, the menus, the tree and all that's drawn. That includes passing the chosen filter and the listed hazards or the selected job to the proved code, the hazards screen's count of supported hazards, and the counts of hidden jobs and ticks.
+- The keys, the menus, the tree and all that's drawn. That includes acting on the filter or the job that you chose, and listing the hazards when you open a stale link or a job.
+- The hazards screen's count of supported hazards, and the counts of what a filter hides.
 - Printing the jobs and the summary as CSV, the order of the summary's rows, and its line about untraced items.
 - That the program doesn't crash or hang. The proofs are about the calls that return.
 
