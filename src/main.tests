@@ -314,3 +314,54 @@ test "--summary and --work are refused together, whatever the folder holds" {
   expect main() == 2 and Stdout.out.is_empty()
   expect Log.lines == ["evidence: it takes only one of --summary and --work (see --help)"]
 }
+
+// Runs with that option and no terminal. Returns what's printed, or the reason for a refusal.
+fn answer(option: Str, files: Files) -> Text {
+  Fs.files = disk_with(files).files
+  Env.arguments = [option, "device"]
+  Terminal.attached = false
+  Stdout.out.clear()
+  Log.lines.clear()
+  exit_code = main()
+  if exit_code == 0 { return Stdout.out.utf8_lossy() }
+  expect exit_code == 1 and Stdout.out.is_empty()
+  Log.lines.join("\n")
+}
+
+fn prints_as_sample(files: Files) -> Bool {
+  ["--summary", "--work"].all(option => answer(option, files) == answer(option, sample.files()))
+}
+
+test "two revisions that quote marks have joined are refused" {
+  (first, second) = each((`"`, `"`), (`"Shorter lead`, `Case is now 2"`))
+  var files = sample.files()
+  files.revisions.add("REQ-14,2,2026-12-01,{first}\nREQ-3,2,2026-12-01,{second}\n")
+  expect answer("--summary", files)
+    == "evidence: revisions.csv: a quote mark may have joined rows, on lines 45 to 46"
+}
+
+test "so are two results with ditto marks in an extra column, whether it's first or last" {
+  is_first = each(true, false)
+  lines = sample.files().results.lines().map(line => {
+    rig = if line.starts_with("test,") {
+      "rig"
+    } else if line.starts_with("TST-10,") {
+      `"`
+    } else {
+      "A"
+    }
+
+    if is_first { "{rig},{line}\n" } else { "{line},{rig}\n" }
+  })
+
+  expect answer("--work", Files { ..sample.files(), results: lines.join("") })
+    == "evidence: results.csv: a quote mark may have joined rows, on lines 13 to 14"
+}
+
+test "a change may have a second line with as many commas as a row" {
+  revisions = sample.files().revisions.replace(
+    "Measure under load, for the new cell chemistry",
+    "Measure under load\nAffects gauge, alarm, log, and display",
+  )
+  expect prints_as_sample(Files { ..sample.files(), revisions })
+}
