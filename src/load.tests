@@ -356,3 +356,87 @@ test "a blank row can't stand above the header" {
   expect refusal_of(Files { ..small(), results: ",,,\n" + small().results })
     == "results.csv: there's no column named test"
 }
+
+type Which = items | revisions | links | results
+
+fn Files.text(self, which: Which) -> Str {
+  match which {
+    :items => @items
+    :revisions => @revisions
+    :links => @links
+    :results => @results
+  }
+}
+
+fn Files.with_rows(self, which: Which, rows: [List<Text>], line_ending: Str = "\n") -> Files {
+  text = rows.map(row => row.join(",")).join(line_ending)
+  match which {
+    :items => Files { ..self, items: text }
+    :revisions => Files { ..self, revisions: text }
+    :links => Files { ..self, links: text }
+    :results => Files { ..self, results: text }
+  }
+}
+
+fn joined(which: Which, first: Int, last: Int) -> Text {
+  "{which.name}.csv: a quote mark may have joined rows, on lines {first} to {last}"
+}
+
+test "two stray quote marks never hide a row, whichever cells of whichever file they're in" (
+  seed: u64,
+  which: Which,
+) {
+  files = files_of(device(seed), seed)
+  var rng = random.new(seed), rows = csv.rows(files.text(which), ',')
+  if rows.size < 3 { return }
+
+  extra = rng.below(5)
+  for edit row in rows { row.insert(extra, ["", "rig"][rng.below(2)]) }
+  first = 1 + rng.below(rows.size - 2)
+  last = first + 1 + rng.below(rows.size - first - 1)
+  opened = rng.below(5)
+  rows[first][opened].insert(0, "\"")
+  rows[last][each(opened, rng.below(5))].add("\"")
+  expect refusal_of(files.with_rows(which, rows, each("\n", "\r\n")))
+    == joined(which, first + 1, last + 1)
+}
+
+test "a line passes for a row by its count of cells, and its kind, revisions, date and outcome" (
+  which: Which,
+) {
+  var rows = csv.rows(small().text(which), ',')[..2].map(row => row + ["rig"])
+  var line = copy rows[1]
+  for edit cell in line { cell = cell.replace(",", "") }
+  rows[1] = copy line
+  as_before = refusal_of(small().with_rows(which, rows))
+
+  // That line is changed in one cell, and put inside the extra cell of the row that it came from.
+  column = each(0..4)
+  change = each("pad", "blank", "words", "quote", "split", "drop")
+  match change {
+    "pad" => line[column] = " {line[column]}\t"
+    "blank" => line[column] = ""
+    "words" => line[column] = "see\rabove"
+    "quote" => line[column] = "\"\"{line[column]}\"\""
+    "split" => line[column] += ","
+    else => { _ = line.remove(column) }
+  }
+
+  rows[1][4] = "\"\nsee below\n\n{line.join(",")}\""
+  is_free_text =
+    rows[0][column] is "id" | "subsystem" | "title" | "item" | "change" | "from" | "to" | "test"
+  passes = change is "pad" | "quote" or change is "blank" | "words" and is_free_text
+  expect refusal_of(small().with_rows(which, rows))
+    == if passes { joined(which, 2, 5) } else { as_before }
+}
+
+test "a quote mark in the header doesn't hide the rows below it" {
+  results = "test,revision,date,outcome,\"\nT,1,2026-01-09,fail,\nT,1,2026-01-10,fail,\"\n"
+  expect refusal_of(Files { ..small(), results }) == joined(:results, 1, 3)
+}
+
+test "joined rows are reported in their turn" {
+  (unknown, pair) = ("X,1,2026-01-10,pass\n", "T,1,2026-01-10,\"pass\nT,1,2026-01-11,fail\"\n")
+  expect with_result(unknown + pair) == "results.csv: X isn't in items.csv, on line 3"
+  expect with_result("\n" + pair + unknown) == joined(:results, 4, 5)
+}
