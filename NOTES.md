@@ -23,6 +23,7 @@
 - These are refused: a needed column that's missing or repeated, an id that's blank, repeated or unknown, an item with no revision, a revision that's repeated or unknown, two links between the same items, links that form a circle, a link between the wrong kinds (including a hazard straight to a test), and a result for something that isn't a test. Only the first problem is reported.
 - A result is refused if its date hasn't yet come anywhere in the world, since a pass with a mistyped year would hide every later failure.
 - A result is refused if it's dated before the revision that it tests, whatever its outcome and whether or not that revision is current. The revision's own day is allowed. The message has both dates, since either may be the wrong one.
+- The rule about rows that quote marks have joined applies to the header too, and a line's ids needn't be known or filled in for it to pass. A quote that's never closed, or is in the middle of a cell, is refused as such.
 - A pass and a failure on one day count as failing, since results have no time of day.
 - A stale link is ranked by all the hazards above it, even those that have something else wrong too.
 - Approving a link again accepts the test's existing pass, even one that's older than the requirement's revision.

@@ -102,11 +102,14 @@ The folder holds four CSV files in UTF-8, each with a header row. The columns ca
 
 A revision is a whole number, and an item's highest is its current one. Dates are written as 2026-09-14, and a result can't be dated before the revision that it tests. A hazard links to requirements, and a requirement to tests or to other requirements. Two subsystems can't differ only by case. If a file can't be read or the records don't fit together, the program says why and exits with 1.
 
+A quoted cell may run over several lines. But two stray quote marks, such as ditto marks, make one cell of the rows between them. So a row is refused if two or more of its lines would each pass for a row. A line passes if, with its quote marks removed, it has as many cells as the header, with a valid kind, revision, date or outcome wherever one belongs.
+
 ## What it can't tell
 - That a test should have been run again after its requirement changed. Approving a link again accepts the test's existing pass, even one that's older than the requirement's revision. Such passes are named only while the link is stale.
 - That a date is wrong, if it's still a possible one. A failure that's dated too early, but not before its revision, can hide behind a pass.
 - That a link is missing, if some hazard still reaches the item that it led to. The hazard that lost it can show as supported, and nothing is untraced.
 - That whole rows are missing. A links.csv or a results.csv that was cut short can hide a failure.
+- That quote marks have joined rows, if only one of the lines passes for a row. A swallowed row goes unnoticed if it, or the row that swallowed it, has a comma too many or too few, or a mistyped kind, revision, date or outcome. Nor can it tell two rows that are quoted on purpose, inside a cell, from two that were joined, so it refuses those.
 
 ## What's proved
 The proofs cover how the verdicts, counts and lists are worked out from the rows of the four files. Reading those rows, and showing or printing the answers, are only tested.
@@ -128,7 +131,7 @@ The proofs cover how the verdicts, counts and lists are worked out from the rows
 - The summary has one row for each subsystem that has a hazard, and no others. A row counts exactly the hazards that narrowing to its subsystem would list, each under its one status, and counts each test beneath them once. The total does the same for all of the hazards.
 
 These are only tested:
-- Reading the files, and splitting their text into rows. That includes finding the columns, reading numbers and dates, ignoring blank rows, and treating ids or subsystems as the same when they differ in ways that can't be seen.
+- Reading the files, and splitting their text into rows. That includes finding the columns, reading numbers and dates, ignoring blank rows, refusing rows that quote marks have joined, and treating ids or subsystems as the same when they differ in ways that can't be seen.
 - Which other records are refused, including the last date that a result may have, and that valid files are accepted.
 - That hazards keep the order of their file, and that the kinds of job are ranked as in the table.
 - The keys, the menus, the tree and all that's drawn. That includes acting on the filter or the job that you chose, and listing the hazards when you open a stale link or a job.

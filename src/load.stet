@@ -175,6 +175,14 @@ pub fn read(files: Files, last_day: Date) -> Dossier {
 // contradiction above it is reported first.
 data Sheet<Row> { file: Text, rows: List<Row> = [], lines: List<Size> = [], problem: Text? = none }
 
+// Only a reader that takes options lets the extra columns share a name.
+const csv_options = csv.Options {
+  header_rules: csv.HeaderRules { duplicate_names: :first },
+  max_row_bytes: Size.largest(),
+}
+
+const record_options = csv.RecordOptions { trim_cells: true }
+
 fn parse<Row: csv.Csv + Owned>(file: Str, text: Str) -> Sheet<Row> {
   var sheet = Sheet<Row> { file }
   {
@@ -182,20 +190,25 @@ fn parse<Row: csv.Csv + Owned>(file: Str, text: Str) -> Sheet<Row> {
     lines = text.lines()
     sheet.rows.reserve(lines.size)
 
-    // Only the line reader lets the extra columns share a name.
-    var reader = csv.named_line_reader_with(csv.Options {
-      header_rules: csv.HeaderRules { duplicate_names: :first },
-      max_row_bytes: Size.largest(),
-    })
+    var reader = csv.named_line_reader_with(csv_options), row_start: Size = 0
+    for at, line in lines {
+      step = reader.add_line(line)
+      if step is :need_input and reader.is_mid_row() { continue }
 
-    for line in lines {
-      match reader.add_line(line) {
+      is_whole = step is :row | :need_input | :invalid(:wrong_cell_count)
+      if is_whole and are_joined<Row>(reader.names, lines[row_start..at + 1]) {
+        place = "on lines {row_start + 1} to {at + 1}"
+        fail Refusal { message: "a quote mark may have joined rows, {place}" }
+      }
+
+      row_start = at + 1
+      match step {
         :row if is_blank_row(reader.row) => {}
         // The reader keeps no cells of a row that's too short or too long, so it's read again.
         :invalid(:wrong_cell_count)
           if csv.rows(reader.raw_lines().utf8_lossy(), ',').all(row => is_blank_row(row)) => {}
         :row => {
-          sheet.rows.push(reader.decode<Row>(csv.RecordOptions { trim_cells: true }))
+          sheet.rows.push(reader.decode<Row>(record_options))
           sheet.lines.push(reader.line)
         }
         :need_input => {}
@@ -213,6 +226,25 @@ fn parse<Row: csv.Csv + Owned>(file: Str, text: Str) -> Sheet<Row> {
   }
 
   sheet
+}
+
+// Whether the lines of one row, which may be the header, look like several rows. Two ditto marks
+// make one cell of all that's between them, and that's valid CSV.
+fn are_joined<Row: csv.Csv + Owned>(header: [Text], lines: [Str]) -> Bool {
+  lines.size > 1 and lines.count(line => passes_for_row<Row>(header, line)) > 1
+}
+
+fn passes_for_row<Row: csv.Csv + Owned>(header: [Text], line: Str) -> Bool {
+  if line.count(",") + 1 != header.size { return false }
+
+  // A line passes even if its id is blank, and "?" is no kind, revision, date or outcome.
+  bare = line.replace("\"", "")
+  cells = bare.split(',').map(cell => Text(if name.is_blank(cell) { "?" } else { cell }))
+  var alone = ""
+  csv.add_exact_row(edit alone, header, ',')
+  csv.add_exact_row(edit alone, cells, ',')
+  _ = csv.decode_with<Row>(alone, csv_options, records: record_options) catch _ { return false }
+  true
 }
 
 // A spreadsheet exports an empty row as its commas alone.
