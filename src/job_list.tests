@@ -273,3 +273,15 @@ test "every key is listed at 80 columns, and none is split between lines" {
     expect screen.contains(key)
   }
 }
+
+test "an old revision's newer failure is explained, and is a job like any other fix" {
+  results = sample.files().results + "TST-1,1,2026-12-01,fail"
+  review = sample.review_of(Files { ..sample.files(), results })
+  hazards = screen_of(review, ["\t"])
+  expect hazards.contains("✗ failing HAZ-1 ") and hazards.contains("✗ failing HAZ-2 ")
+
+  details = "✗ Rev 1 failed on 2026-12-01, after rev 2's pass."
+  expect screen_of(review, [down]).contains(details)
+  expect screen_of(review, [down, enter, enter]).contains(details)
+  expect screen_of(review, [down, " "]).contains("Forecast: 2 of 10 hazards would be supported")
+}

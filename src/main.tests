@@ -365,3 +365,25 @@ test "a change may have a second line with as many commas as a row" {
   )
   expect prints_as_sample(Files { ..sample.files(), revisions })
 }
+
+test "a failure of an old revision, after the current one's pass, stands until that passes again" {
+  var files = sample.files()
+  for row in ["TST-1,1,2026-12-01,fail", "TST-1,1,2026-12-02,pass"] {
+    files.results.add("{row}\n")
+    summary = answer("--summary", files)
+    expect summary.contains("\nPacing,2,0,0,0,2,5,4\n")
+    expect summary.ends_with("\ntotal,10,1,3,2,4,12,8\n")
+    expect answer("--work", files).lines()[1..3] == [
+      "review link,REQ-8,TST-7,Measure the battery every day,Power,3,1,HAZ-1; HAZ-5; HAZ-8,TST-7",
+      "fix,TST-1,,Rate sweep on the heart simulator,Pacing,2,1,HAZ-1; HAZ-2,",
+    ]
+  }
+
+  files.results.add("TST-1,2,2026-12-01,pass\n")
+  expect prints_as_sample(files)
+}
+
+test "one on the day of that pass changes nothing, nor does one if the current revision wasn't run" {
+  results = sample.files().results + "TST-1,1,2026-05-11,fail\nTST-8,1,2026-12-01,fail\n"
+  expect prints_as_sample(Files { ..sample.files(), results })
+}
