@@ -42,20 +42,34 @@ pub spec fn is_current(item: Item, number: Int) -> Bool {
   (any revision in item.revisions { revision.number == number }) and not is_superseded(item, number)
 }
 
-// The current revision has passed, on a later day than any on which it failed.
+spec fn is_current_pass(item: Item, run: Run) -> Bool {
+  is_current(item, run.revision) and run.outcome is :pass
+}
+
+// A pass of the current revision clears that revision's failures on earlier days, and an earlier
+// revision's on the same day too.
+spec fn clears(pass: Run, failure: Run) -> Bool {
+  if failure.revision == pass.revision {
+    failure.date < pass.date
+  } else {
+    failure.date <= pass.date
+  }
+}
+
+// The current revision has a pass that clears every failure.
 pub spec fn has_current_pass(item: Item) -> Bool {
   any run in item.runs {
-    is_current(item, run.revision) and run.outcome is :pass and every other in item.runs {
-      if other.revision == run.revision and other.outcome is :fail { other.date < run.date }
+    is_current_pass(item, run) and every other in item.runs {
+      if other.outcome is :fail { clears(run, other) }
     }
   }
 }
 
-// The current revision has failed, and hasn't passed on any later day.
+// The current revision has been run, and there's a failure that none of its passes clears.
 pub spec fn has_current_failure(item: Item) -> Bool {
-  any run in item.runs {
-    is_current(item, run.revision) and run.outcome is :fail and every other in item.runs {
-      if other.revision == run.revision and other.outcome is :pass { other.date <= run.date }
+  (any run in item.runs { is_current(item, run.revision) }) and any run in item.runs {
+    run.outcome is :fail and every other in item.runs {
+      if is_current_pass(item, other) { not clears(other, run) }
     }
   }
 }
@@ -79,11 +93,29 @@ pub spec fn is_overruled(run: Run, other: Run) -> Bool {
   other.outcome is :fail and run.outcome is :pass
 }
 
-// The run that's shown as the reason for a test's standing, which is worked out from it alone.
+// The current revision's latest run passed, but this run failed on a later day.
+spec fn is_late_failure(item: Item, run: Run) -> Bool {
+  run.outcome is :fail and any pass in item.runs {
+    is_current_pass(item, pass)
+      and pass.date < run.date
+      and every other in item.runs { not is_overruled(pass, other) }
+  }
+}
+
+// The run that's shown as the reason for a test's standing.
 pub fn Item.deciding_run(self) -> Run? {
   claim (result is none) == @runs.is_empty()
   claim if result is some(run) {
-    @runs.has(run) and every other in @runs { not is_overruled(run, other) }
+    @runs.has(run)
+      and if any other in @runs { is_late_failure(self, other) } {
+        is_late_failure(self, run) and every other in @runs {
+          if is_late_failure(self, other) {
+            (other.date, other.revision) <= (run.date, run.revision)
+          }
+        }
+      } else {
+        every other in @runs { not is_overruled(run, other) }
+      }
   }
 
   @runs.max_by(run => (run.revision, run.date, run.outcome is :fail))
@@ -94,6 +126,15 @@ pub fn Item.standing(self) -> Standing {
   claim (result is :failing) == has_current_failure(self)
   claim (result is :never_run) == @runs.is_empty()
   claim (result is :passing | :failing) == any run in @runs { is_current(self, run.revision) }
+
+  // Whatever revision a failure was recorded against, no older pass hides it.
+  claim if result is :passing {
+    every failure in @runs {
+      if failure.outcome is :fail {
+        any run in @runs { is_current_pass(self, run) and run.date >= failure.date }
+      }
+    }
+  }
 
   run = @deciding_run() else return :never_run
   if run.revision < @current_revision() { return :outdated }

@@ -24,9 +24,22 @@ pub fn last_run(item: Item, revision: Int) -> Run? {
   if last_runs.is_empty() { none } else { (failures + last_runs)[0] }
 }
 
-pub fn passes(item: Item) -> Bool { last_run(item, newest(item))?.outcome == some(:pass) }
+// If the current revision last passed, these are the earlier revisions' failures on later days.
+pub fn late_failures(item: Item) -> List<Run> {
+  last = last_run(item, newest(item)) else return []
+  if last.outcome == :fail { return [] }
+  item.runs.filter(
+    run => run.revision < newest(item) and run.outcome == :fail and run.date > last.date
+  )
+}
 
-pub fn has_failed(item: Item) -> Bool { last_run(item, newest(item))?.outcome == some(:fail) }
+pub fn passes(item: Item) -> Bool {
+  last_run(item, newest(item))?.outcome == some(:pass) and late_failures(item).is_empty()
+}
+
+pub fn has_failed(item: Item) -> Bool {
+  last_run(item, newest(item))?.outcome == some(:fail) or not late_failures(item).is_empty()
+}
 
 pub fn is_outdated(item: Item) -> Bool {
   not item.runs.is_empty() and last_run(item, newest(item)) is none
@@ -177,7 +190,7 @@ fn newest_date(item: Item) -> Date {
 pub fn is_older_pass(dossier: Dossier, source: Size, link: Link, at: Size) -> Bool {
   item = dossier.items[at]
   run = last_run(item, newest(item)) else return false
-  run.outcome == :pass
+  passes(item)
     and branches(dossier, link.target).any(branch => branch.end == at)
     and [source, link.target].any(end => run.date < newest_date(dossier.items[end]))
 }

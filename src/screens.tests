@@ -329,6 +329,10 @@ fn revisions_since(item: Item, number: Int) -> List<Text> {
 }
 
 fn result_lines(item: Item) -> List<Text> {
+  if model.late_failures(item).map(run => (run.date, run.revision)).max() is some((date, number)) {
+    return ["✗ Rev {number} failed on {date}, after rev {model.newest(item)}'s pass."]
+  }
+
   last_runs = newest_first(item).filter_map(revision => model.last_run(item, revision.number))
   run = last_runs.first() else return ["? This test has never been run."]
   words = "Rev {run.revision} {run.outcome.name}ed on {run.date}"

@@ -68,11 +68,14 @@ fn revision_for(item: Item, age: u8) -> RevisionNumber {
   newest_first[if age % 4 == 3 { (age / 4 + 1) % newest_first.size } else { 0 }]
 }
 
+// An old revision fails twice as often as the current one.
 fn run_for(item: Item, plan: RunPlan) -> Run {
+  revision = revision_for(item, plan.age)
+  odds = if revision == model.newest(item) { 4 } else { 2 }
   Run {
-    revision: revision_for(item, plan.age),
+    revision,
     date: day(9 + plan.day % 3),
-    outcome: if plan.outcome % 4 == 1 { :fail } else { :pass },
+    outcome: if plan.outcome % odds == 1 { :fail } else { :pass },
   }
 }
 
@@ -192,6 +195,7 @@ test "the drawn devices often have each status, and each kind of history that's 
       }
 
       if model.is_outdated(item) { seen.increment("outdated") }
+      if not model.late_failures(item).is_empty() { seen.increment("old revision failed later") }
       last = model.last_run(item, model.newest(item)) else continue
       for run in item.runs.filter(other => other.outcome != last.outcome) {
         if run.date > last.date { seen.increment("old revision run later") }
@@ -201,7 +205,7 @@ test "the drawn devices often have each status, and each kind of history that's 
     }
   }
 
-  expect seen.size == 13
+  expect seen.size == 14
   seen.retain((_, count) => count < 10)
   expect seen == Map()
 }
