@@ -6,7 +6,7 @@
 ## Rules that must always hold
 1. A hazard is shown as supported exactly when every branch beneath it ends in a current passing test, with no stale link on the way. A hazard with nothing beneath it is never supported.
 2. A link is stale exactly when either of its ends has a later revision than the one it was approved for.
-3. A test counts as passing only if the latest run of its current revision passed.
+3. A test counts as passing only if the latest run of its current revision passed. It never does if it has a failure, at any revision, dated after that pass.
 4. A test reached by several paths is counted once.
 5. Every stale link is listed once, ranked by how many different hazards it leaves unsupported.
 6. Narrowing a list only hides rows. It never changes a hazard's status, a link's or a job's counts, or the forecast.
@@ -24,11 +24,10 @@
 - A result is refused if its date hasn't yet come anywhere in the world, since a pass with a mistyped year would hide every later failure.
 - A result is refused if it's dated before the revision that it tests, whatever its outcome and whether or not that revision is current. The revision's own day is allowed. The message has both dates, since either may be the wrong one.
 - The rule about rows that quote marks have joined applies to the header too, and a line's ids needn't be known or filled in for it to pass. A quote that's never closed, or is in the middle of a cell, is refused as such.
-- A pass and a failure on one day count as failing, since results have no time of day.
+- A pass and a failure of one revision on one day count as failing, since results have no time of day.
 - A stale link is ranked by all the hazards above it, even those that have something else wrong too.
 - Approving a link again accepts the test's existing pass, even one that's older than the requirement's revision.
-- Runs of an earlier revision don't affect a test whose current revision has been run, even if they're more recent.
-- The run that's shown for a test is the one that decides it. If the current revision hasn't been run, it's the latest run of the highest revision that has.
+- The run that's shown for a test is the one that decides it. If earlier revisions failed after the current one's pass, it's the latest of those failures, of the highest revision on a tie. If the current revision last failed, it's that failure. If the current revision hasn't been run, it's the latest run of the highest revision that has.
 - A row below the header is ignored if all of its cells are blank, however many it has, and still counts in line numbers. A cell is blank if it has only spaces of any kind, line breaks and invisible characters, as for an id.
 - Spaces and tabs around a cell are dropped. A blank subsystem is shown as "(none)".
 - Ids are case-sensitive. An items.csv is refused if two subsystems differ only by case, whatever the kinds of their items, and the message has both spellings and the first line with the second one. Case follows Unicode's default rules, so É pairs with é and SS with ß, but the Turkish İ doesn't pair with i.

@@ -24,10 +24,12 @@ A hazard has the first of these statuses that's true of any branch beneath it:
 
 | Status | Meaning |
 |-|-|
-| ✗ failing | The latest run of a test's current revision failed |
+| ✗ failing | The latest run of a test's current revision failed, or it passed and an earlier revision failed on a later day |
 | ? untested | A branch ends before it reaches a test, or a test has never been run |
 | ~ stale | A link was approved for an older revision, or a test hasn't been run since it was revised |
 | ✓ supported | None of those: every branch ends in a current passing test |
+
+Only a pass of the current revision, on that day or later, clears such a failure of an earlier one. A test whose current revision hasn't been run isn't failing, whatever the earlier ones did.
 
 In the list of stale links, **Hazards** is how many hazards the link leaves unsupported, and **Alone** is how many of those have nothing else wrong.
 
@@ -118,8 +120,8 @@ The proofs cover how the verdicts, counts and lists are worked out from the rows
 - A hazard is supported exactly when every branch beneath it ends in a current passing test and crosses no stale link. Otherwise it has the status that the table above gives.
 - Until it's narrowed, the list of hazards has each one exactly once.
 - A link is stale exactly when one of its ends has a later revision than it was approved for.
-- A test is passing exactly when the latest run of its current revision passed, and failing exactly when that run failed. If a pass and a failure share a day, the failure is taken as the later.
-- The run that's picked to explain a test's verdict is the latest run of the highest revision that was run, and the failure if that day had both.
+- A test is passing exactly when the latest run of its current revision passed, and no revision failed on a later day. Otherwise it's failing, if its current revision has been run. If one revision's pass and failure share a day, the failure is taken as the later.
+- The run that's picked to explain a test's verdict is the latest run of the highest revision that was run, and the failure if that day had both. But if that's a pass of the current revision and there are failures on later days, it's the latest of those, of the highest revision on a tie.
 - The counts of tests, of passing tests and of each kind of flaw include each one beneath the hazards once, however many paths reach it.
 - The list of stale links has each one once and nothing else, with the most hazards first. Ties go by the Alone column, and then by the id that the link starts from. Every hazard above a link is counted once, and none of those is supported. Alone counts exactly those with no other flaw.
 - Every requirement and test is either beneath some hazard or listed once as untraced, and never both. The failing tests among those are counted exactly and come first, and each group is in the order of items.csv.

@@ -49,9 +49,12 @@ pub fn latest_result(item: Item) {
     else return ui.styled_text([look.marked(status, "This test has never been run.")])
 
   result = "Rev {latest.revision} {run_text(latest)}"
-  if standing is not :outdated { return ui.styled_text([look.marked(status, "{result}.")]) }
-
   current = item.current_revision()
+  if latest.revision == current { return ui.styled_text([look.marked(status, "{result}.")]) }
+  if standing is :failing {
+    return ui.styled_text([look.marked(status, "{result}, after rev {current}'s pass.")])
+  }
+
   ui.styled_text([look.marked(status, "{result}, but rev {current} hasn't been run.")])
   revisions_since(item, latest.revision)
 }

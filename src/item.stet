@@ -118,8 +118,15 @@ pub fn Item.deciding_run(self) -> Run? {
       }
   }
 
-  @runs.max_by(run => (run.revision, run.date, run.outcome is :fail))
+  latest = try @runs.max_by(run => (run.revision, run.date, run.outcome is :fail))
+  if latest.outcome is :fail or latest.revision < @current_revision() { return latest }
+
+  late_failures = @runs.filter(run => run.date > latest.date and run.outcome is :fail)
+  late_failures.max_by(run => run.recency()) else latest
 }
+
+// Of two runs on one day, the higher revision's is taken as the later, and then the failure.
+fn Run.recency(self) -> (Date, Int, Bool) { (@date, @revision, @outcome is :fail) }
 
 pub fn Item.standing(self) -> Standing {
   claim (result is :passing) == has_current_pass(self)
@@ -136,9 +143,23 @@ pub fn Item.standing(self) -> Standing {
     }
   }
 
-  run = @deciding_run() else return :never_run
-  if run.revision < @current_revision() { return :outdated }
-  match run.outcome {
+  if @runs.is_empty() { return :never_run }
+  current = @current_revision()
+  var latest = @runs.last_where(run => run.revision == current) else return :outdated
+
+  // The latest run that counts decides. Every failure counts, since a rig that wasn't told of a
+  // revision records against an earlier one.
+  for at, run in @runs {
+    invariant @runs.has(latest) and (latest.revision == current or latest.outcome is :fail)
+    invariant every done in @runs[..at] {
+      if done.revision == current or done.outcome is :fail { done.recency() <= latest.recency() }
+    }
+
+    if run.date < latest.date or run.revision != current and run.outcome is :pass { continue }
+    if run.recency() > latest.recency() { latest = run }
+  }
+
+  match latest.outcome {
     :pass => :passing
     :fail => :failing
   }

@@ -2,7 +2,7 @@
 // them as they are.
 import time { Date }
 import ./dossier { Dossier, LinkId, reaches }
-import ./item { Item, is_current, is_overruled }
+import ./item { Item, has_current_pass, is_current, is_overruled }
 import ./reach { beneath }
 import ./tally { is_passing_test }
 
@@ -51,6 +51,11 @@ fn revised_on(item: Item) -> Date {
 }
 
 fn passed_before(item: Item, date: Date) -> Bool {
+  claim result
+    == (item.kind is :test and has_current_pass(item) and any run in item.runs {
+      run.date < date and every other in item.runs { not is_overruled(run, other) }
+    })
+
   item.kind is :test
     and item.standing() is :passing
     and item.deciding_run() is some(run)

@@ -171,11 +171,12 @@ test "a test shows the run that decides it" {
   expect outdated.contains("TST-8 rev 2, 2026-11-02: Adds a brown-out")
 }
 
-test "that's the failure of two runs on a day, and never a later run of an old revision" {
+test "that's the failure of two runs on a day, and an old revision's run only if it's a later failure" {
   (rows, shown) = each(
     ("TST-1,2,2026-06-01,pass\nTST-1,2,2026-06-01,fail", "✗ Rev 2 failed on 2026-06-01."),
     ("TST-1,2,2026-06-01,fail\nTST-1,2,2026-06-01,pass", "✗ Rev 2 failed on 2026-06-01."),
-    ("TST-1,1,2026-06-01,fail", "✓ Rev 2 passed on 2026-05-11."),
+    ("TST-1,1,2026-06-01,fail", "✗ Rev 1 failed on 2026-06-01, after rev 2's pass."),
+    ("TST-1,1,2026-06-01,pass", "✓ Rev 2 passed on 2026-05-11."),
     ("TST-1,1,2026-05-11,fail", "✓ Rev 2 passed on 2026-05-11."),
   )
   review = sample.review_of(Files { ..sample.files(), results: sample.files().results + rows })
