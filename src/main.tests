@@ -387,3 +387,26 @@ test "one on the day of that pass changes nothing, nor does one if the current r
   results = sample.files().results + "TST-1,1,2026-05-11,fail\nTST-8,1,2026-12-01,fail\n"
   expect prints_as_sample(Files { ..sample.files(), results })
 }
+
+fn with_revisions(from: Str, to: Str) -> Files {
+  Files { ..sample.files(), revisions: sample.files().revisions.replace(from, to) }
+}
+
+test "a revision that's dated before the one it replaces is refused, in either order of rows" {
+  first = "REQ-8,1,2026-02-09,First release\n"
+  var files = with_revisions("REQ-8,2,2026-09-14", "REQ-8,2,2025-09-14")
+  if each(false, true) { files.revisions = files.revisions.replace(first, "") + first }
+  reason = "revision 2 of REQ-8 is dated 2025-09-14, but its revision 1 dates from 2026-02-09"
+  expect answer("--work", files) == "evidence: revisions.csv: {reason}"
+}
+
+test "so is one that isn't the current revision" {
+  reason = "revision 2 of REQ-13 is dated 2026-08-17, but its revision 1 dates from 2026-09-01"
+  expect answer("--summary", with_revisions("REQ-13,1,2026-02-09", "REQ-13,1,2026-09-01"))
+    == "evidence: revisions.csv: {reason}"
+}
+
+test "a revision may be dated on the day of the one it replaces, or in the future" {
+  files = with_revisions("REQ-8,2,2026-09-14", "REQ-8,2,{each("2026-02-09", "2062-09-14")}")
+  expect answer("--summary", files) == answer("--summary", sample.files())
+}
