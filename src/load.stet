@@ -127,6 +127,14 @@ spec fn has_no_early_run(dossier: Dossier) -> Bool {
   }
 }
 
+spec fn never_go_back(revisions: [Revision]) -> Bool {
+  every lower in revisions {
+    every higher in revisions {
+      if lower.number < higher.number { lower.date <= higher.date }
+    }
+  }
+}
+
 // A result that's dated after `last_day` is refused, since a pass with a mistyped year would
 // outrank every real failure until then.
 pub fn read(files: Files, last_day: Date) -> Dossier {
@@ -145,6 +153,9 @@ pub fn read(files: Files, last_day: Date) -> Dossier {
   }
 
   claim if succeeds { has_no_early_run(result) }
+  claim if succeeds {
+    every item in result.items { never_go_back(item.revisions) }
+  }
 
   var drafts = Drafts {}
   drafts.add_items(parse<ItemRow>("items.csv", files.items))

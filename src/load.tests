@@ -440,3 +440,35 @@ test "joined rows are reported in their turn" {
   expect with_result(unknown + pair) == "results.csv: X isn't in items.csv, on line 3"
   expect with_result("\n" + pair + unknown) == joined(:results, 4, 5)
 }
+
+// Each is a revision's number and its day, cut down so that days often coincide.
+type Dated = List<(u8, u8)> where it.size <= 6
+
+test "an item's revisions are accepted exactly when none goes back in time, in any order of rows" (
+  picks: Dated,
+  kind: Kind,
+) {
+  dates = Map.of(picks + [(9, 1)], ((number, date)) => (Int(number % 12), day(1 + date % 3)))
+  rows = dates.map((number, date) => "X,{number},{date},\n")
+  refusal = refusal_of(Files {
+    ..small(),
+    items: small().items + "X,{kind.name},,",
+    revisions: small().revisions + rows.join(""),
+  })
+
+  var reasons = List<Text>()
+  for lower, was in dates {
+    for higher, date in dates {
+      if higher <= lower or date >= was { continue }
+      reasons.push(
+        "revision {higher} of X is dated {date}, but its revision {lower} dates from {was}"
+      )
+    }
+  }
+
+  expect if reasons.is_empty() {
+    refusal == "accepted"
+  } else {
+    reasons.any(reason => refusal == "revisions.csv: {reason}")
+  }
+}

@@ -38,8 +38,7 @@ test "only a passing test is one, and only its deciding run counts" {
   expect passes_of("REQ-8", "TST-7", revisions: "TST-7,2,2026-05-01,") == ""
 }
 
-test "the current revision's date counts, even if it's not the latest or was approved" {
-  expect passes_of("REQ-8", "TST-7", revisions: "REQ-8,3,2026-04-01,") == ""
+test "the current revision's date counts, even if it was approved" {
   expect passes_of("HAZ-5", "REQ-8", revisions: "HAZ-5,2,2026-02-01,") == "TST-7"
 }
 

@@ -107,14 +107,14 @@ table kind_of(role: Role) -> Kind {
   :hazard(_)      => :hazard
 }
 
-// The revisions are in no order and have gaps, and their dates don't follow their numbers. A test's
-// come before any run, and another item's may come before, between or after the runs.
+// The revisions are in no order, have gaps and may share a day. A test's come before any run, and
+// another item's may come before, between or after the runs.
 fn revisions_for(plan: Plan) -> List<Revision> {
   numbers = Set.of(([plan.revision] + plan.other_revisions).map(pick => Int(pick % 12)))
   step = if plan.role is :test(_) { 1 } else { 3 }
   numbers.map(number => Revision {
     number,
-    date: day(1 + number % 5 * step),
+    date: day(1 + number * 5 / 12 * step),
     change: "edit {number}",
   })
 }
