@@ -18,11 +18,13 @@
 12. Ticking changes no status, count or order outside the forecast.
 13. Each subsystem's row in `--summary` agrees with the hazards screen when it's narrowed to that subsystem.
 14. `--summary` counts every hazard in exactly one subsystem's row, under exactly one status.
+15. In accepted files, an item's revisions never go back in time.
 
 ## Other rules
 - These are refused: a needed column that's missing or repeated, an id that's blank, repeated or unknown, an item with no revision, a revision that's repeated or unknown, two links between the same items, links that form a circle, a link between the wrong kinds (including a hazard straight to a test), and a result for something that isn't a test. Only the first problem is reported.
 - A result is refused if its date hasn't yet come anywhere in the world, since a pass with a mistyped year would hide every later failure.
 - A result is refused if it's dated before the revision that it tests, whatever its outcome and whether or not that revision is current. The revision's own day is allowed. The message has both dates, since either may be the wrong one.
+- Revisions that go back in time are looked for once all of revisions.csv has been read. The message has the item, two neighboring revisions and both dates, since either may be the wrong one.
 - The rule about rows that quote marks have joined applies to the header too, and a line's ids needn't be known or filled in for it to pass. A quote that's never closed, or is in the middle of a cell, is refused as such.
 - A pass and a failure of one revision on one day count as failing, since results have no time of day.
 - A stale link is ranked by all the hazards above it, even those that have something else wrong too.

@@ -102,7 +102,7 @@ The folder holds four CSV files in UTF-8, each with a header row. The columns ca
 | links.csv | from, from_revision, to, to_revision | a link, and the revisions that it was approved for |
 | results.csv | test, revision, date, outcome | one run of a test, which is a `pass` or a `fail` |
 
-A revision is a whole number, and an item's highest is its current one. Dates are written as 2026-09-14, and a result can't be dated before the revision that it tests. A hazard links to requirements, and a requirement to tests or to other requirements. Two subsystems can't differ only by case. If a file can't be read or the records don't fit together, the program says why and exits with 1.
+A revision is a whole number, and an item's highest is its current one. Dates are written as 2026-09-14, and a result can't be dated before the revision that it tests. A revision can't be dated before a lower-numbered one of the same item, but may share its day, or be in the future. A hazard links to requirements, and a requirement to tests or to other requirements. Two subsystems can't differ only by case. If a file can't be read or the records don't fit together, the program says why and exits with 1.
 
 A quoted cell may run over several lines. But two stray quote marks, such as ditto marks, make one cell of the rows between them. So a row is refused if two or more of its lines would each pass for a row. A line passes if, with its quote marks removed, it has as many cells as the header, with a valid kind, revision, date or outcome wherever one belongs.
 
@@ -116,7 +116,7 @@ A quoted cell may run over several lines. But two stray quote marks, such as dit
 ## What's proved
 The proofs cover how the verdicts, counts and lists are worked out from the rows of the four files. Reading those rows, and showing or printing the answers, are only tested.
 - If the files are accepted, each row becomes exactly one item, revision, link or run, just as it was read, and there are no others. A file isn't accepted if one of its rows couldn't be read.
-- No result is accepted that's dated before the revision that it tests.
+- No result is accepted that's dated before the revision that it tests, and no revision that's dated before a lower-numbered one of its item.
 - A hazard is supported exactly when every branch beneath it ends in a current passing test and crosses no stale link. Otherwise it has the status that the table above gives.
 - Until it's narrowed, the list of hazards has each one exactly once.
 - A link is stale exactly when one of its ends has a later revision than it was approved for.

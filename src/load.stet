@@ -166,6 +166,7 @@ pub fn read(files: Files, last_day: Date) -> Dossier {
     fail Refusal { message: "revisions.csv: {draft.row.id} has no revision" }
   }
 
+  drafts.check_revision_dates()
   drafts.add_links(parse<LinkRow>("links.csv", files.links))
   spec linked = drafts.all
   drafts.add_results(parse<ResultRow>("results.csv", files.results), last_day)
@@ -357,6 +358,38 @@ fn Drafts.add_revision(edit self, row: RevisionRow) {
   }
 
   revisions[row.revision] = Revision { number: row.revision, date: row.date, change: row.change }
+}
+
+// This waits for the whole file, whose rows can be in any order.
+fn Drafts.check_revision_dates(self) {
+  claim if succeeds {
+    every draft in @all { never_go_back(draft.revisions.values()) }
+  }
+
+  for draft in @all {
+    if draft.revisions.size > 1 { check_dates(draft.row.id, draft.revisions.values()) }
+  }
+}
+
+fn check_dates(id: Name, revisions: [Revision]) {
+  claim if succeeds { never_go_back(revisions) }
+
+  sorted = revisions.sorted_by(revision => revision.number)
+  for at in 1..sorted.size {
+    invariant every i in 0..at {
+      every j in i..at {
+        if j < sorted.size { sorted[i].date <= sorted[j].date }
+      }
+    }
+
+    (lower, higher) = (sorted[at - 1], sorted[at])
+    if higher.date < lower.date {
+      dated = "revision {higher.number} of {id} is dated {higher.date}"
+      fail Refusal {
+        message: "revisions.csv: {dated}, but its revision {lower.number} dates from {lower.date}",
+      }
+    }
+  }
 }
 
 fn Drafts.add_links(edit self, sheet: Sheet<LinkRow>) {

@@ -41,7 +41,7 @@ pub fn passes(dossier: Dossier, id: LinkId) -> List<Size> {
   found
 }
 
-// The date of the current revision, which needn't be the latest date.
+// The date of the current revision.
 fn revised_on(item: Item) -> Date {
   claim every date: Date { (date < result) == is_revised_after(item, date) }
 
