@@ -3,6 +3,7 @@ import sockets { FakeSignals }
 import system { FakeDisk, FakeEnv, FakeLog, FakeStdin, FakeStdout }
 import tasks
 import unix { FakeTerminal }
+import ./driver { down, enter, frame_of, squeezed }
 import ./load { Files }
 import ./sample
 
@@ -409,4 +410,26 @@ test "so is one that isn't the current revision" {
 test "a revision may be dated on the day of the one it replaces, or in the future" {
   files = with_revisions("REQ-8,2,2026-09-14", "REQ-8,2,{each("2026-02-09", "2062-09-14")}")
   expect answer("--summary", files) == answer("--summary", sample.files())
+}
+
+test "a control character doesn't split a subsystem" {
+  unseen = each("\x1f", "\x02", "\x7f", "\u{81}", "\u{fff9}")
+  items = sample.files().items.replace("HAZ-1,hazard,Pacing", "HAZ-1,hazard,Pacing{unseen}")
+  expect prints_as_sample(Files { ..sample.files(), items })
+
+  review = sample.review_of(Files { ..sample.files(), items })
+  screen = squeezed(frame_of(review, ["s", down, down, enter]).text())
+  expect screen.contains("Subsystem: Pacing") and screen.contains("1 of 2 hazards supported")
+  expect screen.contains("~ stale HAZ-1 ") and screen.contains("✓ supported HAZ-2 ")
+}
+
+test "or an id" {
+  links = sample.files().links.replace("HAZ-1,1,REQ-7", "HAZ-1\x1f,1,REQ-7")
+  expect prints_as_sample(Files { ..sample.files(), links })
+}
+
+test "a file that ends in NUL bytes is refused" {
+  results = sample.files().results + "\x00".repeat(40)
+  expect answer("--summary", Files { ..sample.files(), results })
+    == "evidence: results.csv: a row has a different number of cells than the header, on line 17"
 }
