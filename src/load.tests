@@ -180,9 +180,10 @@ test "a dossier is read back with nothing lost, whatever the order of its rows" 
 fn disguised(name: Str, edit rng: random.Rng) -> Text {
   spaces: List<Str> = [" ", "  ", "\t", "\r\n", "\u{a0}", "\u{202f}", "\u{3000}"]
   unseen: List<Str> = ["", "", "", "\u{ad}", "\u{200b}", "\u{200e}", "\u{2060}", "\u{feff}"]
+  controls: List<Str> = ["", "", "", "", "\x00", "\x1b", "\x1f", "\x7f", "\u{9d}", "\u{fffa}"]
   var written = Text()
   for char in "{" ".repeat(rng.below(2))}{name}{" ".repeat(rng.below(2))}".chars {
-    filler = unseen[rng.below(unseen.size)]
+    filler = "{unseen[rng.below(unseen.size)]}{controls[rng.below(controls.size)]}"
     written += match char {
       ' ' => "{spaces[rng.below(spaces.size)]}{filler}"
       '\u{e9}' if rng.below(2) == 0 => "e{filler}\u{301}"
@@ -309,7 +310,7 @@ test "a column that's needed can't be there twice, since the two could disagree"
 
 // It has up to seven cells, which needn't be as many as the header has.
 fn blank_row(edit rng: random.Rng) -> Text {
-  blanks: List<Str> = ["", "", " ", "\t", "\"\"", "\" \n\"", "\u{a0}", "\u{200b}"]
+  blanks: List<Str> = ["", "", " ", "\t", "\"\"", "\" \n\"", "\u{a0}", "\u{200b}", "\x1a"]
   List.filled_by(1 + rng.below(7), _ => blanks[rng.below(blanks.size)]).join(",")
 }
 
@@ -471,4 +472,13 @@ test "an item's revisions are accepted exactly when none goes back in time, in a
   } else {
     reasons.any(reason => refusal == "revisions.csv: {reason}")
   }
+}
+
+test "a row with a NUL byte is never taken for a blank one, in any file" (seed: u64, which: Which) {
+  header = csv.rows(small().text(which), ',')[0]
+  var rng = random.new(seed)
+  var damaged = List.filled_by(1 + rng.below(5), _ => Text(["", " ", "\x00", "\x1f"][rng.below(4)]))
+  damaged[rng.below(damaged.size)].add("\x00".repeat(1 + rng.below(40)))
+  refusal = refusal_of(small().with_rows(which, [header, damaged]))
+  expect refusal.starts_with("{which.name}.csv: ") and refusal.ends_with(", on line 2")
 }
