@@ -2,6 +2,7 @@
 
 ## Open questions
 - Should the `total` row of `--summary` count a test again for each subsystem that reaches it? The ticket says that the row adds up those above it, but SPEC.md and rule 4 say that a test is counted once, and the ticket doesn't set that aside. So it's counted once, and where subsystems share a test, the total's `tests` and `passing` can be less than their columns' sums. In sample/ they're 12 and 9, as on the hazards screen, where the sums are 16 and 13.
+- Should a NUL byte in an id be refused? It's dropped, like any control character. So if damage leaves NUL bytes where some rows were, and the next row follows them on the same line, the files are accepted without those rows. Only a line with nothing else on it is refused.
 
 ## Rules that must always hold
 1. A hazard is shown as supported exactly when every branch beneath it ends in a current passing test, with no stale link on the way. A hazard with nothing beneath it is never supported.
@@ -30,10 +31,10 @@
 - A stale link is ranked by all the hazards above it, even those that have something else wrong too.
 - Approving a link again accepts the test's existing pass, even one that's older than the requirement's revision.
 - The run that's shown for a test is the one that decides it. If earlier revisions failed after the current one's pass, it's the latest of those failures, of the highest revision on a tie. If the current revision last failed, it's that failure. If the current revision hasn't been run, it's the latest run of the highest revision that has.
-- A row below the header is ignored if all of its cells are blank, however many it has, and still counts in line numbers. A cell is blank if it has only spaces of any kind, line breaks and invisible characters, as for an id.
+- A row below the header is ignored if all of its cells are blank, however many it has, and still counts in line numbers. A cell is blank if it has only spaces of any kind, line breaks and invisible characters, as for an id. But a row with a NUL byte is never blank, so one of only NUL bytes is refused as damaged.
 - Spaces and tabs around a cell are dropped. A blank subsystem is shown as "(none)".
 - Ids are case-sensitive. An items.csv is refused if two subsystems differ only by case, whatever the kinds of their items, and the message has both spellings and the first line with the second one. Case follows Unicode's default rules, so É pairs with é and SS with ß, but the Turkish İ doesn't pair with i.
-- In an id or a subsystem, a difference that can't be seen doesn't count. Invisible characters are dropped, spaces of any kind and line breaks are dropped at the ends and count as one space elsewhere, and an accented letter is the same however it was typed.
+- In an id or a subsystem, a difference that can't be seen doesn't count. Invisible characters are dropped, including control characters and U+FFF9 to U+FFFB. Spaces of any kind, tabs and line breaks (including VT, FF and U+0085) are dropped at the ends and count as one space elsewhere, and an accented letter is the same however it was typed.
 - Hazards, and the links from each item, are listed in the order of their files. Stale links that tie on both counts are ordered by the id that they start from.
 - Jobs are ordered by Hazards and then Alone, most first, and then as fix, add requirement, add test, run, rerun, review link. Remaining ties follow items.csv, or for links the stale list. An empty hazard counts for its own job.
 - A hazard is narrowed by its own subsystem. A stale link or a job is listed under the subsystems of its item or its two ends, and of the hazards above it, and the status filter doesn't apply to it.

@@ -259,8 +259,10 @@ fn passes_for_row<Row: csv.Csv + Owned>(header: [Text], line: Str) -> Bool {
   true
 }
 
-// A spreadsheet exports an empty row as its commas alone.
-fn is_blank_row(cells: [Text]) -> Bool { cells.all(cell => name.is_blank(cell)) }
+// A spreadsheet exports an empty row as its commas alone. NUL bytes mean that the file is damaged.
+fn is_blank_row(cells: [Text]) -> Bool {
+  cells.all(cell => name.is_blank(cell) and not cell.has(0))
+}
 
 // This is checked apart from the rows, so that a file which was emptied doesn't pass for one with
 // no rows.

@@ -22,8 +22,15 @@ fn is_tidy(text: Str) -> Bool { is_plain(text) or tidied(text) == text }
 // Most names are like this, and need no look at Unicode's tables.
 fn is_plain(text: Str) -> Bool { text.bytes.all(byte => byte is '!'..='~') }
 
+// Tabs and line breaks are control characters too, but they count as spaces.
+fn is_invisible(char: Char) -> Bool {
+  unicode.is_default_ignorable(char)
+    or char is '\u{fff9}'..='\u{fffb}'
+    or unicode.category(char) is :control and not char.is_space()
+}
+
 fn tidied(text: Str) -> Text {
   if is_plain(text) { return text }
-  visible = unicode.split_where(text, unicode.is_default_ignorable).join("")
+  visible = unicode.split_where(text, is_invisible).join("")
   unicode.nfc(unicode.words(visible).join(" "))
 }
