@@ -433,3 +433,25 @@ test "a file that ends in NUL bytes is refused" {
   expect answer("--summary", Files { ..sample.files(), results })
     == "evidence: results.csv: a row has a different number of cells than the header, on line 17"
 }
+
+test "a title or a subsystem is printed as harmless text, and shown as it was written" {
+  items = sample.files().items
+    .replace("Recorded session replay", "=1+1")
+    .replace("Brown-out and restart", `"-40 C, then restart"`)
+    .replace("Wake-up flood for 72 hours", "Wake\x1b[2Jup")
+    .replace(",Leads,", ",@Leads,")
+  files = Files { ..sample.files(), items }
+  expect answer("--summary", files).lines()[1] == "'@Leads,2,0,0,2,0,1,1"
+
+  jobs = answer("--work", files).lines().map(line => Text(line))
+  expect jobs[2..5] == [
+    "fix,TST-10,,'=1+1,Telemetry,1,1,HAZ-7,",
+    "add requirement,HAZ-10,,Lead tip heats during an MRI scan,'@Leads,1,1,HAZ-10,",
+    `rerun,TST-8,,"'-40 C, then restart",Power,1,1,HAZ-6,`,
+  ]
+  expect jobs[6] == "fix,TST-12,,Wake?[2Jup,Telemetry,1,0,HAZ-8,"
+
+  (keys, shown) = each(("", " @Leads "), ("s", " @Leads "), ("\t\t", " =1+1 "), ("\t\t", " -40 C"))
+  screen = frame_of(sample.review_of(files), [keys]).text()
+  expect screen.contains(shown) and not screen.contains("'")
+}
