@@ -21,7 +21,14 @@ pub fn write_summary<E>(summary: Summary, add: fn([u8]) fails E) {
   add(line_of(summary_cells("total", summary.total)))
 }
 
+// A spreadsheet would run it.
+spec fn is_formula(cell: Str) -> Bool { cell.size > 0 and cell[0] is '=' | '+' | '-' | '@' }
+
 fn line_of(cells: [Text]) -> Text {
+  claim before csv.add_exact_row(_, row, _, _) {
+    every cell in row { not is_formula(cell) }
+  }
+
   var line = ""
   csv.add_exact_row(edit line, cells, ',', line_ending: :lf)
   line

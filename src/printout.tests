@@ -1,7 +1,9 @@
+import random
 import ./item { Item }
 import ./load { Files }
+import ./name { Name }
 import ./sample
-import ./sketch { add_hazard, add_requirement, current }
+import ./sketch { add_hazard, add_requirement, add_test, current, day, stale }
 
 fn printed(review: Review) -> Text {
   var bytes = List<u8>()
@@ -11,7 +13,7 @@ fn printed(review: Review) -> Text {
 
 test "a cell with a comma, a quote or a line break is quoted, and a blank subsystem stays empty" {
   title =
-    each(`"Replay, ""live"""`, `"a,b"`, `"6"" lead"`, "\"Two\nlines\"", "=1+1", "long".repeat(99))
+    each(`"Replay, ""live"""`, `"a,b"`, `"6"" lead"`, "\"Two\nlines\"", "1+1=2", "long".repeat(99))
   items = sample.files().items.replace("Telemetry,Recorded session replay", ",{title}")
   expect printed(sample.review_of(Files { ..sample.files(), items }))
     .contains("\nfix,TST-10,,{title},,1,1,HAZ-7,\n")
@@ -50,4 +52,73 @@ test "large numbers have no commas, and no hazard is left out" {
 
   hazards = items[1..].map(item => Text(item.id)).join("; ")
   expect printed(Review.new(Dossier { items })).ends_with(",even,1200,1200,{hazards},\n")
+}
+
+// A character that was written, and the one that's printed for it.
+const characters: List<(Text, Text)> = [
+  ("=", "="),
+  ("+", "+"),
+  ("-", "-"),
+  ("@", "@"),
+  ("'", "'"),
+  ("\"", "\""),
+  (",", ","),
+  ("7", "7"),
+  ("\t", "\t"),
+  ("\n", "\n"),
+  (" ", " "),
+  ("é", "é"),
+  ("\u{a0}", "\u{a0}"),
+  ("\u{200f}", "\u{200f}"),
+  ("\x00", "?"),
+  ("\r", "?"),
+  ("\x1b", "?"),
+  ("\x1f", "?"),
+  ("\x7f", "?"),
+  ("\u{85}", "?"),
+  ("\u{9b}", "?"),
+]
+
+fn as_printed(text: Str) -> Text {
+  var cell = Text(text)
+  for (written, shown) in characters { cell = cell.replace(written, shown) }
+  if ["=", "+", "-", "@"].any(sign => cell.starts_with(sign)) { "'{cell}" } else { cell }
+}
+
+test "every cell that comes from the files is printed as harmless text, with nothing else changed" (
+  seed: u64,
+) {
+  var rng = random.new(seed), items = List<Item>()
+  passing = add_test(edit items, :passing)
+  requirement = add_requirement(edit items, [current(passing)])
+  _ = add_hazard(edit items, [stale(requirement)])
+  for at, edit item in items {
+    texts = List.filled_by(
+      3,
+      _ => List.filled_by(rng.below(4), _ => characters[rng.below(characters.size)].0).join(""),
+    )
+    item.id = Name.read("{texts[0]}{at}") else panic("any text is a name")
+    item.subsystem = Name.read(texts[1]) else panic("any text is a name")
+    item.title = texts[2]
+  }
+
+  items[2].revisions[1].date = day(4)
+  [older, lower, upper] = items else panic("there are three")
+  review = Review.new(Dossier { items })
+  cells: List<Str> = [
+    "review link",
+    Str(upper.id),
+    Str(lower.id),
+    upper.title,
+    Str(upper.subsystem),
+    "1",
+    "1",
+    Str(upper.id),
+    Str(older.id),
+  ]
+  expect csv.rows(printed(review), ',')[1..] == [cells.map(cell => as_printed(cell))]
+
+  var summary = List<u8>()
+  write_summary(Summary(review), line => summary.extend(line))
+  expect csv.rows(summary.utf8_lossy(), ',')[1][0] == as_printed(Str(upper.subsystem))
 }
