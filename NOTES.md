@@ -20,6 +20,7 @@
 13. Each subsystem's row in `--summary` agrees with the hazards screen when it's narrowed to that subsystem.
 14. `--summary` counts every hazard in exactly one subsystem's row, under exactly one status.
 15. In accepted files, an item's revisions never go back in time.
+16. No printed cell begins with `=`, `+`, `-` or `@`.
 
 ## Other rules
 - These are refused: a needed column that's missing or repeated, an id that's blank, repeated or unknown, an item with no revision, a revision that's repeated or unknown, two links between the same items, links that form a circle, a link between the wrong kinds (including a hazard straight to a test), and a result for something that isn't a test. Only the first problem is reported.
@@ -47,7 +48,7 @@
 - A stale link's older passes are the passing tests, at or beneath its lower end, whose deciding run is dated before the current revision of either end, even an end that wasn't revised since approval. The same day isn't older. They aren't jobs, and change no status.
 - A job's details count all of its older passes, and name as many as fit, with "…" if there are more, in the order of items.csv. What was revised gets the room that's left.
 - The forecast covers the whole dossier, whatever the filter. It takes a new pass to be on a later day than any failure. Ticks stay with their jobs until the program quits, and `c` clears hidden ones too.
-- `--work` and `--summary` print each cell exactly as it was read, so a spreadsheet may take a title or a subsystem that begins with = for a formula. Their numbers have no commas. If the output can't be written, the exit code isn't 0.
+- `--work` and `--summary` put an apostrophe only at the start of a cell, so in a list of ids only the first can get one. The control characters that they print as `?` are U+0000 to U+001F and U+007F to U+009F, less the tab and the line feed. Their numbers have no commas. If the output can't be written, the exit code isn't 0.
 - `--summary` prints its line about untraced items only once the table has been written. That line's numbers have commas, as on the screen.
 - `--summary` with `--work` is refused before any file is read.
 - Untraced items aren't refused, and don't affect any hazard's status, count of tests or ranking of links. Their count and their list cover the whole dossier, whatever the filter. Failing tests are listed first and then the rest, even a failing requirement, each group in the order of items.csv.

@@ -78,6 +78,9 @@ The last row is always the total, even if a subsystem is called "total" too. It 
 
 Untraced items are in no row. If there are any, the hazards screen's line about them goes to standard error, and the exit code is still 0. Given both `--summary` and `--work`, the program says that it takes only one, and exits with 2.
 
+## Printed text
+In `--work` and `--summary`, a cell that begins with `=`, `+`, `-` or `@` gets an apostrophe in front, inside any quotes, so that a spreadsheet doesn't run it as a formula. A control character other than a tab or a line feed is printed as `?`. Neither changes the order of the rows, or what the screens show.
+
 ## Keys
 | Key | What it does |
 |-|-|
@@ -115,7 +118,7 @@ A quoted cell may run over several lines. But two stray quote marks, such as dit
 - That quote marks have joined rows, if only one of the lines passes for a row. A swallowed row goes unnoticed if it, or the row that swallowed it, has a comma too many or too few, or a mistyped kind, revision, date or outcome. Nor can it tell two rows that are quoted on purpose, inside a cell, from two that were joined, so it refuses those.
 
 ## What's proved
-The proofs cover how the verdicts, counts and lists are worked out from the rows of the four files. Reading those rows, and showing or printing the answers, are only tested.
+The proofs cover how the verdicts, counts and lists are worked out from the rows of the four files. Reading those rows, and showing or printing the answers, are only tested, apart from the last rule here.
 - If the files are accepted, each row becomes exactly one item, revision, link or run, just as it was read, and there are no others. A file isn't accepted if one of its rows couldn't be read.
 - No result is accepted that's dated before the revision that it tests, and no revision that's dated before a lower-numbered one of its item.
 - A hazard is supported exactly when every branch beneath it ends in a current passing test and crosses no stale link. Otherwise it has the status that the table above gives.
@@ -132,6 +135,7 @@ The proofs cover how the verdicts, counts and lists are worked out from the rows
 - Ticking a job, or clearing the ticks, changes nothing but those ticks and the forecast. Narrowing leaves the ticks and the forecast as they are.
 - A filter lets through exactly the hazards, the stale links and the jobs that match it, unchanged and in the same order.
 - The summary has one row for each subsystem that has a hazard, and no others. A row counts exactly the hazards that narrowing to its subsystem would list, each under its one status, and counts each test beneath them once. The total does the same for all of the hazards.
+- No cell that's handed to the CSV writer, for `--work` or `--summary`, begins with `=`, `+`, `-` or `@`.
 
 These are only tested:
 - Reading the files, and splitting their text into rows. That includes finding the columns, reading numbers and dates, ignoring blank rows, refusing rows that quote marks have joined, and treating ids or subsystems as the same when they differ in ways that can't be seen.
@@ -139,7 +143,7 @@ These are only tested:
 - That hazards keep the order of their file, and that the kinds of job are ranked as in the table.
 - The keys, the menus, the tree and all that's drawn. That includes acting on the filter or the job that you chose, and listing the hazards when you open a stale link or a job.
 - The hazards screen's count of supported hazards, and the counts of what a filter hides.
-- Printing the jobs and the summary as CSV, the order of the summary's rows, and its line about untraced items.
+- Printing the jobs and the summary as CSV, the order of the summary's rows, and its line about untraced items. That includes printing control characters as `?`, and leaving the rest of a cell as it was.
 - That the program doesn't crash or hang. The proofs are about the calls that return.
 
 Generated devices, with many revisions and runs, are written to files in a random order of rows. Their lists, summaries, trees, details and histories are then read off the screen, and compared with a slow model that walks every path, as are their printed jobs. Their printed summary is compared with the hazards screen, narrowed to each subsystem in turn. For the forecast, the ticked jobs are recorded in the files, which are then loaded again. The built program is also run on 155,000 items with 250,000 jobs, and on a branch that's 100,000 deep. `--work` walks what's beneath each stale link, so it takes minutes if every link of such a branch is stale.

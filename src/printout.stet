@@ -1,5 +1,6 @@
 // The list of jobs as CSV, for the people who will do them, and the summary for a design review.
 import csv
+import unicode
 import ./dossier { Dossier }
 import ./older
 import ./review { Review }
@@ -30,8 +31,20 @@ fn line_of(cells: [Text]) -> Text {
   }
 
   var line = ""
-  csv.add_exact_row(edit line, cells, ',', line_ending: :lf)
+  csv.add_exact_row(edit line, cells.map(cell => harmless(cell)), ',', line_ending: :lf)
   line
+}
+
+// Whoever wrote the files mustn't be able to give a spreadsheet or a terminal a command.
+fn harmless(cell: Str) -> Text {
+  claim not is_formula(result)
+
+  text = unicode.split_where(cell, is_terminal_control).join("?")
+  if text.get(0) is some('=' | '+' | '-' | '@') { "'{text}" } else { text }
+}
+
+fn is_terminal_control(char: Char) -> Bool {
+  char is '\x00'..='\x1f' | '\x7f'..='\u{9f}' and char is not '\t' | '\n'
 }
 
 fn summary_cells(name: Str, figures: Figures) -> List<Text> {
