@@ -1,7 +1,6 @@
 # Notes
 
 ## Open questions
-- Should the `total` row of `--summary` count a test again for each subsystem that reaches it? The ticket says that the row adds up those above it, but SPEC.md and rule 4 say that a test is counted once, and the ticket doesn't set that aside. So it's counted once, and where subsystems share a test, the total's `tests` and `passing` can be less than their columns' sums. In sample/ they're 12 and 9, as on the hazards screen, where the sums are 16 and 13.
 - Should a NUL byte in an id be refused? It's dropped, like any control character. So if damage leaves NUL bytes where some rows were, and the next row follows them on the same line, the files are accepted without those rows. Only a line with nothing else on it is refused.
 
 ## Rules that must always hold
@@ -21,6 +20,7 @@
 14. `--summary` counts every hazard in exactly one subsystem's row, under exactly one status.
 15. In accepted files, an item's revisions never go back in time.
 16. No printed cell begins with `=`, `+`, `-` or `@`.
+17. The `total` row of `--summary` counts each test once, however many subsystems reach it.
 
 ## Other rules
 - These are refused: a needed column that's missing or repeated, an id that's blank, repeated or unknown, an item with no revision, a revision that's repeated or unknown, two links between the same items, links that form a circle, a link between the wrong kinds (including a hazard straight to a test), and a result for something that isn't a test. Only the first problem is reported.
