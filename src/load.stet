@@ -243,12 +243,12 @@ fn parse<Row: csv.Csv + Owned>(file: Str, text: Str) -> Sheet<Row> {
 // Whether the lines of one row, which may be the header, look like several rows. Two ditto marks
 // make one cell of all that's between them, and that's valid CSV.
 fn are_joined<Row: csv.Csv + Owned>(header: [Text], lines: [Str]) -> Bool {
-  lines.size > 1 and lines.count(line => passes_for_row<Row>(header, line)) > 1
+  if lines.size == 1 { return false }
+  as_wide = lines.filter(line => line.count(",") + 1 == header.size)
+  as_wide.size > 1 and as_wide.count(line => passes_for_row<Row>(header, line)) > 1
 }
 
 fn passes_for_row<Row: csv.Csv + Owned>(header: [Text], line: Str) -> Bool {
-  if line.count(",") + 1 != header.size { return false }
-
   // A line passes even if its id is blank, and "?" is no kind, revision, date or outcome.
   bare = line.replace("\"", "")
   cells = bare.split(',').map(cell => Text(if name.is_blank(cell) { "?" } else { cell }))
