@@ -115,7 +115,7 @@ A quoted cell may run over several lines. But two stray quote marks, such as dit
 - That a link is missing, if some hazard still reaches the item that it led to. The hazard that lost it can show as supported, and nothing is untraced.
 - That two names which merely look alike were meant to be one. Invisible and control characters are dropped from ids and subsystems, but a Cyrillic Р and a P stay different, so they'd make two subsystems.
 - That whole rows are missing. A links.csv or a results.csv that was cut short can hide a failure.
-- That quote marks have joined rows, if only one of the lines passes for a row. A swallowed row goes unnoticed if it, or the row that swallowed it, has a comma too many or too few, or a mistyped kind, revision, date or outcome. Nor can it tell two rows that are quoted on purpose, inside a cell, from two that were joined, so it refuses those.
+- That quote marks have joined rows, if only one of the lines passes for a row. A swallowed row can go unnoticed if it, or the row that swallowed it, has a comma too many or too few, or a mistyped kind, revision, date or outcome. So can a single row that the header swallows. Nor can it tell two rows that are quoted on purpose, inside a cell, from two that were joined, so it refuses those.
 
 ## What's proved
 The proofs cover how the verdicts, counts and lists are worked out from the rows of the four files. Reading those rows, and showing or printing the answers, are only tested, apart from the last rule here.
