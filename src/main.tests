@@ -428,10 +428,90 @@ test "or an id" {
   expect prints_as_sample(Files { ..sample.files(), links })
 }
 
+test "other control characters aren't taken for damage" {
+  items = sample.files().items.replace("HAZ-1,hazard,Pacing", "HAZ-1,hazard,Pacing\x1f")
+  expect prints_as_sample(Files {
+    ..sample.files(),
+    items,
+    results: sample.files().results + "\x1a",
+  })
+}
+
+// Tries the screens, --work and --summary.
+fn expect_nul_refused(files: Files, file: Str, line: Int) {
+  Fs.files = disk_with(files).files
+  Env.arguments = each(["device"], ["--work", "device"], ["--summary", "device"])
+  Stdin.after(1s, "q")
+  expect main() == 1 and Stdout.out.is_empty()
+  expect Log.lines
+    == ["evidence: {file}: there's a NUL byte, so the file may be damaged, on line {line}"]
+}
+
+fn with_nuls_over(text: Str, lost: Str) -> Text { text.replace(lost, "\x00".repeat(lost.size)) }
+
+test "a failure that's overwritten with NUL bytes isn't lost unnoticed" {
+  results = with_nuls_over(sample.files().results, "TST-10,1,2026-11-16,fail\n")
+  expect_nul_refused(Files { ..sample.files(), results }, "results.csv", 14)
+}
+
+test "nor is a link" {
+  links = with_nuls_over(sample.files().links, "REQ-10,1,REQ-11,1\n")
+  expect_nul_refused(Files { ..sample.files(), links }, "links.csv", 29)
+}
+
+test "nor is a revision, when the NUL bytes begin in the change above it" {
+  lost = " release\nHAZ-4,2,2026-10-05,Now covers patients with a long QT"
+  revisions = with_nuls_over(sample.files().revisions, lost)
+  expect_nul_refused(Files { ..sample.files(), revisions }, "revisions.csv", 5)
+}
+
+test "one NUL byte in a subsystem is refused" {
+  items = sample.files().items.replace("HAZ-1,hazard,Pacing", "HAZ-1,hazard,Pacing\x00")
+  expect_nul_refused(Files { ..sample.files(), items }, "items.csv", 2)
+}
+
+test "so is one in an extra column" {
+  lines = sample.files().results.lines().map(line => {
+    if line.starts_with("test,") {
+      "{line},rig\n"
+    } else if line.starts_with("TST-3,") {
+      "{line},\x00\n"
+    } else {
+      "{line},A\n"
+    }
+  })
+
+  expect_nul_refused(Files { ..sample.files(), results: lines.join("") }, "results.csv", 6)
+}
+
+test "so is one in the second line of a quoted cell, and that line is named" {
+  files = with_revisions("Measure under load, for", "Measure under load,\n\x00for")
+  expect_nul_refused(files, "revisions.csv", 23)
+}
+
 test "a file that ends in NUL bytes is refused" {
   results = sample.files().results + "\x00".repeat(40)
-  expect answer("--summary", Files { ..sample.files(), results })
-    == "evidence: results.csv: a row has a different number of cells than the header, on line 17"
+  expect_nul_refused(Files { ..sample.files(), results }, "results.csv", 17)
+}
+
+test "a file of nothing but NUL bytes is refused for those, and not for a missing column" {
+  results = "\x00".repeat(sample.files().results.size)
+  expect_nul_refused(Files { ..sample.files(), results }, "results.csv", 1)
+}
+
+test "the first NUL byte is reported, ahead of a problem above it" {
+  items = sample.files().items
+    .replace("HAZ-1,hazard", "HAZ-1,hazzard")
+    .replace("Runaway pacing", "Runaway\x00 pacing")
+    .replace("Noise is taken", "Noise\x00 is taken")
+  expect_nul_refused(Files { ..sample.files(), items }, "items.csv", 3)
+}
+
+test "a file that isn't UTF-8 is refused for that, even if it has NUL bytes" {
+  Fs.files["device/links.csv"] = [0xff, 0xfe, 'f', 0, 'r', 0, 'o', 0, 'm', 0]  // UTF-16
+  Stdin.after(1s, "q")
+  expect main() == 1 and Stdout.out.is_empty()
+  expect Log.lines == [`evidence: "device/links.csv": it isn't UTF-8 text`]
 }
 
 test "a title or a subsystem is printed as harmless text, and shown as it was written" {
