@@ -157,6 +157,10 @@ pub fn read(files: Files, last_day: Date) -> Dossier {
     every item in result.items { never_go_back(item.revisions) }
   }
 
+  claim if succeeds {
+    every text in [files.items, files.revisions, files.links, files.results] { not text.has(0) }
+  }
+
   var drafts = Drafts {}
   drafts.add_items(parse<ItemRow>("items.csv", files.items))
   spec fresh = drafts.all

@@ -180,7 +180,7 @@ test "a dossier is read back with nothing lost, whatever the order of its rows" 
 fn disguised(name: Str, edit rng: random.Rng) -> Text {
   spaces: List<Str> = [" ", "  ", "\t", "\r\n", "\u{a0}", "\u{202f}", "\u{3000}"]
   unseen: List<Str> = ["", "", "", "\u{ad}", "\u{200b}", "\u{200e}", "\u{2060}", "\u{feff}"]
-  controls: List<Str> = ["", "", "", "", "\x00", "\x1b", "\x1f", "\x7f", "\u{9d}", "\u{fffa}"]
+  controls: List<Str> = ["", "", "", "", "\x01", "\x1b", "\x1f", "\x7f", "\u{9d}", "\u{fffa}"]
   var written = Text()
   for char in "{" ".repeat(rng.below(2))}{name}{" ".repeat(rng.below(2))}".chars {
     filler = "{unseen[rng.below(unseen.size)]}{controls[rng.below(controls.size)]}"
@@ -370,7 +370,10 @@ fn Files.text(self, which: Which) -> Str {
 }
 
 fn Files.with_rows(self, which: Which, rows: [List<Text>], line_ending: Str = "\n") -> Files {
-  text = rows.map(row => row.join(",")).join(line_ending)
+  @with_text(which, rows.map(row => row.join(",")).join(line_ending))
+}
+
+fn Files.with_text(self, which: Which, text: Str) -> Files {
   match which {
     :items => Files { ..self, items: text }
     :revisions => Files { ..self, revisions: text }
@@ -481,4 +484,47 @@ test "a row with a NUL byte is never taken for a blank one, in any file" (seed: 
   damaged[rng.below(damaged.size)].add("\x00".repeat(1 + rng.below(40)))
   refusal = refusal_of(small().with_rows(which, [header, damaged]))
   expect refusal.starts_with("{which.name}.csv: ") and refusal.ends_with(", on line 2")
+}
+
+fn nul_refusal(which: Which, line: Int) -> Text {
+  "{which.name}.csv: there's a NUL byte, so the file may be damaged, on line {line}"
+}
+
+test "NUL bytes are refused at their first line, over whatever stretch of whichever file" (
+  seed: u64,
+  which: Which,
+) {
+  files = files_of(device(seed), seed)
+  var rng = random.new(seed)
+  var chars = with_blank_rows(files.text(which), edit rng).char_list()
+  start = rng.below(chars.size)
+  size = each(1, 1 + rng.below(chars.size - start))
+  line = 1 + chars[..start].count(char => char == '\n')
+  for edit char in chars[start..start + size] { char = '\x00' }
+  text = chars.map(char => "{char}").join("")
+  expect refusal_of(files.with_text(which, text)) == nul_refusal(which, line)
+}
+
+test "a NUL byte is reported ahead of whatever else is wrong with its file" (
+  which: Which,
+  above: Text,
+  below: Text,
+) {
+  rows = small().text(which)
+
+  // The drawn text stands for the header, or follows valid rows of which one is repeated.
+  start = each("", "{rows}{rows.lines().last() else ""}\n") + above.replace("\x00", "")
+  expect refusal_of(small().with_text(which, "{start}\x00{below}"))
+    == nul_refusal(which, 1 + start.count("\n"))
+}
+
+test "a NUL byte's line is counted as another problem's would be" {
+  above = each("\n\r\n,,,\n", "X,test,,\"Two\r\nlines\"\n", "X,test,,\"A\rB\u{85}C\u{2028}D\"\n")
+  (_, line) = with_item("{above}R,test,,").cut_text(", on line ")
+  expect with_item("{above}\x00") == nul_refusal(:items, line?.to_int() else panic("it has a line"))
+}
+
+test "a problem in an earlier file is still reported ahead of a NUL byte" {
+  expect refusal_of(Files { ..small(), links: small().links + "R,1,X,1", results: "\x00" })
+    == "links.csv: X isn't in items.csv, on line 5"
 }
