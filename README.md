@@ -107,6 +107,8 @@ The folder holds four CSV files in UTF-8, each with a header row. The columns ca
 
 A revision is a whole number, and an item's highest is its current one. Dates are written as 2026-09-14, and a result can't be dated before the revision that it tests. A revision can't be dated before a lower-numbered one of the same item, but may share its day, or be in the future. A hazard links to requirements, and a requirement to tests or to other requirements. Two subsystems can't differ only by case. If a file can't be read or the records don't fit together, the program says why and exits with 1.
 
+A crash or a power cut can leave NUL bytes where some rows were. So a file is refused as possibly damaged if it has a NUL byte anywhere, even in an extra column or inside quotes. The message gives the line of the first one, and comes ahead of any other problem in that file, unless the file isn't UTF-8.
+
 A quoted cell may run over several lines. But two stray quote marks, such as ditto marks, make one cell of the rows between them. So a row is refused if two or more of its lines would each pass for a row. A line passes if, with its quote marks removed, it has as many cells as the header, with a valid kind, revision, date or outcome wherever one belongs.
 
 ## What it can't tell
@@ -114,12 +116,14 @@ A quoted cell may run over several lines. But two stray quote marks, such as dit
 - That a date is wrong, if it's still a possible one. A failure that's dated too early, but not before its revision, can hide behind a pass.
 - That a link is missing, if some hazard still reaches the item that it led to. The hazard that lost it can show as supported, and nothing is untraced.
 - That two names which merely look alike were meant to be one. Invisible and control characters are dropped from ids and subsystems, but a Cyrillic Р and a P stay different, so they'd make two subsystems.
+- That a file is damaged, if the damage left no NUL byte and what remains still fits together.
 - That whole rows are missing. A links.csv or a results.csv that was cut short can hide a failure.
 - That quote marks have joined rows, if only one of the lines passes for a row. A swallowed row can go unnoticed if it, or the row that swallowed it, has a comma too many or too few, or a mistyped kind, revision, date or outcome. So can a single row that the header swallows. Nor can it tell two rows that are quoted on purpose, inside a cell, from two that were joined, so it refuses those.
 
 ## What's proved
-The proofs cover how the verdicts, counts and lists are worked out from the rows of the four files. Reading those rows, and showing or printing the answers, are only tested, apart from the last rule here.
+The proofs cover how the verdicts, counts and lists are worked out from the rows of the four files. Reading those rows, and showing or printing the answers, are only tested, apart from the rules here about NUL bytes and printed cells.
 - If the files are accepted, each row becomes exactly one item, revision, link or run, just as it was read, and there are no others. A file isn't accepted if one of its rows couldn't be read.
+- The files aren't accepted if the text that was read from any of them has a NUL byte.
 - No result is accepted that's dated before the revision that it tests, and no revision that's dated before a lower-numbered one of its item.
 - A hazard is supported exactly when every branch beneath it ends in a current passing test and crosses no stale link. Otherwise it has the status that the table above gives.
 - Until it's narrowed, the list of hazards has each one exactly once.
@@ -139,6 +143,7 @@ The proofs cover how the verdicts, counts and lists are worked out from the rows
 
 These are only tested:
 - Reading the files, and splitting their text into rows. That includes finding the columns, reading numbers and dates, ignoring blank rows, refusing rows that quote marks have joined, and treating ids or subsystems as the same when they differ in ways that can't be seen.
+- The message about a NUL byte, its line, and that it comes ahead of the file's other problems.
 - Which other records are refused, including the last date that a result may have, and that valid files are accepted.
 - That hazards keep the order of their file, and that the kinds of job are ranked as in the table.
 - The keys, the menus, the tree and all that's drawn. That includes acting on the filter or the job that you chose, and listing the hazards when you open a stale link or a job.

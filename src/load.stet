@@ -200,8 +200,11 @@ const csv_options = csv.Options {
 const record_options = csv.RecordOptions { trim_cells: true }
 
 fn parse<Row: csv.Csv + Owned>(file: Str, text: Str) -> Sheet<Row> {
+  claim if result.problem is none { not text.has(0) }
+
   var sheet = Sheet<Row> { file }
   {
+    check_for_nul(text)
     check_header(text, csv.column_names<Row>())
     lines = text.lines()
     sheet.rows.reserve(lines.size)
@@ -263,9 +266,17 @@ fn passes_for_row<Row: csv.Csv + Owned>(header: [Text], line: Str) -> Bool {
   true
 }
 
-// A spreadsheet exports an empty row as its commas alone. NUL bytes mean that the file is damaged.
-fn is_blank_row(cells: [Text]) -> Bool {
-  cells.all(cell => name.is_blank(cell) and not cell.has(0))
+// A spreadsheet exports an empty row as its commas alone.
+fn is_blank_row(cells: [Text]) -> Bool { cells.all(cell => name.is_blank(cell)) }
+
+// A crash can leave NUL bytes where rows were, and what's left may still be valid CSV. This comes
+// before any row is read, since the damage may explain the file's other problems.
+fn check_for_nul(text: Str) {
+  claim succeeds == not text.has(0)
+
+  (before, some(_)) = text.cut(0) else return
+  line = before.count("\n") + 1
+  fail Refusal { message: "there's a NUL byte, so the file may be damaged, on line {line}" }
 }
 
 // This is checked apart from the rows, so that a file which was emptied doesn't pass for one with
