@@ -117,7 +117,9 @@ A quoted cell may run over several lines. But two stray quote marks, such as dit
 - That a link is missing, if some hazard still reaches the item that it led to. The hazard that lost it can show as supported, and nothing is untraced.
 - That two names which merely look alike were meant to be one. Invisible and control characters are dropped from ids and subsystems, but a Cyrillic Р and a P stay different, so they'd make two subsystems.
 - That a file is damaged, if the damage left no NUL byte and what remains still fits together.
-- That whole rows are missing. A links.csv or a results.csv that was cut short can hide a failure.
+- That whole rows are missing. A links.csv or a results.csv that was cut short can hide a failure, and a revisions.csv that has lost rows can hide that evidence is stale.
+- That a test would still fail after it's revised. Revising a failing test makes it stale, and no longer failing, until the new revision is run.
+- That the files have changed while it's open. They're read only at the start, so quit and start again to see new records.
 - That quote marks have joined rows, if only one of the lines passes for a row. A swallowed row can go unnoticed if it, or the row that swallowed it, has a comma too many or too few, or a mistyped kind, revision, date or outcome. So can a single row that the header swallows. Nor can it tell two rows that are quoted on purpose, inside a cell, from two that were joined, so it refuses those.
 
 ## What's proved
