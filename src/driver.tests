@@ -8,6 +8,7 @@ import ./view { show }
 pub const down = "\x1b[B"
 pub const left = "\x1b[D"
 pub const right = "\x1b[C"
+pub const page_up = "\x1b[5~"
 pub const page_down = "\x1b[6~"
 pub const home = "\x1b[H"
 pub const end = "\x1b[F"

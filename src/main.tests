@@ -58,6 +58,34 @@ test "a file that's missing is named, and isn't taken for an empty one" {
   expect main() == 1 and Log.lines == [`evidence: "device/links.csv": no such file or folder`]
 }
 
+test "the files are read only at the start" {
+  run_as_written()  // If the q were lost, the program would rightly keep running.
+  Stdin.after(2s, "\t\t\t")
+  Stdin.after(3s, "\x0c")  // Ctrl-L has the whole screen drawn again.
+  Stdin.after(4s, "q")
+  (exit_code, _) = tasks.all(
+    () => main(),
+    () => {
+      _ = tasks.sleep(1s)
+      expect Stdout.out.contains("HAZ-10")
+      Fs.files["device/results.csv"].extend("TST-10,1,2026-12-01,pass\n")
+      Stdout.out.clear()
+    },
+  )
+
+  expect exit_code == 0
+  expect Stdout.out.contains("2 of 10 hazards supported · 9 of 12 tests passing")
+
+  Stdin.after(1s, "q")
+  expect main() == 0 and Stdout.out.contains("3 of 10 hazards supported · 10 of 12 tests passing")
+}
+
+test "with no folder, it names what's missing and exits with 2" {
+  Env.arguments = []
+  expect main() == 2 and Stdout.out.is_empty()
+  expect Log.lines.size == 1 and Log.lines[0].contains("FOLDER")
+}
+
 test "a result from the future is refused before the screen is drawn" {
   Fs.files["device/results.csv"].extend("TST-12,1,2206-07-21,pass\n")
   Stdin.after(1s, "q")
@@ -148,6 +176,13 @@ test "--work refuses files as usual, and prints nothing" {
 
   reason = "TST-8 was run on 2026-11-01, but its revision 2 dates from 2026-11-02"
   expect Log.lines == ["evidence: results.csv: {reason}, on line 17"]
+}
+
+test "--work says that its output was lost, if it was" {
+  Env.arguments = ["--work", "device"]
+  Stdout.lost = true
+  expect main() == 1
+  expect Log.lines.size == 1 and Log.lines[0].starts_with("evidence: output was lost: ")
 }
 
 fn small_device() -> Files {
@@ -410,6 +445,38 @@ test "so is one that isn't the current revision" {
 test "a revision may be dated on the day of the one it replaces, or in the future" {
   files = with_revisions("REQ-8,2,2026-09-14", "REQ-8,2,{each("2026-02-09", "2062-09-14")}")
   expect answer("--summary", files) == answer("--summary", sample.files())
+}
+
+test "a revision's number may be 0, but no lower" {
+  revisions = sample.files().revisions
+  expect prints_as_sample(Files {
+    ..sample.files(),
+    revisions: revisions + "TST-3,0,2026-03-01,Draft",
+  })
+
+  files = Files { ..sample.files(), revisions: revisions + "TST-3,-1,2026-03-01,Draft" }
+  expect answer("--work", files)
+    == "evidence: revisions.csv: revision: must be at least 0, on line 45"
+}
+
+test "revising a failing test turns its fix into a rerun and a link to review" {
+  files = Files { ..sample.files(), revisions: sample.files().revisions + "TST-10,2,2026-12-01," }
+  summary = answer("--summary", files)
+  expect summary.contains("\nTelemetry,2,0,1,0,1,5,3\n")
+  expect summary.ends_with("\ntotal,10,2,5,2,1,12,9\n")
+
+  jobs = answer("--work", files)
+  expect jobs.lines().filter(line => line.contains("TST-10")) == [
+    "rerun,TST-10,,Recorded session replay,Telemetry,1,0,HAZ-7,",
+    "review link,REQ-11,TST-10,Reject replayed commands,Telemetry,1,0,HAZ-7,",
+  ]
+}
+
+test "a revision whose row was lost goes unnoticed, and its hazard counts as supported" {
+  files = with_revisions("HAZ-4,2,2026-10-05,Now covers patients with a long QT interval\n", "")
+  summary = answer("--summary", files)
+  expect summary.contains("\nSensing,2,2,0,0,0,2,2\n")
+  expect summary.ends_with("\ntotal,10,3,3,2,2,12,9\n")
 }
 
 test "a control character doesn't split a subsystem" {

@@ -1,5 +1,7 @@
 import ./dossier { Dossier }
-import ./driver { down, end, enter, escape, frame_of, left, page_down, render, right, squeezed }
+import ./driver {
+  down, end, enter, escape, frame_of, left, page_down, page_up, render, right, squeezed,
+}
 import ./item { Item }
 import ./load { Files }
 import ./name { Name }
@@ -59,6 +61,26 @@ test "a spreadsheet's empty rows change no screen" {
 
 test "an empty dossier says so" {
   expect frame_of(empty_review(), [down]).text().contains("There are no hazards to list.")
+}
+
+test "Page Down selects the sample's last hazard, and Page Up its first" {
+  expect selected_after([page_down]).contains(" HAZ-10 ")
+  expect selected_after([page_down, page_up]).contains(" HAZ-1 ")
+}
+
+test "the status menu counts the hazards that each choice would list" {
+  frame = frame_of(sample.pacemaker(), ["t"]).text()
+  choices = [
+    "all 10",
+    "supported 2",
+    "not supported 8",
+    "anything failing 2",
+    "anything untested 2",
+    "anything stale 6",
+  ]
+  lines = frame.lines().map(line => squeezed(line))
+  top = lines.find_where(line => line.contains("╭ Status")) else panic("the menu is open")
+  for row, choice in choices { expect lines[top + 1 + row].contains("│ {choice} │") }
 }
 
 test "s and t narrow the list together, and the summary follows" {
@@ -202,6 +224,16 @@ test "approving a link again accepts a pass that's older than the requirement's 
   expect squeezed(frame_of(review, []).text()).contains("✓ supported HAZ-5 ")
 }
 
+test "a failing test that's been revised is stale, and a revision with no change has no colon" {
+  revisions = sample.files().revisions + "TST-10,2,2026-12-01,"
+  review = sample.review_of(Files { ..sample.files(), revisions })
+  expect squeezed(frame_of(review, []).text()).contains("~ stale HAZ-7 ")
+
+  screen = squeezed(frame_of(review, [down.repeat(6), enter, "n"]).text())
+  expect screen.contains("~ Rev 1 failed on 2026-11-16, but rev 2 hasn't been run.")
+  expect screen.contains("│ TST-10 rev 2, 2026-12-01 │")
+}
+
 test "a test with no results says so" {
   review = sample.review_of(Files { ..sample.files(), results: "test,revision,date,outcome" })
   screen = squeezed(frame_of(review, [enter, "n"]).text())
@@ -279,6 +311,17 @@ test "their menu counts links, and the selection stays on its link" {
 test "h shows the history of both ends of a link" {
   screen = screen_after(["\t", "h"])
   expect screen.contains("REQ-8 Measure the battery") and screen.contains("TST-7 Battery gauge")
+}
+
+test "a stale link that no hazard depends on is listed last, and opens to no hazards" {
+  links = sample.files().links
+    .replace("HAZ-9,1,REQ-13,1\n", "")
+    .replace("REQ-13,3,TST-11,1", "REQ-13,2,TST-11,1")
+  review = sample.review_of(Files { ..sample.files(), links })
+  frame = frame_of(review, ["\t", end])
+  expect squeezed(ui.highlighted_text(frame)).contains("0 0 REQ-13 → TST-11 ")
+  expect squeezed(frame.text()).contains("╮ │ No hazard depends on this link. │")
+  expect frame_of(review, ["\t", end, enter]).text().contains("There are no hazards to list.")
 }
 
 test "a dossier with no stale links says so" {
