@@ -7,12 +7,11 @@ import unicode
 import ./dossier { Dossier }
 import ./item { Item, Kind, Link, Outcome, Revision, RevisionNumber, Run }
 import ./name { Name }
+import ./refusal { Problem, in_file }
 
 part proofs/load
 
 pub data Files { items: Text, revisions: Text, links: Text, results: Text }
-
-pub data Refusal { message: Text }
 
 type Id = Name where it != "", "can't be blank"
 
@@ -138,10 +137,10 @@ spec fn never_go_back(revisions: [Revision]) -> Bool {
 // A result that's dated after `last_day` is refused, since a pass with a mistyped year would
 // outrank every real failure until then.
 pub fn read(files: Files, last_day: Date) -> Dossier {
-  spec items = parse<ItemRow>("items.csv", files.items)
-  spec revisions = parse<RevisionRow>("revisions.csv", files.revisions)
-  spec links = parse<LinkRow>("links.csv", files.links)
-  spec results = parse<ResultRow>("results.csv", files.results)
+  spec items = parse<ItemRow>(files.items)
+  spec revisions = parse<RevisionRow>(files.revisions)
+  spec links = parse<LinkRow>(files.links)
+  spec results = parse<ResultRow>(files.results)
   claim if succeeds { items.problem is none and has_items(result, items.rows) }
   claim if succeeds {
     revisions.problem is none and has_revisions(result, revisions.rows)
@@ -162,19 +161,15 @@ pub fn read(files: Files, last_day: Date) -> Dossier {
   }
 
   var drafts = Drafts {}
-  drafts.add_items(parse<ItemRow>("items.csv", files.items))
+  in_file(:items, () => drafts.add_items(parse<ItemRow>(files.items)))
   spec fresh = drafts.all
-  drafts.add_revisions(parse<RevisionRow>("revisions.csv", files.revisions))
+  in_file(:revisions, () => drafts.add_revisions(parse<RevisionRow>(files.revisions)))
+  in_file(:revisions, () => drafts.check_histories())
   spec revised = drafts.all
-  if drafts.all.first_where(draft => draft.revisions.is_empty()) is some(draft) {
-    fail Refusal { message: "revisions.csv: {draft.row.id} has no revision" }
-  }
-
-  drafts.check_revision_dates()
-  drafts.add_links(parse<LinkRow>("links.csv", files.links))
+  in_file(:links, () => drafts.add_links(parse<LinkRow>(files.links)))
   spec linked = drafts.all
-  drafts.add_results(parse<ResultRow>("results.csv", files.results), last_day)
-  dossier = drafts.to_dossier()
+  in_file(:results, () => drafts.add_results(parse<ResultRow>(files.results), last_day))
+  dossier = in_file(:links, () => drafts.to_dossier())  // This fails if links form a circle.
   spec rows = Rows {
     items: items.rows,
     revisions: revisions.rows,
@@ -189,7 +184,7 @@ pub fn read(files: Files, last_day: Date) -> Dossier {
 
 // A file's rows, up to the first that can't be read. That one's `problem` is held back, so that a
 // contradiction above it is reported first.
-data Sheet<Row> { file: Text, rows: List<Row> = [], lines: List<Size> = [], problem: Text? = none }
+data Sheet<Row> { rows: List<Row> = [], lines: List<Size> = [], problem: Problem? = none }
 
 // Only a reader that takes options lets the extra columns share a name.
 const csv_options = csv.Options {
@@ -199,10 +194,10 @@ const csv_options = csv.Options {
 
 const record_options = csv.RecordOptions { trim_cells: true }
 
-fn parse<Row: csv.Csv + Owned>(file: Str, text: Str) -> Sheet<Row> {
+fn parse<Row: csv.Csv + Owned>(text: Str) -> Sheet<Row> {
   claim if result.problem is none { not text.has(0) }
 
-  var sheet = Sheet<Row> { file }
+  var sheet = Sheet<Row> {}
   {
     check_for_nul(text)
     check_header(text, csv.column_names<Row>())
@@ -216,8 +211,10 @@ fn parse<Row: csv.Csv + Owned>(file: Str, text: Str) -> Sheet<Row> {
 
       is_whole = step is :row | :need_input | :invalid(:wrong_cell_count)
       if is_whole and are_joined<Row>(reader.names, lines[row_start..at + 1]) {
-        place = "on lines {row_start + 1} to {at + 1}"
-        fail Refusal { message: "a quote mark may have joined rows, {place}" }
+        fail Problem {
+          reason: "a quote mark may have joined rows",
+          place: :lines(row_start + 1, at + 1),
+        }
       }
 
       row_start = at + 1
@@ -238,13 +235,20 @@ fn parse<Row: csv.Csv + Owned>(file: Str, text: Str) -> Sheet<Row> {
     if reader.end() is :invalid(kind) { fail csv.ParseError { line: reader.error_line(), kind } }
   } catch e {
     sheet.problem = match e {
-      Refusal(refusal) => refusal.message
-      csv.ParseError(error) => "{error}"
-      csv.RecordError(error) => "{error}"
+      Problem(problem) => problem
+      csv.ParseError(error) => from_reader("{error}", error.line)
+      csv.RecordError(error) => from_reader("{error}", error.line)
     }
   }
 
   sheet
+}
+
+// The CSV reader's messages have the line in the middle.
+fn from_reader(message: Str, line: Int) -> Problem {
+  (reason, some(advice)) = message.cut_text(", on line {line}")
+    else return Problem { reason: message }
+  Problem { reason, place: :line(line), advice }
 }
 
 // Whether the lines of one row, which may be the header, look like several rows. Two ditto marks
@@ -276,7 +280,7 @@ fn check_for_nul(text: Str) {
 
   (before, some(_)) = text.cut(0) else return
   line = before.count("\n") + 1
-  fail Refusal { message: "there's a NUL byte, so the file may be damaged, on line {line}" }
+  fail Problem { reason: "there's a NUL byte, so the file may be damaged", place: :line(line) }
 }
 
 // This is checked apart from the rows, so that a file which was emptied doesn't pass for one with
@@ -286,20 +290,18 @@ fn check_header(text: Str, columns: [Text]) {
   _ = header.next()
   for column in columns {
     count = header.row.count(heading => heading.trim() == column)
-    if count == 0 { fail Refusal { message: "there's no column named {column}" } }
-    if count > 1 { fail Refusal { message: "two columns are named {column}" } }
+    if count == 0 { fail Problem { reason: "there's no column named {column}" } }
+    if count > 1 { fail Problem { reason: "two columns are named {column}" } }
   }
 }
 
-// Adds the file's name and the line to whatever goes wrong.
-fn Sheet.each_row(self, add: fn(Row) fails Refusal) {
+// A problem that `add` finds is put on that row's line.
+fn Sheet.each_row(self, add: fn(Row) fails Problem) {
   for at, row in @rows {
-    add(row) catch e {
-      fail Refusal { message: "{@file}: {e.message}, on line {@lines[at]}" }
-    }
+    add(row) catch problem { fail Problem { ..problem, place: :line(@lines[at]) } }
   }
 
-  if @problem is some(reason) { fail Refusal { message: "{@file}: {reason}" } }
+  if @problem is some(problem) { fail problem }
 }
 
 table can_link(from: Kind, to: Kind) -> Bool {
@@ -309,14 +311,12 @@ table can_link(from: Kind, to: Kind) -> Bool {
 }
 
 fn Drafts.find(self, id: Name) -> Size {
-  @positions.get(id) else fail Refusal { message: "{id} isn't in items.csv" }
+  @positions.get(id) else fail Problem { reason: "{id} isn't in items.csv" }
 }
 
 fn Drafts.find_revision(self, id: Name, number: RevisionNumber) -> Size {
   at = @find(id)
-  if not @all[at].revisions.has(number) {
-    fail Refusal { message: "{id} has no revision {number}" }
-  }
+  if not @all[at].revisions.has(number) { fail Problem { reason: "{id} has no revision {number}" } }
 
   at
 }
@@ -338,11 +338,11 @@ fn Drafts.add_items(edit self, sheet: Sheet<ItemRow>) {
 }
 
 fn Drafts.add_item(edit self, row: ItemRow) {
-  if @positions.has(row.id) { fail Refusal { message: "{row.id} is listed twice" } }
+  if @positions.has(row.id) { fail Problem { reason: "{row.id} is listed twice" } }
 
   first = @subsystems.get_or_insert(unicode.name_key(Str(row.subsystem)), row.subsystem)
   if first != row.subsystem {
-    fail Refusal { message: "subsystems \"{first}\" and \"{row.subsystem}\" differ only by case" }
+    fail Problem { reason: "subsystems \"{first}\" and \"{row.subsystem}\" differ only by case" }
   }
 
   @positions[row.id] = @all.size
@@ -371,24 +371,28 @@ fn Drafts.add_revision(edit self, row: RevisionRow) {
   at = @find(row.item)
   edit revisions = @all[at].revisions
   if revisions.has(row.revision) {
-    fail Refusal { message: "revision {row.revision} of {row.item} is listed twice" }
+    fail Problem { reason: "revision {row.revision} of {row.item} is listed twice" }
   }
 
   revisions[row.revision] = Revision { number: row.revision, date: row.date, change: row.change }
 }
 
-// This waits for the whole file, whose rows can be in any order.
-fn Drafts.check_revision_dates(self) {
+// This waits for all of the revisions, whose rows can be in any order.
+fn Drafts.check_histories(self) {
   claim if succeeds {
     every draft in @all { never_go_back(draft.revisions.values()) }
   }
 
+  if @all.first_where(draft => draft.revisions.is_empty()) is some(draft) {
+    fail Problem { reason: "{draft.row.id} has no revision" }
+  }
+
   for draft in @all {
-    if draft.revisions.size > 1 { check_dates(draft.row.id, draft.revisions.values()) }
+    if draft.revisions.size > 1 { check_never_go_back(draft.row.id, draft.revisions.values()) }
   }
 }
 
-fn check_dates(id: Name, revisions: [Revision]) {
+fn check_never_go_back(id: Name, revisions: [Revision]) {
   claim if succeeds { never_go_back(revisions) }
 
   sorted = revisions.sorted_by(revision => revision.number)
@@ -402,9 +406,7 @@ fn check_dates(id: Name, revisions: [Revision]) {
     (lower, higher) = (sorted[at - 1], sorted[at])
     if higher.date < lower.date {
       dated = "revision {higher.number} of {id} is dated {higher.date}"
-      fail Refusal {
-        message: "revisions.csv: {dated}, but its revision {lower.number} dates from {lower.date}",
-      }
+      fail Problem { reason: "{dated}, but its revision {lower.number} dates from {lower.date}" }
     }
   }
 }
@@ -432,12 +434,12 @@ fn Drafts.add_link(edit self, row: LinkRow) {
   target = @find_revision(row.to, row.to_revision)
   (from, to) = (@all[source].row.kind, @all[target].row.kind)
   if not can_link(from, to) {
-    fail Refusal { message: "{from.name} {row.from} can't link down to {to.name} {row.to}" }
+    fail Problem { reason: "{from.name} {row.from} can't link down to {to.name} {row.to}" }
   }
 
   edit links = @all[source].links
   if links.has(target) {
-    fail Refusal { message: "{row.from} links to {row.to} twice" }
+    fail Problem { reason: "{row.from} links to {row.to} twice" }
   }
 
   links[target] = Link {
@@ -467,13 +469,13 @@ fn Drafts.add_result(edit self, row: ResultRow, last_day: Date) {
   claim if succeeds { gained_runs(old @all, @all, [row]) }
 
   at = @find_revision(row.test, row.revision)
-  if @all[at].row.kind is not :test { fail Refusal { message: "{row.test} isn't a test" } }
-  if row.date > last_day { fail Refusal { message: "{row.date} is in the future" } }
+  if @all[at].row.kind is not :test { fail Problem { reason: "{row.test} isn't a test" } }
+  if row.date > last_day { fail Problem { reason: "{row.date} is in the future" } }
 
   revised = @all[at].revisions[row.revision].date
   if row.date < revised {
     run = "{row.test} was run on {row.date}"
-    fail Refusal { message: "{run}, but its revision {row.revision} dates from {revised}" }
+    fail Problem { reason: "{run}, but its revision {row.revision} dates from {revised}" }
   }
 
   @all[at].runs.push(Run { revision: row.revision, date: row.date, outcome: row.outcome })
@@ -487,7 +489,7 @@ fn Drafts.bottom_up(self) -> List<Size> {
   links = graph.Graph.of(@all, (edges, draft) => for target, _ in draft.links { edges.add(target) })
   sorted = links.reverse_toposort() catch cycle {
     ids = cycle.nodes.map(at => Text(@all[at].row.id))
-    fail Refusal { message: "links.csv: these link in a circle: {ids.join(" → ")} → {ids[0]}" }
+    fail Problem { reason: "these link in a circle: {ids.join(" → ")} → {ids[0]}" }
   }
 
   spec all = sorted.map(at => Size(at))

@@ -1,6 +1,7 @@
 import random
 import unicode
 import ./export { files_of }
+import ./refusal { File }
 import ./sketch { Plans, day, device, dossier_of }
 
 fn small() -> Files {
@@ -13,7 +14,7 @@ fn small() -> Files {
 }
 
 fn refusal_of(files: Files) -> Text {
-  _ = read(files, day(20)) catch e { return e.message }
+  _ = read(files, day(20)) catch e { return e.message() }
   "accepted"
 }
 
@@ -129,6 +130,23 @@ test "a result is accepted from the day of its own revision, whatever the others
 test "a quote that's never closed doesn't swallow the rows after it" {
   expect with_result("T,1,2026-01-10,\"pass\nT,1,2026-01-11,fail\n")
     == "results.csv: a quote isn't closed, on line 3"
+}
+
+test "a misplaced quote or CR is refused with advice, after its line" {
+  (outcome, reason, advice) = each(
+    (
+      `pa"ss`,
+      "an unquoted cell contains a quote",
+      "put the whole cell in quotes, and double any quote inside it",
+    ),
+    (
+      `"pa"ss`,
+      "there's text after a cell's closing quote",
+      "a quote inside a quoted cell has to be doubled",
+    ),
+    ("pa\rss", "a CR isn't followed by an LF", "a line has to end in LF or CRLF"),
+  )
+  expect with_result("T,1,2026-01-10,{outcome}") == "results.csv: {reason}, on line 3 ({advice})"
 }
 
 test "only the first problem is reported, whether or not its row can be read" {
@@ -358,10 +376,8 @@ test "a blank row can't stand above the header" {
     == "results.csv: there's no column named test"
 }
 
-type Which = items | revisions | links | results
-
-fn Files.text(self, which: Which) -> Str {
-  match which {
+fn Files.text(self, file: File) -> Str {
+  match file {
     :items => @items
     :revisions => @revisions
     :links => @links
@@ -369,12 +385,12 @@ fn Files.text(self, which: Which) -> Str {
   }
 }
 
-fn Files.with_rows(self, which: Which, rows: [List<Text>], line_ending: Str = "\n") -> Files {
-  @with_text(which, rows.map(row => row.join(",")).join(line_ending))
+fn Files.with_rows(self, file: File, rows: [List<Text>], line_ending: Str = "\n") -> Files {
+  @with_text(file, rows.map(row => row.join(",")).join(line_ending))
 }
 
-fn Files.with_text(self, which: Which, text: Str) -> Files {
-  match which {
+fn Files.with_text(self, file: File, text: Str) -> Files {
+  match file {
     :items => Files { ..self, items: text }
     :revisions => Files { ..self, revisions: text }
     :links => Files { ..self, links: text }
@@ -382,16 +398,16 @@ fn Files.with_text(self, which: Which, text: Str) -> Files {
   }
 }
 
-fn joined(which: Which, first: Int, last: Int) -> Text {
-  "{which.name}.csv: a quote mark may have joined rows, on lines {first} to {last}"
+fn joined(file: File, first: Int, last: Int) -> Text {
+  "{file.name}.csv: a quote mark may have joined rows, on lines {first} to {last}"
 }
 
 test "two stray quote marks never hide a row, whichever cells of whichever file they're in" (
   seed: u64,
-  which: Which,
+  file: File,
 ) {
   files = files_of(device(seed), seed)
-  var rng = random.new(seed), rows = csv.rows(files.text(which), ',')
+  var rng = random.new(seed), rows = csv.rows(files.text(file), ',')
   if rows.size < 3 { return }
 
   extra = rng.below(5)
@@ -401,18 +417,18 @@ test "two stray quote marks never hide a row, whichever cells of whichever file 
   opened = rng.below(5)
   rows[first][opened].insert(0, "\"")
   rows[last][each(opened, rng.below(5))].add("\"")
-  expect refusal_of(files.with_rows(which, rows, each("\n", "\r\n")))
-    == joined(which, first + 1, last + 1)
+  expect refusal_of(files.with_rows(file, rows, each("\n", "\r\n")))
+    == joined(file, first + 1, last + 1)
 }
 
 test "a line passes for a row by its count of cells, and its kind, revisions, date and outcome" (
-  which: Which,
+  file: File,
 ) {
-  var rows = csv.rows(small().text(which), ',')[..2].map(row => row + ["rig"])
+  var rows = csv.rows(small().text(file), ',')[..2].map(row => row + ["rig"])
   var line = copy rows[1]
   for edit cell in line { cell = cell.replace(",", "") }
   rows[1] = copy line
-  as_before = refusal_of(small().with_rows(which, rows))
+  as_before = refusal_of(small().with_rows(file, rows))
 
   // That line is changed in one cell, and put inside the extra cell of the row that it came from.
   column = each(0..4)
@@ -430,8 +446,8 @@ test "a line passes for a row by its count of cells, and its kind, revisions, da
   is_free_text =
     rows[0][column] is "id" | "subsystem" | "title" | "item" | "change" | "from" | "to" | "test"
   passes = change is "pad" | "quote" or change is "blank" | "words" and is_free_text
-  expect refusal_of(small().with_rows(which, rows))
-    == if passes { joined(which, 2, 5) } else { as_before }
+  expect refusal_of(small().with_rows(file, rows))
+    == if passes { joined(file, 2, 5) } else { as_before }
 }
 
 test "a quote mark in the header doesn't hide the rows below it" {
@@ -477,45 +493,45 @@ test "an item's revisions are accepted exactly when none goes back in time, in a
   }
 }
 
-test "a row with a NUL byte is never taken for a blank one, in any file" (seed: u64, which: Which) {
-  header = csv.rows(small().text(which), ',')[0]
+test "a row with a NUL byte is never taken for a blank one, in any file" (seed: u64, file: File) {
+  header = csv.rows(small().text(file), ',')[0]
   var rng = random.new(seed)
   var damaged = List.filled_by(1 + rng.below(5), _ => Text(["", " ", "\x00", "\x1f"][rng.below(4)]))
   damaged[rng.below(damaged.size)].add("\x00".repeat(1 + rng.below(40)))
-  refusal = refusal_of(small().with_rows(which, [header, damaged]))
-  expect refusal.starts_with("{which.name}.csv: ") and refusal.ends_with(", on line 2")
+  refusal = refusal_of(small().with_rows(file, [header, damaged]))
+  expect refusal.starts_with("{file.name}.csv: ") and refusal.ends_with(", on line 2")
 }
 
-fn nul_refusal(which: Which, line: Int) -> Text {
-  "{which.name}.csv: there's a NUL byte, so the file may be damaged, on line {line}"
+fn nul_refusal(file: File, line: Int) -> Text {
+  "{file.name}.csv: there's a NUL byte, so the file may be damaged, on line {line}"
 }
 
 test "NUL bytes are refused at their first line, over whatever stretch of whichever file" (
   seed: u64,
-  which: Which,
+  file: File,
 ) {
   files = files_of(device(seed), seed)
   var rng = random.new(seed)
-  var chars = with_blank_rows(files.text(which), edit rng).char_list()
+  var chars = with_blank_rows(files.text(file), edit rng).char_list()
   start = rng.below(chars.size)
   size = each(1, 1 + rng.below(chars.size - start))
   line = 1 + chars[..start].count(char => char == '\n')
   for edit char in chars[start..start + size] { char = '\x00' }
   text = chars.map(char => "{char}").join("")
-  expect refusal_of(files.with_text(which, text)) == nul_refusal(which, line)
+  expect refusal_of(files.with_text(file, text)) == nul_refusal(file, line)
 }
 
 test "a NUL byte is reported ahead of whatever else is wrong with its file" (
-  which: Which,
+  file: File,
   above: Text,
   below: Text,
 ) {
-  rows = small().text(which)
+  rows = small().text(file)
 
   // The drawn text stands for the header, or follows valid rows of which one is repeated.
   start = each("", "{rows}{rows.lines().last() else ""}\n") + above.replace("\x00", "")
-  expect refusal_of(small().with_text(which, "{start}\x00{below}"))
-    == nul_refusal(which, 1 + start.count("\n"))
+  expect refusal_of(small().with_text(file, "{start}\x00{below}"))
+    == nul_refusal(file, 1 + start.count("\n"))
 }
 
 test "a NUL byte's line is counted as another problem's would be" {

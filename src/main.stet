@@ -11,8 +11,9 @@ import terminal
 import time
 import extra/term_ui as ui
 import ./app { App }
-import ./load { Files, Refusal }
+import ./load { Files }
 import ./printout
+import ./refusal { Refusal }
 import ./review { Review }
 import ./summary { Summary }
 import ./view
@@ -71,7 +72,7 @@ fn main() -> u8 {
   review = load_review(options.folder.path()) catch e {
     return match e {
       io.Error(error) => io.report(1, "evidence: {error}")
-      Refusal(refusal) => io.report(1, "evidence: {system.unquoted_line(refusal.message)}")
+      Refusal(refusal) => io.report(1, "evidence: {system.unquoted_line(refusal.message())}")
     }
   }
 

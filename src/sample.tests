@@ -12,7 +12,7 @@ pub fn files() -> Files { Files { items, revisions, links, results } }
 
 pub fn review_of(texts: Files) -> Review {
   last_day = Date.of(2026, 12, 31) else panic("that's a date")
-  Review.new(load.read(texts, last_day) catch e { panic("{e.message}") })
+  Review.new(load.read(texts, last_day) catch e { panic("{e.message()}") })
 }
 
 pub fn pacemaker() -> Review { review_of(files()) }
