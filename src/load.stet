@@ -8,6 +8,7 @@ import ./dossier { Dossier }
 import ./item { Item, Kind, Link, Outcome, Revision, RevisionNumber, Run }
 import ./name { Name }
 import ./refusal { Problem, in_file }
+import ./sheet { Sheet, parse }
 
 part proofs/load
 
@@ -180,128 +181,6 @@ pub fn read(files: Files, last_day: Date) -> Dossier {
   proof stages_add_up(fresh, revised, linked, drafts.all, rows)
   proof dossier_has_rows(dossier, drafts.all, rows)
   dossier
-}
-
-// A file's rows, up to the first that can't be read. That one's `problem` is held back, so that a
-// contradiction above it is reported first.
-data Sheet<Row> { rows: List<Row> = [], lines: List<Size> = [], problem: Problem? = none }
-
-// Only a reader that takes options lets the extra columns share a name.
-const csv_options = csv.Options {
-  header_rules: csv.HeaderRules { duplicate_names: :first },
-  max_row_bytes: Size.largest(),
-}
-
-const record_options = csv.RecordOptions { trim_cells: true }
-
-fn parse<Row: csv.Csv + Owned>(text: Str) -> Sheet<Row> {
-  claim if result.problem is none { not text.has(0) }
-
-  var sheet = Sheet<Row> {}
-  {
-    check_for_nul(text)
-    check_header(text, csv.column_names<Row>())
-    lines = text.lines()
-    sheet.rows.reserve(lines.size)
-
-    var reader = csv.named_line_reader_with(csv_options), row_start: Size = 0
-    for at, line in lines {
-      step = reader.add_line(line)
-      if step is :need_input and reader.is_mid_row() { continue }
-
-      is_whole = step is :row | :need_input | :invalid(:wrong_cell_count)
-      if is_whole and are_joined<Row>(reader.names, lines[row_start..at + 1]) {
-        fail Problem {
-          reason: "a quote mark may have joined rows",
-          place: :lines(row_start + 1, at + 1),
-        }
-      }
-
-      row_start = at + 1
-      match step {
-        :row if is_blank_row(reader.row) => {}
-        // The reader keeps no cells of a row that's too short or too long, so it's read again.
-        :invalid(:wrong_cell_count)
-          if csv.rows(reader.raw_lines().utf8_lossy(), ',').all(row => is_blank_row(row)) => {}
-        :row => {
-          sheet.rows.push(reader.decode<Row>(record_options))
-          sheet.lines.push(reader.line)
-        }
-        :need_input => {}
-        :invalid(kind) => fail csv.ParseError { line: reader.error_line(), kind }
-      }
-    }
-
-    if reader.end() is :invalid(kind) { fail csv.ParseError { line: reader.error_line(), kind } }
-  } catch e {
-    sheet.problem = match e {
-      Problem(problem) => problem
-      csv.ParseError(error) => from_reader("{error}", error.line)
-      csv.RecordError(error) => from_reader("{error}", error.line)
-    }
-  }
-
-  sheet
-}
-
-// The CSV reader's messages have the line in the middle.
-fn from_reader(message: Str, line: Int) -> Problem {
-  (reason, some(advice)) = message.cut_text(", on line {line}")
-    else return Problem { reason: message }
-  Problem { reason, place: :line(line), advice }
-}
-
-// Whether the lines of one row, which may be the header, look like several rows. Two ditto marks
-// make one cell of all that's between them, and that's valid CSV.
-fn are_joined<Row: csv.Csv + Owned>(header: [Text], lines: [Str]) -> Bool {
-  if lines.size == 1 { return false }
-  as_wide = lines.filter(line => line.count(",") + 1 == header.size)
-  as_wide.size > 1 and as_wide.count(line => passes_for_row<Row>(header, line)) > 1
-}
-
-fn passes_for_row<Row: csv.Csv + Owned>(header: [Text], line: Str) -> Bool {
-  // A line passes even if its id is blank, and "?" is no kind, revision, date or outcome.
-  bare = line.replace("\"", "")
-  cells = bare.split(',').map(cell => Text(if name.is_blank(cell) { "?" } else { cell }))
-  var alone = ""
-  csv.add_exact_row(edit alone, header, ',')
-  csv.add_exact_row(edit alone, cells, ',')
-  _ = csv.decode_with<Row>(alone, csv_options, records: record_options) catch _ { return false }
-  true
-}
-
-// A spreadsheet exports an empty row as its commas alone.
-fn is_blank_row(cells: [Text]) -> Bool { cells.all(cell => name.is_blank(cell)) }
-
-// A crash can leave NUL bytes where rows were, and what's left may still be valid CSV. This comes
-// before any row is read, since the damage may explain the file's other problems.
-fn check_for_nul(text: Str) {
-  claim succeeds == not text.has(0)
-
-  (before, some(_)) = text.cut(0) else return
-  line = before.count("\n") + 1
-  fail Problem { reason: "there's a NUL byte, so the file may be damaged", place: :line(line) }
-}
-
-// This is checked apart from the rows, so that a file which was emptied doesn't pass for one with
-// no rows.
-fn check_header(text: Str, columns: [Text]) {
-  var header = csv.reader(text, ',')
-  _ = header.next()
-  for column in columns {
-    count = header.row.count(heading => heading.trim() == column)
-    if count == 0 { fail Problem { reason: "there's no column named {column}" } }
-    if count > 1 { fail Problem { reason: "two columns are named {column}" } }
-  }
-}
-
-// A problem that `add` finds is put on that row's line.
-fn Sheet.each_row(self, add: fn(Row) fails Problem) {
-  for at, row in @rows {
-    add(row) catch problem { fail Problem { ..problem, place: :line(@lines[at]) } }
-  }
-
-  if @problem is some(problem) { fail problem }
 }
 
 table can_link(from: Kind, to: Kind) -> Bool {
