@@ -32,11 +32,11 @@ test "each choice lists the hazards that a walk along every branch finds" (
 }
 
 test "a stale link is listed under its own subsystem, even if no hazard depends on it" {
-  var files = sample.files()
-  files.items.add("REQ-20,requirement,case,Stay sealed\n")
-  files.revisions.add("REQ-20,1,2026-02-09,\n")
-  files.links.add("REQ-20,1,TST-1,1\n")
-  review = sample.review_of(files)
+  review = sample.pacemaker([
+    :append(:items, "REQ-20,requirement,case,Stay sealed\n"),
+    :append(:revisions, "REQ-20,1,2026-02-09,\n"),
+    :append(:links, "REQ-20,1,TST-1,1\n"),
+  ])
 
   expect subsystems(review) == ["case", "Leads", "Pacing", "Power", "Sensing", "Telemetry"]
   expect Filter { subsystem: "case" }.stale_links(review) == [3]

@@ -1,6 +1,5 @@
 import ./driver { down, end, enter, escape, frame_of, home, squeezed }
 import ./item { Item }
-import ./load { Files }
 import ./name { Name }
 import ./sample
 import ./sketch { add_hazard, add_requirement, add_test, current, day, stale }
@@ -56,8 +55,7 @@ test "their menu counts jobs, and the selection stays on its job" {
 }
 
 test "a subsystem that has only a job can be chosen, and the other menus have it while it is" {
-  items = sample.files().items.replace("TST-10,test,Telemetry", "TST-10,test,Vault")
-  review = sample.review_of(Files { ..sample.files(), items })
+  review = sample.pacemaker([:replace(:items, "TST-10,test,Telemetry", "TST-10,test,Vault")])
   vault = "s{end}{enter}"
   expect screen_of(review, [vault]).contains("Subsystem: Vault 1 job listed · 7 jobs hidden")
 
@@ -67,9 +65,10 @@ test "a subsystem that has only a job can be chosen, and the other menus have it
 }
 
 test "Enter lists a job's hazards, one of those opens at the flaw, and Esc retraces the steps" {
-  results = sample.files().results.replace("TST-6,1,2026-06-01,pass\n", "")
-  review =
-    sample.review_of(Files { ..sample.files(), results: results + "TST-4,1,2026-12-01,fail" })
+  review = sample.pacemaker([
+    :remove(:results, "TST-6,1,2026-06-01,pass\n"),
+    :append(:results, "TST-4,1,2026-12-01,fail"),
+  ])
   screen = screen_of(review, [each("", pacing), enter])
   expect screen.contains("Hazards left unsupported by TST-6")
   expect ["HAZ-1 ", "HAZ-5 ", "HAZ-8 "].all(id => screen.contains(id))
@@ -134,8 +133,7 @@ test "a job's ids are shown in full whenever they fit, and its title has what's 
 }
 
 test "a link's details count its older passes and name them" {
-  revisions = sample.files().revisions + "HAZ-1,2,2026-06-02,Reworded"
-  review = sample.review_of(Files { ..sample.files(), revisions })
+  review = sample.pacemaker([:append(:revisions, "HAZ-1,2,2026-06-02,Reworded")])
   row = review.jobs.find_where(job => name(review.dossier, job.flaw) == "HAZ-1 → REQ-7")
     else panic("that link is stale")
   screen = screen_of(review, [down.repeat(row)])
@@ -147,12 +145,10 @@ test "a link's details count its older passes and name them" {
 }
 
 test "a long title or many revisions don't push them off the screen" {
-  files = sample.files()
-  review = sample.review_of(Files {
-    ..files,
-    items: files.items.replace("Measure the battery", "word ".repeat(200)),
-    revisions: files.revisions + List.filled_by(20, n => "REQ-8,{n + 3},2026-09-15,\n").join(""),
-  })
+  review = sample.pacemaker([
+    :replace(:items, "Measure the battery", "word ".repeat(200)),
+    :append(:revisions, List.filled_by(20, n => "REQ-8,{n + 3},2026-09-15,\n").join("")),
+  ])
 
   frame = frame_of(review, ["\t\t"], size: (80, each(14, 24)))
   expect squeezed(frame.text()).contains("│ 1 older pass: TST-7 │")
@@ -225,8 +221,7 @@ test "hidden ticks are counted and forecast, and c clears them too" {
 }
 
 test "even if no job is listed" {
-  items = sample.files().items.replace("HAZ-2,hazard,Pacing", "HAZ-2,hazard,Clock")
-  review = sample.review_of(Files { ..sample.files(), items })
+  review = sample.pacemaker([:replace(:items, "HAZ-2,hazard,Pacing", "HAZ-2,hazard,Clock")])
   keys = " s{down}{enter} "
   expect screen_of(review, [keys]).contains("0 jobs listed · 8 jobs hidden · 1 ticked, 1 of those")
   expect screen_of(review, [keys, "c"]).contains("0 ticked, 0 of those hidden {forecast(2)}")
@@ -275,8 +270,7 @@ test "every key is listed at 80 columns, and none is split between lines" {
 }
 
 test "an old revision's newer failure is explained, and is a job like any other fix" {
-  results = sample.files().results + "TST-1,1,2026-12-01,fail"
-  review = sample.review_of(Files { ..sample.files(), results })
+  review = sample.pacemaker([:append(:results, "TST-1,1,2026-12-01,fail")])
   hazards = screen_of(review, ["\t"])
   expect hazards.contains("✗ failing HAZ-1 ") and hazards.contains("✗ failing HAZ-2 ")
 

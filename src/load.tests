@@ -1,16 +1,19 @@
 import random
 import unicode
+import ./edits { Edit, edited, rewritten, text_of }
 import ./export { files_of }
 import ./refusal { File }
 import ./sketch { Plans, day, device, dossier_of }
 
-fn small() -> Files {
-  Files {
+fn small(edits: [Edit] = []) -> Files {
+  files = Files {
     items: "id,kind,subsystem,title\nH,hazard,Power,\"Flat, early\"\nR,requirement,,Warn\nS,requirement,,Measure\nT,test,,Drain\n",
     revisions: "item,revision,date,change\nH,1,2026-01-01,\nR,2,2026-01-05,Sooner\nR,1,2026-01-01,\nS,1,2026-01-01,\nT,1,2026-01-01,\n",
     links: "from,from_revision,to,to_revision\nH,1,R,1\nR,2,S,1\nS,1,T,1\n",
     results: "test,revision,date,outcome\nT,1,2026-01-09,pass\n",
   }
+
+  edited(files, edits)
 }
 
 fn refusal_of(files: Files) -> Text {
@@ -18,17 +21,8 @@ fn refusal_of(files: Files) -> Text {
   "accepted"
 }
 
-fn with_item(row: Str) -> Text { refusal_of(Files { ..small(), items: small().items + row }) }
-
-fn with_revision(row: Str) -> Text {
-  refusal_of(Files { ..small(), revisions: small().revisions + row })
-}
-
-fn with_link(row: Str) -> Text { refusal_of(Files { ..small(), links: small().links + row }) }
-
-fn with_result(row: Str) -> Text {
-  refusal_of(Files { ..small(), results: small().results + row })
-}
+// The answer for the small device, with those rows at the end of that file.
+fn refusal_with(file: File, rows: Str) -> Text { refusal_of(small([:append(file, rows)])) }
 
 test "items are put below what links to them, with their revisions in order" {
   items = read(small(), day(20)).items
@@ -41,41 +35,45 @@ test "items are put below what links to them, with their revisions in order" {
 
 test "a spreadsheet's export is read, whatever its order of columns and its extra ones" {
   results = "\u{feff}outcome, by, date, test, revision\r\npass, Ann, 2026-01-09, T, 1\r\n"
-  expect read(Files { ..small(), results }, day(20)) == read(small(), day(20))
+  expect read(small([:set(:results, results)]), day(20)) == read(small(), day(20))
 }
 
 test "extra columns are ignored even if they share a name" {
   results = "test,revision,signed,date,outcome,signed\nT,1,Ann,2026-01-09,pass,Bo\n"
-  expect read(Files { ..small(), results }, day(20)) == read(small(), day(20))
+  expect read(small([:set(:results, results)]), day(20)) == read(small(), day(20))
 }
 
 test "bad items and revisions are refused" {
-  expect with_item("R,test,,") == "items.csv: R is listed twice, on line 6"
-  expect with_item("X,test,,") == "revisions.csv: X has no revision"
-  expect with_item(" ,test,,") == "items.csv: id: can't be blank, on line 6"
-  expect with_item("\u{a0}\u{200b},test,,") == "items.csv: id: can't be blank, on line 6"
-  expect with_item("R\u{a0},test,,") == "items.csv: R is listed twice, on line 6"
-  expect with_item("X,risk,,")
+  expect refusal_with(:items, "R,test,,") == "items.csv: R is listed twice, on line 6"
+  expect refusal_with(:items, "X,test,,") == "revisions.csv: X has no revision"
+  expect refusal_with(:items, " ,test,,") == "items.csv: id: can't be blank, on line 6"
+  expect refusal_with(:items, "\u{a0}\u{200b},test,,") == "items.csv: id: can't be blank, on line 6"
+  expect refusal_with(:items, "R\u{a0},test,,") == "items.csv: R is listed twice, on line 6"
+  expect refusal_with(:items, "X,risk,,")
     == "items.csv: kind: must be one of the allowed values (hazard, requirement, test), on line 6"
-  expect with_item("X,test")
+  expect refusal_with(:items, "X,test")
     == "items.csv: a row has a different number of cells than the header, on line 6"
-  expect with_revision("X,1,2026-01-01,") == "revisions.csv: X isn't in items.csv, on line 7"
-  expect with_revision("R,2,2026-01-06,")
+  expect refusal_with(:revisions, "X,1,2026-01-01,")
+    == "revisions.csv: X isn't in items.csv, on line 7"
+  expect refusal_with(:revisions, "R,2,2026-01-06,")
     == "revisions.csv: revision 2 of R is listed twice, on line 7"
-  expect with_revision("R,B,2026-01-06,")
+  expect refusal_with(:revisions, "R,B,2026-01-06,")
     == "revisions.csv: revision: must be a whole number, on line 7"
 }
 
 test "bad links are refused" {
-  expect with_link("R,1,X,1") == "links.csv: X isn't in items.csv, on line 5"
-  expect with_link("R,3,T,1") == "links.csv: R has no revision 3, on line 5"
-  expect with_link("R,2,T,2") == "links.csv: T has no revision 2, on line 5"
-  expect with_link("H,1,T,1") == "links.csv: hazard H can't link down to test T, on line 5"
-  expect with_link("T,1,S,1") == "links.csv: test T can't link down to requirement S, on line 5"
-  expect with_link("R,2,H,1") == "links.csv: requirement R can't link down to hazard H, on line 5"
-  expect with_link("H,1,R,2") == "links.csv: H links to R twice, on line 5"
-  expect with_link("S,1,R,2") == "links.csv: these link in a circle: R → S → R"
-  expect with_link("S,1,S,1") == "links.csv: these link in a circle: S → S"
+  expect refusal_with(:links, "R,1,X,1") == "links.csv: X isn't in items.csv, on line 5"
+  expect refusal_with(:links, "R,3,T,1") == "links.csv: R has no revision 3, on line 5"
+  expect refusal_with(:links, "R,2,T,2") == "links.csv: T has no revision 2, on line 5"
+  expect refusal_with(:links, "H,1,T,1")
+    == "links.csv: hazard H can't link down to test T, on line 5"
+  expect refusal_with(:links, "T,1,S,1")
+    == "links.csv: test T can't link down to requirement S, on line 5"
+  expect refusal_with(:links, "R,2,H,1")
+    == "links.csv: requirement R can't link down to hazard H, on line 5"
+  expect refusal_with(:links, "H,1,R,2") == "links.csv: H links to R twice, on line 5"
+  expect refusal_with(:links, "S,1,R,2") == "links.csv: these link in a circle: R → S → R"
+  expect refusal_with(:links, "S,1,S,1") == "links.csv: these link in a circle: S → S"
 }
 
 test "of the nine pairs of kinds, only three can be linked" {
@@ -97,13 +95,15 @@ test "of the nine pairs of kinds, only three can be linked" {
 }
 
 test "bad results are refused" {
-  expect with_result("R,1,2026-01-10,pass") == "results.csv: R isn't a test, on line 3"
-  expect with_result("T,2,2026-01-10,pass") == "results.csv: T has no revision 2, on line 3"
-  expect with_result("T,1,2026-01-20,pass") == "accepted"
-  expect with_result("T,1,2026-01-21,pass") == "results.csv: 2026-01-21 is in the future, on line 3"
-  expect with_result("T,1,2026-01-10,skipped")
+  expect refusal_with(:results, "R,1,2026-01-10,pass") == "results.csv: R isn't a test, on line 3"
+  expect refusal_with(:results, "T,2,2026-01-10,pass")
+    == "results.csv: T has no revision 2, on line 3"
+  expect refusal_with(:results, "T,1,2026-01-20,pass") == "accepted"
+  expect refusal_with(:results, "T,1,2026-01-21,pass")
+    == "results.csv: 2026-01-21 is in the future, on line 3"
+  expect refusal_with(:results, "T,1,2026-01-10,skipped")
     == "results.csv: outcome: must be one of the allowed values (pass, fail), on line 3"
-  expect refusal_of(Files { ..small(), results: "" }) == "results.csv: there's no column named test"
+  expect refusal_of(small([:set(:results, "")])) == "results.csv: there's no column named test"
 }
 
 test "a result is accepted from the day of its own revision, whatever the others' dates" (
@@ -128,7 +128,7 @@ test "a result is accepted from the day of its own revision, whatever the others
 }
 
 test "a quote that's never closed doesn't swallow the rows after it" {
-  expect with_result("T,1,2026-01-10,\"pass\nT,1,2026-01-11,fail\n")
+  expect refusal_with(:results, "T,1,2026-01-10,\"pass\nT,1,2026-01-11,fail\n")
     == "results.csv: a quote isn't closed, on line 3"
 }
 
@@ -146,20 +146,22 @@ test "a misplaced quote or CR is refused with advice, after its line" {
     ),
     ("pa\rss", "a CR isn't followed by an LF", "a line has to end in LF or CRLF"),
   )
-  expect with_result("T,1,2026-01-10,{outcome}") == "results.csv: {reason}, on line 3 ({advice})"
+  expect refusal_with(:results, "T,1,2026-01-10,{outcome}")
+    == "results.csv: {reason}, on line 3 ({advice})"
 }
 
 test "only the first problem is reported, whether or not its row can be read" {
   (unknown, unreadable) = ("X,1,2026-01-10,pass\n", "T,1,soon,fail\n")
-  expect with_result(unknown + unreadable) == "results.csv: X isn't in items.csv, on line 3"
-  expect with_result(unreadable + unknown)
+  expect refusal_with(:results, unknown + unreadable)
+    == "results.csv: X isn't in items.csv, on line 3"
+  expect refusal_with(:results, unreadable + unknown)
     == "results.csv: date: must be a date, such as 2026-01-02, on line 3"
-  expect refusal_of(Files { ..small(), links: small().links + "R,1,X,1", results: "" })
+  expect refusal_of(small([:append(:links, "R,1,X,1"), :set(:results, "")]))
     == "links.csv: X isn't in items.csv, on line 5"
 }
 
 test "a problem's line counts blank lines, and those inside a cell" {
-  expect with_item("\nX,test,,\"Two\nlines\"\nR,test,,")
+  expect refusal_with(:items, "\nX,test,,\"Two\nlines\"\nR,test,,")
     == "items.csv: R is listed twice, on line 9"
 }
 
@@ -236,12 +238,7 @@ test "ids and subsystems that read the same are the same, in every file" (seed: 
 
   files = files_of(Dossier { items: drawn }, seed)
   var rng = random.new(seed)
-  pasted = Files {
-    items: with_disguised_names(files.items, edit rng),
-    revisions: with_disguised_names(files.revisions, edit rng),
-    links: with_disguised_names(files.links, edit rng),
-    results: with_disguised_names(files.results, edit rng),
-  }
+  pasted = rewritten(files, text => with_disguised_names(text, edit rng))
 
   expect described(read(pasted, day(20))) == described(Dossier { items: drawn })
 }
@@ -278,14 +275,11 @@ test "items are refused at the first that spells an earlier subsystem in another
 }
 
 test "ids that differ only by case are still two items" {
-  files = Files {
-    ..small(),
-    items: small().items + "t,test,,",
-    revisions: small().revisions + "t,1,2026-01-01,",
-  }
+  files = small([:append(:items, "t,test,,"), :append(:revisions, "t,1,2026-01-01,")])
 
   expect read(files, day(20)).items.size == 5
-  expect with_result("t,1,2026-01-10,pass") == "results.csv: t isn't in items.csv, on line 3"
+  expect refusal_with(:results, "t,1,2026-01-10,pass")
+    == "results.csv: t isn't in items.csv, on line 3"
 }
 
 // Adds columns with these headings, and puts all of the columns in a random order.
@@ -309,12 +303,7 @@ test "no extra columns change what's read, in any file" (seed: u64, picks: List<
   headings = picks.map(pick => choices[pick % choices.size])
   files = files_of(device(seed), seed)
   var rng = random.new(seed)
-  wider = Files {
-    items: with_columns(files.items, headings, edit rng),
-    revisions: with_columns(files.revisions, headings, edit rng),
-    links: with_columns(files.links, headings, edit rng),
-    results: with_columns(files.results, headings, edit rng),
-  }
+  wider = rewritten(files, text => with_columns(text, headings, edit rng))
 
   expect read(wider, day(20)) == read(files, day(20))
 }
@@ -323,7 +312,8 @@ test "a column that's needed can't be there twice, since the two could disagree"
   column = each("test", "revision", "date", "outcome")
   var rng = random.new(seed)
   results = with_columns(small().results, [each(column, " {column}")], edit rng)
-  expect refusal_of(Files { ..small(), results }) == "results.csv: two columns are named {column}"
+  expect refusal_of(small([:set(:results, results)]))
+    == "results.csv: two columns are named {column}"
 }
 
 // It has up to seven cells, which needn't be as many as the header has.
@@ -347,17 +337,12 @@ fn with_blank_rows(text: Str, edit rng: random.Rng) -> Text {
 test "no blank rows change what's read, in any file, but they count as lines" (seed: u64) {
   files = files_of(device(seed), seed)
   var rng = random.new(seed)
-  spaced = Files {
-    items: with_blank_rows(files.items, edit rng),
-    revisions: with_blank_rows(files.revisions, edit rng),
-    links: with_blank_rows(files.links, edit rng),
-    results: with_blank_rows(files.results, edit rng),
-  }
+  spaced = rewritten(files, text => with_blank_rows(text, edit rng))
 
   expect read(spaced, day(20)) == read(files, day(20))
 
   blank = blank_row(edit rng)
-  expect with_item("{blank}\nR,test,,")
+  expect refusal_with(:items, "{blank}\nR,test,,")
     == "items.csv: R is listed twice, on line {7 + blank.count("\n")}"
 }
 
@@ -366,36 +351,19 @@ test "a row with anything in any one cell isn't ignored, even if that column is 
   filled = each(0..size)
   content = each("x", "0", "\",\"", "\"\"\"\"", "\"\nx\"")
   row = List.filled_by(size, at => if at == filled { content } else { "" }).join(",")
-  refusal = refusal_of(Files { ..small(), results: "test,revision,date,outcome,by\n{row}\n" })
+  refusal = refusal_of(small([:set(:results, "test,revision,date,outcome,by\n{row}\n")]))
   expect refusal.starts_with("results.csv: ") and refusal.ends_with(", on line 2")
   expect refusal.contains("a different number of cells") == (size != 5)
 }
 
 test "a blank row can't stand above the header" {
-  expect refusal_of(Files { ..small(), results: ",,,\n" + small().results })
+  expect refusal_of(small([:set(:results, ",,,\n" + small().results)]))
     == "results.csv: there's no column named test"
 }
 
-fn Files.text(self, file: File) -> Str {
-  match file {
-    :items => @items
-    :revisions => @revisions
-    :links => @links
-    :results => @results
-  }
-}
-
-fn Files.with_rows(self, file: File, rows: [List<Text>], line_ending: Str = "\n") -> Files {
-  @with_text(file, rows.map(row => row.join(",")).join(line_ending))
-}
-
-fn Files.with_text(self, file: File, text: Str) -> Files {
-  match file {
-    :items => Files { ..self, items: text }
-    :revisions => Files { ..self, revisions: text }
-    :links => Files { ..self, links: text }
-    :results => Files { ..self, results: text }
-  }
+// Writes the cells as they are, whatever quote marks and commas they have.
+fn unquoted(rows: [List<Text>], line_ending: Str = "\n") -> Text {
+  rows.map(row => row.join(",")).join(line_ending)
 }
 
 fn joined(file: File, first: Int, last: Int) -> Text {
@@ -407,7 +375,7 @@ test "two stray quote marks never hide a row, whichever cells of whichever file 
   file: File,
 ) {
   files = files_of(device(seed), seed)
-  var rng = random.new(seed), rows = csv.rows(files.text(file), ',')
+  var rng = random.new(seed), rows = csv.rows(text_of(files, file), ',')
   if rows.size < 3 { return }
 
   extra = rng.below(5)
@@ -417,18 +385,18 @@ test "two stray quote marks never hide a row, whichever cells of whichever file 
   opened = rng.below(5)
   rows[first][opened].insert(0, "\"")
   rows[last][each(opened, rng.below(5))].add("\"")
-  expect refusal_of(files.with_rows(file, rows, each("\n", "\r\n")))
+  expect refusal_of(edited(files, [:set(file, unquoted(rows, each("\n", "\r\n")))]))
     == joined(file, first + 1, last + 1)
 }
 
 test "a line passes for a row by its count of cells, and its kind, revisions, date and outcome" (
   file: File,
 ) {
-  var rows = csv.rows(small().text(file), ',')[..2].map(row => row + ["rig"])
+  var rows = csv.rows(text_of(small(), file), ',')[..2].map(row => row + ["rig"])
   var line = copy rows[1]
   for edit cell in line { cell = cell.replace(",", "") }
   rows[1] = copy line
-  as_before = refusal_of(small().with_rows(file, rows))
+  as_before = refusal_of(small([:set(file, unquoted(rows))]))
 
   // That line is changed in one cell, and put inside the extra cell of the row that it came from.
   column = each(0..4)
@@ -446,19 +414,19 @@ test "a line passes for a row by its count of cells, and its kind, revisions, da
   is_free_text =
     rows[0][column] is "id" | "subsystem" | "title" | "item" | "change" | "from" | "to" | "test"
   passes = change is "pad" | "quote" or change is "blank" | "words" and is_free_text
-  expect refusal_of(small().with_rows(file, rows))
+  expect refusal_of(small([:set(file, unquoted(rows))]))
     == if passes { joined(file, 2, 5) } else { as_before }
 }
 
 test "a quote mark in the header doesn't hide the rows below it" {
   results = "test,revision,date,outcome,\"\nT,1,2026-01-09,fail,\nT,1,2026-01-10,fail,\"\n"
-  expect refusal_of(Files { ..small(), results }) == joined(:results, 1, 3)
+  expect refusal_of(small([:set(:results, results)])) == joined(:results, 1, 3)
 }
 
 test "joined rows are reported in their turn" {
   (unknown, pair) = ("X,1,2026-01-10,pass\n", "T,1,2026-01-10,\"pass\nT,1,2026-01-11,fail\"\n")
-  expect with_result(unknown + pair) == "results.csv: X isn't in items.csv, on line 3"
-  expect with_result("\n" + pair + unknown) == joined(:results, 4, 5)
+  expect refusal_with(:results, unknown + pair) == "results.csv: X isn't in items.csv, on line 3"
+  expect refusal_with(:results, "\n" + pair + unknown) == joined(:results, 4, 5)
 }
 
 // Each is a revision's number and its day, cut down so that days often coincide.
@@ -470,11 +438,8 @@ test "an item's revisions are accepted exactly when none goes back in time, in a
 ) {
   dates = Map.of(picks + [(9, 1)], ((number, date)) => (Int(number % 12), day(1 + date % 3)))
   rows = dates.map((number, date) => "X,{number},{date},\n")
-  refusal = refusal_of(Files {
-    ..small(),
-    items: small().items + "X,{kind.name},,",
-    revisions: small().revisions + rows.join(""),
-  })
+  refusal =
+    refusal_of(small([:append(:items, "X,{kind.name},,"), :append(:revisions, rows.join(""))]))
 
   var reasons = List<Text>()
   for lower, was in dates {
@@ -494,11 +459,11 @@ test "an item's revisions are accepted exactly when none goes back in time, in a
 }
 
 test "a row with a NUL byte is never taken for a blank one, in any file" (seed: u64, file: File) {
-  header = csv.rows(small().text(file), ',')[0]
+  header = csv.rows(text_of(small(), file), ',')[0]
   var rng = random.new(seed)
   var damaged = List.filled_by(1 + rng.below(5), _ => Text(["", " ", "\x00", "\x1f"][rng.below(4)]))
   damaged[rng.below(damaged.size)].add("\x00".repeat(1 + rng.below(40)))
-  refusal = refusal_of(small().with_rows(file, [header, damaged]))
+  refusal = refusal_of(small([:set(file, unquoted([header, damaged]))]))
   expect refusal.starts_with("{file.name}.csv: ") and refusal.ends_with(", on line 2")
 }
 
@@ -512,13 +477,13 @@ test "NUL bytes are refused at their first line, over whatever stretch of whiche
 ) {
   files = files_of(device(seed), seed)
   var rng = random.new(seed)
-  var chars = with_blank_rows(files.text(file), edit rng).char_list()
+  var chars = with_blank_rows(text_of(files, file), edit rng).char_list()
   start = rng.below(chars.size)
   size = each(1, 1 + rng.below(chars.size - start))
   line = 1 + chars[..start].count(char => char == '\n')
   for edit char in chars[start..start + size] { char = '\x00' }
   text = chars.map(char => "{char}").join("")
-  expect refusal_of(files.with_text(file, text)) == nul_refusal(file, line)
+  expect refusal_of(edited(files, [:set(file, text)])) == nul_refusal(file, line)
 }
 
 test "a NUL byte is reported ahead of whatever else is wrong with its file" (
@@ -526,21 +491,22 @@ test "a NUL byte is reported ahead of whatever else is wrong with its file" (
   above: Text,
   below: Text,
 ) {
-  rows = small().text(file)
+  rows = text_of(small(), file)
 
   // The drawn text stands for the header, or follows valid rows of which one is repeated.
   start = each("", "{rows}{rows.lines().last() else ""}\n") + above.replace("\x00", "")
-  expect refusal_of(small().with_text(file, "{start}\x00{below}"))
+  expect refusal_of(small([:set(file, "{start}\x00{below}")]))
     == nul_refusal(file, 1 + start.count("\n"))
 }
 
 test "a NUL byte's line is counted as another problem's would be" {
   above = each("\n\r\n,,,\n", "X,test,,\"Two\r\nlines\"\n", "X,test,,\"A\rB\u{85}C\u{2028}D\"\n")
-  (_, line) = with_item("{above}R,test,,").cut_text(", on line ")
-  expect with_item("{above}\x00") == nul_refusal(:items, line?.to_int() else panic("it has a line"))
+  (_, line) = refusal_with(:items, "{above}R,test,,").cut_text(", on line ")
+  expect refusal_with(:items, "{above}\x00")
+    == nul_refusal(:items, line?.to_int() else panic("it has a line"))
 }
 
 test "a problem in an earlier file is still reported ahead of a NUL byte" {
-  expect refusal_of(Files { ..small(), links: small().links + "R,1,X,1", results: "\x00" })
+  expect refusal_of(small([:append(:links, "R,1,X,1"), :set(:results, "\x00")]))
     == "links.csv: X isn't in items.csv, on line 5"
 }

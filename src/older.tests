@@ -1,17 +1,10 @@
-import ./load { Files }
 import ./model
 import ./sample
 import ./sketch { device }
 
 // The older passes of the sample's stale link between those ids, with those rows appended.
 fn passes_of(from: Str, to: Str, revisions: Str = "", results: Str = "") -> Text {
-  files = sample.files()
-  review = sample.review_of(Files {
-    ..files,
-    revisions: files.revisions + revisions,
-    results: files.results + results,
-  })
-
+  review = sample.pacemaker([:append(:revisions, revisions), :append(:results, results)])
   items = review.dossier.items
   stale = review.stale_links.first_where(link => {
     review.dossier.ends(link.id).map(at => Str(items[at].id)) == [from, to]

@@ -1,6 +1,5 @@
 import random
 import ./item { Item }
-import ./load { Files }
 import ./name { Name }
 import ./sample
 import ./sketch { add_hazard, add_requirement, add_test, current, day, stale }
@@ -14,9 +13,8 @@ fn printed(review: Review) -> Text {
 test "a cell with a comma, a quote or a line break is quoted, and a blank subsystem stays empty" {
   title =
     each(`"Replay, ""live"""`, `"a,b"`, `"6"" lead"`, "\"Two\nlines\"", "1+1=2", "long".repeat(99))
-  items = sample.files().items.replace("Telemetry,Recorded session replay", ",{title}")
-  expect printed(sample.review_of(Files { ..sample.files(), items }))
-    .contains("\nfix,TST-10,,{title},,1,1,HAZ-7,\n")
+  review = sample.pacemaker([:replace(:items, "Telemetry,Recorded session replay", ",{title}")])
+  expect printed(review).contains("\nfix,TST-10,,{title},,1,1,HAZ-7,\n")
 }
 
 test "a job that no hazard waits on is still printed" {
@@ -26,15 +24,15 @@ test "a job that no hazard waits on is still printed" {
 }
 
 test "every older pass is printed" {
-  revisions = sample.files().revisions + "HAZ-1,2,2026-06-02,Reworded"
-  expect printed(sample.review_of(Files { ..sample.files(), revisions })).contains(
+  review = sample.pacemaker([:append(:revisions, "HAZ-1,2,2026-06-02,Reworded")])
+  expect printed(review).contains(
     "\nreview link,HAZ-1,REQ-7,No pacing when the heart needs it,Pacing,1,0,HAZ-1,TST-6; TST-7\n"
   )
 }
 
 test "a failing test comes before the stale link to it, and is no older pass" {
-  results = sample.files().results + "TST-7,1,2026-09-13,fail"
-  expect printed(sample.review_of(Files { ..sample.files(), results })).lines()[1..3] == [
+  review = sample.pacemaker([:append(:results, "TST-7,1,2026-09-13,fail")])
+  expect printed(review).lines()[1..3] == [
     "fix,TST-7,,Battery gauge calibration,Power,3,0,HAZ-1; HAZ-5; HAZ-8,",
     "review link,REQ-8,TST-7,Measure the battery every day,Power,3,0,HAZ-1; HAZ-5; HAZ-8,",
   ]

@@ -1,5 +1,6 @@
-// The pacemaker in sample/, for tests.
+// The pacemaker in sample/, as it is or with some edits, for tests.
 import time { Date }
+import ./edits { Edit, edited }
 import ./load { Files }
 import ./review { Review }
 
@@ -8,14 +9,16 @@ const revisions: Str = embed "../sample/revisions.csv"
 const links: Str = embed "../sample/links.csv"
 const results: Str = embed "../sample/results.csv"
 
-pub fn files() -> Files { Files { items, revisions, links, results } }
+pub fn files(edits: [Edit] = []) -> Files {
+  edited(Files { items, revisions, links, results }, edits)
+}
 
 pub fn review_of(texts: Files) -> Review {
   last_day = Date.of(2026, 12, 31) else panic("that's a date")
   Review.new(load.read(texts, last_day) catch e { panic("{e.message()}") })
 }
 
-pub fn pacemaker() -> Review { review_of(files()) }
+pub fn pacemaker(edits: [Edit] = []) -> Review { review_of(files(edits)) }
 
 // Only HAZ-2 and its branch to TST-3, which has no flaw.
 pub fn flawless() -> Review {
@@ -34,6 +37,4 @@ fn rows_about(file: Str, starts: [Str]) -> Text {
 }
 
 // The pacemaker with one row missing from links.csv.
-pub fn without_link(row: Str) -> Review {
-  review_of(Files { ..files(), links: links.replace("{row}\n", "") })
-}
+pub fn without_link(row: Str) -> Review { pacemaker([:remove(:links, "{row}\n")]) }

@@ -2,8 +2,8 @@ import ./dossier { Dossier }
 import ./driver {
   down, end, enter, escape, frame_of, left, page_down, page_up, render, right, squeezed,
 }
+import ./edits { rewritten }
 import ./item { Item }
-import ./load { Files }
 import ./name { Name }
 import ./sample { without_link }
 import ./sketch { Plans, add_hazard, add_requirement, add_test, current, dossier_of, stale }
@@ -33,12 +33,7 @@ test "all that's wrong with the selected hazard is spelled out" {
 }
 
 fn empty_review() -> Review {
-  sample.review_of(Files {
-    items: "id,kind,subsystem,title",
-    revisions: "item,revision,date,change",
-    links: "from,from_revision,to,to_revision",
-    results: "test,revision,date,outcome",
-  })
+  sample.review_of(rewritten(sample.files(), text => Text(text.lines()[0])))
 }
 
 fn with_empty_rows(text: Str) -> Text {
@@ -47,14 +42,7 @@ fn with_empty_rows(text: Str) -> Text {
 }
 
 test "a spreadsheet's empty rows change no screen" {
-  files = sample.files()
-  review = sample.review_of(Files {
-    items: with_empty_rows(files.items),
-    revisions: with_empty_rows(files.revisions),
-    links: with_empty_rows(files.links),
-    results: with_empty_rows(files.results),
-  })
-
+  review = sample.review_of(rewritten(sample.files(), with_empty_rows))
   keys = each("", "s", "t", "u", enter, "{enter}nh", "\t", "\t{enter}", "\t\t")
   expect frame_of(review, [keys]).text() == frame_of(sample.pacemaker(), [keys]).text()
 }
@@ -103,17 +91,17 @@ test "a difference that can't be seen doesn't hide a hazard from its subsystem" 
     ("Pace\u{a0}timer", "Pace timer"),
     ("Pace\u{301}", "Pac\u{e9}"),
   )
-  items = sample.files().items
-    .replace("HAZ-1,hazard,Pacing", "HAZ-1,hazard,{written}")
-    .replace(",Pacing,", ",{usual},")
-  review = sample.review_of(Files { ..sample.files(), items })
+  review = sample.pacemaker([
+    :replace(:items, "HAZ-1,hazard,Pacing", "HAZ-1,hazard,{written}"),
+    :replace(:items, ",Pacing,", ",{usual},"),
+  ])
   screen = squeezed(frame_of(review, ["s", down, down, enter]).text())
   expect screen.contains("Subsystem: {usual} Status: all 1 of 2 hazards supported")
 }
 
 test "a subsystem's long name doesn't hide that the status is narrowed too" {
-  items = sample.files().items.replace(",Pacing,", ",Implantable pulse generator firmware,")
-  review = sample.review_of(Files { ..sample.files(), items })
+  review =
+    sample.pacemaker([:replace(:items, ",Pacing,", ",Implantable pulse generator firmware,")])
   screen = squeezed(frame_of(review, ["s", down, enter, "t", down, enter]).text())
   expect screen.contains("Status: supported 1 of 1 hazard supported")
 }
@@ -201,32 +189,27 @@ test "that's the failure of two runs on a day, and an old revision's run only if
     ("TST-1,1,2026-06-01,pass", "✓ Rev 2 passed on 2026-05-11."),
     ("TST-1,1,2026-05-11,fail", "✓ Rev 2 passed on 2026-05-11."),
   )
-  review = sample.review_of(Files { ..sample.files(), results: sample.files().results + rows })
+  review = sample.pacemaker([:append(:results, rows)])
   expect frame_of(review, [enter, down, down]).text().contains(shown)
 }
 
 test "a result may be dated on its revision's own day, or before a later revision" {
-  results = sample.files().results
-  same_day =
-    sample.review_of(Files { ..sample.files(), results: results + "TST-8,2,2026-11-02,pass" })
+  same_day = sample.pacemaker([:append(:results, "TST-8,2,2026-11-02,pass")])
   screen = squeezed(frame_of(same_day, []).text())
   expect screen.contains("3 of 10 hazards supported · 10 of 12 tests passing")
   expect screen.contains("✓ supported HAZ-6 ")
 
-  earlier =
-    sample.review_of(Files { ..sample.files(), results: results + "TST-1,1,2026-04-01,fail" })
+  earlier = sample.pacemaker([:append(:results, "TST-1,1,2026-04-01,fail")])
   expect squeezed(frame_of(earlier, []).text()) == screen_after([])
 }
 
 test "approving a link again accepts a pass that's older than the requirement's revision" {
-  links = sample.files().links.replace("REQ-8,1,TST-7,1", "REQ-8,2,TST-7,1")
-  review = sample.review_of(Files { ..sample.files(), links })
+  review = sample.pacemaker([:replace(:links, "REQ-8,1,TST-7,1", "REQ-8,2,TST-7,1")])
   expect squeezed(frame_of(review, []).text()).contains("✓ supported HAZ-5 ")
 }
 
 test "a failing test that's been revised is stale, and a revision with no change has no colon" {
-  revisions = sample.files().revisions + "TST-10,2,2026-12-01,"
-  review = sample.review_of(Files { ..sample.files(), revisions })
+  review = sample.pacemaker([:append(:revisions, "TST-10,2,2026-12-01,")])
   expect squeezed(frame_of(review, []).text()).contains("~ stale HAZ-7 ")
 
   screen = squeezed(frame_of(review, [down.repeat(6), enter, "n"]).text())
@@ -235,7 +218,7 @@ test "a failing test that's been revised is stale, and a revision with no change
 }
 
 test "a test with no results says so" {
-  review = sample.review_of(Files { ..sample.files(), results: "test,revision,date,outcome" })
+  review = sample.pacemaker([:set(:results, "test,revision,date,outcome")])
   screen = squeezed(frame_of(review, [enter, "n"]).text())
   expect screen.contains("? never run") and screen.contains("? This test has never been run.")
 }
@@ -248,8 +231,7 @@ test "h shows an item's whole history, including a failure that was put right" {
 }
 
 test "a history that's taller than the screen can be scrolled to its end" {
-  results = sample.files().results + "TST-2,1,2026-06-01,pass\n".repeat(40)
-  review = sample.review_of(Files { ..sample.files(), results })
+  review = sample.pacemaker([:append(:results, "TST-2,1,2026-06-01,pass\n".repeat(40))])
   pages = each(0, 3)
   screen = frame_of(review, [enter, down.repeat(4), "h", page_down.repeat(pages)]).text()
   expect screen.contains("failed on 2026-04-27") == (pages == 3)
@@ -281,14 +263,7 @@ fn with_long_ids(text: Str) -> Text {
 }
 
 test "ids of an ordinary length don't hide where a stale link ends" {
-  files = sample.files()
-  review = sample.review_of(Files {
-    items: with_long_ids(files.items),
-    revisions: with_long_ids(files.revisions),
-    links: with_long_ids(files.links),
-    results: with_long_ids(files.results),
-  })
-
+  review = sample.review_of(rewritten(sample.files(), with_long_ids))
   screen = squeezed(frame_of(review, ["\t"]).text())
   expect screen.contains("│ 3 2 PM3-SYS-REQ-008 → PM3-SYS-TST-007 ")
   expect screen.contains("│ 1 1 PM3-SYS-HAZ-004 → PM3-SYS-REQ-006 ")
@@ -314,10 +289,10 @@ test "h shows the history of both ends of a link" {
 }
 
 test "a stale link that no hazard depends on is listed last, and opens to no hazards" {
-  links = sample.files().links
-    .replace("HAZ-9,1,REQ-13,1\n", "")
-    .replace("REQ-13,3,TST-11,1", "REQ-13,2,TST-11,1")
-  review = sample.review_of(Files { ..sample.files(), links })
+  review = sample.pacemaker([
+    :remove(:links, "HAZ-9,1,REQ-13,1\n"),
+    :replace(:links, "REQ-13,3,TST-11,1", "REQ-13,2,TST-11,1"),
+  ])
   frame = frame_of(review, ["\t", end])
   expect squeezed(ui.highlighted_text(frame)).contains("0 0 REQ-13 → TST-11 ")
   expect squeezed(frame.text()).contains("╮ │ No hazard depends on this link. │")
@@ -346,8 +321,7 @@ test "one of those opens at the link, and Esc retraces the steps" {
 }
 
 test "that's the link's own row, even if another link reaches the same item first" {
-  links = sample.files().links.replace("HAZ-5,1,REQ-8,2", "HAZ-5,1,REQ-8,1")
-  review = sample.review_of(Files { ..sample.files(), links })
+  review = sample.pacemaker([:replace(:links, "HAZ-5,1,REQ-8,2", "HAZ-5,1,REQ-8,1")])
   frame = frame_of(review, ["\t", down, down, enter, enter])
   expect ui.highlighted_text(frame).contains("↑ REQ-8 (also above)")
 }
@@ -471,18 +445,15 @@ type NameSize = Int where 1 <= it <= 150
 // The pacemaker with HAZ-1, its title and its subsystem made longer. The subsystem is the first in
 // the menu, and only its last letter tells it from the second.
 fn long_winded(id_size: NameSize, title_size: NameSize, subsystem: Str) -> Review {
-  files = sample.files()
   id = "{"H".repeat(id_size)},"
-  sample.review_of(Files {
-    ..files,
-    items: files.items
-      .replace("HAZ-1,", id)
-      .replace("No pacing", "word ".repeat(title_size))
-      .replace(",Pacing,", ",{subsystem}1,")
-      .replace(",Sensing,", ",{subsystem}2,"),
-    revisions: files.revisions.replace("HAZ-1,", id),
-    links: files.links.replace("HAZ-1,", id),
-  })
+  sample.pacemaker([
+    :replace(:items, "HAZ-1,", id),
+    :replace(:revisions, "HAZ-1,", id),
+    :replace(:links, "HAZ-1,", id),
+    :replace(:items, "No pacing", "word ".repeat(title_size)),
+    :replace(:items, ",Pacing,", ",{subsystem}1,"),
+    :replace(:items, ",Sensing,", ",{subsystem}2,"),
+  ])
 }
 
 test "no name or title is long enough to push a filter, a verdict or a count off the screen" (
@@ -510,13 +481,11 @@ test "nor an untraced item's evidence" (
   title_size: NameSize,
   subsystem_size: NameSize,
 ) {
-  files = sample.files()
   id = "T".repeat(id_size)
-  review = sample.review_of(Files {
-    ..files,
-    items: files.items + "{id},test,{"A".repeat(subsystem_size)},{"word ".repeat(title_size)}",
-    revisions: files.revisions + "{id},1,2026-01-01,",
-  })
+  review = sample.pacemaker([
+    :append(:items, "{id},test,{"A".repeat(subsystem_size)},{"word ".repeat(title_size)}"),
+    :append(:revisions, "{id},1,2026-01-01,"),
+  ])
 
   row = squeezed(ui.highlighted_text(frame_of(review, ["u"])))
   expect row.starts_with("T".repeat(min(id_size, 30))) and row.contains(" word ")

@@ -1,4 +1,3 @@
-import ./load { Files }
 import ./model { Chore }
 import ./review { Review }
 import ./sample
@@ -26,11 +25,10 @@ test "the sample's jobs are ranked as was worked out by hand" {
 }
 
 test "a flaw that a hazard reaches by two paths is one job, and all that the hazard lacks" {
-  results = sample.files().results.replace("TST-6,1,2026-06-01,pass\n", "")
-  found = listed(sample.review_of(Files {
-    ..sample.files(),
-    results: results + "TST-4,1,2026-12-01,fail",
-  }))
+  found = listed(sample.pacemaker([
+    :remove(:results, "TST-6,1,2026-06-01,pass\n"),
+    :append(:results, "TST-4,1,2026-12-01,fail"),
+  ]))
 
   expect found.size == 10
   expect found[..4] == ["run TST-6 3 0", "review link REQ-8 3 0", "fix TST-4 1 1", "fix TST-10 1 1"]
