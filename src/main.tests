@@ -1,30 +1,67 @@
-// These tests run the real main on a fake terminal. Time is simulated, so waiting takes no time.
+// Runs the real main on a fake disk and terminal. Time is simulated, so waiting takes no time.
 import sockets { FakeSignals }
 import system { FakeDisk, FakeEnv, FakeLog, FakeStdin, FakeStdout }
 import tasks
 import unix { FakeTerminal }
 import ./driver { down, enter, frame_of, squeezed }
-import ./load { Files }
+import ./edits { Edit, edited, rewritten, text_of }
+import ./refusal { File }
 import ./sample
-
-fn disk_with_sample() -> FakeDisk { disk_with(sample.files()) }
 
 fn disk_with(files: Files) -> FakeDisk {
   var disk = FakeDisk.new()
-  disk.files["device/items.csv"] = copy files.items.bytes
-  disk.files["device/revisions.csv"] = copy files.revisions.bytes
-  disk.files["device/links.csv"] = copy files.links.bytes
-  disk.files["device/results.csv"] = copy files.results.bytes
+  for file in File.all {
+    disk.files["device/{file.name}.csv"] = copy text_of(files, file).bytes
+  }
+
   disk
 }
 
 with Env = FakeEnv { vars: Map(), arguments: ["device"] },
-  Fs, Disk = disk_with_sample(),
+  Fs, Disk = disk_with(sample.files()),
   Log = FakeLog.new(),
   Signals = FakeSignals.new(),
   Stdin = FakeStdin { input: [], stays_open: true },
   Stdout, Console = FakeStdout.new(),
   Terminal = FakeTerminal.new()
+
+pub type Mode = screens | work | summary
+
+// `errors` has the lines of standard error.
+pub data Answer { exit_code: u8 = 0, output: Text = "", errors: List<Text> = [] }
+
+// The screens are closed after a second, and the other modes get no terminal. No run may change a
+// file.
+pub fn run(mode: Mode, files: Files) -> Answer {
+  Fs.files = disk_with(files).files
+  Env.arguments = if mode is :screens { ["device"] } else { ["--{mode.name}", "device"] }
+  Terminal.attached = mode is :screens
+  if mode is :screens { Stdin.after(1s, "q") }
+  Stdout.out.clear()
+  Log.lines.clear()
+
+  exit_code = main()
+  expect Fs.files == disk_with(files).files
+  Answer { exit_code, output: Stdout.out.utf8_lossy(), errors: Log.lines }
+}
+
+// The output of a run that has to succeed, with nothing on standard error.
+pub fn output_of(mode: Mode, files: Files) -> Text {
+  answer = run(mode, files)
+  expect answer.exit_code == 0 and answer.errors.is_empty()
+  answer.output
+}
+
+pub fn expect_prints_as_sample(files: Files) {
+  for mode in [Mode.work, :summary] {
+    expect output_of(mode, files) == output_of(mode, sample.files())
+  }
+}
+
+// Tries the screens, --work and --summary.
+pub fn expect_refused(files: Files, message: Str) {
+  expect run(each(Mode.all), files) == Answer { exit_code: 1, errors: ["evidence: {message}"] }
+}
 
 test "q quits, and the terminal is put back" {
   // If the q were lost, the program would rightly keep running.
@@ -87,10 +124,8 @@ test "with no folder, it names what's missing and exits with 2" {
 }
 
 test "a result from the future is refused before the screen is drawn" {
-  Fs.files["device/results.csv"].extend("TST-12,1,2206-07-21,pass\n")
-  Stdin.after(1s, "q")
-  expect main() == 1 and Stdout.out.is_empty()
-  expect Log.lines == ["evidence: results.csv: 2206-07-21 is in the future, on line 17"]
+  files = sample.files([:append(:results, "TST-12,1,2206-07-21,pass\n")])
+  expect_refused(files, "results.csv: 2206-07-21 is in the future, on line 17")
 }
 
 test "a result may be dated tomorrow from 10:00 UTC, when that day begins in Kiribati" {
@@ -102,10 +137,9 @@ test "a result may be dated tomorrow from 10:00 UTC, when that day begins in Kir
     ("2027-03-05T23:59:00Z", "2027-03-07", 1),
   )
   _ = tasks.sleep((time.parse(now) else panic("that's a time")) - Clock.now())
-  Fs.files["device/results.csv"].extend("TST-12,1,{date},pass\n")
-  Stdin.after(1s, "q")
-  expect main() == exit_code
-  expect Log.lines.has("evidence: results.csv: {date} is in the future, on line 17")
+  answer = run(:screens, sample.files([:append(:results, "TST-12,1,{date},pass\n")]))
+  expect answer.exit_code == exit_code
+  expect answer.errors.has("evidence: results.csv: {date} is in the future, on line 17")
     == (exit_code == 1)
 }
 
@@ -116,45 +150,37 @@ test "a result that's dated before its revision is refused, with both dates" {
     ("TST-3", 1, "2026-01-08", "fail", "2026-03-02"),
     ("TST-1", 1, "2026-03-01", "pass", "2026-03-02"),
   )
-  Fs.files["device/results.csv"].extend("{test},{revision},{date},{outcome}\n")
-  Stdin.after(1s, "q")
-  expect main() == 1 and Stdout.out.is_empty()
-
+  files = sample.files([:append(:results, "{test},{revision},{date},{outcome}\n")])
   reason = "{test} was run on {date}, but its revision {revision} dates from {revised}"
-  expect Log.lines == ["evidence: results.csv: {reason}, on line 17"]
+  expect_refused(files, "results.csv: {reason}, on line 17")
 }
 
 test "two subsystems that differ only by case are refused, with both spellings" {
-  items = sample.files().items
-  (edited, first, second, line) = each(
-    (items.replace("HAZ-1,hazard,Pacing", "HAZ-1,hazard,pacing"), "pacing", "Pacing", 3),
+  (edits, first, second, line): (List<Edit>, Str, Str, Int) = each(
+    ([:replace(:items, "HAZ-1,hazard,Pacing", "HAZ-1,hazard,pacing")], "pacing", "Pacing", 3),
     (
-      items
-        .replace("REQ-13,requirement,Leads", "REQ-13,requirement,Électrodes")
-        .replace("TST-11,test,Leads", "TST-11,test,électrodes"),
+      [
+        :replace(:items, "REQ-13,requirement,Leads", "REQ-13,requirement,Électrodes"),
+        :replace(:items, "TST-11,test,Leads", "TST-11,test,électrodes"),
+      ],
       "Électrodes",
       "électrodes",
       36,
     ),
   )
-  Fs.files["device/items.csv"] = copy edited.bytes
-  Stdin.after(1s, "q")
-  expect main() == 1 and Stdout.out.is_empty()
-
   reason = "subsystems \"{first}\" and \"{second}\" differ only by case"
-  expect Log.lines == ["evidence: items.csv: {reason}, on line {line}"]
+  expect_refused(sample.files(edits), "items.csv: {reason}, on line {line}")
 }
 
 test "an empty row is counted in the line of a later row that's refused" {
-  Fs.files["device/results.csv"].extend(",,,\n,1,2026-06-01,fail\n")
-  Stdin.after(1s, "q")
-  expect main() == 1 and Log.lines == ["evidence: results.csv: test: can't be blank, on line 18"]
+  files = sample.files([:append(:results, ",,,\n,1,2026-06-01,fail\n")])
+  expect_refused(files, "results.csv: test: can't be blank, on line 18")
 }
 
 test "--work prints the jobs, with no terminal, and writes no file" {
   Env.arguments = each(["--work", "device"], ["device", "--work"])
   Terminal.attached = false
-  expect main() == 0 and Log.lines.is_empty() and Fs.files == disk_with_sample().files
+  expect main() == 0 and Log.lines.is_empty() and Fs.files == disk_with(sample.files()).files
   expect Stdout.out == """
     job,id,to,title,subsystem,hazards,alone,hazard_ids,older_passes
     review link,REQ-8,TST-7,Measure the battery every day,Power,3,2,HAZ-1; HAZ-5; HAZ-8,TST-7
@@ -170,24 +196,21 @@ test "--work prints the jobs, with no terminal, and writes no file" {
 }
 
 test "--work refuses files as usual, and prints nothing" {
-  Env.arguments = ["--work", "device"]
-  Fs.files["device/results.csv"].extend("TST-8,2,2026-11-01,pass\n")
-  expect main() == 1 and Stdout.out.is_empty()
-
+  files = sample.files([:append(:results, "TST-8,2,2026-11-01,pass\n")])
   reason = "TST-8 was run on 2026-11-01, but its revision 2 dates from 2026-11-02"
-  expect Log.lines == ["evidence: results.csv: {reason}, on line 17"]
+  expect_refused(files, "results.csv: {reason}, on line 17")
 }
 
 test "--work says that its output was lost, if it was" {
-  Env.arguments = ["--work", "device"]
   Stdout.lost = true
-  expect main() == 1
-  expect Log.lines.size == 1 and Log.lines[0].starts_with("evidence: output was lost: ")
+  answer = run(:work, sample.files())
+  expect answer.exit_code == 1
+  expect answer.errors.size == 1 and answer.errors[0].starts_with("evidence: output was lost: ")
 }
 
-fn small_device() -> Files {
+fn four_hazards(edits: [Edit] = []) -> Files {
   ids = ["H1", "H2", "H3", "H4", "R1", "R2", "R3", "T1", "T2", "T3", "T4"]
-  Files {
+  files = Files {
     items: """
       id,kind,subsystem,title
       H1,hazard,Sensing,
@@ -224,20 +247,12 @@ fn small_device() -> Files {
 
       """,
   }
-}
 
-// Runs --summary with no terminal, and returns the exit code.
-fn summarize(files: Files) -> u8 {
-  Fs.files = disk_with(files).files
-  Env.arguments = ["--summary", "device"]
-  Terminal.attached = false
-  main()
+  edited(files, edits)
 }
 
 test "--summary prints a row for each subsystem, with no terminal, and writes no file" {
-  expect summarize(small_device()) == 0 and Log.lines.is_empty()
-  expect Fs.files == disk_with(small_device()).files
-  expect Stdout.out == """
+  expect output_of(:summary, four_hazards()) == """
     subsystem,hazards,supported,stale,untested,failing,tests,passing
     Leads,1,0,0,1,0,0,0
     Power,2,1,0,0,1,3,2
@@ -248,10 +263,8 @@ test "--summary prints a row for each subsystem, with no terminal, and writes no
 }
 
 test "--summary counts only a hazard's worst status, and has no row for just a stale link" {
-  var files = small_device()
-  for id in ["R2", "R3", "T1"] { files.revisions.add("{id},2,2026-04-01,\n") }
-  expect summarize(files) == 0 and Log.lines.is_empty()
-  expect Stdout.out == """
+  revisions = ["R2", "R3", "T1"].map(id => "{id},2,2026-04-01,\n").join("")
+  expect output_of(:summary, four_hazards([:append(:revisions, revisions)])) == """
     subsystem,hazards,supported,stale,untested,failing,tests,passing
     Leads,1,0,0,1,0,0,0
     Power,2,0,1,0,1,3,2
@@ -262,10 +275,9 @@ test "--summary counts only a hazard's worst status, and has no row for just a s
 }
 
 test "--summary leaves untraced items out, and reports them on standard error" {
-  links = small_device().links.replace("H3,1,R3,1\n", "")
-  expect summarize(Files { ..small_device(), links }) == 0
-  expect Log.lines == ["2 untraced items, including 1 failing test"]
-  expect Stdout.out == """
+  answer = run(:summary, four_hazards([:remove(:links, "H3,1,R3,1\n")]))
+  expect answer.exit_code == 0 and answer.errors == ["2 untraced items, including 1 failing test"]
+  expect answer.output == """
     subsystem,hazards,supported,stale,untested,failing,tests,passing
     Leads,1,0,0,1,0,0,0
     Power,2,1,0,1,0,2,2
@@ -276,25 +288,24 @@ test "--summary leaves untraced items out, and reports them on standard error" {
 }
 
 test "--summary reports them even if none has failed" {
-  links = small_device().links.replace("R2,1,T3,1\n", "")
-  expect summarize(Files { ..small_device(), links }) == 0
-  expect Log.lines == ["1 untraced item, with no failing test"]
+  answer = run(:summary, four_hazards([:remove(:links, "R2,1,T3,1\n")]))
+  expect answer.exit_code == 0 and answer.errors == ["1 untraced item, with no failing test"]
 }
 
 test "--summary says only that its output was lost, if it was" {
   Stdout.lost = true
-  links = small_device().links.replace("H3,1,R3,1\n", "")
-  expect summarize(Files { ..small_device(), links }) == 1
-  expect Log.lines.size == 1 and Log.lines[0].starts_with("evidence: output was lost: ")
+  answer = run(:summary, four_hazards([:remove(:links, "H3,1,R3,1\n")]))
+  expect answer.exit_code == 1
+  expect answer.errors.size == 1 and answer.errors[0].starts_with("evidence: output was lost: ")
 }
 
 test "--summary keeps a blank subsystem, one that needs quotes and one that's called total" {
-  items = small_device().items
-    .replace("H1,hazard,Sensing", "H1,hazard,")
-    .replace("H2,hazard,Power", "H2,hazard,total")
-    .replace("H4,hazard,Leads", `H4,hazard,"leads, ""tip"""`)
-  expect summarize(Files { ..small_device(), items }) == 0 and Log.lines.is_empty()
-  expect Stdout.out
+  files = four_hazards([
+    :replace(:items, "H1,hazard,Sensing", "H1,hazard,"),
+    :replace(:items, "H2,hazard,Power", "H2,hazard,total"),
+    :replace(:items, "H4,hazard,Leads", `H4,hazard,"leads, ""tip"""`),
+  ])
+  expect output_of(:summary, files)
     == [
       "subsystem,hazards,supported,stale,untested,failing,tests,passing",
       ",1,1,0,0,0,1,1",
@@ -307,22 +318,13 @@ test "--summary keeps a blank subsystem, one that needs quotes and one that's ca
 }
 
 test "--summary prints the total even if there are no rows" {
-  Files { items, revisions, links, results } = small_device()
-  headers = Files {
-    items: items.lines()[0],
-    revisions: revisions.lines()[0],
-    links: links.lines()[0],
-    results: results.lines()[0],
-  }
-
-  expect summarize(headers) == 0 and Log.lines.is_empty()
-  expect Stdout.out
+  headers = rewritten(four_hazards(), text => Text(text.lines()[0]))
+  expect output_of(:summary, headers)
     == "subsystem,hazards,supported,stale,untested,failing,tests,passing\ntotal,0,0,0,0,0,0,0\n"
 }
 
 test "--summary counts the sample's shared tests once in the total, as the hazards screen does" {
-  expect summarize(sample.files()) == 0 and Log.lines.is_empty()
-  expect Stdout.out == """
+  expect output_of(:summary, sample.files()) == """
     subsystem,hazards,supported,stale,untested,failing,tests,passing
     Leads,2,0,0,2,0,1,1
     Pacing,2,1,1,0,0,5,5
@@ -335,45 +337,24 @@ test "--summary counts the sample's shared tests once in the total, as the hazar
 }
 
 test "--summary refuses files as usual, and prints nothing" {
-  var files = small_device()
-  files.results.add("T1,1,2026-01-11,pass\n")
-  expect summarize(files) == 1 and Stdout.out.is_empty()
-
+  files = four_hazards([:append(:results, "T1,1,2026-01-11,pass\n")])
   reason = "T1 was run on 2026-01-11, but its revision 1 dates from 2026-01-12"
-  expect Log.lines == ["evidence: results.csv: {reason}, on line 6"]
+  expect_refused(files, "results.csv: {reason}, on line 6")
 }
 
 test "--summary and --work are refused together, whatever the folder holds" {
-  Fs.files = disk_with(small_device()).files
+  Fs.files = disk_with(four_hazards()).files
   folder = each("device", "missing")
   Env.arguments = each(["--summary", "--work", folder], ["--work", "--summary", folder])
   expect main() == 2 and Stdout.out.is_empty()
   expect Log.lines == ["evidence: it takes only one of --summary and --work (see --help)"]
 }
 
-// Runs with that option and no terminal. Returns what's printed, or the reason for a refusal.
-fn answer(option: Str, files: Files) -> Text {
-  Fs.files = disk_with(files).files
-  Env.arguments = [option, "device"]
-  Terminal.attached = false
-  Stdout.out.clear()
-  Log.lines.clear()
-  exit_code = main()
-  if exit_code == 0 { return Stdout.out.utf8_lossy() }
-  expect exit_code == 1 and Stdout.out.is_empty()
-  Log.lines.join("\n")
-}
-
-fn prints_as_sample(files: Files) -> Bool {
-  ["--summary", "--work"].all(option => answer(option, files) == answer(option, sample.files()))
-}
-
 test "two revisions that quote marks have joined are refused" {
   (first, second) = each((`"`, `"`), (`"Shorter lead`, `Case is now 2"`))
-  var files = sample.files()
-  files.revisions.add("REQ-14,2,2026-12-01,{first}\nREQ-3,2,2026-12-01,{second}\n")
-  expect answer("--summary", files)
-    == "evidence: revisions.csv: a quote mark may have joined rows, on lines 45 to 46"
+  rows = "REQ-14,2,2026-12-01,{first}\nREQ-3,2,2026-12-01,{second}\n"
+  files = sample.files([:append(:revisions, rows)])
+  expect_refused(files, "revisions.csv: a quote mark may have joined rows, on lines 45 to 46")
 }
 
 test "so are two results with ditto marks in an extra column, whether it's first or last" {
@@ -390,82 +371,81 @@ test "so are two results with ditto marks in an extra column, whether it's first
     if is_first { "{rig},{line}\n" } else { "{line},{rig}\n" }
   })
 
-  expect answer("--work", Files { ..sample.files(), results: lines.join("") })
-    == "evidence: results.csv: a quote mark may have joined rows, on lines 13 to 14"
+  files = sample.files([:set(:results, lines.join(""))])
+  expect_refused(files, "results.csv: a quote mark may have joined rows, on lines 13 to 14")
 }
 
 test "a change may have a second line with as many commas as a row" {
-  revisions = sample.files().revisions.replace(
-    "Measure under load, for the new cell chemistry",
-    "Measure under load\nAffects gauge, alarm, log, and display",
-  )
-  expect prints_as_sample(Files { ..sample.files(), revisions })
+  files = sample.files([
+    :replace(
+      :revisions,
+      "Measure under load, for the new cell chemistry",
+      "Measure under load\nAffects gauge, alarm, log, and display",
+    ),
+  ])
+  expect_prints_as_sample(files)
 }
 
 test "a failure of an old revision, after the current one's pass, stands until that passes again" {
   var files = sample.files()
   for row in ["TST-1,1,2026-12-01,fail", "TST-1,1,2026-12-02,pass"] {
     files.results.add("{row}\n")
-    summary = answer("--summary", files)
+    summary = output_of(:summary, files)
     expect summary.contains("\nPacing,2,0,0,0,2,5,4\n")
     expect summary.ends_with("\ntotal,10,1,3,2,4,12,8\n")
-    expect answer("--work", files).lines()[1..3] == [
+    expect output_of(:work, files).lines()[1..3] == [
       "review link,REQ-8,TST-7,Measure the battery every day,Power,3,1,HAZ-1; HAZ-5; HAZ-8,TST-7",
       "fix,TST-1,,Rate sweep on the heart simulator,Pacing,2,1,HAZ-1; HAZ-2,",
     ]
   }
 
   files.results.add("TST-1,2,2026-12-01,pass\n")
-  expect prints_as_sample(files)
+  expect_prints_as_sample(files)
 }
 
 test "one on the day of that pass changes nothing, nor does one if the current revision wasn't run" {
-  results = sample.files().results + "TST-1,1,2026-05-11,fail\nTST-8,1,2026-12-01,fail\n"
-  expect prints_as_sample(Files { ..sample.files(), results })
-}
-
-fn with_revisions(from: Str, to: Str) -> Files {
-  Files { ..sample.files(), revisions: sample.files().revisions.replace(from, to) }
+  files = sample.files([:append(:results, "TST-1,1,2026-05-11,fail\nTST-8,1,2026-12-01,fail\n")])
+  expect_prints_as_sample(files)
 }
 
 test "a revision that's dated before the one it replaces is refused, in either order of rows" {
   first = "REQ-8,1,2026-02-09,First release\n"
-  var files = with_revisions("REQ-8,2,2026-09-14", "REQ-8,2,2025-09-14")
-  if each(false, true) { files.revisions = files.revisions.replace(first, "") + first }
+  var files = sample.files([:replace(:revisions, "REQ-8,2,2026-09-14", "REQ-8,2,2025-09-14")])
+  if each(false, true) {
+    files = edited(files, [:remove(:revisions, first), :append(:revisions, first)])
+  }
+
   reason = "revision 2 of REQ-8 is dated 2025-09-14, but its revision 1 dates from 2026-02-09"
-  expect answer("--work", files) == "evidence: revisions.csv: {reason}"
+  expect_refused(files, "revisions.csv: {reason}")
 }
 
 test "so is one that isn't the current revision" {
+  files = sample.files([:replace(:revisions, "REQ-13,1,2026-02-09", "REQ-13,1,2026-09-01")])
   reason = "revision 2 of REQ-13 is dated 2026-08-17, but its revision 1 dates from 2026-09-01"
-  expect answer("--summary", with_revisions("REQ-13,1,2026-02-09", "REQ-13,1,2026-09-01"))
-    == "evidence: revisions.csv: {reason}"
+  expect_refused(files, "revisions.csv: {reason}")
 }
 
 test "a revision may be dated on the day of the one it replaces, or in the future" {
-  files = with_revisions("REQ-8,2,2026-09-14", "REQ-8,2,{each("2026-02-09", "2062-09-14")}")
-  expect answer("--summary", files) == answer("--summary", sample.files())
+  files = sample.files([
+    :replace(:revisions, "REQ-8,2,2026-09-14", "REQ-8,2,{each("2026-02-09", "2062-09-14")}"),
+  ])
+  expect output_of(:summary, files) == output_of(:summary, sample.files())
 }
 
 test "a revision's number may be 0, but no lower" {
-  revisions = sample.files().revisions
-  expect prints_as_sample(Files {
-    ..sample.files(),
-    revisions: revisions + "TST-3,0,2026-03-01,Draft",
-  })
+  expect_prints_as_sample(sample.files([:append(:revisions, "TST-3,0,2026-03-01,Draft")]))
 
-  files = Files { ..sample.files(), revisions: revisions + "TST-3,-1,2026-03-01,Draft" }
-  expect answer("--work", files)
-    == "evidence: revisions.csv: revision: must be at least 0, on line 45"
+  files = sample.files([:append(:revisions, "TST-3,-1,2026-03-01,Draft")])
+  expect_refused(files, "revisions.csv: revision: must be at least 0, on line 45")
 }
 
 test "revising a failing test turns its fix into a rerun and a link to review" {
-  files = Files { ..sample.files(), revisions: sample.files().revisions + "TST-10,2,2026-12-01," }
-  summary = answer("--summary", files)
+  files = sample.files([:append(:revisions, "TST-10,2,2026-12-01,")])
+  summary = output_of(:summary, files)
   expect summary.contains("\nTelemetry,2,0,1,0,1,5,3\n")
   expect summary.ends_with("\ntotal,10,2,5,2,1,12,9\n")
 
-  jobs = answer("--work", files)
+  jobs = output_of(:work, files)
   expect jobs.lines().filter(line => line.contains("TST-10")) == [
     "rerun,TST-10,,Recorded session replay,Telemetry,1,0,HAZ-7,",
     "review link,REQ-11,TST-10,Reject replayed commands,Telemetry,1,0,HAZ-7,",
@@ -473,68 +453,61 @@ test "revising a failing test turns its fix into a rerun and a link to review" {
 }
 
 test "a revision whose row was lost goes unnoticed, and its hazard counts as supported" {
-  files = with_revisions("HAZ-4,2,2026-10-05,Now covers patients with a long QT interval\n", "")
-  summary = answer("--summary", files)
+  row = "HAZ-4,2,2026-10-05,Now covers patients with a long QT interval\n"
+  files = sample.files([:remove(:revisions, row)])
+  summary = output_of(:summary, files)
   expect summary.contains("\nSensing,2,2,0,0,0,2,2\n")
   expect summary.ends_with("\ntotal,10,3,3,2,2,12,9\n")
 }
 
 test "a control character doesn't split a subsystem" {
   unseen = each("\x1f", "\x02", "\x7f", "\u{81}", "\u{fff9}")
-  items = sample.files().items.replace("HAZ-1,hazard,Pacing", "HAZ-1,hazard,Pacing{unseen}")
-  expect prints_as_sample(Files { ..sample.files(), items })
+  files = sample.files([:replace(:items, "HAZ-1,hazard,Pacing", "HAZ-1,hazard,Pacing{unseen}")])
+  expect_prints_as_sample(files)
 
-  review = sample.review_of(Files { ..sample.files(), items })
+  review = sample.review_of(files)
   screen = squeezed(frame_of(review, ["s", down, down, enter]).text())
   expect screen.contains("Subsystem: Pacing") and screen.contains("1 of 2 hazards supported")
   expect screen.contains("~ stale HAZ-1 ") and screen.contains("✓ supported HAZ-2 ")
 }
 
 test "or an id" {
-  links = sample.files().links.replace("HAZ-1,1,REQ-7", "HAZ-1\x1f,1,REQ-7")
-  expect prints_as_sample(Files { ..sample.files(), links })
+  files = sample.files([:replace(:links, "HAZ-1,1,REQ-7", "HAZ-1\x1f,1,REQ-7")])
+  expect_prints_as_sample(files)
 }
 
 test "other control characters aren't taken for damage" {
-  items = sample.files().items.replace("HAZ-1,hazard,Pacing", "HAZ-1,hazard,Pacing\x1f")
-  expect prints_as_sample(Files {
-    ..sample.files(),
-    items,
-    results: sample.files().results + "\x1a",
-  })
+  expect_prints_as_sample(sample.files([
+    :replace(:items, "HAZ-1,hazard,Pacing", "HAZ-1,hazard,Pacing\x1f"),
+    :append(:results, "\x1a"),
+  ]))
 }
 
-// Tries the screens, --work and --summary.
-fn expect_nul_refused(files: Files, file: Str, line: Int) {
-  Fs.files = disk_with(files).files
-  Env.arguments = each(["device"], ["--work", "device"], ["--summary", "device"])
-  Stdin.after(1s, "q")
-  expect main() == 1 and Stdout.out.is_empty()
-  expect Log.lines
-    == ["evidence: {file}: there's a NUL byte, so the file may be damaged, on line {line}"]
+fn damaged(file: Str, line: Int) -> Text {
+  "{file}: there's a NUL byte, so the file may be damaged, on line {line}"
 }
 
-fn with_nuls_over(text: Str, lost: Str) -> Text { text.replace(lost, "\x00".repeat(lost.size)) }
+fn nuls_over(file: File, lost: Str) -> Edit { :replace(file, lost, "\x00".repeat(lost.size)) }
 
 test "a failure that's overwritten with NUL bytes isn't lost unnoticed" {
-  results = with_nuls_over(sample.files().results, "TST-10,1,2026-11-16,fail\n")
-  expect_nul_refused(Files { ..sample.files(), results }, "results.csv", 14)
+  files = sample.files([nuls_over(:results, "TST-10,1,2026-11-16,fail\n")])
+  expect_refused(files, damaged("results.csv", 14))
 }
 
 test "nor is a link" {
-  links = with_nuls_over(sample.files().links, "REQ-10,1,REQ-11,1\n")
-  expect_nul_refused(Files { ..sample.files(), links }, "links.csv", 29)
+  files = sample.files([nuls_over(:links, "REQ-10,1,REQ-11,1\n")])
+  expect_refused(files, damaged("links.csv", 29))
 }
 
 test "nor is a revision, when the NUL bytes begin in the change above it" {
   lost = " release\nHAZ-4,2,2026-10-05,Now covers patients with a long QT"
-  revisions = with_nuls_over(sample.files().revisions, lost)
-  expect_nul_refused(Files { ..sample.files(), revisions }, "revisions.csv", 5)
+  files = sample.files([nuls_over(:revisions, lost)])
+  expect_refused(files, damaged("revisions.csv", 5))
 }
 
 test "one NUL byte in a subsystem is refused" {
-  items = sample.files().items.replace("HAZ-1,hazard,Pacing", "HAZ-1,hazard,Pacing\x00")
-  expect_nul_refused(Files { ..sample.files(), items }, "items.csv", 2)
+  files = sample.files([:replace(:items, "HAZ-1,hazard,Pacing", "HAZ-1,hazard,Pacing\x00")])
+  expect_refused(files, damaged("items.csv", 2))
 }
 
 test "so is one in an extra column" {
@@ -548,30 +521,32 @@ test "so is one in an extra column" {
     }
   })
 
-  expect_nul_refused(Files { ..sample.files(), results: lines.join("") }, "results.csv", 6)
+  expect_refused(sample.files([:set(:results, lines.join(""))]), damaged("results.csv", 6))
 }
 
 test "so is one in the second line of a quoted cell, and that line is named" {
-  files = with_revisions("Measure under load, for", "Measure under load,\n\x00for")
-  expect_nul_refused(files, "revisions.csv", 23)
+  files =
+    sample.files([:replace(:revisions, "Measure under load, for", "Measure under load,\n\x00for")])
+  expect_refused(files, damaged("revisions.csv", 23))
 }
 
 test "a file that ends in NUL bytes is refused" {
-  results = sample.files().results + "\x00".repeat(40)
-  expect_nul_refused(Files { ..sample.files(), results }, "results.csv", 17)
+  files = sample.files([:append(:results, "\x00".repeat(40))])
+  expect_refused(files, damaged("results.csv", 17))
 }
 
 test "a file of nothing but NUL bytes is refused for those, and not for a missing column" {
-  results = "\x00".repeat(sample.files().results.size)
-  expect_nul_refused(Files { ..sample.files(), results }, "results.csv", 1)
+  files = sample.files([nuls_over(:results, sample.files().results)])
+  expect_refused(files, damaged("results.csv", 1))
 }
 
 test "the first NUL byte is reported, ahead of a problem above it" {
-  items = sample.files().items
-    .replace("HAZ-1,hazard", "HAZ-1,hazzard")
-    .replace("Runaway pacing", "Runaway\x00 pacing")
-    .replace("Noise is taken", "Noise\x00 is taken")
-  expect_nul_refused(Files { ..sample.files(), items }, "items.csv", 3)
+  files = sample.files([
+    :replace(:items, "HAZ-1,hazard", "HAZ-1,hazzard"),
+    :replace(:items, "Runaway pacing", "Runaway\x00 pacing"),
+    :replace(:items, "Noise is taken", "Noise\x00 is taken"),
+  ])
+  expect_refused(files, damaged("items.csv", 3))
 }
 
 test "a file that isn't UTF-8 is refused for that, even if it has NUL bytes" {
@@ -582,15 +557,15 @@ test "a file that isn't UTF-8 is refused for that, even if it has NUL bytes" {
 }
 
 test "a title or a subsystem is printed as harmless text, and shown as it was written" {
-  items = sample.files().items
-    .replace("Recorded session replay", "=1+1")
-    .replace("Brown-out and restart", `"-40 C, then restart"`)
-    .replace("Wake-up flood for 72 hours", "Wake\x1b[2Jup")
-    .replace(",Leads,", ",@Leads,")
-  files = Files { ..sample.files(), items }
-  expect answer("--summary", files).lines()[1] == "'@Leads,2,0,0,2,0,1,1"
+  files = sample.files([
+    :replace(:items, "Recorded session replay", "=1+1"),
+    :replace(:items, "Brown-out and restart", `"-40 C, then restart"`),
+    :replace(:items, "Wake-up flood for 72 hours", "Wake\x1b[2Jup"),
+    :replace(:items, ",Leads,", ",@Leads,"),
+  ])
+  expect output_of(:summary, files).lines()[1] == "'@Leads,2,0,0,2,0,1,1"
 
-  jobs = answer("--work", files).lines().map(line => Text(line))
+  jobs = output_of(:work, files).lines().map(line => Text(line))
   expect jobs[2..5] == [
     "fix,TST-10,,'=1+1,Telemetry,1,1,HAZ-7,",
     "add requirement,HAZ-10,,Lead tip heats during an MRI scan,'@Leads,1,1,HAZ-10,",
