@@ -3,6 +3,7 @@ import extra/term_ui as ui
 import extra/tui { Frame }
 import ./app { App }
 import ./review { Review }
+import ./sample
 import ./view { show }
 
 pub const down = "\x1b[B"
@@ -15,11 +16,14 @@ pub const end = "\x1b[F"
 pub const enter = "\r"
 pub const escape = "\x1b"
 
+// These go from the hazards to the Work screen.
+pub const to_work = "\t\t"
+
 pub fn render(edit session: ui.Session, review: Review, edit app: App) -> Frame {
   session.render((edit provider) => with ui.View = edit provider { show(review, edit app) })
 }
 
-// Sends each group of keys in turn.
+// Starts on the hazards screen, as the program does, and sends each group of keys in turn.
 pub fn frame_of(review: Review, groups: [Str], size: (Int, Int) = (80, 24)) -> Frame {
   var app = App.new(review), session = ui.Session.new(size)
   for keys in groups {
@@ -32,3 +36,15 @@ pub fn frame_of(review: Review, groups: [Str], size: (Int, Int) = (80, 24)) -> F
 
 // The text with each run of spaces as one, so that a test doesn't depend on the columns' widths.
 pub fn squeezed(text: Str) -> Text { text.words().list().join(" ") }
+
+pub fn screen_of(review: Review, groups: [Str]) -> Text {
+  squeezed(frame_of(review, groups).text())
+}
+
+pub fn selected_of(review: Review, groups: [Str]) -> Text {
+  squeezed(ui.highlighted_text(frame_of(review, groups)))
+}
+
+// The same two, for the sample as it is.
+pub fn screen_after(groups: [Str]) -> Text { screen_of(sample.pacemaker(), groups) }
+pub fn selected_after(groups: [Str]) -> Text { selected_of(sample.pacemaker(), groups) }

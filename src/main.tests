@@ -3,7 +3,7 @@ import sockets { FakeSignals }
 import system { FakeDisk, FakeEnv, FakeLog, FakeStdin, FakeStdout }
 import tasks
 import unix { FakeTerminal }
-import ./driver { down, enter, frame_of, squeezed }
+import ./driver { down, enter, frame_of, screen_of }
 import ./edits { Edit, edited, rewritten, text_of }
 import ./refusal { File }
 import ./sample
@@ -466,7 +466,7 @@ test "a control character doesn't split a subsystem" {
   expect_prints_as_sample(files)
 
   review = sample.review_of(files)
-  screen = squeezed(frame_of(review, ["s", down, down, enter]).text())
+  screen = screen_of(review, ["s", down, down, enter])
   expect screen.contains("Subsystem: Pacing") and screen.contains("1 of 2 hazards supported")
   expect screen.contains("~ stale HAZ-1 ") and screen.contains("✓ supported HAZ-2 ")
 }

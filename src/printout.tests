@@ -4,9 +4,15 @@ import ./name { Name }
 import ./sample
 import ./sketch { add_hazard, add_requirement, add_test, current, day, stale }
 
-fn printed(review: Review) -> Text {
+pub fn printed_jobs(review: Review) -> Text { collected(add => write_jobs(review, add)) }
+
+pub fn printed_summary(review: Review) -> Text {
+  collected(add => write_summary(Summary(review), add))
+}
+
+fn collected(write: fn(fn([u8]))) -> Text {
   var bytes = List<u8>()
-  write_jobs(review, line => bytes.extend(line))
+  write(line => bytes.extend(line))
   bytes.utf8_lossy()
 }
 
@@ -14,32 +20,32 @@ test "a cell with a comma, a quote or a line break is quoted, and a blank subsys
   title =
     each(`"Replay, ""live"""`, `"a,b"`, `"6"" lead"`, "\"Two\nlines\"", "1+1=2", "long".repeat(99))
   review = sample.pacemaker([:replace(:items, "Telemetry,Recorded session replay", ",{title}")])
-  expect printed(review).contains("\nfix,TST-10,,{title},,1,1,HAZ-7,\n")
+  expect printed_jobs(review).contains("\nfix,TST-10,,{title},,1,1,HAZ-7,\n")
 }
 
 test "a job that no hazard waits on is still printed" {
-  text = printed(sample.without_link("REQ-10,1,REQ-11,1"))
+  text = printed_jobs(sample.without_link("REQ-10,1,REQ-11,1"))
   expect text.lines().size == 9
   expect text.ends_with("\nfix,TST-10,,Recorded session replay,Telemetry,0,0,,\n")
 }
 
 test "every older pass is printed" {
   review = sample.pacemaker([:append(:revisions, "HAZ-1,2,2026-06-02,Reworded")])
-  expect printed(review).contains(
+  expect printed_jobs(review).contains(
     "\nreview link,HAZ-1,REQ-7,No pacing when the heart needs it,Pacing,1,0,HAZ-1,TST-6; TST-7\n"
   )
 }
 
 test "a failing test comes before the stale link to it, and is no older pass" {
   review = sample.pacemaker([:append(:results, "TST-7,1,2026-09-13,fail")])
-  expect printed(review).lines()[1..3] == [
+  expect printed_jobs(review).lines()[1..3] == [
     "fix,TST-7,,Battery gauge calibration,Power,3,0,HAZ-1; HAZ-5; HAZ-8,",
     "review link,REQ-8,TST-7,Measure the battery every day,Power,3,0,HAZ-1; HAZ-5; HAZ-8,",
   ]
 }
 
 test "with no jobs, there's only the header" {
-  expect printed(sample.flawless())
+  expect printed_jobs(sample.flawless())
     == "job,id,to,title,subsystem,hazards,alone,hazard_ids,older_passes\n"
 }
 
@@ -49,7 +55,7 @@ test "large numbers have no commas, and no hazard is left out" {
   for _ in 0..1_200 { _ = add_hazard(edit items, [current(untested)]) }
 
   hazards = items[1..].map(item => Text(item.id)).join("; ")
-  expect printed(Review.new(Dossier { items })).ends_with(",even,1200,1200,{hazards},\n")
+  expect printed_jobs(Review.new(Dossier { items })).ends_with(",even,1200,1200,{hazards},\n")
 }
 
 // A character that was written, and the one that's printed for it.
@@ -114,9 +120,6 @@ test "every cell that comes from the files is printed as harmless text, with not
     Str(upper.id),
     Str(older.id),
   ]
-  expect csv.rows(printed(review), ',')[1..] == [cells.map(cell => as_printed(cell))]
-
-  var summary = List<u8>()
-  write_summary(Summary(review), line => summary.extend(line))
-  expect csv.rows(summary.utf8_lossy(), ',')[1][0] == as_printed(Str(upper.subsystem))
+  expect csv.rows(printed_jobs(review), ',')[1..] == [cells.map(cell => as_printed(cell))]
+  expect csv.rows(printed_summary(review), ',')[1][0] == as_printed(Str(upper.subsystem))
 }

@@ -9,11 +9,10 @@ import ./filter { StatusChoice }
 import ./item { Item, Link, Revision }
 import ./load { Files }
 import ./model { Chore }
-import ./printout
+import ./printout { printed_jobs, printed_summary }
 import ./review { Review }
 import ./sample
 import ./sketch { device }
-import ./summary { Summary }
 import ./support { Status }
 
 // Nothing is cut short on a screen of this size.
@@ -186,9 +185,7 @@ test "the printed summary has what the hazards screen shows for each choice of s
   expect total == case.screen_after([]).figures() and total[0] == case.hazards().size
   expected.push(("total", total))
 
-  var printed = List<u8>()
-  printout.write_summary(Summary(case.review), line => printed.extend(line))
-  expect printed.utf8_lossy().lines()[1..].map(line => Text(line))
+  expect printed_summary(case.review).lines()[1..].map(line => Text(line))
     == expected.map(((name, figures)) => "{name},{figures.map(n => "{n}").join(",")}")
 }
 
@@ -472,16 +469,15 @@ fn Case.ids(self, positions: [Size]) -> Text {
 
 test "the printed jobs are the model's, each once and in order" (seed: u64) {
   case = Case.new(seed)
-  var printed = List<u8>()
-  printout.write_jobs(case.review, line => printed.extend(line))
-  expect printed.utf8_lossy().lines()[1..].map(line => Text(line)) == case.chores().map(chore => {
-    item = case.drawn.items[chore.at]
-    to = if chore.link is some(link) { case.ids([link.target]) } else { "" }
-    hazards = case.hazards_for(chore)
-    counts = "{hazards.size},{model.alone(case.drawn, chore)}"
-    lists = "{case.ids(hazards)},{case.ids(case.older_passes(chore))}"
-    "{chore.name},{item.id},{to},{item.title},{item.subsystem},{counts},{lists}"
-  })
+  expect printed_jobs(case.review).lines()[1..].map(line => Text(line))
+    == case.chores().map(chore => {
+      item = case.drawn.items[chore.at]
+      to = if chore.link is some(link) { case.ids([link.target]) } else { "" }
+      hazards = case.hazards_for(chore)
+      counts = "{hazards.size},{model.alone(case.drawn, chore)}"
+      lists = "{case.ids(hazards)},{case.ids(case.older_passes(chore))}"
+      "{chore.name},{item.id},{to},{item.title},{item.subsystem},{counts},{lists}"
+    })
 }
 
 // The positions of a job's item, or of its link's two ends.

@@ -1,18 +1,13 @@
 import ./dossier { Dossier }
 import ./driver {
-  down, end, enter, escape, frame_of, left, page_down, page_up, render, right, squeezed,
+  down, end, enter, escape, frame_of, left, page_down, page_up, render, right, screen_after,
+  screen_of, selected_after, selected_of, squeezed,
 }
 import ./edits { rewritten }
 import ./item { Item }
 import ./name { Name }
 import ./sample { without_link }
 import ./sketch { Plans, add_hazard, add_requirement, add_test, current, dossier_of, stale }
-
-fn screen_after(groups: [Str]) -> Text { squeezed(frame_of(sample.pacemaker(), groups).text()) }
-
-fn selected_after(groups: [Str]) -> Text {
-  squeezed(ui.highlighted_text(frame_of(sample.pacemaker(), groups)))
-}
 
 test "each hazard is listed with its status, and the summary counts a shared test once" {
   screen = screen_after([])
@@ -95,14 +90,14 @@ test "a difference that can't be seen doesn't hide a hazard from its subsystem" 
     :replace(:items, "HAZ-1,hazard,Pacing", "HAZ-1,hazard,{written}"),
     :replace(:items, ",Pacing,", ",{usual},"),
   ])
-  screen = squeezed(frame_of(review, ["s", down, down, enter]).text())
+  screen = screen_of(review, ["s", down, down, enter])
   expect screen.contains("Subsystem: {usual} Status: all 1 of 2 hazards supported")
 }
 
 test "a subsystem's long name doesn't hide that the status is narrowed too" {
   review =
     sample.pacemaker([:replace(:items, ",Pacing,", ",Implantable pulse generator firmware,")])
-  screen = squeezed(frame_of(review, ["s", down, enter, "t", down, enter]).text())
+  screen = screen_of(review, ["s", down, enter, "t", down, enter])
   expect screen.contains("Status: supported 1 of 1 hazard supported")
 }
 
@@ -195,31 +190,31 @@ test "that's the failure of two runs on a day, and an old revision's run only if
 
 test "a result may be dated on its revision's own day, or before a later revision" {
   same_day = sample.pacemaker([:append(:results, "TST-8,2,2026-11-02,pass")])
-  screen = squeezed(frame_of(same_day, []).text())
+  screen = screen_of(same_day, [])
   expect screen.contains("3 of 10 hazards supported · 10 of 12 tests passing")
   expect screen.contains("✓ supported HAZ-6 ")
 
   earlier = sample.pacemaker([:append(:results, "TST-1,1,2026-04-01,fail")])
-  expect squeezed(frame_of(earlier, []).text()) == screen_after([])
+  expect screen_of(earlier, []) == screen_after([])
 }
 
 test "approving a link again accepts a pass that's older than the requirement's revision" {
   review = sample.pacemaker([:replace(:links, "REQ-8,1,TST-7,1", "REQ-8,2,TST-7,1")])
-  expect squeezed(frame_of(review, []).text()).contains("✓ supported HAZ-5 ")
+  expect screen_of(review, []).contains("✓ supported HAZ-5 ")
 }
 
 test "a failing test that's been revised is stale, and a revision with no change has no colon" {
   review = sample.pacemaker([:append(:revisions, "TST-10,2,2026-12-01,")])
-  expect squeezed(frame_of(review, []).text()).contains("~ stale HAZ-7 ")
+  expect screen_of(review, []).contains("~ stale HAZ-7 ")
 
-  screen = squeezed(frame_of(review, [down.repeat(6), enter, "n"]).text())
+  screen = screen_of(review, [down.repeat(6), enter, "n"])
   expect screen.contains("~ Rev 1 failed on 2026-11-16, but rev 2 hasn't been run.")
   expect screen.contains("│ TST-10 rev 2, 2026-12-01 │")
 }
 
 test "a test with no results says so" {
   review = sample.pacemaker([:set(:results, "test,revision,date,outcome")])
-  screen = squeezed(frame_of(review, [enter, "n"]).text())
+  screen = screen_of(review, [enter, "n"])
   expect screen.contains("? never run") and screen.contains("? This test has never been run.")
 }
 
@@ -264,7 +259,7 @@ fn with_long_ids(text: Str) -> Text {
 
 test "ids of an ordinary length don't hide where a stale link ends" {
   review = sample.review_of(rewritten(sample.files(), with_long_ids))
-  screen = squeezed(frame_of(review, ["\t"]).text())
+  screen = screen_of(review, ["\t"])
   expect screen.contains("│ 3 2 PM3-SYS-REQ-008 → PM3-SYS-TST-007 ")
   expect screen.contains("│ 1 1 PM3-SYS-HAZ-004 → PM3-SYS-REQ-006 ")
   expect screen.contains("│ 1 0 PM3-SYS-HAZ-009 → PM3-SYS-REQ-013 ")
@@ -329,12 +324,12 @@ test "that's the link's own row, even if another link reaches the same item firs
 test "a failing test that has lost its link to a hazard is still reported, whatever the filter" {
   review = without_link("REQ-10,1,REQ-11,1")
   warning = "✗ 2 untraced items, including 1 failing test"
-  screen = squeezed(frame_of(review, []).text())
+  screen = screen_of(review, [])
   expect screen.contains("3 of 10 hazards supported · 9 of 11 tests passing {warning}")
   expect screen.contains("✓ supported HAZ-7 ")
 
   pacing = "s{down}{down}{enter}"
-  narrowed = squeezed(frame_of(review, [pacing]).text())
+  narrowed = screen_of(review, [pacing])
   expect narrowed.contains("Subsystem: Pacing") and narrowed.contains(warning)
   expect narrowed.contains("u untraced") and narrowed.ends_with("q quit")
 
@@ -342,14 +337,14 @@ test "a failing test that has lost its link to a hazard is still reported, whate
     "TST-10 Recorded session replay Telemetry ✗ failed",
     "REQ-11 Reject replayed commands Telemetry ✗ failing",
   ]
-  expect squeezed(frame_of(review, [pacing, "u"]).text()).contains(rows.join(" │ │ "))
+  expect screen_of(review, [pacing, "u"]).contains(rows.join(" │ │ "))
   expect frame_of(review, [pacing, "u", "h"]).text().contains("failed on 2026-11-16")
-  expect squeezed(frame_of(review, [pacing, "u", escape]).text()) == narrowed
+  expect screen_of(review, [pacing, "u", escape]) == narrowed
 }
 
 test "untraced items are reported even if none of them has failed" {
   review = without_link("HAZ-4,1,REQ-6,1")
-  screen = squeezed(frame_of(review, []).text())
+  screen = screen_of(review, [])
   expect screen.contains("8 of 11 tests passing 2 untraced items, with no failing test")
   expect screen.contains("? untested HAZ-4 ")
 
@@ -357,7 +352,7 @@ test "untraced items are reported even if none of them has failed" {
     "REQ-6 Never pace in the refractory period Sensing ✓ supported",
     "TST-5 Premature beat library Sensing ✓ passed",
   ]
-  expect squeezed(frame_of(review, [each("u", "\tu")]).text()).contains(rows.join(" │ │ "))
+  expect screen_of(review, [each("u", "\tu")]).contains(rows.join(" │ │ "))
 }
 
 test "an item that any hazard reaches isn't untraced, and with none, u does nothing" {
@@ -472,7 +467,7 @@ test "no name or title is long enough to push a filter, a verdict or a count off
     (["\t", enter], ["~ stale H", " 4/4 "]),
   )
 
-  screen = squeezed(frame_of(review, keys).text())
+  screen = screen_of(review, keys)
   for phrase in phrases { expect screen.contains(phrase) }
 }
 
@@ -487,7 +482,7 @@ test "nor an untraced item's evidence" (
     :append(:revisions, "{id},1,2026-01-01,"),
   ])
 
-  row = squeezed(ui.highlighted_text(frame_of(review, ["u"])))
+  row = selected_of(review, ["u"])
   expect row.starts_with("T".repeat(min(id_size, 30))) and row.contains(" word ")
   expect row.contains(" A") and row.ends_with("? never run")
 }
@@ -506,7 +501,7 @@ test "nor do large counts hide how many hazards are hidden" {
     _ = add_hazard(edit items, [])
   }
 
-  screen = squeezed(frame_of(Review.new(Dossier { items }), ["t", down, enter]).text())
+  screen = screen_of(Review.new(Dossier { items }), ["t", down, enter])
   expect screen.contains(
     "1,200 of 1,200 hazards supported · 1,200 of 1,200 tests passing · 1,200 hazards hidden"
   )
