@@ -33,18 +33,18 @@ test "a run of an earlier revision doesn't stand in for one of the current revis
   expect test_with([1, 2], [(2, 2, :fail), (1, 3, :pass)]).standing() == :failing
 }
 
-test "but its failure outweighs a pass from an earlier day" {
+test "an earlier revision's failure outweighs the current one's pass from an earlier day" {
   expect test_with([1, 2], [(2, 2, :pass), (1, 3, :fail)]).standing() == :failing
   expect test_with([1, 2], [(2, 2, :pass), (1, 3, :fail), (1, 4, :pass)]).standing() == :failing
   expect test_with([1, 2], [(2, 2, :pass), (1, 3, :fail), (2, 3, :pass)]).standing() == :passing
 }
 
-test "the latest such failure is shown, of the highest revision on a tie" {
+test "of the failures after the current pass, the latest decides, and the highest revision's on a tie" {
   item = test_with([1, 2, 3, 4], [(4, 2, :pass), (1, 5, :fail), (2, 5, :fail), (3, 4, :fail)])
   expect item.deciding_run() == some(Run { revision: 2, date: day(5), outcome: :fail })
 }
 
-test "none is shown if the current revision last failed, or hasn't been run" {
+test "an earlier revision's later failure isn't shown if the current one last failed, or wasn't run" {
   outcome = each(Outcome.all)
   item =
     test_with(if outcome is :fail { [1, 2] } else { [1, 2, 3] }, [(2, 2, outcome), (1, 3, :fail)])

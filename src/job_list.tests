@@ -40,7 +40,7 @@ test "narrowing the jobs doesn't change their counts, and the status doesn't app
   expect screen_after([to_work, "\t", "t", down, enter, "\t\t"]).contains("8 jobs listed")
 }
 
-test "their menu counts jobs, and the selection stays on its job" {
+test "the Work screen's subsystem menu counts jobs, and the selection stays on its job" {
   screen = screen_after([to_work, "s"])
   expect screen.contains("all 8 │") and screen.contains("Leads 3 │")
   expect selected_after([to_work, down.repeat(5), "s", end, enter]).contains("TST-12")
@@ -92,7 +92,7 @@ test "h shows the history of a job's item, and then of an untraced one" {
   expect not untraced.contains("passed on")
 }
 
-test "or of both ends of its link" {
+test "h shows the history of both ends of a job's link" {
   screen = screen_after([to_work, "h"])
   expect screen.contains("requirement · Power") and screen.contains("TST-7 Battery gauge")
 }
@@ -138,7 +138,7 @@ test "a link's details count its older passes and name them" {
   expect screen_after([to_work, end]).contains("│ 0 older passes │")
 }
 
-test "a long title or many revisions don't push them off the screen" {
+test "a long title or many revisions don't push a link's older passes off the screen" {
   review = sample.pacemaker([
     :replace(:items, "Measure the battery", "word ".repeat(200)),
     :append(:revisions, List.filled_by(20, n => "REQ-8,{n + 3},2026-09-15,\n").join("")),
@@ -215,7 +215,7 @@ test "hidden ticks are counted and forecast, and c clears them too" {
   }
 }
 
-test "even if no job is listed" {
+test "hidden ticks are counted, and c clears them, even if no job is listed" {
   review = sample.pacemaker([:replace(:items, "HAZ-2,hazard,Pacing", "HAZ-2,hazard,Clock")])
   keys = " s{down}{enter} "
   expect screen_of(review, [to_work, keys])

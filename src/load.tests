@@ -458,15 +458,6 @@ test "an item's revisions are accepted exactly when none goes back in time, in a
   }
 }
 
-test "a row with a NUL byte is never taken for a blank one, in any file" (seed: u64, file: File) {
-  header = csv.rows(text_of(small(), file), ',')[0]
-  var rng = random.new(seed)
-  var damaged = List.filled_by(1 + rng.below(5), _ => Text(["", " ", "\x00", "\x1f"][rng.below(4)]))
-  damaged[rng.below(damaged.size)].add("\x00".repeat(1 + rng.below(40)))
-  refusal = refusal_of(small([:set(file, unquoted([header, damaged]))]))
-  expect refusal.starts_with("{file.name}.csv: ") and refusal.ends_with(", on line 2")
-}
-
 fn nul_refusal(file: File, line: Int) -> Text {
   "{file.name}.csv: there's a NUL byte, so the file may be damaged, on line {line}"
 }

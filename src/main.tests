@@ -287,7 +287,7 @@ test "--summary leaves untraced items out, and reports them on standard error" {
     """
 }
 
-test "--summary reports them even if none has failed" {
+test "--summary reports untraced items even if none has failed" {
   answer = run(:summary, four_hazards([:remove(:links, "R2,1,T3,1\n")]))
   expect answer.exit_code == 0 and answer.errors == ["1 untraced item, with no failing test"]
 }
@@ -357,7 +357,7 @@ test "two revisions that quote marks have joined are refused" {
   expect_refused(files, "revisions.csv: a quote mark may have joined rows, on lines 45 to 46")
 }
 
-test "so are two results with ditto marks in an extra column, whether it's first or last" {
+test "two results with ditto marks in an extra column are refused, whether it's first or last" {
   is_first = each(true, false)
   lines = sample.files().results.lines().map(line => {
     rig = if line.starts_with("test,") {
@@ -403,7 +403,7 @@ test "a failure of an old revision, after the current one's pass, stands until t
   expect_prints_as_sample(files)
 }
 
-test "one on the day of that pass changes nothing, nor does one if the current revision wasn't run" {
+test "an old revision's failure changes nothing on the day of the current pass, or with no current run" {
   files = sample.files([:append(:results, "TST-1,1,2026-05-11,fail\nTST-8,1,2026-12-01,fail\n")])
   expect_prints_as_sample(files)
 }
@@ -419,7 +419,7 @@ test "a revision that's dated before the one it replaces is refused, in either o
   expect_refused(files, "revisions.csv: {reason}")
 }
 
-test "so is one that isn't the current revision" {
+test "a revision that goes back in time is refused even if it isn't the current one" {
   files = sample.files([:replace(:revisions, "REQ-13,1,2026-02-09", "REQ-13,1,2026-09-01")])
   reason = "revision 2 of REQ-13 is dated 2026-08-17, but its revision 1 dates from 2026-09-01"
   expect_refused(files, "revisions.csv: {reason}")
@@ -471,12 +471,12 @@ test "a control character doesn't split a subsystem" {
   expect screen.contains("~ stale HAZ-1 ") and screen.contains("✓ supported HAZ-2 ")
 }
 
-test "or an id" {
+test "a control character in an id doesn't break a link to its item" {
   files = sample.files([:replace(:links, "HAZ-1,1,REQ-7", "HAZ-1\x1f,1,REQ-7")])
   expect_prints_as_sample(files)
 }
 
-test "other control characters aren't taken for damage" {
+test "control characters other than NUL aren't taken for damage" {
   expect_prints_as_sample(sample.files([
     :replace(:items, "HAZ-1,hazard,Pacing", "HAZ-1,hazard,Pacing\x1f"),
     :append(:results, "\x1a"),
@@ -494,12 +494,12 @@ test "a failure that's overwritten with NUL bytes isn't lost unnoticed" {
   expect_refused(files, damaged("results.csv", 14))
 }
 
-test "nor is a link" {
+test "a link that's overwritten with NUL bytes isn't lost unnoticed" {
   files = sample.files([nuls_over(:links, "REQ-10,1,REQ-11,1\n")])
   expect_refused(files, damaged("links.csv", 29))
 }
 
-test "nor is a revision, when the NUL bytes begin in the change above it" {
+test "a revision isn't lost unnoticed under NUL bytes that begin in the change above it" {
   lost = " release\nHAZ-4,2,2026-10-05,Now covers patients with a long QT"
   files = sample.files([nuls_over(:revisions, lost)])
   expect_refused(files, damaged("revisions.csv", 5))
@@ -510,7 +510,7 @@ test "one NUL byte in a subsystem is refused" {
   expect_refused(files, damaged("items.csv", 2))
 }
 
-test "so is one in an extra column" {
+test "one NUL byte in an extra column is refused" {
   lines = sample.files().results.lines().map(line => {
     if line.starts_with("test,") {
       "{line},rig\n"
@@ -524,7 +524,7 @@ test "so is one in an extra column" {
   expect_refused(sample.files([:set(:results, lines.join(""))]), damaged("results.csv", 6))
 }
 
-test "so is one in the second line of a quoted cell, and that line is named" {
+test "a NUL byte in the second line of a quoted cell is refused, and that line is named" {
   files =
     sample.files([:replace(:revisions, "Measure under load, for", "Measure under load,\n\x00for")])
   expect_refused(files, damaged("revisions.csv", 23))

@@ -20,18 +20,18 @@ test "a pass is older if it predates the current revision of either end" {
   expect passes_of("HAZ-9", "REQ-13", revisions: "REQ-13,4,2026-11-10,") == "TST-11"
 }
 
-test "they're found at any depth, and the same day isn't older" {
+test "older passes are found at any depth, and the same day isn't older" {
   expect passes_of("HAZ-1", "REQ-7", revisions: "HAZ-1,2,2026-06-02,Reworded") == "TST-6 TST-7"
   expect passes_of("HAZ-1", "REQ-7", revisions: "HAZ-1,2,2026-06-01,Reworded") == "TST-7"
 }
 
-test "only a passing test is one, and only its deciding run counts" {
+test "only a passing test is an older pass, and only its deciding run counts" {
   expect passes_of("REQ-8", "TST-7", results: "TST-7,1,2026-09-13,fail") == ""
   expect passes_of("REQ-8", "TST-7", results: "TST-7,1,2026-09-14,pass") == ""
   expect passes_of("REQ-8", "TST-7", revisions: "TST-7,2,2026-05-01,") == ""
 }
 
-test "the current revision's date counts, even if it was approved" {
+test "a pass is older than an end's current revision even if the link was approved for that one" {
   expect passes_of("HAZ-5", "REQ-8", revisions: "HAZ-5,2,2026-02-01,") == "TST-7"
 }
 

@@ -23,7 +23,7 @@ test "a shared requirement is opened only where it first appears" {
     == ["4 open", "├ 2 open", "│ └ 1 open", "│   └ 0 leaf", "└ 3 open", "  └ 1 repeat"]
 }
 
-test "if its first place is folded away, it's opened at the next" {
+test "a shared requirement whose first place is folded away is opened at the next" {
   expect drawn(diamond(), 4, [2])
     == ["4 open", "├ 2 folded", "└ 3 open", "  └ 1 open", "    └ 0 leaf"]
 }

@@ -198,7 +198,7 @@ fn link_row(drawn: Dossier, source: Size, link: Link) -> Text {
   "{hazards} {model.mended_by(drawn, source, link)} {from.id} → {to.id} {revised.join(", ")}"
 }
 
-test "so are the stale links, and the hazards that one opens to" (
+test "the stale links, and the hazards that one opens to, are the model's under any filter" (
   seed: u64,
   pick: u8,
   row_pick: u8,
@@ -347,7 +347,10 @@ fn approval_lines(drawn: Dossier, source: Size, link: Link) -> List<Text> {
     + revisions_since(to, link.target_revision)
 }
 
-test "each of its rows shows the run and the revisions behind its verdict" (seed: u64, pick: u8) {
+test "each row of an opened hazard shows the run and the revisions behind its verdict" (
+  seed: u64,
+  pick: u8,
+) {
   case = Case.new(seed)
   (keys, rows) = case.pick_hazard(pick)
   for index, row in rows {
@@ -506,7 +509,11 @@ fn Case.pick_jobs(self, pick: u8) -> (Text, List<Chore>) {
   ("s{home}{down.repeat(row)}{enter}", listed)
 }
 
-test "so are those on the screen, under any filter" (seed: u64, pick: u8, status: StatusChoice) {
+test "the jobs on the screen are the model's, under any filter" (
+  seed: u64,
+  pick: u8,
+  status: StatusChoice,
+) {
   case = Case.new(seed)
   chores = case.chores()
   expect case.screen_after(["\t\t"]).rows == chores.map(chore => job_row(case.drawn, chore))

@@ -176,7 +176,7 @@ test "a test shows the run that decides it" {
   expect outdated.contains("TST-8 rev 2, 2026-11-02: Adds a brown-out")
 }
 
-test "that's the failure of two runs on a day, and an old revision's run only if it's a later failure" {
+test "a test shows the failure of two runs on a day, and an old revision's run only if it failed later" {
   (rows, shown) = each(
     ("TST-1,2,2026-06-01,pass\nTST-1,2,2026-06-01,fail", "✗ Rev 2 failed on 2026-06-01."),
     ("TST-1,2,2026-06-01,fail\nTST-1,2,2026-06-01,pass", "✗ Rev 2 failed on 2026-06-01."),
@@ -272,7 +272,7 @@ test "narrowing the stale links doesn't change their counts" {
   expect screen_after(["t", down, enter, "\t"]).contains("3 stale links")
 }
 
-test "their menu counts links, and the selection stays on its link" {
+test "the stale links' subsystem menu counts links, and the selection stays on its link" {
   screen = screen_after(["\t", "s"])
   expect screen.contains("all 3 │") and screen.contains("Leads 1 │")
   expect selected_after(["\t", "s", down, enter, "a"]).contains("HAZ-9 → REQ-13")
@@ -307,7 +307,7 @@ test "Enter on a stale link lists all its hazards, whatever the filter" {
   expect screen.count("HAZ-") == 4  // The selected one is named again over its details.
 }
 
-test "one of those opens at the link, and Esc retraces the steps" {
+test "a stale link's hazard opens at the link, and Esc retraces the steps" {
   expect screen_after(["\t", enter, down, enter]).contains("HAZ-5 · Power")
   expect selected_after(["\t", enter, down, enter])
     .contains("TST-7 Battery gauge calibration ~ stale")
@@ -315,7 +315,7 @@ test "one of those opens at the link, and Esc retraces the steps" {
   expect screen_after(["\t", down, enter, enter, escape, escape]) == screen_after(["\t", down])
 }
 
-test "that's the link's own row, even if another link reaches the same item first" {
+test "a stale link's hazard opens at the link's own row, even if another link reaches its item first" {
   review = sample.pacemaker([:replace(:links, "HAZ-5,1,REQ-8,2", "HAZ-5,1,REQ-8,1")])
   frame = frame_of(review, ["\t", down, down, enter, enter])
   expect ui.highlighted_text(frame).contains("↑ REQ-8 (also above)")
@@ -424,7 +424,7 @@ test "no keys or clicks lose the selection, on a screen of any size" (
   )
 }
 
-test "nor do they in any other dossier" (plans: Plans, choices: Choices) {
+test "no keys or clicks lose the selection, in any dossier" (plans: Plans, choices: Choices) {
   explore(Review.new(dossier_of(plans)), (80, 24), choices)
 }
 
@@ -471,7 +471,7 @@ test "no name or title is long enough to push a filter, a verdict or a count off
   for phrase in phrases { expect screen.contains(phrase) }
 }
 
-test "nor an untraced item's evidence" (
+test "no name or title is long enough to push an untraced item's evidence off the screen" (
   id_size: NameSize,
   title_size: NameSize,
   subsystem_size: NameSize,
@@ -487,13 +487,15 @@ test "nor an untraced item's evidence" (
   expect row.contains(" A") and row.ends_with("? never run")
 }
 
-test "nor to make two rows of the subsystem menu look the same" (size: NameSize) {
+test "no name is long enough to make two rows of the subsystem menu look the same" (
+  size: NameSize,
+) {
   review = long_winded(1, 1, "A".repeat(size))
   expect ui.highlighted_text(frame_of(review, ["s", down]))
     != ui.highlighted_text(frame_of(review, ["s", down, down]))
 }
 
-test "nor do large counts hide how many hazards are hidden" {
+test "large counts don't cut off how many hazards are hidden" {
   var items = List<Item>()
   for _ in 0..1_200 {
     requirement = add_requirement(edit items, [current(add_test(edit items, :passing))])
@@ -507,7 +509,7 @@ test "nor do large counts hide how many hazards are hidden" {
   )
 }
 
-test "nor how many untraced tests are failing" {
+test "large counts don't cut off how many untraced tests are failing" {
   var items = List<Item>()
   for at in 0..2_400 {
     _ = add_test(edit items, if at % 2 == 0 { :failing } else { :passing })
