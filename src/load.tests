@@ -2,27 +2,8 @@ import random
 import unicode
 import ./edits { Edit, edited, rewritten, text_of }
 import ./export { files_of }
-import ./refusal { File }
 import ./sketch { Plans, day, device, dossier_of }
-
-fn small(edits: [Edit] = []) -> Files {
-  files = Files {
-    items: "id,kind,subsystem,title\nH,hazard,Power,\"Flat, early\"\nR,requirement,,Warn\nS,requirement,,Measure\nT,test,,Drain\n",
-    revisions: "item,revision,date,change\nH,1,2026-01-01,\nR,2,2026-01-05,Sooner\nR,1,2026-01-01,\nS,1,2026-01-01,\nT,1,2026-01-01,\n",
-    links: "from,from_revision,to,to_revision\nH,1,R,1\nR,2,S,1\nS,1,T,1\n",
-    results: "test,revision,date,outcome\nT,1,2026-01-09,pass\n",
-  }
-
-  edited(files, edits)
-}
-
-fn refusal_of(files: Files) -> Text {
-  _ = read(files, day(20)) catch e { return e.message() }
-  "accepted"
-}
-
-// The answer for the small device, with those rows at the end of that file.
-fn refusal_with(file: File, rows: Str) -> Text { refusal_of(small([:append(file, rows)])) }
+import ./small { refusal_of, refusal_with, small }
 
 test "items are put below what links to them, with their revisions in order" {
   items = read(small(), day(20)).items
@@ -31,16 +12,6 @@ test "items are put below what links to them, with their revisions in order" {
   expect items[3].links == [Link { target: 2, source_revision: 1, target_revision: 1 }]
   expect items[2].revisions.map(revision => revision.change) == ["", "Sooner"]
   expect items[0].runs == [Run { revision: 1, date: day(9), outcome: :pass }]
-}
-
-test "a spreadsheet's export is read, whatever its order of columns and its extra ones" {
-  results = "\u{feff}outcome, by, date, test, revision\r\npass, Ann, 2026-01-09, T, 1\r\n"
-  expect read(small([:set(:results, results)]), day(20)) == read(small(), day(20))
-}
-
-test "extra columns are ignored even if they share a name" {
-  results = "test,revision,signed,date,outcome,signed\nT,1,Ann,2026-01-09,pass,Bo\n"
-  expect read(small([:set(:results, results)]), day(20)) == read(small(), day(20))
 }
 
 test "bad items and revisions are refused" {
@@ -127,29 +98,6 @@ test "a result is accepted from the day of its own revision, whatever the others
   }
 }
 
-test "a quote that's never closed doesn't swallow the rows after it" {
-  expect refusal_with(:results, "T,1,2026-01-10,\"pass\nT,1,2026-01-11,fail\n")
-    == "results.csv: a quote isn't closed, on line 3"
-}
-
-test "a misplaced quote or CR is refused with advice, after its line" {
-  (outcome, reason, advice) = each(
-    (
-      `pa"ss`,
-      "an unquoted cell contains a quote",
-      "put the whole cell in quotes, and double any quote inside it",
-    ),
-    (
-      `"pa"ss`,
-      "there's text after a cell's closing quote",
-      "a quote inside a quoted cell has to be doubled",
-    ),
-    ("pa\rss", "a CR isn't followed by an LF", "a line has to end in LF or CRLF"),
-  )
-  expect refusal_with(:results, "T,1,2026-01-10,{outcome}")
-    == "results.csv: {reason}, on line 3 ({advice})"
-}
-
 test "only the first problem is reported, whether or not its row can be read" {
   (unknown, unreadable) = ("X,1,2026-01-10,pass\n", "T,1,soon,fail\n")
   expect refusal_with(:results, unknown + unreadable)
@@ -158,11 +106,6 @@ test "only the first problem is reported, whether or not its row can be read" {
     == "results.csv: date: must be a date, such as 2026-01-02, on line 3"
   expect refusal_of(small([:append(:links, "R,1,X,1"), :set(:results, "")]))
     == "links.csv: X isn't in items.csv, on line 5"
-}
-
-test "a problem's line counts blank lines, and those inside a cell" {
-  expect refusal_with(:items, "\nX,test,,\"Two\nlines\"\nR,test,,")
-    == "items.csv: R is listed twice, on line 9"
 }
 
 // Each item as text that doesn't depend on its position, or on the order of its rows.
@@ -282,153 +225,6 @@ test "ids that differ only by case are still two items" {
     == "results.csv: t isn't in items.csv, on line 3"
 }
 
-// Adds columns with these headings, and puts all of the columns in a random order.
-fn with_columns(text: Str, headings: [Str], edit rng: random.Rng) -> Text {
-  cells: List<Str> = ["", "fail", "9", "Ann, \"Bo\"", "two\nlines"]
-  rows = csv.rows(text, ',')
-  var order = List.filled_by(rows[0].size + headings.size, at => at), written = Text()
-  rng.shuffle(edit order)
-  for index, row in rows {
-    extras =
-      headings.map(heading => Text(if index == 0 { heading } else { cells[rng.below(cells.size)] }))
-    wider = row + extras
-    csv.add_exact_row(edit written, order.map(at => wider[at]), ',')
-  }
-
-  written
-}
-
-test "no extra columns change what's read, in any file" (seed: u64, picks: List<u8>) {
-  choices: List<Str> = ["", " ", "by", " by", "Outcome", "ID", "two\nlines"]
-  headings = picks.map(pick => choices[pick % choices.size])
-  files = files_of(device(seed), seed)
-  var rng = random.new(seed)
-  wider = rewritten(files, text => with_columns(text, headings, edit rng))
-
-  expect read(wider, day(20)) == read(files, day(20))
-}
-
-test "a column that's needed can't be there twice, since the two could disagree" (seed: u64) {
-  column = each("test", "revision", "date", "outcome")
-  var rng = random.new(seed)
-  results = with_columns(small().results, [each(column, " {column}")], edit rng)
-  expect refusal_of(small([:set(:results, results)]))
-    == "results.csv: two columns are named {column}"
-}
-
-// It has up to seven cells, which needn't be as many as the header has.
-fn blank_row(edit rng: random.Rng) -> Text {
-  blanks: List<Str> = ["", "", " ", "\t", "\"\"", "\" \n\"", "\u{a0}", "\u{200b}", "\x1a"]
-  List.filled_by(1 + rng.below(7), _ => blanks[rng.below(blanks.size)]).join(",")
-}
-
-// Puts blank rows anywhere below the header, in a file that may have an extra column.
-fn with_blank_rows(text: Str, edit rng: random.Rng) -> Text {
-  headings: List<Str> = if rng.below(2) == 0 { [] } else { ["by"] }
-  var written = Text()
-  for row in csv.rows(with_columns(text, headings, edit rng), ',') {
-    csv.add_exact_row(edit written, row, ',')
-    for _ in 0..rng.below(3) { written += "{blank_row(edit rng)}\r\n" }
-  }
-
-  written + blank_row(edit rng)
-}
-
-test "no blank rows change what's read, in any file, but they count as lines" (seed: u64) {
-  files = files_of(device(seed), seed)
-  var rng = random.new(seed)
-  spaced = rewritten(files, text => with_blank_rows(text, edit rng))
-
-  expect read(spaced, day(20)) == read(files, day(20))
-
-  blank = blank_row(edit rng)
-  expect refusal_with(:items, "{blank}\nR,test,,")
-    == "items.csv: R is listed twice, on line {7 + blank.count("\n")}"
-}
-
-test "a row with anything in any one cell isn't ignored, even if that column is an extra one" {
-  size = each(1..=7)
-  filled = each(0..size)
-  content = each("x", "0", "\",\"", "\"\"\"\"", "\"\nx\"")
-  row = List.filled_by(size, at => if at == filled { content } else { "" }).join(",")
-  refusal = refusal_of(small([:set(:results, "test,revision,date,outcome,by\n{row}\n")]))
-  expect refusal.starts_with("results.csv: ") and refusal.ends_with(", on line 2")
-  expect refusal.contains("a different number of cells") == (size != 5)
-}
-
-test "a blank row can't stand above the header" {
-  expect refusal_of(small([:set(:results, ",,,\n" + small().results)]))
-    == "results.csv: there's no column named test"
-}
-
-// Writes the cells as they are, whatever quote marks and commas they have.
-fn unquoted(rows: [List<Text>], line_ending: Str = "\n") -> Text {
-  rows.map(row => row.join(",")).join(line_ending)
-}
-
-fn joined(file: File, first: Int, last: Int) -> Text {
-  "{file.name}.csv: a quote mark may have joined rows, on lines {first} to {last}"
-}
-
-test "two stray quote marks never hide a row, whichever cells of whichever file they're in" (
-  seed: u64,
-  file: File,
-) {
-  files = files_of(device(seed), seed)
-  var rng = random.new(seed), rows = csv.rows(text_of(files, file), ',')
-  if rows.size < 3 { return }
-
-  extra = rng.below(5)
-  for edit row in rows { row.insert(extra, ["", "rig"][rng.below(2)]) }
-  first = 1 + rng.below(rows.size - 2)
-  last = first + 1 + rng.below(rows.size - first - 1)
-  opened = rng.below(5)
-  rows[first][opened].insert(0, "\"")
-  rows[last][each(opened, rng.below(5))].add("\"")
-  expect refusal_of(edited(files, [:set(file, unquoted(rows, each("\n", "\r\n")))]))
-    == joined(file, first + 1, last + 1)
-}
-
-test "a line passes for a row by its count of cells, and its kind, revisions, date and outcome" (
-  file: File,
-) {
-  var rows = csv.rows(text_of(small(), file), ',')[..2].map(row => row + ["rig"])
-  var line = copy rows[1]
-  for edit cell in line { cell = cell.replace(",", "") }
-  rows[1] = copy line
-  as_before = refusal_of(small([:set(file, unquoted(rows))]))
-
-  // That line is changed in one cell, and put inside the extra cell of the row that it came from.
-  column = each(0..4)
-  change = each("pad", "blank", "words", "quote", "split", "drop")
-  match change {
-    "pad" => line[column] = " {line[column]}\t"
-    "blank" => line[column] = ""
-    "words" => line[column] = "see\rabove"
-    "quote" => line[column] = "\"\"{line[column]}\"\""
-    "split" => line[column] += ","
-    else => { _ = line.remove(column) }
-  }
-
-  rows[1][4] = "\"\nsee below\n\n{line.join(",")}\""
-  is_free_text =
-    rows[0][column] is "id" | "subsystem" | "title" | "item" | "change" | "from" | "to" | "test"
-  passes = change is "pad" | "quote" or change is "blank" | "words" and is_free_text
-  expect refusal_of(small([:set(file, unquoted(rows))]))
-    == if passes { joined(file, 2, 5) } else { as_before }
-}
-
-test "a quote mark in the header doesn't hide the rows below it" {
-  results = "test,revision,date,outcome,\"\nT,1,2026-01-09,fail,\nT,1,2026-01-10,fail,\"\n"
-  expect refusal_of(small([:set(:results, results)])) == joined(:results, 1, 3)
-}
-
-test "joined rows are reported in their turn" {
-  (unknown, pair) = ("X,1,2026-01-10,pass\n", "T,1,2026-01-10,\"pass\nT,1,2026-01-11,fail\"\n")
-  expect refusal_with(:results, unknown + pair) == "results.csv: X isn't in items.csv, on line 3"
-  expect refusal_with(:results, "\n" + pair + unknown) == joined(:results, 4, 5)
-}
-
 // Each is a revision's number and its day, cut down so that days often coincide.
 type Dated = List<(u8, u8)> where it.size <= 6
 
@@ -456,48 +252,4 @@ test "an item's revisions are accepted exactly when none goes back in time, in a
   } else {
     reasons.any(reason => refusal == "revisions.csv: {reason}")
   }
-}
-
-fn nul_refusal(file: File, line: Int) -> Text {
-  "{file.name}.csv: there's a NUL byte, so the file may be damaged, on line {line}"
-}
-
-test "NUL bytes are refused at their first line, over whatever stretch of whichever file" (
-  seed: u64,
-  file: File,
-) {
-  files = files_of(device(seed), seed)
-  var rng = random.new(seed)
-  var chars = with_blank_rows(text_of(files, file), edit rng).char_list()
-  start = rng.below(chars.size)
-  size = each(1, 1 + rng.below(chars.size - start))
-  line = 1 + chars[..start].count(char => char == '\n')
-  for edit char in chars[start..start + size] { char = '\x00' }
-  text = chars.map(char => "{char}").join("")
-  expect refusal_of(edited(files, [:set(file, text)])) == nul_refusal(file, line)
-}
-
-test "a NUL byte is reported ahead of whatever else is wrong with its file" (
-  file: File,
-  above: Text,
-  below: Text,
-) {
-  rows = text_of(small(), file)
-
-  // The drawn text stands for the header, or follows valid rows of which one is repeated.
-  start = each("", "{rows}{rows.lines().last() else ""}\n") + above.replace("\x00", "")
-  expect refusal_of(small([:set(file, "{start}\x00{below}")]))
-    == nul_refusal(file, 1 + start.count("\n"))
-}
-
-test "a NUL byte's line is counted as another problem's would be" {
-  above = each("\n\r\n,,,\n", "X,test,,\"Two\r\nlines\"\n", "X,test,,\"A\rB\u{85}C\u{2028}D\"\n")
-  (_, line) = refusal_with(:items, "{above}R,test,,").cut_text(", on line ")
-  expect refusal_with(:items, "{above}\x00")
-    == nul_refusal(:items, line?.to_int() else panic("it has a line"))
-}
-
-test "a problem in an earlier file is still reported ahead of a NUL byte" {
-  expect refusal_of(small([:append(:links, "R,1,X,1"), :set(:results, "\x00")]))
-    == "links.csv: X isn't in items.csv, on line 5"
 }

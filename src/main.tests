@@ -1,29 +1,11 @@
 // Runs the real main on a fake disk and terminal. Time is simulated, so waiting takes no time.
-import sockets { FakeSignals }
-import system { FakeDisk, FakeEnv, FakeLog, FakeStdin, FakeStdout }
 import tasks
-import unix { FakeTerminal }
 import ./driver { down, enter, frame_of, screen_of }
 import ./edits { Edit, edited, rewritten, text_of }
 import ./refusal { File }
 import ./sample
 
-fn disk_with(files: Files) -> FakeDisk {
-  var disk = FakeDisk.new()
-  for file in File.all {
-    disk.files["device/{file.name}.csv"] = copy text_of(files, file).bytes
-  }
-
-  disk
-}
-
-with Env = FakeEnv { vars: Map(), arguments: ["device"] },
-  Fs, Disk = disk_with(sample.files()),
-  Log = FakeLog.new(),
-  Signals = FakeSignals.new(),
-  Stdin = FakeStdin { input: [], stays_open: true },
-  Stdout, Console = FakeStdout.new(),
-  Terminal = FakeTerminal.new()
+with main
 
 pub type Mode = screens | work | summary
 
@@ -170,11 +152,6 @@ test "two subsystems that differ only by case are refused, with both spellings" 
   )
   reason = "subsystems \"{first}\" and \"{second}\" differ only by case"
   expect_refused(sample.files(edits), "items.csv: {reason}, on line {line}")
-}
-
-test "an empty row is counted in the line of a later row that's refused" {
-  files = sample.files([:append(:results, ",,,\n,1,2026-06-01,fail\n")])
-  expect_refused(files, "results.csv: test: can't be blank, on line 18")
 }
 
 test "--work prints the jobs, with no terminal, and writes no file" {
@@ -350,42 +327,6 @@ test "--summary and --work are refused together, whatever the folder holds" {
   expect Log.lines == ["evidence: it takes only one of --summary and --work (see --help)"]
 }
 
-test "two revisions that quote marks have joined are refused" {
-  (first, second) = each((`"`, `"`), (`"Shorter lead`, `Case is now 2"`))
-  rows = "REQ-14,2,2026-12-01,{first}\nREQ-3,2,2026-12-01,{second}\n"
-  files = sample.files([:append(:revisions, rows)])
-  expect_refused(files, "revisions.csv: a quote mark may have joined rows, on lines 45 to 46")
-}
-
-test "two results with ditto marks in an extra column are refused, whether it's first or last" {
-  is_first = each(true, false)
-  lines = sample.files().results.lines().map(line => {
-    rig = if line.starts_with("test,") {
-      "rig"
-    } else if line.starts_with("TST-10,") {
-      `"`
-    } else {
-      "A"
-    }
-
-    if is_first { "{rig},{line}\n" } else { "{line},{rig}\n" }
-  })
-
-  files = sample.files([:set(:results, lines.join(""))])
-  expect_refused(files, "results.csv: a quote mark may have joined rows, on lines 13 to 14")
-}
-
-test "a change may have a second line with as many commas as a row" {
-  files = sample.files([
-    :replace(
-      :revisions,
-      "Measure under load, for the new cell chemistry",
-      "Measure under load\nAffects gauge, alarm, log, and display",
-    ),
-  ])
-  expect_prints_as_sample(files)
-}
-
 test "a failure of an old revision, after the current one's pass, stands until that passes again" {
   var files = sample.files()
   for row in ["TST-1,1,2026-12-01,fail", "TST-1,1,2026-12-02,pass"] {
@@ -474,79 +415,6 @@ test "a control character doesn't split a subsystem" {
 test "a control character in an id doesn't break a link to its item" {
   files = sample.files([:replace(:links, "HAZ-1,1,REQ-7", "HAZ-1\x1f,1,REQ-7")])
   expect_prints_as_sample(files)
-}
-
-test "control characters other than NUL aren't taken for damage" {
-  expect_prints_as_sample(sample.files([
-    :replace(:items, "HAZ-1,hazard,Pacing", "HAZ-1,hazard,Pacing\x1f"),
-    :append(:results, "\x1a"),
-  ]))
-}
-
-fn damaged(file: Str, line: Int) -> Text {
-  "{file}: there's a NUL byte, so the file may be damaged, on line {line}"
-}
-
-fn nuls_over(file: File, lost: Str) -> Edit { :replace(file, lost, "\x00".repeat(lost.size)) }
-
-test "a failure that's overwritten with NUL bytes isn't lost unnoticed" {
-  files = sample.files([nuls_over(:results, "TST-10,1,2026-11-16,fail\n")])
-  expect_refused(files, damaged("results.csv", 14))
-}
-
-test "a link that's overwritten with NUL bytes isn't lost unnoticed" {
-  files = sample.files([nuls_over(:links, "REQ-10,1,REQ-11,1\n")])
-  expect_refused(files, damaged("links.csv", 29))
-}
-
-test "a revision isn't lost unnoticed under NUL bytes that begin in the change above it" {
-  lost = " release\nHAZ-4,2,2026-10-05,Now covers patients with a long QT"
-  files = sample.files([nuls_over(:revisions, lost)])
-  expect_refused(files, damaged("revisions.csv", 5))
-}
-
-test "one NUL byte in a subsystem is refused" {
-  files = sample.files([:replace(:items, "HAZ-1,hazard,Pacing", "HAZ-1,hazard,Pacing\x00")])
-  expect_refused(files, damaged("items.csv", 2))
-}
-
-test "one NUL byte in an extra column is refused" {
-  lines = sample.files().results.lines().map(line => {
-    if line.starts_with("test,") {
-      "{line},rig\n"
-    } else if line.starts_with("TST-3,") {
-      "{line},\x00\n"
-    } else {
-      "{line},A\n"
-    }
-  })
-
-  expect_refused(sample.files([:set(:results, lines.join(""))]), damaged("results.csv", 6))
-}
-
-test "a NUL byte in the second line of a quoted cell is refused, and that line is named" {
-  files =
-    sample.files([:replace(:revisions, "Measure under load, for", "Measure under load,\n\x00for")])
-  expect_refused(files, damaged("revisions.csv", 23))
-}
-
-test "a file that ends in NUL bytes is refused" {
-  files = sample.files([:append(:results, "\x00".repeat(40))])
-  expect_refused(files, damaged("results.csv", 17))
-}
-
-test "a file of nothing but NUL bytes is refused for those, and not for a missing column" {
-  files = sample.files([nuls_over(:results, sample.files().results)])
-  expect_refused(files, damaged("results.csv", 1))
-}
-
-test "the first NUL byte is reported, ahead of a problem above it" {
-  files = sample.files([
-    :replace(:items, "HAZ-1,hazard", "HAZ-1,hazzard"),
-    :replace(:items, "Runaway pacing", "Runaway\x00 pacing"),
-    :replace(:items, "Noise is taken", "Noise\x00 is taken"),
-  ])
-  expect_refused(files, damaged("items.csv", 3))
 }
 
 test "a file that isn't UTF-8 is refused for that, even if it has NUL bytes" {

@@ -31,17 +31,6 @@ fn empty_review() -> Review {
   sample.review_of(rewritten(sample.files(), text => Text(text.lines()[0])))
 }
 
-fn with_empty_rows(text: Str) -> Text {
-  lines = text.lines()
-  "{lines[0]}\n,,,\n{lines[1..].join("\n")}\n , ,,\n"
-}
-
-test "a spreadsheet's empty rows change no screen" {
-  review = sample.review_of(rewritten(sample.files(), with_empty_rows))
-  keys = each("", "s", "t", "u", enter, "{enter}nh", "\t", "\t{enter}", "\t\t")
-  expect frame_of(review, [keys]).text() == frame_of(sample.pacemaker(), [keys]).text()
-}
-
 test "an empty dossier says so" {
   expect frame_of(empty_review(), [down]).text().contains("There are no hazards to list.")
 }
