@@ -1,4 +1,8 @@
+import ./main { expect_prints_as_sample, output_of }
+import ./sample
 import ./sketch { day }
+
+with main
 
 // A test with those revisions. Each run is a revision, a day and an outcome.
 fn test_with(revisions: [RevisionNumber], runs: [(RevisionNumber, Int, Outcome)]) -> Item {
@@ -52,3 +56,38 @@ test "an earlier revision's later failure isn't shown if the current one last fa
 }
 
 test "a test that has no runs was never run" { expect test_with([1], []).standing() == :never_run }
+
+test "a failure of an old revision, after the current one's pass, stands until that passes again" {
+  var files = sample.files()
+  for row in ["TST-1,1,2026-12-01,fail", "TST-1,1,2026-12-02,pass"] {
+    files.results.add("{row}\n")
+    summary = output_of(:summary, files)
+    expect summary.contains("\nPacing,2,0,0,0,2,5,4\n")
+    expect summary.ends_with("\ntotal,10,1,3,2,4,12,8\n")
+    expect output_of(:work, files).lines()[1..3] == [
+      "review link,REQ-8,TST-7,Measure the battery every day,Power,3,1,HAZ-1; HAZ-5; HAZ-8,TST-7",
+      "fix,TST-1,,Rate sweep on the heart simulator,Pacing,2,1,HAZ-1; HAZ-2,",
+    ]
+  }
+
+  files.results.add("TST-1,2,2026-12-01,pass\n")
+  expect_prints_as_sample(files)
+}
+
+test "an old revision's failure changes nothing on the day of the current pass, or with no current run" {
+  files = sample.files([:append(:results, "TST-1,1,2026-05-11,fail\nTST-8,1,2026-12-01,fail\n")])
+  expect_prints_as_sample(files)
+}
+
+test "revising a failing test turns its fix into a rerun and a link to review" {
+  files = sample.files([:append(:revisions, "TST-10,2,2026-12-01,")])
+  summary = output_of(:summary, files)
+  expect summary.contains("\nTelemetry,2,0,1,0,1,5,3\n")
+  expect summary.ends_with("\ntotal,10,2,5,2,1,12,9\n")
+
+  jobs = output_of(:work, files)
+  expect jobs.lines().filter(line => line.contains("TST-10")) == [
+    "rerun,TST-10,,Recorded session replay,Telemetry,1,0,HAZ-7,",
+    "review link,REQ-11,TST-10,Reject replayed commands,Telemetry,1,0,HAZ-7,",
+  ]
+}

@@ -1,8 +1,9 @@
 // Runs the real main on a fake disk and terminal. Time is simulated, so waiting takes no time.
+//
+// The tests here are of what only main does: the terminal, the options, reading the folder and the
+// exit codes. A rule about the files has all of its tests in one other file, which uses `run`.
 import tasks
-import ./driver { down, enter, frame_of, screen_of }
-import ./edits { Edit, edited, rewritten, text_of }
-import ./refusal { File }
+import ./edits { Edit, edited, rewritten }
 import ./sample
 
 with main
@@ -43,146 +44,6 @@ pub fn expect_prints_as_sample(files: Files) {
 // Tries the screens, --work and --summary.
 pub fn expect_refused(files: Files, message: Str) {
   expect run(each(Mode.all), files) == Answer { exit_code: 1, errors: ["evidence: {message}"] }
-}
-
-test "q quits, and the terminal is put back" {
-  // If the q were lost, the program would rightly keep running.
-  run_as_written()
-  Stdin.after(2s, "q")
-  expect main() == 0 and Terminal.mode is :normal
-  expect Stdout.out.contains("HAZ-10")
-}
-
-test "Ctrl-C isn't a success" {
-  run_as_written()
-  Stdin.after(1s, "\x03")
-  expect main() == 130
-}
-
-test "the terminal is put back after SIGTERM" {
-  run_as_written()  // If the signal were lost, the program would rightly keep running.
-  Signals.after(1s, :term)
-  _ = main()
-  expect Terminal.mode is :normal and Signals.exit_signal == :term
-}
-
-test "it says so if there's no terminal" {
-  Terminal.attached = false
-  expect main() == 1 and Log.lines.any(line => line.contains("can't use the terminal"))
-}
-
-test "a file that's missing is named, and isn't taken for an empty one" {
-  _ = Fs.files.swap_remove("device/links.csv")
-  Stdin.after(1s, "q")
-  expect main() == 1 and Log.lines == [`evidence: "device/links.csv": no such file or folder`]
-}
-
-test "the files are read only at the start" {
-  run_as_written()  // If the q were lost, the program would rightly keep running.
-  Stdin.after(2s, "\t\t\t")
-  Stdin.after(3s, "\x0c")  // Ctrl-L has the whole screen drawn again.
-  Stdin.after(4s, "q")
-  (exit_code, _) = tasks.all(
-    () => main(),
-    () => {
-      _ = tasks.sleep(1s)
-      expect Stdout.out.contains("HAZ-10")
-      Fs.files["device/results.csv"].extend("TST-10,1,2026-12-01,pass\n")
-      Stdout.out.clear()
-    },
-  )
-
-  expect exit_code == 0
-  expect Stdout.out.contains("2 of 10 hazards supported · 9 of 12 tests passing")
-
-  Stdin.after(1s, "q")
-  expect main() == 0 and Stdout.out.contains("3 of 10 hazards supported · 10 of 12 tests passing")
-}
-
-test "with no folder, it names what's missing and exits with 2" {
-  Env.arguments = []
-  expect main() == 2 and Stdout.out.is_empty()
-  expect Log.lines.size == 1 and Log.lines[0].contains("FOLDER")
-}
-
-test "a result from the future is refused before the screen is drawn" {
-  files = sample.files([:append(:results, "TST-12,1,2206-07-21,pass\n")])
-  expect_refused(files, "results.csv: 2206-07-21 is in the future, on line 17")
-}
-
-test "a result may be dated tomorrow from 10:00 UTC, when that day begins in Kiribati" {
-  run_as_written()  // If the q were lost, the program would rightly keep running.
-  (now, date, exit_code) = each(
-    ("2027-03-05T09:59:00Z", "2027-03-05", 0),
-    ("2027-03-05T09:59:00Z", "2027-03-06", 1),
-    ("2027-03-05T10:00:00Z", "2027-03-06", 0),
-    ("2027-03-05T23:59:00Z", "2027-03-07", 1),
-  )
-  _ = tasks.sleep((time.parse(now) else panic("that's a time")) - Clock.now())
-  answer = run(:screens, sample.files([:append(:results, "TST-12,1,{date},pass\n")]))
-  expect answer.exit_code == exit_code
-  expect answer.errors.has("evidence: results.csv: {date} is in the future, on line 17")
-    == (exit_code == 1)
-}
-
-test "a result that's dated before its revision is refused, with both dates" {
-  (test, revision, date, outcome, revised) = each(
-    ("TST-8", 2, "2026-04-20", "pass", "2026-11-02"),
-    ("TST-8", 2, "2026-11-01", "pass", "2026-11-02"),
-    ("TST-3", 1, "2026-01-08", "fail", "2026-03-02"),
-    ("TST-1", 1, "2026-03-01", "pass", "2026-03-02"),
-  )
-  files = sample.files([:append(:results, "{test},{revision},{date},{outcome}\n")])
-  reason = "{test} was run on {date}, but its revision {revision} dates from {revised}"
-  expect_refused(files, "results.csv: {reason}, on line 17")
-}
-
-test "two subsystems that differ only by case are refused, with both spellings" {
-  (edits, first, second, line): (List<Edit>, Str, Str, Int) = each(
-    ([:replace(:items, "HAZ-1,hazard,Pacing", "HAZ-1,hazard,pacing")], "pacing", "Pacing", 3),
-    (
-      [
-        :replace(:items, "REQ-13,requirement,Leads", "REQ-13,requirement,Électrodes"),
-        :replace(:items, "TST-11,test,Leads", "TST-11,test,électrodes"),
-      ],
-      "Électrodes",
-      "électrodes",
-      36,
-    ),
-  )
-  reason = "subsystems \"{first}\" and \"{second}\" differ only by case"
-  expect_refused(sample.files(edits), "items.csv: {reason}, on line {line}")
-}
-
-test "--work prints the jobs, with no terminal, and writes no file" {
-  Env.arguments = each(["--work", "device"], ["device", "--work"])
-  Terminal.attached = false
-  expect main() == 0 and Log.lines.is_empty() and Fs.files == disk_with(sample.files()).files
-  expect Stdout.out == """
-    job,id,to,title,subsystem,hazards,alone,hazard_ids,older_passes
-    review link,REQ-8,TST-7,Measure the battery every day,Power,3,2,HAZ-1; HAZ-5; HAZ-8,TST-7
-    fix,TST-10,,Recorded session replay,Telemetry,1,1,HAZ-7,
-    add requirement,HAZ-10,,Lead tip heats during an MRI scan,Leads,1,1,HAZ-10,
-    rerun,TST-8,,Brown-out and restart,Power,1,1,HAZ-6,
-    review link,HAZ-4,REQ-6,A pulse lands on the T wave,Sensing,1,1,HAZ-4,TST-5
-    fix,TST-12,,Wake-up flood for 72 hours,Telemetry,1,0,HAZ-8,
-    add test,REQ-14,,Go unipolar if a lead breaks,Leads,1,0,HAZ-9,
-    review link,HAZ-9,REQ-13,A broken lead goes unnoticed,Leads,1,0,HAZ-9,
-
-    """
-}
-
-test "--work refuses files as usual, and prints nothing" {
-  files = sample.files([:append(:results, "TST-8,2,2026-11-01,pass\n")])
-  reason = "TST-8 was run on 2026-11-01, but its revision 2 dates from 2026-11-02"
-  expect_refused(files, "results.csv: {reason}, on line 17")
-}
-
-test "--work says that its output was lost, if it was" {
-  Stdout.lost = true
-  answer = run(:work, sample.files())
-  expect answer.exit_code == 1
-  expect answer.errors.size == 1 and answer.errors[0].starts_with("evidence: output was lost: ")
 }
 
 fn four_hazards(edits: [Edit] = []) -> Files {
@@ -226,6 +87,104 @@ fn four_hazards(edits: [Edit] = []) -> Files {
   }
 
   edited(files, edits)
+}
+
+test "q quits, and the terminal is put back" {
+  // If the q were lost, the program would rightly keep running.
+  run_as_written()
+  Stdin.after(2s, "q")
+  expect main() == 0 and Terminal.mode is :normal
+  expect Stdout.out.contains("HAZ-10")
+}
+
+test "Ctrl-C isn't a success" {
+  run_as_written()
+  Stdin.after(1s, "\x03")
+  expect main() == 130
+}
+
+test "the terminal is put back after SIGTERM" {
+  run_as_written()  // If the signal were lost, the program would rightly keep running.
+  Signals.after(1s, :term)
+  _ = main()
+  expect Terminal.mode is :normal and Signals.exit_signal == :term
+}
+
+test "it says so if there's no terminal" {
+  Terminal.attached = false
+  expect main() == 1 and Log.lines.any(line => line.contains("can't use the terminal"))
+}
+
+test "a file that's missing is named, and isn't taken for an empty one" {
+  _ = Fs.files.swap_remove("device/links.csv")
+  Stdin.after(1s, "q")
+  expect main() == 1 and Log.lines == [`evidence: "device/links.csv": no such file or folder`]
+}
+
+test "a file that isn't UTF-8 is refused for that, even if it has NUL bytes" {
+  Fs.files["device/links.csv"] = [0xff, 0xfe, 'f', 0, 'r', 0, 'o', 0, 'm', 0]  // UTF-16
+  Stdin.after(1s, "q")
+  expect main() == 1 and Stdout.out.is_empty()
+  expect Log.lines == [`evidence: "device/links.csv": it isn't UTF-8 text`]
+}
+
+test "the files are read only at the start" {
+  run_as_written()  // If the q were lost, the program would rightly keep running.
+  Stdin.after(2s, "\t\t\t")
+  Stdin.after(3s, "\x0c")  // Ctrl-L has the whole screen drawn again.
+  Stdin.after(4s, "q")
+  (exit_code, _) = tasks.all(
+    () => main(),
+    () => {
+      _ = tasks.sleep(1s)
+      expect Stdout.out.contains("HAZ-10")
+      Fs.files["device/results.csv"].extend("TST-10,1,2026-12-01,pass\n")
+      Stdout.out.clear()
+    },
+  )
+
+  expect exit_code == 0
+  expect Stdout.out.contains("2 of 10 hazards supported · 9 of 12 tests passing")
+
+  Stdin.after(1s, "q")
+  expect main() == 0 and Stdout.out.contains("3 of 10 hazards supported · 10 of 12 tests passing")
+}
+
+test "with no folder, it names what's missing and exits with 2" {
+  Env.arguments = []
+  expect main() == 2 and Stdout.out.is_empty()
+  expect Log.lines.size == 1 and Log.lines[0].contains("FOLDER")
+}
+
+test "--work prints the jobs, with no terminal, and writes no file" {
+  Env.arguments = each(["--work", "device"], ["device", "--work"])
+  Terminal.attached = false
+  expect main() == 0 and Log.lines.is_empty() and Fs.files == disk_with(sample.files()).files
+  expect Stdout.out == """
+    job,id,to,title,subsystem,hazards,alone,hazard_ids,older_passes
+    review link,REQ-8,TST-7,Measure the battery every day,Power,3,2,HAZ-1; HAZ-5; HAZ-8,TST-7
+    fix,TST-10,,Recorded session replay,Telemetry,1,1,HAZ-7,
+    add requirement,HAZ-10,,Lead tip heats during an MRI scan,Leads,1,1,HAZ-10,
+    rerun,TST-8,,Brown-out and restart,Power,1,1,HAZ-6,
+    review link,HAZ-4,REQ-6,A pulse lands on the T wave,Sensing,1,1,HAZ-4,TST-5
+    fix,TST-12,,Wake-up flood for 72 hours,Telemetry,1,0,HAZ-8,
+    add test,REQ-14,,Go unipolar if a lead breaks,Leads,1,0,HAZ-9,
+    review link,HAZ-9,REQ-13,A broken lead goes unnoticed,Leads,1,0,HAZ-9,
+
+    """
+}
+
+test "--work refuses files as usual, and prints nothing" {
+  files = sample.files([:append(:results, "TST-8,2,2026-11-01,pass\n")])
+  reason = "TST-8 was run on 2026-11-01, but its revision 2 dates from 2026-11-02"
+  expect_refused(files, "results.csv: {reason}, on line 17")
+}
+
+test "--work says that its output was lost, if it was" {
+  Stdout.lost = true
+  answer = run(:work, sample.files())
+  expect answer.exit_code == 1
+  expect answer.errors.size == 1 and answer.errors[0].starts_with("evidence: output was lost: ")
 }
 
 test "--summary prints a row for each subsystem, with no terminal, and writes no file" {
@@ -325,123 +284,4 @@ test "--summary and --work are refused together, whatever the folder holds" {
   Env.arguments = each(["--summary", "--work", folder], ["--work", "--summary", folder])
   expect main() == 2 and Stdout.out.is_empty()
   expect Log.lines == ["evidence: it takes only one of --summary and --work (see --help)"]
-}
-
-test "a failure of an old revision, after the current one's pass, stands until that passes again" {
-  var files = sample.files()
-  for row in ["TST-1,1,2026-12-01,fail", "TST-1,1,2026-12-02,pass"] {
-    files.results.add("{row}\n")
-    summary = output_of(:summary, files)
-    expect summary.contains("\nPacing,2,0,0,0,2,5,4\n")
-    expect summary.ends_with("\ntotal,10,1,3,2,4,12,8\n")
-    expect output_of(:work, files).lines()[1..3] == [
-      "review link,REQ-8,TST-7,Measure the battery every day,Power,3,1,HAZ-1; HAZ-5; HAZ-8,TST-7",
-      "fix,TST-1,,Rate sweep on the heart simulator,Pacing,2,1,HAZ-1; HAZ-2,",
-    ]
-  }
-
-  files.results.add("TST-1,2,2026-12-01,pass\n")
-  expect_prints_as_sample(files)
-}
-
-test "an old revision's failure changes nothing on the day of the current pass, or with no current run" {
-  files = sample.files([:append(:results, "TST-1,1,2026-05-11,fail\nTST-8,1,2026-12-01,fail\n")])
-  expect_prints_as_sample(files)
-}
-
-test "a revision that's dated before the one it replaces is refused, in either order of rows" {
-  first = "REQ-8,1,2026-02-09,First release\n"
-  var files = sample.files([:replace(:revisions, "REQ-8,2,2026-09-14", "REQ-8,2,2025-09-14")])
-  if each(false, true) {
-    files = edited(files, [:remove(:revisions, first), :append(:revisions, first)])
-  }
-
-  reason = "revision 2 of REQ-8 is dated 2025-09-14, but its revision 1 dates from 2026-02-09"
-  expect_refused(files, "revisions.csv: {reason}")
-}
-
-test "a revision that goes back in time is refused even if it isn't the current one" {
-  files = sample.files([:replace(:revisions, "REQ-13,1,2026-02-09", "REQ-13,1,2026-09-01")])
-  reason = "revision 2 of REQ-13 is dated 2026-08-17, but its revision 1 dates from 2026-09-01"
-  expect_refused(files, "revisions.csv: {reason}")
-}
-
-test "a revision may be dated on the day of the one it replaces, or in the future" {
-  files = sample.files([
-    :replace(:revisions, "REQ-8,2,2026-09-14", "REQ-8,2,{each("2026-02-09", "2062-09-14")}"),
-  ])
-  expect output_of(:summary, files) == output_of(:summary, sample.files())
-}
-
-test "a revision's number may be 0, but no lower" {
-  expect_prints_as_sample(sample.files([:append(:revisions, "TST-3,0,2026-03-01,Draft")]))
-
-  files = sample.files([:append(:revisions, "TST-3,-1,2026-03-01,Draft")])
-  expect_refused(files, "revisions.csv: revision: must be at least 0, on line 45")
-}
-
-test "revising a failing test turns its fix into a rerun and a link to review" {
-  files = sample.files([:append(:revisions, "TST-10,2,2026-12-01,")])
-  summary = output_of(:summary, files)
-  expect summary.contains("\nTelemetry,2,0,1,0,1,5,3\n")
-  expect summary.ends_with("\ntotal,10,2,5,2,1,12,9\n")
-
-  jobs = output_of(:work, files)
-  expect jobs.lines().filter(line => line.contains("TST-10")) == [
-    "rerun,TST-10,,Recorded session replay,Telemetry,1,0,HAZ-7,",
-    "review link,REQ-11,TST-10,Reject replayed commands,Telemetry,1,0,HAZ-7,",
-  ]
-}
-
-test "a revision whose row was lost goes unnoticed, and its hazard counts as supported" {
-  row = "HAZ-4,2,2026-10-05,Now covers patients with a long QT interval\n"
-  files = sample.files([:remove(:revisions, row)])
-  summary = output_of(:summary, files)
-  expect summary.contains("\nSensing,2,2,0,0,0,2,2\n")
-  expect summary.ends_with("\ntotal,10,3,3,2,2,12,9\n")
-}
-
-test "a control character doesn't split a subsystem" {
-  unseen = each("\x1f", "\x02", "\x7f", "\u{81}", "\u{fff9}")
-  files = sample.files([:replace(:items, "HAZ-1,hazard,Pacing", "HAZ-1,hazard,Pacing{unseen}")])
-  expect_prints_as_sample(files)
-
-  review = sample.review_of(files)
-  screen = screen_of(review, ["s", down, down, enter])
-  expect screen.contains("Subsystem: Pacing") and screen.contains("1 of 2 hazards supported")
-  expect screen.contains("~ stale HAZ-1 ") and screen.contains("✓ supported HAZ-2 ")
-}
-
-test "a control character in an id doesn't break a link to its item" {
-  files = sample.files([:replace(:links, "HAZ-1,1,REQ-7", "HAZ-1\x1f,1,REQ-7")])
-  expect_prints_as_sample(files)
-}
-
-test "a file that isn't UTF-8 is refused for that, even if it has NUL bytes" {
-  Fs.files["device/links.csv"] = [0xff, 0xfe, 'f', 0, 'r', 0, 'o', 0, 'm', 0]  // UTF-16
-  Stdin.after(1s, "q")
-  expect main() == 1 and Stdout.out.is_empty()
-  expect Log.lines == [`evidence: "device/links.csv": it isn't UTF-8 text`]
-}
-
-test "a title or a subsystem is printed as harmless text, and shown as it was written" {
-  files = sample.files([
-    :replace(:items, "Recorded session replay", "=1+1"),
-    :replace(:items, "Brown-out and restart", `"-40 C, then restart"`),
-    :replace(:items, "Wake-up flood for 72 hours", "Wake\x1b[2Jup"),
-    :replace(:items, ",Leads,", ",@Leads,"),
-  ])
-  expect output_of(:summary, files).lines()[1] == "'@Leads,2,0,0,2,0,1,1"
-
-  jobs = output_of(:work, files).lines().map(line => Text(line))
-  expect jobs[2..5] == [
-    "fix,TST-10,,'=1+1,Telemetry,1,1,HAZ-7,",
-    "add requirement,HAZ-10,,Lead tip heats during an MRI scan,'@Leads,1,1,HAZ-10,",
-    `rerun,TST-8,,"'-40 C, then restart",Power,1,1,HAZ-6,`,
-  ]
-  expect jobs[6] == "fix,TST-12,,Wake?[2Jup,Telemetry,1,0,HAZ-8,"
-
-  (keys, shown) = each(("", " @Leads "), ("s", " @Leads "), ("\t\t", " =1+1 "), ("\t\t", " -40 C"))
-  screen = frame_of(sample.review_of(files), [keys]).text()
-  expect screen.contains(shown) and not screen.contains("'")
 }

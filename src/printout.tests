@@ -1,8 +1,12 @@
 import random
+import ./driver { frame_of }
 import ./item { Item }
+import ./main { output_of }
 import ./name { Name }
 import ./sample
 import ./sketch { add_hazard, add_requirement, add_test, current, day, stale }
+
+with main
 
 pub fn printed_jobs(review: Review) -> Text { collected(add => write_jobs(review, add)) }
 
@@ -122,4 +126,26 @@ test "every cell that comes from the files is printed as harmless text, with not
   ]
   expect csv.rows(printed_jobs(review), ',')[1..] == [cells.map(cell => as_printed(cell))]
   expect csv.rows(printed_summary(review), ',')[1][0] == as_printed(Str(upper.subsystem))
+}
+
+test "a title or a subsystem is printed as harmless text, and shown as it was written" {
+  files = sample.files([
+    :replace(:items, "Recorded session replay", "=1+1"),
+    :replace(:items, "Brown-out and restart", `"-40 C, then restart"`),
+    :replace(:items, "Wake-up flood for 72 hours", "Wake\x1b[2Jup"),
+    :replace(:items, ",Leads,", ",@Leads,"),
+  ])
+  expect output_of(:summary, files).lines()[1] == "'@Leads,2,0,0,2,0,1,1"
+
+  jobs = output_of(:work, files).lines().map(line => Text(line))
+  expect jobs[2..5] == [
+    "fix,TST-10,,'=1+1,Telemetry,1,1,HAZ-7,",
+    "add requirement,HAZ-10,,Lead tip heats during an MRI scan,'@Leads,1,1,HAZ-10,",
+    `rerun,TST-8,,"'-40 C, then restart",Power,1,1,HAZ-6,`,
+  ]
+  expect jobs[6] == "fix,TST-12,,Wake?[2Jup,Telemetry,1,0,HAZ-8,"
+
+  (keys, shown) = each(("", " @Leads "), ("s", " @Leads "), ("\t\t", " =1+1 "), ("\t\t", " -40 C"))
+  screen = frame_of(sample.review_of(files), [keys]).text()
+  expect screen.contains(shown) and not screen.contains("'")
 }

@@ -67,22 +67,6 @@ test "s and t narrow the list together, and the summary follows" {
   expect screen.contains("~ stale HAZ-1 ") and not screen.contains("HAZ-2")
 }
 
-test "a difference that can't be seen doesn't hide a hazard from its subsystem" {
-  (written, usual) = each(
-    ("Pacing\u{a0}", "Pacing"),
-    ("Pacing\u{200b}", "Pacing"),
-    ("\"Pacing\n\"", "Pacing"),
-    ("Pace\u{a0}timer", "Pace timer"),
-    ("Pace\u{301}", "Pac\u{e9}"),
-  )
-  review = sample.pacemaker([
-    :replace(:items, "HAZ-1,hazard,Pacing", "HAZ-1,hazard,{written}"),
-    :replace(:items, ",Pacing,", ",{usual},"),
-  ])
-  screen = screen_of(review, ["s", down, down, enter])
-  expect screen.contains("Subsystem: {usual} Status: all 1 of 2 hazards supported")
-}
-
 test "a subsystem's long name doesn't hide that the status is narrowed too" {
   review =
     sample.pacemaker([:replace(:items, ",Pacing,", ",Implantable pulse generator firmware,")])
@@ -175,16 +159,6 @@ test "a test shows the failure of two runs on a day, and an old revision's run o
   )
   review = sample.pacemaker([:append(:results, rows)])
   expect frame_of(review, [enter, down, down]).text().contains(shown)
-}
-
-test "a result may be dated on its revision's own day, or before a later revision" {
-  same_day = sample.pacemaker([:append(:results, "TST-8,2,2026-11-02,pass")])
-  screen = screen_of(same_day, [])
-  expect screen.contains("3 of 10 hazards supported · 10 of 12 tests passing")
-  expect screen.contains("✓ supported HAZ-6 ")
-
-  earlier = sample.pacemaker([:append(:results, "TST-1,1,2026-04-01,fail")])
-  expect screen_of(earlier, []) == screen_after([])
 }
 
 test "approving a link again accepts a pass that's older than the requirement's revision" {
