@@ -2,11 +2,12 @@
 import ./dossier { Dossier, LinkId, reaches }
 import ./flaw { Flaw, names_stale_link }
 import ./name { Name }
-import ./ranking { StaleLink, is_hazard_above, lists_hazards_above }
+import ./ranking { StaleLink }
 import ./review { Hazard, Review }
 import ./support { has_failing_branch, has_untested_branch, is_supported }
 import ./tally { has_stale_branch, shows_flaws }
 import ./work { Job }
+import ./reach
 
 // The last three match a hazard that has such a flaw anywhere, even if its status is a worse one.
 // Otherwise a search for stale evidence would miss the hazards that also have a failing test.
@@ -43,7 +44,7 @@ pub spec fn matches_link(dossier: Dossier, filter: Filter, id: LinkId) -> Bool {
   is_in_subsystem(dossier, filter, id.source)
     or is_in_subsystem(dossier, filter, dossier.items[id.source].links[id.index].target)
     or any top in 0..dossier.items.size {
-      is_hazard_above(dossier, top, id.source) and is_in_subsystem(dossier, filter, top)
+      reach.is_hazard_above(dossier, top, id.source) and is_in_subsystem(dossier, filter, top)
     }
 }
 
@@ -51,7 +52,7 @@ pub spec fn matches_job(dossier: Dossier, filter: Filter, flaw: Flaw) -> Bool {
   match flaw {
     :link(id) => matches_link(dossier, filter, id)
     :end(at) => is_in_subsystem(dossier, filter, at) or any top in 0..dossier.items.size {
-      is_hazard_above(dossier, top, at) and is_in_subsystem(dossier, filter, top)
+      reach.is_hazard_above(dossier, top, at) and is_in_subsystem(dossier, filter, top)
     }
   }
 }

@@ -69,7 +69,7 @@ fn cell(dossier: Dossier, job: Job, ticked: Set<Flaw>, column: Size) {
   match column {
     0 => ui.label(if ticked.has(job.flaw) { "[x]" } else { "[ ]" })
     1 => ui.label(job.hazards.size.with_commas(), style: look.bold, align: :right)
-    2 => ui.label(job.sole_cause_of.with_commas(), align: :right)
+    2 => ui.label(job.alone.with_commas(), align: :right)
     3 => ui.label(job.task.title)
     4 => ui.label(name(dossier, job.flaw))
     else => ui.label(dossier.items[job.flaw.at()].title)

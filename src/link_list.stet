@@ -67,7 +67,7 @@ pub fn name(dossier: Dossier, id: LinkId) -> Text {
 fn cell(dossier: Dossier, stale: StaleLink, column: Size) {
   match column {
     0 => ui.label(stale.hazards.size.with_commas(), style: look.bold, align: :right)
-    1 => ui.label(stale.sole_cause_of.with_commas(), align: :right)
+    1 => ui.label(stale.alone.with_commas(), align: :right)
     2 => ui.label(name(dossier, stale.id))
     else => ui.label(revised_ends(dossier, stale.id), style: look.style(:stale))
   }
@@ -95,5 +95,5 @@ fn details(dossier: Dossier, stale: StaleLink) {
 fn impact(stale: StaleLink) -> Text {
   if stale.hazards.is_empty() { return "No hazard depends on this link." }
   hazards = stale.hazards.size.with_noun("hazard", "hazards")
-  "Leaves {hazards} unsupported, {stale.sole_cause_of.with_commas()} for this reason alone."
+  "Leaves {hazards} unsupported, {stale.alone.with_commas()} for this reason alone."
 }

@@ -67,7 +67,7 @@ fn job_cells(dossier: Dossier, job: Job) -> List<Text> {
     item.title,
     Text(item.subsystem),
     "{job.hazards.size}",
-    "{job.sole_cause_of}",
+    "{job.alone}",
     ids(dossier, job.hazards),
     older_passes,
   ]

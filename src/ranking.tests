@@ -15,9 +15,9 @@ test "a hazard counts once for a link, however many of its branches cross it" {
   second = add_hazard(edit items, [current(wide)])
 
   expect rank(Dossier { items }) == [
-    StaleLink { id: LinkId { source: wide, index: 0 }, hazards: [first, second], sole_cause_of: 1 },
-    StaleLink { id: LinkId { source: narrow, index: 0 }, hazards: [first], sole_cause_of: 0 },
-    StaleLink { id: LinkId { source: unused, index: 0 }, hazards: [], sole_cause_of: 0 },
+    StaleLink { id: LinkId { source: wide, index: 0 }, hazards: [first, second], alone: 1 },
+    StaleLink { id: LinkId { source: narrow, index: 0 }, hazards: [first], alone: 0 },
+    StaleLink { id: LinkId { source: unused, index: 0 }, hazards: [], alone: 0 },
   ]
 }
 
@@ -29,8 +29,7 @@ test "of two links with as many hazards, the one that's all they lack comes firs
     _ = add_hazard(edit items, [stale(requirement)])
   }
 
-  expect rank(Dossier { items }).map(link => (link.id.source, link.sole_cause_of))
-    == [(5, 1), (2, 0)]
+  expect rank(Dossier { items }).map(link => (link.id.source, link.alone)) == [(5, 1), (2, 0)]
 }
 
 test "links that tie on both counts go by the id that they start from, and not by position" {
@@ -56,9 +55,9 @@ test "the ranking agrees with a walk along every branch, and with approving each
   expect ranked.size == old_links.sum()
   expect ranked.map(link => -link.hazards.size).is_sorted()
 
-  for StaleLink { id, hazards, sole_cause_of } in ranked {
+  for StaleLink { id, hazards, alone } in ranked {
     expect hazards == model.hazards_over(dossier, id.source, dossier.link(id))
     expect not hazards.any(top => model.status(dossier, top) is :supported)
-    expect sole_cause_of == model.mended_by(dossier, id.source, dossier.link(id))
+    expect alone == model.mended_by(dossier, id.source, dossier.link(id))
   }
 }

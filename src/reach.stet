@@ -125,3 +125,51 @@ proof fn marks_all_beneath(dossier: Dossier, is_marked: [Bool], top: Size) {
     marks_all_beneath(dossier, is_marked, link.target)
   }
 }
+
+pub spec fn is_hazard_above(dossier: Dossier, top: Int, at: Int) -> Bool {
+  reaches(dossier, top, at) and dossier.items[top].kind is :hazard
+}
+
+// Whether `hazards` has each hazard above that item exactly once, among the first `size` items.
+pub spec fn lists_hazards_above(dossier: Dossier, at: Int, hazards: [Size], size: Int) -> Bool {
+  hazards.all_distinct(top => top)
+    and (every top in hazards { top < size })
+    and every top in 0..size { hazards.has(top) == is_hazard_above(dossier, top, at) }
+}
+
+// Returns the hazards above each wanted item. Keeping them for every item could take memory in
+// proportion to the items times the hazards.
+pub fn hazards_above(dossier: Dossier, is_wanted: [Bool]) -> List<List<Size>> {
+  require is_wanted.size == dossier.items.size
+  claim result.size == dossier.items.size
+  claim every at, hazards in result {
+    if is_wanted[at] {
+      lists_hazards_above(dossier, at, hazards, dossier.items.size)
+    }
+  }
+
+  var above = List.filled(dossier.items.size, List<Size>())
+  for top, item in dossier.items {
+    invariant every at, hazards in above {
+      if is_wanted[at] { lists_hazards_above(dossier, at, hazards, top) }
+    }
+
+    if item.kind is not :hazard { continue }
+    found = beneath(dossier, [top])
+    spec before = above
+    for index, at in found {
+      invariant every other, hazards in above {
+        hazards
+          == if is_wanted[other] and found[..index].has(other) {
+            before[other] + [top]
+          } else {
+            before[other]
+          }
+      }
+
+      if is_wanted[at] { above[at].push(top) }
+    }
+  }
+
+  above
+}

@@ -2,11 +2,12 @@
 // the screens only read it.
 import ./dossier { Dossier }
 import ./flaw { names_stale_link }
-import ./ranking { StaleLink, lists_hazards_above, rank }
+import ./ranking { StaleLink, rank }
 import ./support { Status, deserved_status, is_supported, statuses }
 import ./tally { Tally, shows_flaws, tally }
 import ./untraced { Untraced, lists_untraced }
 import ./work { Job, lists_jobs }
+import ./reach
 
 // `at` is the hazard's position in the dossier.
 pub data Hazard { at: Size, tally: Tally }
@@ -42,7 +43,7 @@ pub type Review {
   claim every hazard in @hazards { shows_flaws(@dossier, hazard.at, hazard.tally) }
   claim every stale in @stale_links {
     names_stale_link(@dossier, stale.id)
-      and lists_hazards_above(@dossier, stale.id.source, stale.hazards, @dossier.items.size)
+      and reach.lists_hazards_above(@dossier, stale.id.source, stale.hazards, @dossier.items.size)
   }
 
 pub fn Review.new(take dossier: Dossier) -> Review {

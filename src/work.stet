@@ -2,8 +2,9 @@
 import ./dossier { Dossier }
 import ./flaw { Flaw, is_flaw, is_flawed_end, is_only_flaw, one_flaw_short }
 import ./item { Item }
-import ./ranking { StaleLink, hazards_above, lists_hazards_above, lists_stale_links }
+import ./ranking { StaleLink, lists_stale_links }
 import ./tally { is_failing_test, is_outdated_test, is_unrun_test }
+import ./reach
 
 // Jobs that tie on both counts are listed in this order.
 pub table Task    | title: Str {
@@ -21,7 +22,7 @@ pub data Job {
   // The hazards that have this flaw on one of their branches.
   hazards: List<Size>,
   // How many of those have nothing else wrong.
-  sole_cause_of: Size,
+  alone: Size,
   // Its item's place in items.csv, or its link's among the stale links. This breaks the last ties.
   place: Size,
 }
@@ -43,8 +44,8 @@ spec fn calls_for(dossier: Dossier, flaw: Flaw, task: Task) -> Bool {
 pub spec fn is_job(dossier: Dossier, stale_links: [StaleLink], job: Job) -> Bool {
   is_flaw(dossier, job.flaw)
     and calls_for(dossier, job.flaw, job.task)
-    and lists_hazards_above(dossier, job.flaw.at(), job.hazards, dossier.items.size)
-    and job.sole_cause_of == job.hazards.count(top => is_only_flaw(dossier, top, job.flaw))
+    and reach.lists_hazards_above(dossier, job.flaw.at(), job.hazards, dossier.items.size)
+    and job.alone == job.hazards.count(top => is_only_flaw(dossier, top, job.flaw))
     and match job.flaw {
       :end(at) => job.place == dossier.items[at].row
       :link(id) => job.place < stale_links.size and stale_links[job.place].id == id
@@ -53,7 +54,7 @@ pub spec fn is_job(dossier: Dossier, stale_links: [StaleLink], job: Job) -> Bool
 
 spec fn may_precede(first: Job, next: Job) -> Bool {
   if first.hazards.size != next.hazards.size { return first.hazards.size > next.hazards.size }
-  if first.sole_cause_of != next.sole_cause_of { return first.sole_cause_of > next.sole_cause_of }
+  if first.alone != next.alone { return first.alone > next.alone }
   if first.task != next.task { return Int(first.task) < Int(next.task) }
   first.place <= next.place
 }
@@ -85,12 +86,12 @@ pub fn jobs(dossier: Dossier, stale_links: [StaleLink]) -> List<Job> {
       flaw: :link(stale.id),
       task: :review_link,
       hazards: stale.hazards,
-      sole_cause_of: stale.sole_cause_of,
+      alone: stale.alone,
       place,
     })
   }
 
-  all.sort_by(job => (-job.hazards.size, -job.sole_cause_of, Int(job.task), job.place))
+  all.sort_by(job => (-job.hazards.size, -job.alone, Int(job.task), job.place))
 
   // Sorting neither repeats a job nor loses one.
   prove all.all_distinct(job => job.flaw)
@@ -114,7 +115,7 @@ fn end_jobs(dossier: Dossier) -> List<Job> {
   }
 
   is_flawed = dossier.items.map(item => is_flawed_end(item))
-  above = hazards_above(dossier, is_flawed)
+  above = reach.hazards_above(dossier, is_flawed)
   is_one_flaw_short = one_flaw_short(dossier)
   var found = List<Job>()
   for at, hazards in take above {
@@ -122,7 +123,7 @@ fn end_jobs(dossier: Dossier) -> List<Job> {
     found.push(Job {
       flaw: :end(at),
       task: task_for(dossier.items[at]),
-      sole_cause_of: hazards.count(hazard => is_one_flaw_short[hazard]),
+      alone: hazards.count(hazard => is_one_flaw_short[hazard]),
       hazards,
       place: dossier.items[at].row,
     })

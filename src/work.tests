@@ -7,7 +7,7 @@ import ./sketch { Plans, add_hazard, add_requirement, add_test, current, device,
 fn listed(review: Review) -> List<Text> {
   review.jobs.map(job => {
     id = review.dossier.items[job.flaw.at()].id
-    "{job.task.title} {id} {job.hazards.size} {job.sole_cause_of}"
+    "{job.task.title} {id} {job.hazards.size} {job.alone}"
   })
 }
 
@@ -91,6 +91,6 @@ test "every flaw is exactly one job, with the counts of a walk along every branc
     }) else panic("{chore.name} {chore.at} isn't exactly one job")
 
     expect job.hazards == model.hazards_for(dossier, chore)
-    expect job.sole_cause_of == model.alone(dossier, chore)
+    expect job.alone == model.alone(dossier, chore)
   }
 }
