@@ -3,12 +3,12 @@ import ./filter { Filter, StatusChoice, subsystems }
 import ./flaw { Flaw }
 import ./forecast { supported_hazards }
 import ./job_list
-import ./link_list
 import ./look
 import ./name { Name }
 import ./page { Page }
 import ./review { Hazard, Review }
 import ./tally { Tally, tally }
+import ./work { Job }
 
 pub type Tab = hazards | stale_links | work
 
@@ -55,10 +55,10 @@ pub data App {
 fn listing_for(review: Review, filter: Filter) -> Frozen<Listing> {
   hazards = filter.hazards(review)
   total = tally(review.dossier, hazards.map(hazard => hazard.at))
-  stale_links = filter.stale_links(review)
-  link_width = link_list.widest(review, stale_links)
-  jobs = filter.jobs(review)
-  job_width = job_list.widest(review, jobs)
+  stale_links = filter.jobs(review, review.stale_links)
+  link_width = job_list.widest(review.dossier, review.stale_links, stale_links)
+  jobs = filter.jobs(review, review.jobs)
+  job_width = job_list.widest(review.dossier, review.jobs, jobs)
   Frozen.of(Listing { filter, hazards, total, stale_links, link_width, jobs, job_width })
 }
 
@@ -111,10 +111,10 @@ fn same_row<T: Equal>(before: [T], row: Size, after: [T]) -> Size {
   after.find(selected) else 0
 }
 
-pub fn App.open_flaw(edit self, review: Review, flaw: Flaw, above: [Size]) {
-  affected = Set.of(above)
+pub fn App.open_flaw(edit self, review: Review, job: Job) {
+  affected = Set.of(job.hazards)
   hazards = review.hazards.filter(hazard => affected.has(hazard.at))
-  @opened = OpenFlaw { flaw, hazards: Frozen.of(hazards) }
+  @opened = OpenFlaw { flaw: job.flaw, hazards: Frozen.of(hazards) }
 }
 
 // A subsystem may have nothing but jobs. The other lists offer it only while it's the one in use.
@@ -146,8 +146,8 @@ pub fn App.open_status_menu(edit self, review: Review) {
 fn App.row_count(self, review: Review, filter: Filter) -> Size {
   match @tab {
     :hazards => filter.hazards(review).size
-    :stale_links => filter.stale_links(review).size
-    :work => filter.jobs(review).size
+    :stale_links => filter.jobs(review, review.stale_links).size
+    :work => filter.jobs(review, review.jobs).size
   }
 }
 

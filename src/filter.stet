@@ -2,11 +2,11 @@
 import ./dossier { Dossier, LinkId, reaches }
 import ./flaw { Flaw, names_stale_link }
 import ./name { Name }
-import ./ranking { StaleLink }
 import ./review { Hazard, Review }
 import ./support { has_failing_branch, has_untested_branch, is_supported }
 import ./tally { has_stale_branch, shows_flaws }
-import ./work { Job }
+import ./work { Job, is_job }
+import ./ranking { link_of }
 import ./reach
 
 // The last three match a hazard that has such a flaw anywhere, even if its status is a worse one.
@@ -81,52 +81,28 @@ pub fn Filter.hazards(self, review: Review) -> List<Hazard> {
   })
 }
 
-// A link concerns the subsystems of its two ends, and of the hazards that it leaves unsupported.
-// The status doesn't apply, since all of them are stale.
-fn Filter.allows_link(self, review: Review, stale: StaleLink) -> Bool {
-  claim if review.stale_links.has(stale) { result == matches_link(review.dossier, self, stale.id) }
-
-  review.dossier.ends(stale.id).any(at => @allows_subsystem_of(review, at))
-    or stale.hazards.any(at => @allows_subsystem_of(review, at))
-}
-
-// Returns positions in the review's ranking.
-pub fn Filter.stale_links(self, review: Review) -> List<Size> {
-  claim every place in result { place < review.stale_links.size }
-  claim every place, stale in review.stale_links {
-    result.has(place) == matches_link(review.dossier, self, stale.id)
-  }
-
-  claim every i in 1..result.size { result[i - 1] < result[i] }
-
-  var listed = List<Size>()
-  for place, stale in review.stale_links {
-    if @allows_link(review, stale) { listed.push(place) }
-  }
-
-  listed
-}
-
-// A job is listed as a stale link is, and the status doesn't apply to it either.
+// A job concerns the subsystems of its item or its link's two ends, and of the hazards that it
+// leaves unsupported. The status doesn't apply.
 fn Filter.allows_job(self, review: Review, job: Job) -> Bool {
-  claim if review.jobs.has(job) { result == matches_job(review.dossier, self, job.flaw) }
+  claim if is_job(review.dossier, job) { result == matches_job(review.dossier, self, job.flaw) }
 
   @allows_subsystem_of(review, job.flaw.at())
     or (job.flaw is :link(id) and @allows_subsystem_of(review, review.dossier.link(id).target))
     or job.hazards.any(at => @allows_subsystem_of(review, at))
 }
 
-// Returns positions in the review's jobs.
-pub fn Filter.jobs(self, review: Review) -> List<Size> {
-  claim every place in result { place < review.jobs.size }
-  claim every place, job in review.jobs {
+// Returns positions in `jobs`, which are the review's jobs or its stale links.
+pub fn Filter.jobs(self, review: Review, jobs: [Job]) -> List<Size> {
+  proved require every job in jobs { is_job(review.dossier, job) }
+  claim every place in result { place < jobs.size }
+  claim every place, job in jobs {
     result.has(place) == matches_job(review.dossier, self, job.flaw)
   }
 
   claim every i in 1..result.size { result[i - 1] < result[i] }
 
   var listed = List<Size>()
-  for place, job in review.jobs {
+  for place, job in jobs {
     if @allows_job(review, job) { listed.push(place) }
   }
 
@@ -142,7 +118,7 @@ pub fn subsystems(review: Review, take others: Set<Name> = Set()) -> List<Name> 
   var names = others
   for hazard in review.hazards { names.add(review.dossier.items[hazard.at].subsystem) }
   for stale in review.stale_links {
-    for at in review.dossier.ends(stale.id) { names.add(review.dossier.items[at].subsystem) }
+    for at in review.dossier.ends(link_of(stale)) { names.add(review.dossier.items[at].subsystem) }
   }
 
   prove every hazard in review.hazards { names.has(review.dossier.items[hazard.at].subsystem) }

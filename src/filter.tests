@@ -39,6 +39,6 @@ test "a stale link is listed under its own subsystem, even if no hazard depends 
   ])
 
   expect subsystems(review) == ["case", "Leads", "Pacing", "Power", "Sensing", "Telemetry"]
-  expect Filter { subsystem: "case" }.stale_links(review) == [3]
-  expect Filter { subsystem: "Pacing" }.stale_links(review) == [0, 3]
+  expect Filter { subsystem: "case" }.jobs(review, review.stale_links) == [3]
+  expect Filter { subsystem: "Pacing" }.jobs(review, review.stale_links) == [0, 3]
 }

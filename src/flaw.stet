@@ -54,6 +54,56 @@ pub fn is_flawed_end(item: Item) -> Bool {
   item.links.is_empty() and (item.kind is not :test or item.standing() is not :passing)
 }
 
+// Branch ends go by items.csv, and then links by the id that they start from.
+pub spec fn is_listed_before(dossier: Dossier, first: Flaw, next: Flaw) -> Bool {
+  first_item = dossier.items.get(first.at()) else return false
+  next_item = dossier.items.get(next.at()) else return false
+  match (first, next) {
+    (:end(_), :end(_)) => first_item.row <= next_item.row
+    (:link(_), :link(_)) => first_item.id <= next_item.id
+    else => first is :end(_)
+  }
+}
+
+pub fn all_flaws(dossier: Dossier) -> List<Flaw> {
+  claim every flaw: Flaw { result.has(flaw) == is_flaw(dossier, flaw) }
+  claim result.all_distinct(flaw => flaw)
+  claim every j in 0..result.size {
+    every i in 0..j { is_listed_before(dossier, result[i], result[j]) }
+  }
+
+  all = List.filled_by(dossier.items.size, at => Size(at))
+  var ends = all.filter(at => is_flawed_end(dossier.items[at])), links = stale_ids(dossier)
+  ends.sort_by_int(at => dossier.items[at].row)
+  links.sort_by(id => Str(dossier.items[id.source].id))
+  flaws = ends.map(at => Flaw.end(at)) + links.map(id => Flaw.link(id))
+  prove every at in 0..all.size { all[at] == at and ends.has(at) == is_flaw(dossier, :end(at)) }
+  prove every id: LinkId { links.has(id) == names_stale_link(dossier, id) }
+  prove every index, at in ends { flaws[index] == :end(at) }
+  prove every index, id in links { flaws[ends.size + index] == :link(id) }
+  flaws
+}
+
+fn stale_ids(dossier: Dossier) -> List<LinkId> {
+  claim every id: LinkId { result.has(id) == names_stale_link(dossier, id) }
+  claim result.all_distinct(id => id)
+
+  var ids = List<LinkId>()
+  for source, item in dossier.items {
+    for index, link in item.links {
+      invariant every id: LinkId {
+        ids.has(id)
+          == ((id.source < source or id.source == source and id.index < index)
+            and names_stale_link(dossier, id))
+      }
+
+      if dossier.is_stale(item, link) { ids.push(LinkId { source, index }) }
+    }
+  }
+
+  ids
+}
+
 // The flaws beneath an item. A lone one is named, so that two paths to it don't make it two.
 type Found = nothing | one(Flaw) | several
 

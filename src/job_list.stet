@@ -35,9 +35,9 @@ pub fn name(dossier: Dossier, flaw: Flaw) -> Text {
   }
 }
 
-// The width on the screen of the widest name. `listed` has positions in the review's jobs.
-pub fn widest(review: Review, listed: [Size]) -> Size {
-  listed.map(place => tui.display_width(name(review.dossier, review.jobs[place].flaw))).max() else 0
+// The width on the screen of the widest name. `listed` has positions in `jobs`.
+pub fn widest(dossier: Dossier, jobs: [Job], listed: [Size]) -> Size {
+  listed.map(place => tui.display_width(name(dossier, jobs[place].flaw))).max() else 0
 }
 
 // `id_width` is the `widest` of those listed. Returns the row that's now selected.

@@ -1,11 +1,11 @@
 // The ranked table of stale links, and what has changed under the selected one.
 import extra/term_ui as ui
-import extra/tui
 import ./dossier { Dossier, LinkId }
 import ./history
 import ./look
-import ./ranking { StaleLink }
+import ./ranking { link_of }
 import ./review { Review }
+import ./work { Job }
 
 // The two counts with a space after each, and the scroll bar.
 const reserved_width = 16
@@ -24,12 +24,6 @@ fn columns(width: Size, link_width: Size) -> List<ui.TableColumn> {
     ui.TableColumn { title: "Link", width: :fixed(max(link_width, room * 2 / 5)) },
     ui.TableColumn { title: "Revised since approval" },
   ]
-}
-
-// The width on the screen of the widest name. `listed` has positions in the review's ranking.
-pub fn widest(review: Review, listed: [Size]) -> Size {
-  listed.map(place => tui.display_width(name(review.dossier, review.stale_links[place].id))).max()
-    else 0
 }
 
 // `link_width` is the `widest` of those listed. Returns the row that's now selected.
@@ -64,12 +58,12 @@ pub fn name(dossier: Dossier, id: LinkId) -> Text {
   "{dossier.items[id.source].id} → {dossier.items[dossier.link(id).target].id}"
 }
 
-fn cell(dossier: Dossier, stale: StaleLink, column: Size) {
+fn cell(dossier: Dossier, stale: Job, column: Size) {
   match column {
     0 => ui.label(stale.hazards.size.with_commas(), style: look.bold, align: :right)
     1 => ui.label(stale.alone.with_commas(), align: :right)
-    2 => ui.label(name(dossier, stale.id))
-    else => ui.label(revised_ends(dossier, stale.id), style: look.style(:stale))
+    2 => ui.label(name(dossier, link_of(stale)))
+    else => ui.label(revised_ends(dossier, link_of(stale)), style: look.style(:stale))
   }
 }
 
@@ -85,14 +79,14 @@ fn revised_ends(dossier: Dossier, id: LinkId) -> Text {
   ends.join(", ")
 }
 
-fn details(dossier: Dossier, stale: StaleLink) {
-  ui.panel(name(dossier, stale.id), height: :percent(34), padding: (1, 0), () => {
+fn details(dossier: Dossier, stale: Job) {
+  ui.panel(name(dossier, link_of(stale)), height: :percent(34), padding: (1, 0), () => {
     ui.text(impact(stale), style: look.bold)
-    history.approval(dossier, stale.id)
+    history.approval(dossier, link_of(stale))
   })
 }
 
-fn impact(stale: StaleLink) -> Text {
+fn impact(stale: Job) -> Text {
   if stale.hazards.is_empty() { return "No hazard depends on this link." }
   hazards = stale.hazards.size.with_noun("hazard", "hazards")
   "Leaves {hazards} unsupported, {stale.alone.with_commas()} for this reason alone."

@@ -1,4 +1,5 @@
 import ./model
+import ./ranking { link_of }
 import ./sample
 import ./sketch { device }
 
@@ -7,10 +8,10 @@ fn passes_of(from: Str, to: Str, revisions: Str = "", results: Str = "") -> Text
   review = sample.pacemaker([:append(:revisions, revisions), :append(:results, results)])
   items = review.dossier.items
   stale = review.stale_links.first_where(link => {
-    review.dossier.ends(link.id).map(at => Str(items[at].id)) == [from, to]
+    review.dossier.ends(link_of(link)).map(at => Str(items[at].id)) == [from, to]
   }) else panic("that link is stale")
 
-  passes(review.dossier, stale.id).map(at => Text(items[at].id)).join(" ")
+  passes(review.dossier, link_of(stale)).map(at => Text(items[at].id)).join(" ")
 }
 
 test "a pass is older if it predates the current revision of either end" {

@@ -1,13 +1,11 @@
 // A dossier with everything that's worked out from it. It's made once, before any narrowing, and
 // the screens only read it.
 import ./dossier { Dossier }
-import ./flaw { names_stale_link }
-import ./ranking { StaleLink, rank }
+import ./ranking { rank }
 import ./support { Status, deserved_status, is_supported, statuses }
 import ./tally { Tally, shows_flaws, tally }
 import ./untraced { Untraced, lists_untraced }
-import ./work { Job, lists_jobs }
-import ./reach
+import ./work { Job, is_job, lists_jobs }
 
 // `at` is the hazard's position in the dossier.
 pub data Hazard { at: Size, tally: Tally }
@@ -16,14 +14,14 @@ pub type Review {
   pub readonly dossier: Dossier,
   pub readonly statuses: List<Status>,
   pub readonly hazards: List<Hazard>,
-  pub readonly stale_links: List<StaleLink>,
   pub readonly jobs: List<Job>,
+  // The jobs that are stale links.
+  pub readonly stale_links: List<Job>,
   pub readonly untraced: Untraced,
 }
   claim @statuses.size == @dossier.items.size
   claim every at, status in @statuses { (status is :supported) == is_supported(@dossier, at) }
   claim every at, status in @statuses { status == deserved_status(@dossier, at) }
-  claim @stale_links == rank(@dossier)
   // No hazard is left off the list, and each has its own counts.
   claim every at, item in @dossier.items {
     (item.kind is :hazard) == any hazard in @hazards { hazard.at == at }
@@ -36,15 +34,13 @@ pub type Review {
   claim every i in 1..@hazards.size { @hazards[i - 1].at < @hazards[i].at }
   claim @hazards.size == @dossier.items.count(item => item.kind is :hazard)
   // Every flaw is exactly one job.
-  claim lists_jobs(@dossier, @stale_links, @jobs)
+  claim lists_jobs(@dossier, @jobs)
+  claim @stale_links == rank(@dossier, @jobs)
   // Each requirement and test is either beneath some hazard or listed once as untraced.
   claim lists_untraced(@dossier, @untraced)
   // The filter's proofs need these, since they can't suppose that `tally` and `rank` returned.
   claim every hazard in @hazards { shows_flaws(@dossier, hazard.at, hazard.tally) }
-  claim every stale in @stale_links {
-    names_stale_link(@dossier, stale.id)
-      and reach.lists_hazards_above(@dossier, stale.id.source, stale.hazards, @dossier.items.size)
-  }
+  claim every stale in @stale_links { is_job(@dossier, stale) }
 
 pub fn Review.new(take dossier: Dossier) -> Review {
   claim result.dossier == old dossier
@@ -56,12 +52,12 @@ pub fn Review.new(take dossier: Dossier) -> Review {
     if item.kind is :hazard { hazards.push(Hazard { at, tally: tally(dossier, [at]) }) }
   }
 
-  stale_links = rank(dossier)
+  jobs = work.jobs(dossier)
   Review {
     statuses: statuses(dossier),
     hazards,
-    jobs: work.jobs(dossier, stale_links),
-    stale_links,
+    stale_links: rank(dossier, jobs),
+    jobs,
     untraced: Untraced(dossier),
     dossier,
   }

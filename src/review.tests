@@ -24,7 +24,7 @@ test "the sample's hazards have the statuses and tests that were worked out by h
 test "the sample's stale links are ranked as was worked out by hand" {
   review = sample.pacemaker()
   found = review.stale_links.map(stale => {
-    "{review.dossier.items[stale.id.source].id} {stale.hazards.size} {stale.alone}"
+    "{review.dossier.items[stale.flaw.at()].id} {stale.hazards.size} {stale.alone}"
   })
 
   expect found == ["REQ-8 3 2", "HAZ-4 1 1", "HAZ-9 1 0"]

@@ -3,7 +3,6 @@ import extra/term_ui as ui
 import extra/tui { Run, Style }
 import ./app { App, Listing, Menu, OpenFlaw, Tab, Ticks }
 import ./filter { Filter }
-import ./flaw { Flaw }
 import ./hazard_list
 import ./hazard_page
 import ./history
@@ -14,6 +13,7 @@ import ./page { Page }
 import ./review { Review }
 import ./untraced { Untraced }
 import ./untraced_list
+import ./work { Job }
 
 pub fn show(review: Review, edit app: App) {
   if edit app.page is some(page) {
@@ -91,8 +91,7 @@ fn links_tab(review: Review, edit app: App) {
   app.link_row =
     link_list.show(review, app.listing.stale_links, app.listing.link_width, app.link_row)
   if app.listing.stale_links.get(app.link_row) is some(place) {
-    stale = review.stale_links[place]
-    flaw_keys(review, edit app, :link(stale.id), stale.hazards)
+    flaw_keys(review, edit app, review.stale_links[place])
   }
 
   if ui.is_pressed(:tab, help: "work") { app.tab = :work }
@@ -105,7 +104,7 @@ fn work_tab(review: Review, edit app: App) {
   if app.listing.jobs.get(app.job_row) is some(place) {
     job = review.jobs[place]
     if ui.is_pressed(:char(' '), help: "tick") { app.toggle(review, job.flaw) }
-    flaw_keys(review, edit app, job.flaw, job.hazards)
+    flaw_keys(review, edit app, job)
   }
 
   if not review.jobs.is_empty() and ui.is_pressed(:char('c'), help: "clear all ticks") {
@@ -116,9 +115,9 @@ fn work_tab(review: Review, edit app: App) {
 }
 
 // The keys for the selected stale link or job.
-fn flaw_keys(review: Review, edit app: App, flaw: Flaw, hazards: [Size]) {
-  if ui.is_pressed(:enter, help: "open") { app.open_flaw(review, flaw, hazards) }
-  if ui.is_pressed(:char('h'), help: "history") { app.history_of = flaw.items(review.dossier) }
+fn flaw_keys(review: Review, edit app: App, job: Job) {
+  if ui.is_pressed(:enter, help: "open") { app.open_flaw(review, job) }
+  if ui.is_pressed(:char('h'), help: "history") { app.history_of = job.flaw.items(review.dossier) }
 }
 
 // A filter that's on stands out, so that a short list isn't taken for the whole device. If

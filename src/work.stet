@@ -1,10 +1,8 @@
 // Turns each flaw into a job, and ranks the jobs by how many hazards wait on them.
 import ./dossier { Dossier }
-import ./flaw { Flaw, is_flaw, is_flawed_end, is_only_flaw, one_flaw_short }
-import ./item { Item }
-import ./ranking { StaleLink, lists_stale_links }
+import ./flaw { Flaw, all_flaws, is_flaw, is_listed_before, is_only_flaw, one_flaw_short }
+import ./reach { hazards_above, lists_hazards_above }
 import ./tally { is_failing_test, is_outdated_test, is_unrun_test }
-import ./reach
 
 // Jobs that tie on both counts are listed in this order.
 pub table Task    | title: Str {
@@ -16,6 +14,7 @@ pub table Task    | title: Str {
   review_link     | "review link"
 }
 
+// A flaw with its hazards. The list of stale links is made of these too.
 pub data Job {
   flaw: Flaw,
   task: Task,
@@ -23,8 +22,6 @@ pub data Job {
   hazards: List<Size>,
   // How many of those have nothing else wrong.
   alone: Size,
-  // Its item's place in items.csv, or its link's among the stale links. This breaks the last ties.
-  place: Size,
 }
 
 // The table of jobs in README.md.
@@ -41,59 +38,61 @@ spec fn calls_for(dossier: Dossier, flaw: Flaw, task: Task) -> Bool {
   }
 }
 
-pub spec fn is_job(dossier: Dossier, stale_links: [StaleLink], job: Job) -> Bool {
+pub spec fn is_job(dossier: Dossier, job: Job) -> Bool {
   is_flaw(dossier, job.flaw)
     and calls_for(dossier, job.flaw, job.task)
     and reach.lists_hazards_above(dossier, job.flaw.at(), job.hazards, dossier.items.size)
     and job.alone == job.hazards.count(top => is_only_flaw(dossier, top, job.flaw))
-    and match job.flaw {
-      :end(at) => job.place == dossier.items[at].row
-      :link(id) => job.place < stale_links.size and stale_links[job.place].id == id
-    }
 }
 
-spec fn may_precede(first: Job, next: Job) -> Bool {
+spec fn may_precede(dossier: Dossier, first: Job, next: Job) -> Bool {
   if first.hazards.size != next.hazards.size { return first.hazards.size > next.hazards.size }
   if first.alone != next.alone { return first.alone > next.alone }
   if first.task != next.task { return Int(first.task) < Int(next.task) }
-  first.place <= next.place
+  is_listed_before(dossier, first.flaw, next.flaw)
 }
 
 // Every flaw is exactly one job, there are no others, and they're in order.
-pub spec fn lists_jobs(dossier: Dossier, stale_links: [StaleLink], jobs: [Job]) -> Bool {
+pub spec fn lists_jobs(dossier: Dossier, jobs: [Job]) -> Bool {
   jobs.all_distinct(job => job.flaw)
-    and (every job in jobs { is_job(dossier, stale_links, job) })
+    and (every job in jobs { is_job(dossier, job) })
     and (every flaw: Flaw {
       if is_flaw(dossier, flaw) {
         any job in jobs { job.flaw == flaw }
       }
     })
-    and every i in 1..jobs.size { may_precede(jobs[i - 1], jobs[i]) }
+    and every j in 0..jobs.size {
+      every i in 0..j { may_precede(dossier, jobs[i], jobs[j]) }
+    }
 }
 
-// `stale_links` is the dossier's ranking.
-pub fn jobs(dossier: Dossier, stale_links: [StaleLink]) -> List<Job> {
-  proved require lists_stale_links(dossier, stale_links)
-  claim lists_jobs(dossier, stale_links, result)
+pub fn jobs(dossier: Dossier) -> List<Job> {
+  claim lists_jobs(dossier, result)
 
-  var all = end_jobs(dossier)
-  spec ends = all
-  for place, stale in stale_links {
-    invariant all.size == ends.size + place and ends.is_prefix_of(all)
-    invariant every done in 0..place { all[ends.size + done].flaw == :link(stale_links[done].id) }
+  flaws = all_flaws(dossier)
+  var is_wanted = List.filled(dossier.items.size, false)
+  for flaw in flaws { is_wanted[flaw.at()] = true }
+  var above = hazards_above(dossier, is_wanted)
 
-    all.push(Job {
-      flaw: :link(stale.id),
-      task: :review_link,
-      hazards: stale.hazards,
-      alone: stale.alone,
-      place,
-    })
+  is_one_flaw_short = one_flaw_short(dossier)
+  var all = List<Job>()
+  all.reserve(flaws.size)
+  for index, flaw in flaws {
+    invariant all.size == index and above.size == dossier.items.size
+    invariant every done, job in all { job.flaw == flaws[done] and is_job(dossier, job) }
+    invariant every left in index..flaws.size {
+      lists_hazards_above(dossier, flaws[left].at(), above[flaws[left].at()], dossier.items.size)
+    }
+
+    // The lists can be long, so an end's is moved. Only an item's links have one to share.
+    hazards = if flaw is :end(at) { replace(edit above[at], []) } else { copy above[flaw.at()] }
+    alone = hazards.count(hazard => is_one_flaw_short[hazard])
+    all.push(Job { flaw, task: task_for(dossier, flaw), hazards, alone })
   }
 
-  all.sort_by(job => (-job.hazards.size, -job.alone, Int(job.task), job.place))
-
-  // Sorting neither repeats a job nor loses one.
+  // The sort is stable, so jobs that tie stay in the order of their flaws.
+  all.sort_by(job => (-job.hazards.size, -job.alone, Int(job.task)))
+  prove every job in all { is_job(dossier, job) }
   prove all.all_distinct(job => job.flaw)
   prove every flaw: Flaw {
     if is_flaw(dossier, flaw) {
@@ -104,35 +103,11 @@ pub fn jobs(dossier: Dossier, stale_links: [StaleLink]) -> List<Job> {
   all
 }
 
-// The jobs for branches that end without a current pass.
-fn end_jobs(dossier: Dossier) -> List<Job> {
-  claim result.all_distinct(job => job.flaw)
-  claim every job in result { job.flaw is :end(_) and is_job(dossier, [], job) }
-  claim every at: Size {
-    if is_flaw(dossier, :end(at)) {
-      any job in result { job.flaw == :end(at) }
-    }
-  }
+fn task_for(dossier: Dossier, flaw: Flaw) -> Task {
+  claim if is_flaw(dossier, flaw) { calls_for(dossier, flaw, result) }
 
-  is_flawed = dossier.items.map(item => is_flawed_end(item))
-  above = reach.hazards_above(dossier, is_flawed)
-  is_one_flaw_short = one_flaw_short(dossier)
-  var found = List<Job>()
-  for at, hazards in take above {
-    if not is_flawed[at] { continue }
-    found.push(Job {
-      flaw: :end(at),
-      task: task_for(dossier.items[at]),
-      alone: hazards.count(hazard => is_one_flaw_short[hazard]),
-      hazards,
-      place: dossier.items[at].row,
-    })
-  }
-
-  found
-}
-
-fn task_for(item: Item) -> Task {
+  :end(at) = flaw else return :review_link
+  item = dossier.items[at]
   match item.kind {
     :hazard => :add_requirement
     :requirement => :add_test

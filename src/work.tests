@@ -1,3 +1,4 @@
+import ./item { Item }
 import ./model { Chore }
 import ./review { Review }
 import ./sample
