@@ -61,7 +61,7 @@ fn details(review: Review, row: Row) {
   title = "{item.id} rev {item.current_revision()} · {look.subsystem(item.subsystem)}"
   ui.panel(title, height: :percent(34), padding: (1, 0), () => {
     ui.text(item.title, style: look.bold)
-    if item.kind is :test { history.latest_result(item) }
+    if item.kind is :test { history.deciding_run(item) }
     if row.joint is some(joint) { history.approval(review.dossier, joint.link) }
   })
 }

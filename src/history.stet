@@ -41,22 +41,22 @@ table past_tense(outcome: Outcome) -> Str {
 
 fn run_text(run: Run) -> Text { "{past_tense(run.outcome)} on {run.date}" }
 
-// Shows the run that decides a test's standing.
-pub fn latest_result(item: Item) {
+// Shows the run that decides a test's standing, which needn't be its latest.
+pub fn deciding_run(item: Item) {
   standing = item.standing()
   status = status_of_test(standing)
-  latest = item.deciding_run()
+  run = item.deciding_run()
     else return ui.styled_text([look.marked(status, "This test has never been run.")])
 
-  result = "Rev {latest.revision} {run_text(latest)}"
+  result = "Rev {run.revision} {run_text(run)}"
   current = item.current_revision()
-  if latest.revision == current { return ui.styled_text([look.marked(status, "{result}.")]) }
+  if run.revision == current { return ui.styled_text([look.marked(status, "{result}.")]) }
   if standing is :failing {
     return ui.styled_text([look.marked(status, "{result}, after rev {current}'s pass.")])
   }
 
   ui.styled_text([look.marked(status, "{result}, but rev {current} hasn't been run.")])
-  revisions_since(item, latest.revision)
+  revisions_since(item, run.revision)
 }
 
 // Lists all of an item's revisions, each with its runs, newest first.

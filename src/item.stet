@@ -118,15 +118,54 @@ pub fn Item.deciding_run(self) -> Run? {
       }
   }
 
-  latest = try @runs.max_by(run => (run.revision, run.date, run.outcome is :fail))
-  if latest.outcome is :fail or latest.revision < @current_revision() { return latest }
-
-  late_failures = @runs.filter(run => run.date > latest.date and run.outcome is :fail)
-  late_failures.max_by(run => run.recency()) else latest
+  // If the current revision hasn't been run, it's the latest run of the highest one that has.
+  @current_deciding_run() else @runs.max_by(run => (run.revision, run.recency()))
 }
 
 // Of two runs on one day, the higher revision's is taken as the later, and then the failure.
 fn Run.recency(self) -> (Date, Int, Bool) { (@date, @revision, @outcome is :fail) }
+
+// The run that makes a test passing or failing, or none if its current revision hasn't been run.
+//
+// A standing is worked out again for each hazard above the test, so this makes one pass over the
+// runs and allocates nothing. A `max_by` and then a `filter` took a third longer on 1,500,000
+// results.
+fn Item.current_deciding_run(self) -> Run? {
+  current = @current_revision()
+  var latest = try @runs.last_where(run => run.revision == current)
+
+  // An earlier revision's failure counts, since a rig that wasn't told of a revision records
+  // against the old one.
+  var latest_failure = latest
+  for at, run in @runs {
+    invariant @runs.has(latest) and latest.revision == current
+    invariant @runs.has(latest_failure)
+      and (latest_failure.date <= latest.date
+        or latest_failure.outcome is :fail and latest_failure.revision != current)
+    invariant every done in @runs[..at] {
+      if done.revision == current { done.recency() <= latest.recency() }
+    }
+
+    invariant every done in @runs[..at] {
+      if done.outcome is :fail and done.date > latest.date {
+        done.recency() <= latest_failure.recency()
+      }
+    }
+
+    if run.date < latest.date { continue }
+    if run.revision == current {
+      if run.recency() > latest.recency() { latest = run }
+    } else if run.outcome is :fail and run.recency() > latest_failure.recency() {
+      latest_failure = run
+    }
+  }
+
+  if latest.outcome is :pass and latest_failure.date > latest.date {
+    latest_failure
+  } else {
+    latest
+  }
+}
 
 pub fn Item.standing(self) -> Standing {
   claim (result is :passing) == has_current_pass(self)
@@ -144,22 +183,8 @@ pub fn Item.standing(self) -> Standing {
   }
 
   if @runs.is_empty() { return :never_run }
-  current = @current_revision()
-  var latest = @runs.last_where(run => run.revision == current) else return :outdated
-
-  // The latest run that counts decides. Every failure counts, since a rig that wasn't told of a
-  // revision records against an earlier one.
-  for at, run in @runs {
-    invariant @runs.has(latest) and (latest.revision == current or latest.outcome is :fail)
-    invariant every done in @runs[..at] {
-      if done.revision == current or done.outcome is :fail { done.recency() <= latest.recency() }
-    }
-
-    if run.date < latest.date or run.revision != current and run.outcome is :pass { continue }
-    if run.recency() > latest.recency() { latest = run }
-  }
-
-  match latest.outcome {
+  run = @current_deciding_run() else return :outdated
+  match run.outcome {
     :pass => :passing
     :fail => :failing
   }

@@ -84,7 +84,7 @@ fn details(dossier: Dossier, job: Job) {
 
     ui.text(item.title, style: look.bold)
     match item.kind {
-      :test => history.latest_result(item)
+      :test => history.deciding_run(item)
       :requirement => ui.styled_text([look.marked(:untested, "No test checks this requirement.")])
       :hazard => ui.styled_text([look.marked(:untested, "No requirement answers this hazard.")])
     }
