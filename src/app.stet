@@ -2,12 +2,11 @@
 import ./filter { Filter, StatusChoice, subsystems }
 import ./flaw { Flaw }
 import ./forecast { supported_hazards }
-import ./job_list
-import ./look
 import ./name { Name }
 import ./page { Page }
 import ./review { Hazard, Review }
 import ./tally { Tally, tally }
+import ./wording
 import ./work { Job }
 
 pub type Tab = hazards | stale_links | work
@@ -56,9 +55,9 @@ fn listing_for(review: Review, filter: Filter) -> Frozen<Listing> {
   hazards = filter.hazards(review)
   total = tally(review.dossier, hazards.map(hazard => hazard.at))
   stale_links = filter.jobs(review, review.stale_links)
-  link_width = job_list.widest(review.dossier, review.stale_links, stale_links)
+  link_width = wording.widest_name(review.dossier, review.stale_links, stale_links)
   jobs = filter.jobs(review, review.jobs)
-  job_width = job_list.widest(review.dossier, review.jobs, jobs)
+  job_width = wording.widest_name(review.dossier, review.jobs, jobs)
   Frozen.of(Listing { filter, hazards, total, stale_links, link_width, jobs, job_width })
 }
 
@@ -132,7 +131,7 @@ pub fn App.open_subsystem_menu(edit self, review: Review) {
   status = @listing.filter.status
   var offers: List<(Text, Filter)> = [("all", Filter { status })]
   for name in subsystems(review, @other_subsystems(review)) {
-    offers.push((look.subsystem(name), Filter { subsystem: name, status }))
+    offers.push((wording.subsystem(name), Filter { subsystem: name, status }))
   }
 
   @open_menu(review, "Subsystem", offers)

@@ -1,10 +1,8 @@
 // The table of hazards, and what's wrong with the selected one.
 import extra/term_ui as ui
-import extra/tui { Run }
 import ./look
 import ./review { Hazard, Review }
-import ./support { Status }
-import ./tally { Tally }
+import ./wording
 
 // The ids get at most half of the width, or one long id would push out every hazard's counts.
 fn columns(review: Review, width: Size) -> [ui.TableColumn; 5] {
@@ -53,7 +51,7 @@ fn cell(review: Review, hazard: Hazard, column: Size) {
     0 => ui.styled_text([look.badge(review.statuses[hazard.at])], wraps: false)
     1 => ui.label(Str(item.id))
     2 => ui.label(item.title)
-    3 => ui.label(look.subsystem(item.subsystem))
+    3 => ui.label(wording.subsystem(item.subsystem))
     else => ui.label(passing(hazard), align: :right)
   }
 }
@@ -62,36 +60,6 @@ fn details(review: Review, hazard: Hazard) {
   item = review.dossier.items[hazard.at]
   ui.panel("{item.id} rev {item.current_revision()}", height: :percent(25), padding: (1, 0), () => {
     ui.text(item.title, style: look.bold)
-    ui.styled_text(findings(review, hazard))
+    ui.styled_text(wording.findings(review, hazard))
   })
-}
-
-// Says why the hazard is or isn't supported.
-pub fn findings(review: Review, hazard: Hazard) -> List<Run> {
-  if review.statuses[hazard.at] is :supported {
-    return [look.marked(:supported, "Every branch ends in a current passing test.")]
-  }
-
-  if review.dossier.items[hazard.at].links.is_empty() {
-    return [look.marked(:untested, "No requirement answers this hazard.")]
-  }
-
-  var runs = List<Run>()
-  for (status, count, one, many) in flaws(hazard.tally) {
-    if count > 0 {
-      runs.push(look.marked(status, "{count.with_noun(one, many)}   "))
-    }
-  }
-
-  runs
-}
-
-fn flaws(tally: Tally) -> [(Status, Int, Str, Str); 5] {
-  [
-    (:failing, tally.failing, "failing test", "failing tests"),
-    (:untested, tally.dead_ends, "requirement with no test", "requirements with no test"),
-    (:untested, tally.never_run, "test never run", "tests never run"),
-    (:stale, tally.stale_links, "stale link", "stale links"),
-    (:stale, tally.outdated, "test not run since revised", "tests not run since revised"),
-  ]
 }

@@ -1,12 +1,12 @@
 // The screen for one hazard, opened down to its tests.
 import extra/term_ui as ui
 import extra/tui { Run, Style }
-import ./hazard_list
 import ./history
 import ./look
 import ./outline { Row, Shape }
 import ./page { Page }
 import ./review { Review }
+import ./wording
 
 const columns = [
   ui.TableColumn { title: "Item" },
@@ -24,21 +24,21 @@ table bullet(shape: Shape) -> Str {
 pub fn show(review: Review, edit page: Page) {
   hazard = page.hazard
   item = review.dossier.items[hazard.at]
-  tests = look.share(hazard.tally.passing, hazard.tally.tests, "test", "tests")
+  tests = wording.share(hazard.tally.passing, hazard.tally.tests, "test", "tests")
   ui.column(padding: (1, 0), () => {
     // These are two labels, so that a long name is cut short and the count isn't.
     ui.with_size(height: :fixed(1), (width, _) => ui.row(() => {
       count = " · {tests} passing"
       room = Size(max(width - count.char_count(), 0))
       ui.label(
-        "{item.id} · {look.subsystem(item.subsystem)}",
+        "{item.id} · {wording.subsystem(item.subsystem)}",
         style: look.bold,
         width: :at_most(room),
       )
       ui.label(count, style: look.bold)
     }))
 
-    ui.styled_text(hazard_list.findings(review, hazard))
+    ui.styled_text(wording.findings(review, hazard))
   })
 
   ui.panel("Branches", height: :fill, padding: (1, 0), () => {
@@ -58,7 +58,7 @@ pub fn show(review: Review, edit page: Page) {
 
 fn details(review: Review, row: Row) {
   item = review.dossier.items[row.at]
-  title = "{item.id} rev {item.current_revision()} · {look.subsystem(item.subsystem)}"
+  title = "{item.id} rev {item.current_revision()} · {wording.subsystem(item.subsystem)}"
   ui.panel(title, height: :percent(34), padding: (1, 0), () => {
     ui.text(item.title, style: look.bold)
     if item.kind is :test { history.deciding_run(item) }
@@ -87,22 +87,6 @@ fn cell(review: Review, rows: [Row], index: Size, column: Size) -> List<Run> {
       some(joint) if review.dossier.is_stale_id(joint.link) => [look.badge(:stale)]
       some(_) => [look.dim("current")]
     }
-    else => [evidence(review, row.at)]
-  }
-}
-
-pub fn evidence(review: Review, at: Size) -> Run {
-  look.marked(review.statuses[at], evidence_words(review, at))
-}
-
-fn evidence_words(review: Review, at: Size) -> Str {
-  item = review.dossier.items[at]
-  if item.kind is :requirement and item.links.is_empty() { return "no test" }
-  if item.kind is not :test { return review.statuses[at].name }
-  match item.standing() {
-    :passing => "passed"
-    :failing => "failed"
-    :outdated => "old result"
-    :never_run => "never run"
+    else => [wording.evidence(review, row.at)]
   }
 }

@@ -5,6 +5,7 @@ import ./dossier { Dossier, LinkId }
 import ./item { Item, Outcome, Revision, RevisionNumber, Run }
 import ./look
 import ./support { status_of_test }
+import ./wording
 
 // Says what a link was approved for, and lists the revisions that its ends have had since.
 pub fn approval(dossier: Dossier, id: LinkId) {
@@ -62,7 +63,7 @@ pub fn deciding_run(item: Item) {
 // Lists all of an item's revisions, each with its runs, newest first.
 pub fn whole(item: Item) {
   ui.text("{item.id} {item.title}", style: look.bold)
-  ui.label("{item.kind.name} · {look.subsystem(item.subsystem)}", style: look.muted)
+  ui.label("{item.kind.name} · {wording.subsystem(item.subsystem)}", style: look.muted)
   runs = item.runs.group_by(run => run.revision)
   for revision in reverse item.revisions {
     ui.text(revision_text(revision))

@@ -4,10 +4,10 @@ import extra/tui
 import ./dossier { Dossier, LinkId }
 import ./flaw { Flaw }
 import ./history
-import ./link_list
 import ./look
 import ./older
 import ./review { Review }
+import ./wording
 import ./work { Job }
 
 // The tick, the two counts and the job with a space after each, and the scroll bar.
@@ -27,20 +27,7 @@ fn columns(width: Size, id_width: Size) -> List<ui.TableColumn> {
   first + [look.fitted_column("ID", [id_width]), ui.TableColumn { title: "Title" }]
 }
 
-// An item's id, or a link's two.
-pub fn name(dossier: Dossier, flaw: Flaw) -> Text {
-  match flaw {
-    :end(at) => Text(dossier.items[at].id)
-    :link(id) => link_list.name(dossier, id)
-  }
-}
-
-// The width on the screen of the widest name. `listed` has positions in `jobs`.
-pub fn widest(dossier: Dossier, jobs: [Job], listed: [Size]) -> Size {
-  listed.map(place => tui.display_width(name(dossier, jobs[place].flaw))).max() else 0
-}
-
-// `id_width` is the `widest` of those listed. Returns the row that's now selected.
+// `id_width` is the widest name of those listed. Returns the row that's now selected.
 pub fn show(
   review: Review,
   listed: [Size],
@@ -71,14 +58,14 @@ fn cell(dossier: Dossier, job: Job, ticked: Set<Flaw>, column: Size) {
     1 => ui.label(job.hazards.size.with_commas(), style: look.bold, align: :right)
     2 => ui.label(job.alone.with_commas(), align: :right)
     3 => ui.label(job.task.title)
-    4 => ui.label(name(dossier, job.flaw))
+    4 => ui.label(wording.flaw_name(dossier, job.flaw))
     else => ui.label(dossier.items[job.flaw.at()].title)
   }
 }
 
 fn details(dossier: Dossier, job: Job) {
   item = dossier.items[job.flaw.at()]
-  title = "{name(dossier, job.flaw)} · {job.task.title}"
+  title = "{wording.flaw_name(dossier, job.flaw)} · {job.task.title}"
   ui.panel(title, height: :percent(34), padding: (1, 0), () => {
     if job.flaw is :link(id) { return link_details(dossier, id) }
 
@@ -86,7 +73,7 @@ fn details(dossier: Dossier, job: Job) {
     match item.kind {
       :test => history.deciding_run(item)
       :requirement => ui.styled_text([look.marked(:untested, "No test checks this requirement.")])
-      :hazard => ui.styled_text([look.marked(:untested, "No requirement answers this hazard.")])
+      :hazard => ui.styled_text([wording.unanswered_hazard()])
     }
   })
 }

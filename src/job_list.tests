@@ -6,6 +6,7 @@ import ./item { Item }
 import ./name { Name }
 import ./sample
 import ./sketch { add_hazard, add_requirement, add_test, current, day, stale }
+import ./wording { flaw_name }
 
 const pacing = "s{down}{down}{enter}"
 
@@ -128,7 +129,7 @@ test "a job's ids are shown in full whenever they fit, and its title has what's 
 
 test "a link's details count its older passes and name them" {
   review = sample.pacemaker([:append(:revisions, "HAZ-1,2,2026-06-02,Reworded")])
-  row = review.jobs.find_where(job => name(review.dossier, job.flaw) == "HAZ-1 → REQ-7")
+  row = review.jobs.find_where(job => flaw_name(review.dossier, job.flaw) == "HAZ-1 → REQ-7")
     else panic("that link is stale")
   screen = screen_of(review, [to_work, down.repeat(row)])
   expect screen.contains("│ 2 older passes: TST-6; TST-7 │")

@@ -5,6 +5,7 @@ import ./history
 import ./look
 import ./ranking { link_of }
 import ./review { Review }
+import ./wording
 import ./work { Job }
 
 // The two counts with a space after each, and the scroll bar.
@@ -26,7 +27,7 @@ fn columns(width: Size, link_width: Size) -> List<ui.TableColumn> {
   ]
 }
 
-// `link_width` is the `widest` of those listed. Returns the row that's now selected.
+// `link_width` is the widest name of those listed. Returns the row that's now selected.
 pub fn show(review: Review, listed: [Size], link_width: Size, selected: Size) -> Size {
   var row = selected
   ui.panel(
@@ -54,15 +55,11 @@ pub fn show(review: Review, listed: [Size], link_width: Size, selected: Size) ->
   row
 }
 
-pub fn name(dossier: Dossier, id: LinkId) -> Text {
-  "{dossier.items[id.source].id} → {dossier.items[dossier.link(id).target].id}"
-}
-
 fn cell(dossier: Dossier, stale: Job, column: Size) {
   match column {
     0 => ui.label(stale.hazards.size.with_commas(), style: look.bold, align: :right)
     1 => ui.label(stale.alone.with_commas(), align: :right)
-    2 => ui.label(name(dossier, link_of(stale)))
+    2 => ui.label(wording.flaw_name(dossier, stale.flaw))
     else => ui.label(revised_ends(dossier, link_of(stale)), style: look.style(:stale))
   }
 }
@@ -80,7 +77,7 @@ fn revised_ends(dossier: Dossier, id: LinkId) -> Text {
 }
 
 fn details(dossier: Dossier, stale: Job) {
-  ui.panel(name(dossier, link_of(stale)), height: :percent(34), padding: (1, 0), () => {
+  ui.panel(wording.flaw_name(dossier, stale.flaw), height: :percent(34), padding: (1, 0), () => {
     ui.text(impact(stale), style: look.bold)
     history.approval(dossier, link_of(stale))
   })

@@ -1,7 +1,6 @@
-// The words, marks and colors that the screens share. Nothing is shown by color alone.
+// The marks, colors and columns that the screens share. Nothing is shown by color alone.
 import extra/term_ui as ui
 import extra/tui { Run, Style }
-import ./name { Name }
 import ./support { Status }
 
 pub const bold = Style { bold: true }
@@ -30,16 +29,7 @@ pub fn dim(text: Str) -> Run { Run { text, style: muted } }
 
 pub fn badge(status: Status) -> Run { marked(status, status.name) }
 
-pub fn subsystem(name: Name) -> Str {
-  if name == "" { "(none)" } else { Str(name) }
-}
-
 // A column that's wide enough for its title and for cells of those sizes.
 pub fn fitted_column(title: Str, sizes: [Size]) -> ui.TableColumn {
   ui.TableColumn { title, width: :fixed(max(title.size, sizes.max() else 0)) }
-}
-
-// As in "2 of 10 tests".
-pub fn share(part: Int, whole: Int, one: Str, many: Str) -> Text {
-  "{part.with_commas()} of {whole.with_noun(one, many)}"
 }

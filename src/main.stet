@@ -17,6 +17,7 @@ import ./refusal { Refusal }
 import ./review { Review }
 import ./summary { Summary }
 import ./view
+import ./wording
 
 // Follows hazards through requirements to test results, and shows what's out of date. FOLDER holds
 // items.csv, revisions.csv, links.csv and results.csv.
@@ -64,7 +65,9 @@ fn print_work(review: Review) { io.with_stdout(add => printout.write_jobs(review
 
 fn print_summary(review: Review) {
   io.with_stdout(add => printout.write_summary(Summary(review), add))
-  if not review.untraced.items.is_empty() { Log.line(system.unquoted_line(review.untraced.note())) }
+  if not review.untraced.items.is_empty() {
+    Log.line(system.unquoted_line(wording.untraced_note(review.untraced)))
+  }
 }
 
 fn main() -> u8 {

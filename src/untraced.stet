@@ -53,10 +53,3 @@ pub fn Untraced.new(dossier: Dossier) -> Untraced {
   items.sort_by(at => (not is_failing(dossier, at), dossier.items[at].row))
   Untraced { failing_tests: items.count(at => is_failing(dossier, at)), items }
 }
-
-// What the hazards screen and the summary say, if there are any.
-pub fn Untraced.note(self) -> Text {
-  items = @items.size.with_noun("untraced item", "untraced items")
-  if @failing_tests == 0 { return "{items}, with no failing test" }
-  "{items}, including {@failing_tests.with_noun("failing test", "failing tests")}"
-}

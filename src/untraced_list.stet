@@ -1,8 +1,7 @@
 // The table of requirements and tests that are beneath no hazard.
 import extra/term_ui as ui
-import ./hazard_page
-import ./look
 import ./review { Review }
+import ./wording
 
 // A long id or subsystem is cut short before it can push out the title or the evidence.
 fn columns(width: Size) -> [ui.TableColumn; 4] {
@@ -34,7 +33,7 @@ fn cell(review: Review, at: Size, column: Size) {
   match column {
     0 => ui.label(Str(item.id))
     1 => ui.label(item.title)
-    2 => ui.label(look.subsystem(item.subsystem))
-    else => ui.styled_text([hazard_page.evidence(review, at)], wraps: false)
+    2 => ui.label(wording.subsystem(item.subsystem))
+    else => ui.styled_text([wording.evidence(review, at)], wraps: false)
   }
 }

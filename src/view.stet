@@ -13,6 +13,7 @@ import ./page { Page }
 import ./review { Review }
 import ./untraced { Untraced }
 import ./untraced_list
+import ./wording
 import ./work { Job }
 
 pub fn show(review: Review, edit app: App) {
@@ -41,7 +42,7 @@ pub fn show(review: Review, edit app: App) {
 
 // Returns the page of a hazard, if the reviewer has just opened one.
 fn flaw_screen(review: Review, edit opened: OpenFlaw) -> Page? {
-  title = "Hazards left unsupported by {job_list.name(review.dossier, opened.flaw)}"
+  title = "Hazards left unsupported by {wording.flaw_name(review.dossier, opened.flaw)}"
   opened.row = hazard_list.show(review, title, opened.hazards, opened.row)
   hazard = try opened.hazards.get(opened.row)
   if ui.is_pressed(:enter, help: "open") { Page.at_flaw(review, hazard, opened.flaw) } else { none }
@@ -123,7 +124,7 @@ fn flaw_keys(review: Review, edit app: App, job: Job) {
 // A filter that's on stands out, so that a short list isn't taken for the whole device. If
 // there's no room for both, it's the subsystem's name that's cut short.
 fn filters(filter: Filter, tab: Tab) {
-  subsystem = if filter.subsystem is some(name) { look.subsystem(name) } else { "all" }
+  subsystem = if filter.subsystem is some(name) { wording.subsystem(name) } else { "all" }
   setting("Subsystem", subsystem, filter.subsystem is not none, :fill)
   if tab is :hazards {
     setting("Status", filter.status.title, filter.status is not :either, :fit)
@@ -141,17 +142,19 @@ fn hidden_note(hidden: Int, one: Str, many: Str) -> Text {
 
 fn summary(review: Review, listing: Listing) {
   supported = listing.hazards.count(hazard => review.statuses[hazard.at] is :supported)
-  hazards = look.share(supported, listing.hazards.size, "hazard", "hazards")
-  tests = look.share(listing.total.passing, listing.total.tests, "test", "tests")
+  hazards = wording.share(supported, listing.hazards.size, "hazard", "hazards")
+  tests = wording.share(listing.total.passing, listing.total.tests, "test", "tests")
   note = hidden_note(review.hazards.size - listing.hazards.size, "hazard", "hazards")
   ui.column(padding: (1, 0), () => {
     ui.text("{hazards} supported · {tests} passing{note}", style: look.bold)
-    if not review.untraced.items.is_empty() { ui.styled_text([untraced_note(review.untraced)]) }
+    if not review.untraced.items.is_empty() {
+      ui.styled_text([marked_untraced_note(review.untraced)])
+    }
   })
 }
 
-fn untraced_note(untraced: Untraced) -> Run {
-  text = untraced.note()
+fn marked_untraced_note(untraced: Untraced) -> Run {
+  text = wording.untraced_note(untraced)
   if untraced.failing_tests == 0 { Run { text } } else { look.marked(:failing, text) }
 }
 
@@ -161,7 +164,7 @@ fn work_summary(review: Review, listing: Listing, ticks: Ticks) {
   ticks_listed = listing.jobs.count(place => ticks.flaws.has(review.jobs[place].flaw))
   ticks_hidden = (ticks.flaws.size - ticks_listed).with_commas()
   ticked = "{ticks.flaws.size.with_commas()} ticked, {ticks_hidden} of those hidden"
-  hazards = look.share(ticks.forecast, review.hazards.size, "hazard", "hazards")
+  hazards = wording.share(ticks.forecast, review.hazards.size, "hazard", "hazards")
   ui.column(padding: (1, 0), () => {
     ui.text("{listed} listed · {hidden} hidden · {ticked}", style: look.bold)
     ui.text("Forecast: {hazards} would be supported with the ticked jobs done")
