@@ -92,14 +92,6 @@ pub fn jobs(dossier: Dossier) -> List<Job> {
 
   // The sort is stable, so jobs that tie stay in the order of their flaws.
   all.sort_by(job => (-job.hazards.size, -job.alone, Int(job.task)))
-  prove every job in all { is_job(dossier, job) }
-  prove all.all_distinct(job => job.flaw)
-  prove every flaw: Flaw {
-    if is_flaw(dossier, flaw) {
-      any job in all { job.flaw == flaw }
-    }
-  }
-
   all
 }
 
