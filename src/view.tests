@@ -18,6 +18,21 @@ test "each hazard is listed with its status, and the summary counts a shared tes
   expect screen.contains("? untested HAZ-10 Lead tip heats during an MRI scan Leads 0/0")
 }
 
+test "the first review in README.md goes as it says" {
+  steps: List<(Text, Str)> = [
+    ("", "2 of 10 hazards supported · 9 of 12 tests passing"),
+    (down.repeat(4) + enter, "HAZ-5 · Power · 2 of 2 tests passing ~ 1 stale link"),
+    ("n", "~ Stale link, approved for REQ-8 rev 1 → TST-7 rev 1"),
+    (escape, "╭ HAZ-5 rev 1 ─"),
+    ("\t", "3 2 REQ-8 → TST-7 REQ-8 rev 1 to 2"),
+    ("\t", "Forecast: 2 of 10 hazards"),
+    (" ", "Forecast: 4 of 10 hazards"),
+  ]
+  for done, (_, shown) in steps {
+    expect screen_after(steps[..done + 1].map(((keys, _)) => Str(keys))).contains(shown)
+  }
+}
+
 test "all that's wrong with the selected hazard is spelled out" {
   expect selected_after([down]).contains("HAZ-2")
   expect screen_after([down]).contains("✓ Every branch ends in a current passing test.")
