@@ -1,13 +1,13 @@
 // Chooses which rows are listed. It can't change a status or a count, since it only reads a Review.
-import ./dossier { Dossier, LinkId, reaches }
+import ./dossier { Dossier, LinkId }
 import ./flaw { Flaw, names_stale_link }
 import ./name { Name }
+import ./ranking { link_of }
+import ./reach { is_hazard_above }
 import ./review { Hazard, Review }
 import ./support { has_failing_branch, has_untested_branch, is_supported }
-import ./tally { has_stale_branch, shows_flaws }
+import ./tally { has_stale_branch }
 import ./work { Job, is_job }
-import ./ranking { link_of }
-import ./reach
 
 // The last three match a hazard that has such a flaw anywhere, even if its status is a worse one.
 // Otherwise a search for stale evidence would miss the hazards that also have a failing test.
@@ -44,7 +44,7 @@ pub spec fn matches_link(dossier: Dossier, filter: Filter, id: LinkId) -> Bool {
   is_in_subsystem(dossier, filter, id.source)
     or is_in_subsystem(dossier, filter, dossier.items[id.source].links[id.index].target)
     or any top in 0..dossier.items.size {
-      reach.is_hazard_above(dossier, top, id.source) and is_in_subsystem(dossier, filter, top)
+      is_hazard_above(dossier, top, id.source) and is_in_subsystem(dossier, filter, top)
     }
 }
 
@@ -52,7 +52,7 @@ pub spec fn matches_job(dossier: Dossier, filter: Filter, flaw: Flaw) -> Bool {
   match flaw {
     :link(id) => matches_link(dossier, filter, id)
     :end(at) => is_in_subsystem(dossier, filter, at) or any top in 0..dossier.items.size {
-      reach.is_hazard_above(dossier, top, at) and is_in_subsystem(dossier, filter, top)
+      is_hazard_above(dossier, top, at) and is_in_subsystem(dossier, filter, top)
     }
   }
 }

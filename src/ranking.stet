@@ -18,7 +18,7 @@ spec fn breaks_ties(dossier: Dossier, first: Job, next: Job) -> Bool {
 
 // No hazard is both shown as supported and counted against a stale link.
 pub proof fn leaves_unsupported(dossier: Dossier, id: LinkId, top: Size) {
-  require names_stale_link(dossier, id), reach.is_hazard_above(dossier, top, id.source)
+  require names_stale_link(dossier, id), is_hazard_above(dossier, top, id.source)
   claim not is_supported(dossier, top)
 
   if is_supported(dossier, top) { hides_no_flaw(dossier, top, id.source) }

@@ -1,4 +1,4 @@
-// Finds everything that's beneath some items.
+// Finds everything that's beneath some items, and the hazards that are above one.
 import ./dossier { Dossier, reaches }
 import ./item { Item, Link }
 

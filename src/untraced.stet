@@ -1,8 +1,7 @@
 // Finds the requirements and tests that are beneath no hazard. No hazard's verdict speaks for them,
 // so a missing link could otherwise make a failing test vanish.
 import ./dossier { Dossier }
-import ./ranking
-import ./reach { beneath }
+import ./reach { beneath, is_hazard_above }
 import ./tally { is_failing_test }
 
 // `items` has their positions in the dossier, in the order that they're listed.
@@ -12,7 +11,7 @@ pub data Untraced { items: List<Size>, failing_tests: Size }
 pub spec fn is_untraced(dossier: Dossier, at: Int) -> Bool {
   0 <= at < dossier.items.size
     and dossier.items[at].kind is not :hazard
-    and every top in 0..dossier.items.size { not reach.is_hazard_above(dossier, top, at) }
+    and every top in 0..dossier.items.size { not is_hazard_above(dossier, top, at) }
 }
 
 // Failing tests come first, and each group is in the order of items.csv.

@@ -41,7 +41,7 @@ spec fn calls_for(dossier: Dossier, flaw: Flaw, task: Task) -> Bool {
 pub spec fn is_job(dossier: Dossier, job: Job) -> Bool {
   is_flaw(dossier, job.flaw)
     and calls_for(dossier, job.flaw, job.task)
-    and reach.lists_hazards_above(dossier, job.flaw.at(), job.hazards, dossier.items.size)
+    and lists_hazards_above(dossier, job.flaw.at(), job.hazards, dossier.items.size)
     and job.alone == job.hazards.count(top => is_only_flaw(dossier, top, job.flaw))
 }
 
