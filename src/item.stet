@@ -130,7 +130,7 @@ fn Run.recency(self) -> (Date, Int, Bool) { (@date, @revision, @outcome is :fail
 // A standing is worked out again for each hazard above the test, so this makes one pass over the
 // runs and allocates nothing. A `max_by` and then a `filter` took a third longer on 1,500,000
 // results.
-fn Item.current_deciding_run(self) -> Run? {
+inline fn Item.current_deciding_run(self) -> Run? {
   current = @current_revision()
   var latest = try @runs.last_where(run => run.revision == current)
 
@@ -152,7 +152,8 @@ fn Item.current_deciding_run(self) -> Run? {
       }
     }
 
-    if run.date < latest.date { continue }
+    // Most runs are too early to matter, and a pass matters only on a later day.
+    if run.date < latest.date or run.date == latest.date and run.outcome is :pass { continue }
     if run.revision == current {
       if run.recency() > latest.recency() { latest = run }
     } else if run.outcome is :fail and run.recency() > latest_failure.recency() {
